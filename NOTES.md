@@ -1,0 +1,14 @@
+# Notes
+
+## Open questions about the spec
+- **May tiles of one terrain differ in width?** The spec doesn't say that they match, so they may. Samples are equally far apart in every tile. A wide tile is then always split at the corners of its narrower neighbors, or there would be a crack.
+- **Is the reported error the exact worst distance, or a bound on it?** It's a bound: the smallest tolerance that needs no more triangles than the mesh has. The exact distance can grow when a triangle is split, so it would sometimes rise as the tolerance is tightened.
+- **What if neighbors disagree about the heights on their border?** The tiles are refused, since no mesh could then be both free of cracks and exact.
+
+## Rules that must always hold
+1. Every sample that I gave lies within the reported error of the mesh, and that error is never more than the tolerance that I asked for.
+2. The mesh has no cracks: no vertex sits partway along another triangle's edge, within a tile or between tiles.
+3. The triangles are right triangles that cover my tiles exactly once, and each vertex is one of my samples.
+4. Loosening the tolerance never adds a triangle, and a lone flat tile gives exactly two.
+5. A mesh never has more triangles than my budget, and a larger budget never reports a larger error.
+6. Heights and slopes are those of the mesh that I was given, anywhere on it, and there are none off it.
