@@ -20,6 +20,10 @@ pub data Overlap { first: Size, second: Size }
 
 pub type Layout { pub readonly squares: List<Square>, tiles: Map<Square, Size>, sizes: List<Cells> }
 
+pub fn Square.has(self, point: Point) -> Bool {
+  @x <= point.x <= @x + @cells and @y <= point.y <= @y + @cells
+}
+
 // Returns where a point of the square is in a list that holds its samples row by row.
 pub fn Square.index_of(self, point: Point) -> Int { (point.y - @y) * (@cells + 1) + (point.x - @x) }
 

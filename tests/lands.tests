@@ -1,0 +1,65 @@
+// Makes up terrains for the tests.
+
+import random
+
+import ../core/tiles { Tile }
+
+pub type Relief = spikes | hills | rough | terraces | extremes
+
+// How a square of 32 by 32 cells around the origin is tiled. A patchwork has holes, and tiles of
+// every width from 2 to 17.
+pub type Tiling = lone | even | patchwork
+
+pub data Land { relief: Relief, tiling: Tiling, seed: u32 }
+
+pub fn Land.tiles(self) -> List<Tile> {
+  var rng = random.new(@seed)
+  heights = made_up_heights(@relief, edit rng)
+  places: List<(i32, i32, u16)> = match @tiling {
+    :lone => [(i32(rng.between(-1, 0)), i32(rng.between(-1, 0)), u16((1 << rng.below(5)) + 1))]
+    :even => List.filled_by(16, i => (i32(i % 4 - 2), i32(i / 4 - 2), u16(9)))
+    :patchwork => patchwork(edit rng)
+  }
+
+  var tiles = places.map(((column, row, width)) => {
+    Tile.sampled(column, row, width, (x, y) => heights[(y + 16) * 33 + x + 16])
+  })
+
+  rng.shuffle(edit tiles)
+  tiles
+}
+
+fn patchwork(edit rng: random.Rng) -> List<(i32, i32, u16)> {
+  var places = List<(i32, i32, u16)>()
+  var waiting: List<(i32, i32, u16)> = [(-1, -1, 16), (0, -1, 16), (-1, 0, 16), (0, 0, 16)]
+  while waiting.pop() is some((column, row, cells)) {
+    if cells > 1 and rng.chance(0.3) {
+      for i in 0..4 {
+        waiting.push((2 * column + i32(i % 2), 2 * row + i32(i / 2), cells / 2))
+      }
+    } else if rng.chance(0.8) {
+      places.push((column, row, cells + 1))
+    }
+  }
+
+  places
+}
+
+fn made_up_heights(relief: Relief, edit rng: random.Rng) -> List<i32> {
+  (across, down) = (rng.float() / 3.0, rng.float() / 3.0)
+  var heights = List<i32>()
+  for y in 0..33 {
+    for x in 0..33 {
+      wave = (F64(x) * across).sin() * (F64(y) * down).cos()
+      heights.push(i32(match relief {
+        :spikes => if rng.chance(0.004) { rng.between(-40, 40) } else { 0 }
+        :hills => (60.0 * wave).to_int() else panic("a wave is small")
+        :rough => rng.between(-20, 20)
+        :terraces => if wave > 0.3 { 8 } else { 0 }
+        :extremes => if rng.chance(0.1) { i32.max_value() } else { i32.min_value() }
+      }))
+    }
+  }
+
+  heights
+}
