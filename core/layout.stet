@@ -24,6 +24,10 @@ pub fn Square.has(self, point: Point) -> Bool {
   @x <= point.x <= @x + @cells and @y <= point.y <= @y + @cells
 }
 
+pub fn Square.is_on_border(self, point: Point) -> Bool {
+  point.x == @x or point.x == @x + @cells or point.y == @y or point.y == @y + @cells
+}
+
 // Returns where a point of the square is in a list that holds its samples row by row.
 pub fn Square.index_of(self, point: Point) -> Int { (point.y - @y) * (@cells + 1) + (point.x - @x) }
 

@@ -92,3 +92,16 @@ pub fn plain_needs(tiles: [Tile]) -> Map<Spot, F64> {
     if not changed { return needs }
   }
 }
+
+pub fn plain_mesh(tiles: [Tile], needs: Map<Spot, F64>, tolerance: F64) -> List<Corners> {
+  var waiting = tiles.flat_map(first_triangles), kept = List<Corners>()
+  while waiting.pop() is some(corners) {
+    if middle_of(corners) is some(middle) and needs.get(middle) is some(need) and need > tolerance {
+      waiting.extend(halves_of(corners, middle))
+    } else {
+      kept.push(corners)
+    }
+  }
+
+  kept
+}

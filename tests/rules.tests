@@ -1,0 +1,75 @@
+// Checks a mesh against the samples, with no idea of how it was made.
+
+import arrays
+import ../terrain_mesh { Mesh, Tile }
+import ./plain { Corners, Spot, cells_of, cross, error_of, samples_of }
+
+pub fn corners_of(mesh: Mesh) -> List<Corners> {
+  mesh.triangles.map(
+    triangle => arrays.map(triangle, i => (mesh.vertices[i].x, mesh.vertices[i].y))
+  )
+}
+
+pub fn check_rules(tiles: [Tile], mesh: Mesh) {
+  samples = samples_of(tiles)
+  triangles = corners_of(mesh)
+  vertices = Set.of(mesh.vertices.map(vertex => (vertex.x, vertex.y)))
+
+  // Each vertex is a different sample, and is used.
+  expect vertices.size == mesh.vertices.size
+  expect mesh.vertices.all(vertex => samples.get((vertex.x, vertex.y)) == Int(vertex.height))
+  expect Set.of(triangles.flat_map(corners => copy corners[..])) == vertices
+
+  for corners in triangles {
+    // The second leg is the first one, turned counterclockwise.
+    [a, b, c] = corners
+    expect a != b and (c.0 - a.0, c.1 - a.1) == (a.1 - b.1, b.0 - a.0)
+    for (start, end) in [(a, b), (b, c), (c, a)] { check_no_vertex_between(start, end, vertices) }
+  }
+
+  check_cover(tiles, triangles)
+
+  // The reported error is never too low, and never more than twice the truth.
+  worst = triangles.map(corners => error_of(corners, samples)).max() else 0.0
+  expect worst <= mesh.error and mesh.error <= 2.0 * worst
+}
+
+fn check_no_vertex_between(start: Spot, end: Spot, vertices: Set<Spot>) {
+  (across, down) = (end.0 - start.0, end.1 - start.1)
+  steps = across.gcd(down)
+  for i in 1..steps {
+    expect not vertices.has((start.0 + across / steps * i, start.1 + down / steps * i))
+  }
+}
+
+// The diagonals cut each cell into four parts, and a triangle covers all of a part or none of it.
+// This returns a point inside each part, in quarters of a cell.
+fn probes_in(x: Int, y: Int) -> [Spot; 4] {
+  arrays.map([(2, 1), (3, 2), (2, 3), (1, 2)], ((i, j)) => (4 * x + i, 4 * y + j))
+}
+
+fn check_cover(tiles: [Tile], triangles: [Corners]) {
+  var uncovered = Set<Spot>()
+  for tile in tiles {
+    cells = cells_of(tile)
+    for i in 0..cells * cells {
+      uncovered.extend(probes_in(tile.column * cells + i % cells, tile.row * cells + i / cells))
+    }
+  }
+
+  for corners in triangles {
+    [a, b, c] = arrays.map(corners, ((x, y)) => (4 * x, 4 * y))
+    for y in min(a.1, min(b.1, c.1)) / 4..max(a.1, max(b.1, c.1)) / 4 {
+      for x in min(a.0, min(b.0, c.0)) / 4..max(a.0, max(b.0, c.0)) / 4 {
+        for probe in probes_in(x, y) {
+          if cross(a, b, probe) > 0 and cross(b, c, probe) > 0 and cross(c, a, probe) > 0 {
+            expect uncovered.has(probe)
+            _ = uncovered.swap_remove(probe)
+          }
+        }
+      }
+    }
+  }
+
+  expect uncovered.is_empty()
+}
