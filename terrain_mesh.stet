@@ -3,9 +3,11 @@
 
 pub module
 
-import ./core/layout { Layout, max_samples }
+import ./core/budget { cutoff_within }
+import ./core/layout { max_samples }
 import ./core/mesh
 import ./core/needs { Patch, measure }
+import ./core/rank { cutoff_for }
 import ./core/tiles
 
 pub type Tile = tiles.Tile
@@ -18,6 +20,16 @@ pub data BadTolerance { tolerance: F64 }
 
 BadTolerance is Shown {
   fn text(self) -> Text { "a tolerance has to be 0 or more, and not {@tolerance}" }
+}
+
+// The coarsest mesh has `minimum` triangles: two for each tile, and more where tiles of different
+// widths meet.
+pub data BudgetTooSmall { budget: Int, minimum: Size }
+
+BudgetTooSmall is Shown {
+  fn text(self) -> Text {
+    "these tiles need at least {@minimum} triangles, and the budget is {@budget}"
+  }
 }
 
 // Tiles that have been measured together, from which any number of meshes can be extracted.
@@ -33,7 +45,16 @@ pub fn Terrain.new(take all_tiles: List<Tile>) -> Terrain fails TileError {
 // Extracts a mesh whose error is at most the tolerance, which is in the same unit as the heights.
 pub fn Terrain.mesh_within(self, tolerance: F64) -> Mesh fails BadTolerance {
   if tolerance.is_nan() or tolerance < 0.0 { fail BadTolerance { tolerance } }
+  mesh.extract(@patches, cutoff_for(tolerance))
+}
 
-  // Even an infinite tolerance mustn't skip the splits that every mesh needs.
-  mesh.extract(@patches, min(tolerance, F64.max_value()))
+// Extracts a mesh of at most `budget` triangles, whose reported error is as low as that allows. It
+// leaves at most one of them unused, unless it's exact with fewer.
+pub fn Terrain.mesh_of_at_most(self, budget: Int) -> Mesh fails BudgetTooSmall {
+  cutoff = cutoff_within(@patches, budget) else {
+    coarsest = mesh.extract(@patches, cutoff_for(F64.infinity()))
+    fail BudgetTooSmall { budget, minimum: coarsest.triangles.size }
+  }
+
+  mesh.extract(@patches, cutoff)
 }

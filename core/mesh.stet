@@ -2,6 +2,7 @@
 
 import ./layout { Point }
 import ./needs { Patch }
+import ./rank { Rank, rank_of }
 import ./triangle { Triangle, halves_of }
 
 // One of the caller's samples, in the coordinates of the whole terrain.
@@ -21,7 +22,7 @@ pub type Mesh {
 
 type Builder {
   mesh: Mesh = Mesh {},
-  tolerance: F64,
+  cutoff: Rank,
   on_borders: Map<Point, u32> = Map(),
 
   // For each depth, the vertices inside this tile that only one of their two triangles has reached.
@@ -31,9 +32,9 @@ type Builder {
 // Two splits halve a triangle's legs, and the widest tile has 2^15 cells.
 const most_splits = 30
 
-// Makes every split whose need is over the tolerance.
-pub fn extract(patches: [Patch], tolerance: F64) -> Mesh {
-  var builder = Builder { tolerance }
+// Makes every split that comes before the cutoff.
+pub fn extract(patches: [Patch], cutoff: Rank) -> Mesh {
+  var builder = Builder { cutoff }
   for patch in patches {
     for root in halves_of(patch.square) {
       apex = builder.border_vertex(patch, root.apex)
@@ -47,14 +48,19 @@ pub fn extract(patches: [Patch], tolerance: F64) -> Mesh {
 }
 
 fn Builder.add(edit self, patch: Patch, triangle: Triangle, corners: [u32; 3], depth: Size) {
-  need = patch.need_of(triangle)
-  if not (triangle.can_split() and need > @tolerance) {
+  if not triangle.can_split() {
     @mesh.triangles.push(corners)
-    @mesh.error = max(@mesh.error, need)
     return
   }
 
-  point = triangle.middle()
+  rank = rank_of(patch, triangle)
+  if not rank.is_before(@cutoff) {
+    @mesh.triangles.push(corners)
+    @mesh.error = max(@mesh.error, rank.need)
+    return
+  }
+
+  point = rank.middle
   middle = if patch.square.is_on_border(point) {
     @border_vertex(patch, point)
   } else {

@@ -7,15 +7,13 @@
 import ./deviation { deviation }
 import ./layout { Cells, Layout, Point, Seam, Square }
 import ./tiles { Tile }
-import ./triangle { Triangle, split_at }
+import ./triangle { split_at }
 
 // A tile, with the need of the split at each of its samples. A sample that has to be a vertex of
 // every mesh, because it's a corner of some tile, has an infinite need.
 pub data Patch { square: Square, heights: List<i32>, needs: List<F64> }
 
-pub fn Patch.need_of(self, triangle: Triangle) -> F64 {
-  if triangle.can_split() { @needs[@square.index_of(triangle.middle())] } else { 0.0 }
-}
+pub fn Patch.need_at(self, point: Point) -> F64 { @needs[@square.index_of(point)] }
 
 pub fn measure(take tiles: List<Tile>, layout: Layout) -> List<Patch> {
   var patches = List<Patch>()
@@ -83,8 +81,6 @@ fn share(edit patches: [Patch], seam: Seam, reach: Cells) {
     patches[seam.second].set_need(point, need)
   }
 }
-
-fn Patch.need_at(self, point: Point) -> F64 { @needs[@square.index_of(point)] }
 
 fn Patch.set_need(edit self, point: Point, need: F64) { @needs[@square.index_of(point)] = need }
 

@@ -1,0 +1,68 @@
+import ../terrain_mesh { BudgetTooSmall, Terrain, Tile }
+import ./lands { Land }
+import ./rules { check_rules, corners_of }
+
+test "a budget has to cover the coarsest mesh" (land: Land) {
+  terrain = Terrain(land.tiles())
+  minimum = terrain.mesh_within(F64.infinity()).triangles.size
+  expect terrain.mesh_of_at_most(minimum).triangles.size == minimum
+  for budget in [minimum - 1, -1, Int.min_value()] {
+    expect terrain.mesh_of_at_most(budget) fails BudgetTooSmall { budget, minimum }
+  }
+}
+
+test "a refusal says how many triangles are needed" {
+  refusal = BudgetTooSmall { budget: 3, minimum: 4 }
+  expect "{refusal}" == "these tiles need at least 4 triangles, and the budget is 3"
+}
+
+test "a budget isn't spent on flat ground" {
+  terrain = Terrain([Tile.sampled(0, 0, 33, (_, _) => 7)])
+  expect terrain.mesh_of_at_most(each(2, 3, 1000, Int.max_value())).triangles.size == 2
+  expect Terrain([]).mesh_of_at_most(each(0, 10)).triangles.is_empty()
+}
+
+test "every budget is used, even where all the needs are the same" {
+  tiles = [0, 1].map(column => Tile.sampled(i32(column), 0, 5, (x, y) => i32((x + y) % 2)))
+  terrain = Terrain(tiles)
+  for budget in 4..=64 {
+    mesh = terrain.mesh_of_at_most(budget)
+    expect budget - 1 <= mesh.triangles.size <= budget
+    check_rules(tiles, mesh)
+  }
+}
+
+test "a budget's mesh keeps the rules, and no tolerance does better" (land: Land, extra: u16) {
+  tiles = land.tiles()
+  terrain = Terrain(tiles)
+  fewest = terrain.mesh_within(F64.infinity()).triangles.size
+  most = terrain.mesh_within(0.0).triangles.size
+  budget = fewest + extra % (most - fewest + 3)
+  mesh = terrain.mesh_of_at_most(budget)
+  check_rules(tiles, mesh)
+  if budget >= most {
+    expect mesh.triangles.size == most and mesh.error == 0.0
+  } else {
+    expect budget - 1 <= mesh.triangles.size <= budget
+    expect terrain.mesh_within(mesh.error.nextafter(0.0)).triangles.size > budget
+  }
+}
+
+test "a larger budget keeps every vertex, and never reports more error" (land: Land) {
+  terrain = Terrain(land.tiles())
+  var previous = terrain.mesh_within(F64.infinity())
+  fewest = previous.triangles.size
+  for extra in [1, 2, 3, 4, 10, 11, 50, 200, 700, 2000] {
+    mesh = terrain.mesh_of_at_most(fewest + extra)
+    expect mesh.error <= previous.error and Set.of(mesh.vertices).has_all(Set.of(previous.vertices))
+    previous = mesh
+  }
+}
+
+test "the order of the tiles doesn't change the mesh" (land: Land, extra: u8) {
+  tiles = land.tiles()
+  budget = Terrain(tiles).mesh_within(F64.infinity()).triangles.size + extra
+  forward = Terrain(tiles).mesh_of_at_most(budget)
+  backward = Terrain(tiles.reversed()).mesh_of_at_most(budget)
+  expect Set.of(corners_of(forward)) == Set.of(corners_of(backward))
+}
