@@ -4,7 +4,7 @@
 pub module
 
 import ./core/budget { cutoff_within }
-import ./core/layout { max_samples }
+import ./core/layout { Layout, max_samples }
 import ./core/mesh
 import ./core/needs { Patch, measure }
 import ./core/rank { cutoff_for }
@@ -14,6 +14,7 @@ pub type Tile = tiles.Tile
 pub type TileError = tiles.TileError
 pub type Mesh = mesh.Mesh
 pub type Vertex = mesh.Vertex
+pub type Slope = mesh.Slope
 
 // A tolerance was negative, or not a number.
 pub data BadTolerance { tolerance: F64 }
@@ -33,28 +34,28 @@ BudgetTooSmall is Shown {
 }
 
 // Tiles that have been measured together, from which any number of meshes can be extracted.
-pub type Terrain { patches: List<Patch> }
+pub type Terrain { patches: List<Patch>, layout: Layout }
 
 // Measures the tiles. They may be in any order, differ in width and leave gaps, but they can't
 // overlap, and where they touch, their heights have to agree.
 pub fn Terrain.new(take all_tiles: List<Tile>) -> Terrain fails TileError {
   layout = tiles.arrange(all_tiles, max_samples)
-  Terrain { patches: measure(all_tiles, layout) }
+  Terrain { patches: measure(all_tiles, layout), layout }
 }
 
 // Extracts a mesh whose error is at most the tolerance, which is in the same unit as the heights.
 pub fn Terrain.mesh_within(self, tolerance: F64) -> Mesh fails BadTolerance {
   if tolerance.is_nan() or tolerance < 0.0 { fail BadTolerance { tolerance } }
-  mesh.extract(@patches, cutoff_for(tolerance))
+  mesh.extract(@patches, @layout, cutoff_for(tolerance))
 }
 
 // Extracts a mesh of at most `budget` triangles, whose reported error is as low as that allows. It
 // leaves at most one of them unused, unless it's exact with fewer.
 pub fn Terrain.mesh_of_at_most(self, budget: Int) -> Mesh fails BudgetTooSmall {
   cutoff = cutoff_within(@patches, budget) else {
-    coarsest = mesh.extract(@patches, cutoff_for(F64.infinity()))
+    coarsest = mesh.extract(@patches, @layout, cutoff_for(F64.infinity()))
     fail BudgetTooSmall { budget, minimum: coarsest.triangles.size }
   }
 
-  mesh.extract(@patches, cutoff)
+  mesh.extract(@patches, @layout, cutoff)
 }

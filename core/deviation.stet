@@ -1,7 +1,7 @@
 // How far the samples under a triangle are from the plane through its corners.
 
 import ./layout { Point, Square }
-import ./triangle { Heading, Triangle }
+import ./triangle { Heading, Tilt, Triangle }
 
 // The columns from low to high, inclusive.
 type Span { low: Int, high: Int }
@@ -11,24 +11,16 @@ type Span { low: Int, high: Int }
 // Looking only at the middle of the hypotenuse would be quicker, but then small errors could add up
 // over the levels. The answer is exact, as it's a number of at most 50 bits over a power of two.
 pub fn deviation(square: Square, heights: [i32], triangle: Triangle) -> F64 {
-  F64(scaled_deviation(square, heights, triangle)) / F64(scale_of(triangle))
-}
-
-// Multiplying by this makes the plane's height at every sample a whole number.
-fn scale_of(triangle: Triangle) -> Int {
-  if triangle.heading.is_diagonal() { 2 * triangle.size } else { triangle.size }
+  F64(scaled_deviation(square, heights, triangle)) / F64(triangle.scale())
 }
 
 fn scaled_deviation(square: Square, heights: [i32], triangle: Triangle) -> Int {
   apex = triangle.apex
   first = triangle.first()
   second = triangle.second()
-  base = Int(heights[square.index_of(apex)])
-  first_rise = heights[square.index_of(first)] - base
-  second_rise = heights[square.index_of(second)] - base
-  per_column = first_rise * triangle.heading.x - second_rise * triangle.heading.y
-  per_row = first_rise * triangle.heading.y + second_rise * triangle.heading.x
-  scale = scale_of(triangle)
+  base = heights[square.index_of(apex)]
+  Tilt { per_column, per_row, scale } =
+    triangle.tilt(base, heights[square.index_of(first)], heights[square.index_of(second)])
 
   var worst = 0
   for y in min(apex.y, min(first.y, second.y))..max(apex.y, max(first.y, second.y)) + 1 {

@@ -71,6 +71,23 @@ pub fn Layout.tile_over(self, square: Square) -> Size? {
   none
 }
 
+// Returns a tile that has the point inside it or on its border.
+pub fn Layout.tile_at(self, x: F64, y: F64) -> Size? {
+  // No tile is anywhere near this far out, and the limit leaves room for the sums below.
+  far = 1 << 62
+  (left, right) = (try x.floor().to_int(-far, far), try x.ceil().to_int(-far, far))
+  (below, above) = (try y.floor().to_int(-far, far), try y.ceil().to_int(-far, far))
+
+  // A point on a grid line belongs to the cells on both sides.
+  for cell_y in reverse above - 1..below + 1 {
+    for cell_x in reverse right - 1..left + 1 {
+      if @tile_over(Square { x: cell_x, y: cell_y, cells: 1 }) is some(tile) { return tile }
+    }
+  }
+
+  none
+}
+
 // Returns a seam for each pair of tiles that touch, even if only at a corner.
 pub fn Layout.seams(self) -> List<Seam> {
   var seams = List<Seam>()

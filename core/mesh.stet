@@ -1,6 +1,7 @@
-// Extracts a mesh from measured tiles.
+// Extracts a mesh from measured tiles, and answers queries on it.
 
-import ./layout { Point }
+import arrays
+import ./layout { Layout, Point }
 import ./needs { Patch }
 import ./rank { Rank, rank_of }
 import ./triangle { Triangle, halves_of }
@@ -18,10 +19,74 @@ pub type Mesh {
 
   // No sample is farther than this from the mesh, measured vertically.
   pub readonly error: F64 = 0.0,
+
+  layout: Layout,
+
+  // Where the triangles of each half of each tile start, and then where the last ones end.
+  starts: List<u32> = [0],
+
+  // For each triangle that was split, in the order of the walk, where the triangles of its later
+  // half start. A triangle that ended up in n pieces has n - 1 entries, beginning with its own.
+  forks: List<u32> = [],
+}
+
+// How much the ground rises for each step of one sample in x, and in y.
+pub data Slope { x: F64, y: F64 }
+
+// The rise over the run in the steepest direction.
+pub fn Slope.steepness(self) -> F64 { @x.hypot(@y) }
+
+// Returns the triangles that cover one tile, given its position in the list of tiles.
+pub fn Mesh.triangles_of(self, tile: Size) -> [[u32; 3]] {
+  require tile < @tile_count()
+
+  @triangles[@starts[2 * tile]..@starts[2 * tile + 2]]
+}
+
+pub fn Mesh.tile_count(self) -> Size { @layout.squares.size }
+
+// Returns the height of the mesh at a point, or none if no tile is there.
+pub fn Mesh.height_at(self, x: F64, y: F64) -> F64? {
+  (apex, slope) = try @plane_at(x, y)
+  F64(apex.height) + (x - F64(apex.x)) * slope.x + (y - F64(apex.y)) * slope.y
+}
+
+// Returns the slope of the triangle at a point, or none if no tile is there. On an edge or a
+// vertex, it's that of one of the triangles that meet there.
+pub fn Mesh.slope_at(self, x: F64, y: F64) -> Slope? { (try @plane_at(x, y)).1 }
+
+fn Mesh.plane_at(self, x: F64, y: F64) -> (Vertex, Slope)? {
+  (index, triangle) = try @locate(x, y)
+  [apex, first, second] = arrays.map(@triangles[index], corner => @vertices[corner])
+  tilt = triangle.tilt(apex.height, first.height, second.height)
+  scale = F64(tilt.scale)
+  (apex, Slope { x: F64(tilt.per_column) / scale, y: F64(tilt.per_row) / scale })
+}
+
+// Follows the splits down to the triangle that has the point, and returns its index and its shape.
+fn Mesh.locate(self, x: F64, y: F64) -> (Int, Triangle)? {
+  tile = try @layout.tile_at(x, y)
+  roots = halves_of(@layout.squares[tile])
+  side = if roots[0].is_within_hypotenuse(x, y) { 0 } else { 1 }
+  root = 2 * tile + side
+
+  var triangle = roots[side], start = Int(@starts[root]), end = Int(@starts[root + 1])
+  var fork = start - root
+  while end - start > 1 {
+    boundary = Int(@forks[fork])
+    (earlier, later) = triangle.halves_along_curve()
+    if triangle.is_in_earlier_half(x, y) {
+      (triangle, fork, end) = (earlier, fork + 1, boundary)
+    } else {
+      (triangle, fork, start) = (later, fork + (boundary - start), boundary)
+    }
+  }
+
+  (start, triangle)
 }
 
 type Builder {
-  mesh: Mesh = Mesh {},
+  mesh: Mesh,
   cutoff: Rank,
   on_borders: Map<Point, u32> = Map(),
 
@@ -33,14 +98,15 @@ type Builder {
 const most_splits = 30
 
 // Makes every split that comes before the cutoff.
-pub fn extract(patches: [Patch], cutoff: Rank) -> Mesh {
-  var builder = Builder { cutoff }
+pub fn extract(patches: [Patch], layout: Layout, cutoff: Rank) -> Mesh {
+  var builder = Builder { mesh: Mesh { layout }, cutoff }
   for patch in patches {
     for root in halves_of(patch.square) {
       apex = builder.border_vertex(patch, root.apex)
       first = builder.border_vertex(patch, root.first())
       second = builder.border_vertex(patch, root.second())
       builder.add(patch, root, [apex, first, second], 0)
+      builder.mesh.starts.push(u32(builder.mesh.triangles.size))
     }
   }
 
@@ -67,15 +133,19 @@ fn Builder.add(edit self, patch: Patch, triangle: Triangle, corners: [u32; 3], d
     @inner_vertex(patch, point, depth)
   }
 
-  // This order follows a Sierpinski curve, which inner_vertex relies on.
   [apex, first, second] = corners
-  if triangle.heading.is_diagonal() {
-    @add(patch, triangle.second_half(), [middle, second, apex], depth + 1)
-    @add(patch, triangle.first_half(), [middle, apex, first], depth + 1)
+  (earlier, later) = triangle.halves_along_curve()
+  (earlier_corners, later_corners) = if triangle.heading.is_diagonal() {
+    ([middle, second, apex], [middle, apex, first])
   } else {
-    @add(patch, triangle.first_half(), [middle, apex, first], depth + 1)
-    @add(patch, triangle.second_half(), [middle, second, apex], depth + 1)
+    ([middle, apex, first], [middle, second, apex])
   }
+
+  fork = @mesh.forks.size
+  @mesh.forks.push(0)
+  @add(patch, earlier, earlier_corners, depth + 1)
+  @mesh.forks[fork] = u32(@mesh.triangles.size)
+  @add(patch, later, later_corners, depth + 1)
 }
 
 // Two triangles ask for each inner vertex. The curve that visits them never crosses itself, and has

@@ -68,6 +68,51 @@ pub fn Triangle.second_half(self) -> Triangle {
   Triangle { apex: @middle(), heading: @heading.turned(3), size: @reach() }
 }
 
+// Returns the halves in the order of a Sierpinski curve, which runs from one end of each hypotenuse
+// to the other.
+pub fn Triangle.halves_along_curve(self) -> (Triangle, Triangle) {
+  require @can_split()
+
+  if @heading.is_diagonal() {
+    (@second_half(), @first_half())
+  } else {
+    (@first_half(), @second_half())
+  }
+}
+
+// Says whether a point is on the apex's side of the hypotenuse, or on it.
+pub fn Triangle.is_within_hypotenuse(self, x: F64, y: F64) -> Bool {
+  is_ahead(@first(), @heading.turned(5), x, y)
+}
+
+// Says whether a point of this triangle is in the half that the curve visits first.
+pub fn Triangle.is_in_earlier_half(self, x: F64, y: F64) -> Bool {
+  is_ahead(@apex, @heading.turned(if @heading.is_diagonal() { 3 } else { 7 }), x, y)
+}
+
+fn is_ahead(start: Point, heading: Heading, x: F64, y: F64) -> Bool {
+  (x - F64(start.x)) * F64(heading.x) + (y - F64(start.y)) * F64(heading.y) >= 0.0
+}
+
+// A plane rises by per_column / scale with each step in x, and by per_row / scale with each in y.
+pub data Tilt { per_column: Int, per_row: Int, scale: Int }
+
+// Returns the tilt of the plane that has these heights at the triangle's corners.
+pub fn Triangle.tilt(self, at_apex: i32, at_first: i32, at_second: i32) -> Tilt {
+  first_rise = Int(at_first) - at_apex
+  second_rise = Int(at_second) - at_apex
+  Tilt {
+    per_column: first_rise * @heading.x - second_rise * @heading.y,
+    per_row: first_rise * @heading.y + second_rise * @heading.x,
+    scale: @scale(),
+  }
+}
+
+// Multiplying by this makes the triangle's height at every sample a whole number.
+pub fn Triangle.scale(self) -> Int {
+  if @heading.is_diagonal() { 2 * @size } else { @size }
+}
+
 // Returns the two triangles that make up a square. Diagonals alternate like the squares of a
 // chessboard, which is also the pattern that splitting a larger square leaves.
 pub fn halves_of(square: Square) -> [Triangle; 2] {

@@ -1,0 +1,120 @@
+import arrays
+import random
+
+import ../terrain_mesh { Mesh, Slope, Terrain, Tile, Vertex }
+import ./lands { Land }
+import ./plain { cells_of, cross, samples_of }
+
+fn pyramid() -> Mesh {
+  Terrain([Tile { heights: [0, 0, 0, 0, 8, 0, 0, 0, 0] }]).mesh_within(0.0)
+}
+
+test "a pyramid has a slope on each face" {
+  mesh = pyramid()
+  expect mesh.height_at(1.0, 1.0) == 8.0 and mesh.height_at(0.25, 1.125) == 2.0
+  expect mesh.slope_at(0.25, 1.125) == Slope { x: 8.0, y: 0.0 }
+  expect mesh.slope_at(1.125, 1.5) == Slope { x: 0.0, y: -8.0 }
+  expect Slope { x: -3.0, y: 4.0 }.steepness() == 5.0
+}
+
+test "a query is about the mesh, and not the samples" {
+  mesh = Terrain([Tile { heights: [0, 0, 0, 0, 8, 0, 0, 0, 0] }]).mesh_within(8.0)
+  expect mesh.height_at(1.0, 1.0) == 0.0 and mesh.slope_at(0.5, 1.0) == Slope { x: 0.0, y: 0.0 }
+}
+
+test "the border is on the mesh, and nothing beyond it is" {
+  mesh = pyramid()
+  expect mesh.height_at(each(-0.0, 2.0), each(0.0, 0.5, 2.0)) == 0.0
+
+  for off in [-1.0e-300, 2.0 + 1.0e-15, 9.0e18, -1.0e300, F64.infinity(), F64.nan()] {
+    expect mesh.height_at(off, 1.0) is none and mesh.slope_at(1.0, off) is none
+  }
+
+  expect Terrain([]).mesh_within(0.0).height_at(0.0, 0.0) is none
+}
+
+test "queries are exact on the farthest tile" {
+  left = 8 * Int(i32.max_value())
+  tile = Tile.sampled(i32.max_value(), i32.min_value(), 9, (x, _) => i32(3 * (x - left)))
+  mesh = Terrain([tile]).mesh_within(0.0)
+  expect mesh.height_at(F64(left) + 7.5, 8.0 * F64(i32.min_value())) == 22.5
+}
+
+fn some_mesh(tiles: List<Tile>, extra: u16) -> Mesh {
+  terrain = Terrain(tiles)
+  terrain.mesh_of_at_most(terrain.mesh_within(F64.infinity()).triangles.size + extra % 1500)
+}
+
+test "the height at every sample is within the reported error" (land: Land, extra: u16) {
+  tiles = land.tiles()
+  mesh = some_mesh(tiles, extra)
+  for (x, y), height in samples_of(tiles) {
+    expect mesh.height_at(F64(x), F64(y)) is some(found)
+      and (found - F64(height)).abs() <= mesh.error
+  }
+}
+
+// Searches all the triangles for those that have a point, which is given in quarters of a cell, and
+// returns the height and the slope of each.
+fn plain_answers(mesh: Mesh, x: Int, y: Int) -> List<(F64, Slope)> {
+  var answers = List<(F64, Slope)>()
+  for triangle in mesh.triangles {
+    vertices = arrays.map(triangle, i => mesh.vertices[i])
+    if plain_height(vertices, x, y) is (height, true) {
+      slope = Slope {
+        x: plain_height(vertices, x + 4, y).0 - height,
+        y: plain_height(vertices, x, y + 4).0 - height,
+      }
+
+      answers.push((height, slope))
+    }
+  }
+
+  answers
+}
+
+// Returns the height of the triangle's plane, and whether the point is in the triangle.
+fn plain_height(vertices: [Vertex; 3], x: Int, y: Int) -> (F64, Bool) {
+  [a, b, c] = arrays.map(vertices, vertex => (4 * vertex.x, 4 * vertex.y))
+  weights = [cross(b, c, (x, y)), cross(c, a, (x, y)), cross(a, b, (x, y))]
+  var total = 0
+  for i, weight in weights { total += weight * vertices[i].height }
+  (F64(total) / F64(cross(a, b, c)), weights.all(weight => weight >= 0))
+}
+
+test "a query agrees with a search of all the triangles" (land: Land, extra: u16) {
+  mesh = some_mesh(land.tiles(), extra)
+  var rng = random.new(extra)
+  for _ in 0..60 {
+    (x, y) = (rng.between(-66, 66), rng.between(-66, 66))
+    answers = plain_answers(mesh, x, y)
+    height = mesh.height_at(F64(x) / 4.0, F64(y) / 4.0)
+    slope = mesh.slope_at(F64(x) / 4.0, F64(y) / 4.0)
+    if answers.is_empty() {
+      expect height is none and slope is none
+    } else {
+      expect answers.all(answer => height == answer.0) and answers.any(answer => slope == answer.1)
+    }
+  }
+}
+
+test "each tile's triangles can be taken by themselves" (land: Land, extra: u16) {
+  tiles = land.tiles()
+  mesh = some_mesh(tiles, extra)
+  expect mesh.tile_count() == tiles.size
+
+  var all = List<[u32; 3]>()
+  for index, tile in tiles {
+    cells = cells_of(tile)
+    for triangle in mesh.triangles_of(index) {
+      all.push(triangle)
+      for corner in triangle {
+        vertex = mesh.vertices[corner]
+        expect 0 <= vertex.x - tile.column * cells <= cells
+          and 0 <= vertex.y - tile.row * cells <= cells
+      }
+    }
+  }
+
+  expect all == mesh.triangles
+}
