@@ -1,36 +1,56 @@
 // Finds how far down the order of splits a number of triangles will go.
 
+import sorted
+
 import ./needs { Patch }
 import ./rank { Rank, cutoff_for, rank_of }
 import ./triangle { Triangle, halves_of }
 
-type Candidate { rank: Rank, tile: Size, triangle: Triangle }
-
-fn goes_first(a: Candidate, b: Candidate) -> Bool { a.rank.is_before(b.rank) }
+// The splits that are still in the running: a rank for each triangle that they cut, and the
+// triangles whose halves haven't been looked at yet.
+type Search { cutoff: Rank, ranks: List<Rank> = [], frontier: List<(Size, Triangle)> = [] }
 
 // Returns the latest cutoff whose mesh fits the budget, or none if even the coarsest mesh doesn't.
+//
+// Each triangle that's cut in two adds one, so the cutoff is the first rank that there's no room
+// for. If the budget runs out between two triangles that share a hypotenuse, then neither comes
+// before that rank, and neither is cut.
+//
+// This goes down a level at a time, and drops the worst ranks whenever it has too many. No split
+// comes before one that it waits for, so the search never looks under those, and its time depends
+// on the budget and not on the number of samples.
 pub fn cutoff_within(patches: [Patch], budget: Int) -> Rank? {
   if budget < 2 * patches.size { return none }
+  room = budget - 2 * patches.size
 
-  var queue = Heap<Candidate>()
+  var search = Search { cutoff: cutoff_for(0.0) }
   for tile, patch in patches {
-    for root in halves_of(patch.square) { offer(edit queue, patch, tile, root) }
+    for root in halves_of(patch.square) { search.offer(patch, tile, root) }
   }
 
-  // Each triangle that's cut in two adds one. If the budget runs out between two that share a
-  // hypotenuse, the second one's rank is the cutoff, so neither is cut.
-  for _ in 2 * patches.size..budget {
-    Candidate { tile, triangle, .. } = queue.pop(goes_first) else break
-    offer(edit queue, patches[tile], tile, triangle.first_half())
-    offer(edit queue, patches[tile], tile, triangle.second_half())
+  while not search.frontier.is_empty() {
+    search.keep_best(room)
+    for (tile, triangle) in replace(edit search.frontier, []) {
+      search.offer(patches[tile], tile, triangle.first_half())
+      search.offer(patches[tile], tile, triangle.second_half())
+    }
   }
 
-  next = queue.peek() else return cutoff_for(0.0)
-  if next.rank.need.is_finite() { next.rank } else { none }
+  if search.cutoff.need.is_finite() { search.cutoff } else { none }
 }
 
-fn offer(edit queue: Heap<Candidate>, patch: Patch, tile: Size, triangle: Triangle) {
+fn Search.offer(edit self, patch: Patch, tile: Size, triangle: Triangle) {
   if not triangle.can_split() { return }
   rank = rank_of(patch, triangle)
-  if rank.need > 0.0 { queue.push(Candidate { rank, tile, triangle }, goes_first) }
+  if rank.is_before(@cutoff) {
+    @ranks.push(rank)
+    @frontier.push((tile, triangle))
+  }
+}
+
+fn Search.keep_best(edit self, room: Int) {
+  if @ranks.size <= room { return }
+  sorted.select_nth(edit @ranks, room, (a, b) => a.is_before(b))
+  @cutoff = @ranks[room]
+  @ranks.truncate(room)
 }
