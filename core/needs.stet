@@ -40,7 +40,7 @@ pub fn measure(take tiles: List<Tile>, layout: Layout) -> List<Patch> {
   patches
 }
 
-// Returns the deviation of the triangles that each sample's split would cut, within this tile.
+// Returns each split's need within this tile, before any are passed up.
 fn own_needs(square: Square, heights: [i32]) -> List<F64> {
   var needs = List.filled(heights.size, 0.0)
   needs.parallel_chunks(square.cells + 1, (start, edit row) => {
@@ -56,6 +56,7 @@ fn own_needs(square: Square, heights: [i32]) -> List<F64> {
 fn own_need(square: Square, heights: [i32], point: Point) -> F64 {
   reach = 1 << (point.x | point.y | square.cells).trailing_zeros()
   if reach == square.cells { return F64.infinity() }
+  if reach == 1 { return finest_need(square, heights, point) }
 
   var worst = 0.0
   for triangle in split_at(point, reach) {
@@ -63,6 +64,25 @@ fn own_need(square: Square, heights: [i32], point: Point) -> F64 {
   }
 
   worst
+}
+
+// Three quarters of all splits have a reach of one. Besides their corners and their middle, their
+// triangles cover only samples on their legs, whose own needs get passed up. So only the middle has
+// to be compared with the ends of the hypotenuse.
+fn finest_need(square: Square, heights: [i32], point: Point) -> F64 {
+  width = square.cells + 1
+  stride = if (point.y & 1) == 0 {
+    1
+  } else if (point.x & 1) == 0 {
+    width
+  } else if ((point.x ^ point.y) & 2) == 0 {
+    width + 1
+  } else {
+    width - 1
+  }
+
+  at = square.index_of(point)
+  F64((2 * Int(heights[at]) - heights[at - stride] - heights[at + stride]).abs()) / 2.0
 }
 
 // A seam ends at a corner of its narrower tile, which may be partway along the wider one's side.
