@@ -14,7 +14,7 @@ pub fn deviation(square: Square, heights: [i32], triangle: Triangle) -> F64 {
   F64(scaled_deviation(square, heights, triangle)) / F64(triangle.scale())
 }
 
-fn scaled_deviation(square: Square, heights: [i32], triangle: Triangle) -> Int {
+simd fn scaled_deviation(square: Square, heights: [i32], triangle: Triangle) -> Int {
   apex = triangle.apex
   first = triangle.first()
   second = triangle.second()
@@ -35,6 +35,10 @@ fn scaled_deviation(square: Square, heights: [i32], triangle: Triangle) -> Int {
 }
 
 fn deviation_in_row(row: [i32], scale: Int, plane: Int, per_column: Int) -> Int {
+  // With these limits nothing below can overflow, so the loop needs no guards.
+  require row.size <= 1 << 16, 0 < scale <= 1 << 16
+  require -(1 << 52) < plane < 1 << 52, -(1 << 34) < per_column < 1 << 34
+
   var worst = 0
   for i, height in row {
     worst = max(worst, (height * scale - plane - i * per_column).abs())
