@@ -1,0 +1,74 @@
+// Checks the rules on 4 million samples, as one tile and as tiles of three widths.
+
+import terrain_mesh { Mesh, Terrain, Tile }
+
+const side = 2048
+
+// Rolling ground with a cliff, a flat plain and a few lone spikes.
+fn ground(x: Int, y: Int) -> i32 {
+  if (x * 7919 + y * 104_729) % 1_000_003 == 0 { return 5000 }
+  if x + y > 3200 { return 0 }
+  cliff = if 3 * x > 2 * y + 2000 { 400.0 } else { 0.0 }
+  hills =
+    900.0 * (F64(x) / 170.0).sin() * (F64(y) / 230.0).cos() + 30.0 * (F64(x + 2 * y) / 19.0).sin()
+  i32((cliff + hills).to_int() else panic("the ground is low"))
+}
+
+// Each quarter of the terrain has tiles of one width.
+fn mixed_tiles() -> List<Tile> {
+  var tiles = List<Tile>()
+  for quarter, across in [1, 8, 64, 1] {
+    for i in 0..across * across {
+      column = quarter % 2 * across + i % across
+      row = quarter / 2 * across + i / across
+      tiles.push(Tile.sampled(i32(column), i32(row), u16(side / 2 / across + 1), ground))
+    }
+  }
+
+  tiles
+}
+
+fn check(holds: Bool, rule: Str) {
+  if not holds { panic("broken: {rule}") }
+}
+
+fn check_mesh(mesh: Mesh, heights: [i32]) {
+  // There's no crack if each edge is either on the outside or matched by one going the other way.
+  var unmatched = Set<(u32, u32)>(), double_area = 0
+  for triangle in mesh.triangles {
+    [i, j, k] = triangle
+    for (start, end) in [(i, j), (j, k), (k, i)] {
+      if not unmatched.swap_remove((end, start)) { unmatched.add((start, end)) }
+    }
+
+    (a, b, c) = (mesh.vertices[i], mesh.vertices[j], mesh.vertices[k])
+    double_area += (b.x - a.x) * (c.y - a.y) - (b.y - a.y) * (c.x - a.x)
+  }
+
+  check(double_area == 2 * side * side, "the triangles cover the tiles")
+  for (start, end) in unmatched {
+    (a, b) = (mesh.vertices[start], mesh.vertices[end])
+    check((a.x == b.x and a.x % side == 0) or (a.y == b.y and a.y % side == 0), "no cracks")
+  }
+
+  for i, height in heights {
+    found =
+      mesh.height_at(F64(i % (side + 1)), F64(i / (side + 1))) else panic("a sample is missed")
+    check((found - F64(height)).abs() <= mesh.error, "every sample is within the error")
+  }
+}
+
+fn main() {
+  whole = Tile.sampled(0, 0, side + 1, ground)
+  terrain = Terrain(mixed_tiles())
+
+  mesh = terrain.mesh_within(2.5)
+  check(mesh.error <= 2.5, "the error is within the tolerance")
+  check_mesh(mesh, whole.heights)
+
+  budgeted = terrain.mesh_of_at_most(300_000)
+  check(299_999 <= budgeted.triangles.size <= 300_000, "the budget is used")
+  check_mesh(budgeted, whole.heights)
+
+  check_mesh(Terrain([whole]).mesh_within(25.0), whole.heights)
+}
