@@ -4,6 +4,7 @@
 pub module
 
 import ./core/budget { cutoff_within }
+import ./core/counting
 import ./core/layout { Layout, max_samples }
 import ./core/mesh
 import ./core/needs { Patch, measure }
@@ -45,8 +46,27 @@ pub fn Terrain.new(take all_tiles: List<Tile>) -> Terrain fails TileError {
 
 // Extracts a mesh whose error is at most the tolerance, which is in the same unit as the heights.
 pub fn Terrain.mesh_within(self, tolerance: F64) -> Mesh fails BadTolerance {
+  claim succeeds == (tolerance >= 0.0)
+  claim if succeeds { result.error <= tolerance }
+  claim if succeeds {
+    result.triangles.size == counting.triangle_count(@patches, cutoff_for(tolerance).need)
+  }
+
   if tolerance.is_nan() or tolerance < 0.0 { fail BadTolerance { tolerance } }
   mesh.extract(@patches, @layout, cutoff_for(tolerance))
+}
+
+pub proof fn loosening_never_adds_a_triangle(terrain: Terrain, tight: F64, loose: F64) {
+  require 0.0 <= tight <= loose
+  claim if terrain.mesh_within(tight) returns fine and terrain.mesh_within(loose) returns coarse {
+    coarse.triangles.size <= fine.triangles.size
+  }
+
+  counting.looser_gives_fewer_triangles(
+    terrain.patches,
+    cutoff_for(tight).need,
+    cutoff_for(loose).need,
+  )
 }
 
 // Extracts a mesh of at most `budget` triangles, whose reported error is as low as that allows. It

@@ -1,6 +1,7 @@
 // Extracts a mesh from measured tiles, and answers queries on it.
 
 import arrays
+import ./counting { pieces, triangle_count }
 import ./layout { Layout, Point }
 import ./needs { Patch }
 import ./rank { Rank, rank_of }
@@ -99,6 +100,12 @@ const most_splits = 30
 
 // Makes every split that comes before the cutoff.
 pub fn extract(patches: [Patch], layout: Layout, cutoff: Rank) -> Mesh {
+  claim if cutoff.is_by_need_alone() {
+    result.triangles.size == triangle_count(patches, cutoff.need)
+  }
+
+  claim if cutoff.need >= 0.0 { result.error <= cutoff.need }
+
   var builder = Builder { mesh: Mesh { layout }, cutoff }
   for patch in patches {
     for root in halves_of(patch.square) {
@@ -114,6 +121,18 @@ pub fn extract(patches: [Patch], layout: Layout, cutoff: Rank) -> Mesh {
 }
 
 fn Builder.add(edit self, patch: Patch, triangle: Triangle, corners: [u32; 3], depth: Size) {
+  decreases triangle.splits_left()
+  claim terminates
+  claim identical(@cutoff, old @cutoff)
+  claim if @cutoff.is_by_need_alone() {
+    @mesh.triangles.size
+      == old @mesh.triangles.size + pieces(
+        patch, triangle.apex.x, triangle.apex.y, triangle.heading, triangle.size, @cutoff.need,
+      )
+  }
+
+  claim if old @mesh.error <= @cutoff.need { @mesh.error <= @cutoff.need }
+
   if not triangle.can_split() {
     @mesh.triangles.push(corners)
     return
@@ -122,7 +141,7 @@ fn Builder.add(edit self, patch: Patch, triangle: Triangle, corners: [u32; 3], d
   rank = rank_of(patch, triangle)
   if not rank.is_before(@cutoff) {
     @mesh.triangles.push(corners)
-    @mesh.error = max(@mesh.error, rank.need)
+    if rank.need > @mesh.error { @mesh.error = rank.need }
     return
   }
 
@@ -143,6 +162,8 @@ fn Builder.add(edit self, patch: Patch, triangle: Triangle, corners: [u32; 3], d
 
   fork = @mesh.forks.size
   @mesh.forks.push(0)
+
+  // allow(deep-input): it goes at most most_splits deep
   @add(patch, earlier, earlier_corners, depth + 1)
   @mesh.forks[fork] = u32(@mesh.triangles.size)
   @add(patch, later, later_corners, depth + 1)

@@ -16,6 +16,9 @@ pub fn Rank.is_before(self, other: Rank) -> Bool {
   @middle.x < other.middle.x
 }
 
+// No triangle is this large, so such a cutoff comes before every split that has the same need.
+pub spec fn Rank.is_by_need_alone(self) -> Bool { @double_area == Int.max_value() }
+
 pub fn rank_of(patch: Patch, triangle: Triangle) -> Rank {
   require triangle.can_split()
 

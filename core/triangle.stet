@@ -40,6 +40,11 @@ pub fn Triangle.double_area(self) -> Int {
 // Only half of a single cell has no sample in the middle of its hypotenuse.
 pub fn Triangle.can_split(self) -> Bool { @heading.is_diagonal() or @size % 2 == 0 }
 
+// Gets smaller with each split.
+pub spec fn Triangle.splits_left(self) -> Int {
+  2 * @size + if @heading.is_diagonal() { 1 } else { 0 }
+}
+
 // The number of steps from the apex to the middle of the hypotenuse.
 fn Triangle.reach(self) -> Cells {
   require @can_split()
