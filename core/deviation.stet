@@ -14,7 +14,31 @@ pub fn deviation(square: Square, heights: [i32], triangle: Triangle) -> F64 {
   F64(scaled_deviation(square, heights, triangle)) / F64(triangle.scale())
 }
 
+spec fn height_at(square: Square, heights: [i32], x: Int, y: Int) -> Int {
+  at = (y - square.y) * (square.cells + 1) + (x - square.x)
+  if 0 <= at < heights.size { heights[at] } else { 0 }
+}
+
+// The vertical distance from a sample to the triangle's plane, times the triangle's scale.
+spec fn scaled_gap(square: Square, heights: [i32], triangle: Triangle, x: Int, y: Int) -> Int {
+  Triangle { apex, heading, size } = triangle
+  at_apex = height_at(square, heights, apex.x, apex.y)
+  at_first = height_at(square, heights, apex.x + size * heading.x, apex.y + size * heading.y)
+  at_second = height_at(square, heights, apex.x - size * heading.y, apex.y + size * heading.x)
+  plane = triangle.scale() * at_apex
+    + triangle.first_weight(x, y) * (at_first - at_apex)
+    + triangle.second_weight(x, y) * (at_second - at_apex)
+  gap = height_at(square, heights, x, y) * triangle.scale() - plane
+  max(gap, -gap)
+}
+
 simd fn scaled_deviation(square: Square, heights: [i32], triangle: Triangle) -> Int {
+  claim every point: Point {
+    if triangle.covers(point.x, point.y) {
+      scaled_gap(square, heights, triangle, point.x, point.y) <= result
+    }
+  }
+
   apex = triangle.apex
   first = triangle.first()
   second = triangle.second()
@@ -24,6 +48,12 @@ simd fn scaled_deviation(square: Square, heights: [i32], triangle: Triangle) -> 
 
   var worst = 0
   for y in min(apex.y, min(first.y, second.y))..max(apex.y, max(first.y, second.y)) + 1 {
+    invariant every point: Point {
+      if point.y < y and triangle.covers(point.x, point.y) {
+        scaled_gap(square, heights, triangle, point.x, point.y) <= worst
+      }
+    }
+
     span = span_in_row(triangle, y)
     start = square.index_of(Point { x: span.low, y })
     plane = base * scale + (span.low - apex.x) * per_column + (y - apex.y) * per_row
@@ -38,6 +68,7 @@ fn deviation_in_row(row: [i32], scale: Int, plane: Int, per_column: Int) -> Int 
   // With these limits nothing below can overflow, so the loop needs no guards.
   require row.size <= 1 << 16, 0 < scale <= 1 << 16
   require -(1 << 52) < plane < 1 << 52, -(1 << 34) < per_column < 1 << 34
+  claim every i, height in row { -result <= height * scale - plane - i * per_column <= result }
 
   var worst = 0
   for i, height in row {
@@ -49,6 +80,10 @@ fn deviation_in_row(row: [i32], scale: Int, plane: Int, per_column: Int) -> Int 
 
 // Returns the part of a row that the triangle covers. The row has to cross the triangle.
 fn span_in_row(triangle: Triangle, y: Int) -> Span {
+  claim every x: Int {
+    if triangle.covers(x, y) { result.low <= x <= result.high }
+  }
+
   apex = triangle.apex
   first = triangle.first()
   second = triangle.second()

@@ -32,6 +32,41 @@ pub fn Triangle.first(self) -> Point { step(@apex, @heading, @size) }
 
 pub fn Triangle.second(self) -> Point { step(@apex, @heading.turned(2), @size) }
 
+// A point is the average of the triangle's corners, each with a weight. These are the weights of
+// the first and second corners, out of scale(), and the apex has the rest.
+pub spec fn Triangle.first_weight(self, x: Int, y: Int) -> Int {
+  (x - @apex.x) * @heading.x + (y - @apex.y) * @heading.y
+}
+
+pub spec fn Triangle.second_weight(self, x: Int, y: Int) -> Int {
+  (y - @apex.y) * @heading.x - (x - @apex.x) * @heading.y
+}
+
+// Says whether a sample is in the triangle or on its edges.
+pub spec fn Triangle.covers(self, x: Int, y: Int) -> Bool {
+  (first, second) = (@first_weight(x, y), @second_weight(x, y))
+  first >= 0 and second >= 0 and first + second <= @scale()
+}
+
+pub proof fn weights_lead_to_the_point(triangle: Triangle, x: Int, y: Int) {
+  spec (apex, first, second) =
+    (triangle.apex, triangle.first_weight(x, y), triangle.second_weight(x, y))
+  spec rest = triangle.scale() - first - second
+
+  claim x * triangle.scale()
+    == rest * apex.x + first * triangle.first().x + second * triangle.second().x
+  claim y * triangle.scale()
+    == rest * apex.y + first * triangle.first().y + second * triangle.second().y
+}
+
+pub proof fn a_split_loses_no_sample(triangle: Triangle, x: Int, y: Int) {
+  require triangle.can_split()
+  claim triangle.covers(x, y)
+    == (triangle.first_half().covers(x, y) or triangle.second_half().covers(x, y))
+  claim 2 * triangle.first_half().double_area() == triangle.double_area()
+  claim 2 * triangle.second_half().double_area() == triangle.double_area()
+}
+
 // Twice the area, which is a whole number.
 pub fn Triangle.double_area(self) -> Int {
   @size * @size * if @heading.is_diagonal() { 2 } else { 1 }
@@ -121,6 +156,10 @@ pub fn Triangle.scale(self) -> Int {
 // Returns the two triangles that make up a square. Diagonals alternate like the squares of a
 // chessboard, which is also the pattern that splitting a larger square leaves.
 pub fn halves_of(square: Square) -> [Triangle; 2] {
+  claim every point: Point {
+    square.has(point) == (result[0].covers(point.x, point.y) or result[1].covers(point.x, point.y))
+  }
+
   Square { x, y, cells } = square
   if ((x ^ y) & cells) == 0 {
     [
