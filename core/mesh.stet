@@ -1,6 +1,5 @@
 // Extracts a mesh from measured tiles, and answers queries on it.
 
-import arrays
 import ./counting { pieces, triangle_count }
 import ./layout { Layout, Point }
 import ./needs { Patch }
@@ -58,7 +57,8 @@ pub fn Mesh.slope_at(self, x: F64, y: F64) -> Slope? { (try @plane_at(x, y)).1 }
 
 fn Mesh.plane_at(self, x: F64, y: F64) -> (Vertex, Slope)? {
   (index, triangle) = try @locate(x, y)
-  [apex, first, second] = arrays.map(@triangles[index], corner => @vertices[corner])
+  [i, j, k] = @triangles[index]
+  (apex, first, second) = (@vertices[i], @vertices[j], @vertices[k])
   tilt = triangle.tilt(apex.height, first.height, second.height)
   scale = F64(tilt.scale)
   (apex, Slope { x: F64(tilt.per_column) / scale, y: F64(tilt.per_row) / scale })

@@ -1,4 +1,3 @@
-import arrays
 import random
 
 import ../terrain_mesh { Mesh, Slope, Terrain, Tile, Vertex }
@@ -59,7 +58,7 @@ test "the height at every sample is within the reported error" (land: Land, extr
 fn plain_answers(mesh: Mesh, x: Int, y: Int) -> List<(F64, Slope)> {
   var answers = List<(F64, Slope)>()
   for triangle in mesh.triangles {
-    vertices = arrays.map(triangle, i => mesh.vertices[i])
+    vertices = triangle.map(i => mesh.vertices[i])
     if plain_height(vertices, x, y) is (height, true) {
       slope = Slope {
         x: plain_height(vertices, x + 4, y).0 - height,
@@ -74,8 +73,9 @@ fn plain_answers(mesh: Mesh, x: Int, y: Int) -> List<(F64, Slope)> {
 }
 
 // Returns the height of the triangle's plane, and whether the point is in the triangle.
-fn plain_height(vertices: [Vertex; 3], x: Int, y: Int) -> (F64, Bool) {
-  [a, b, c] = arrays.map(vertices, vertex => (4 * vertex.x, 4 * vertex.y))
+fn plain_height(vertices: [Vertex], x: Int, y: Int) -> (F64, Bool) {
+  spots = vertices.map(vertex => (4 * vertex.x, 4 * vertex.y))
+  (a, b, c) = (spots[0], spots[1], spots[2])
   weights = [cross(b, c, (x, y)), cross(c, a, (x, y)), cross(a, b, (x, y))]
   var total = 0
   for i, weight in weights { total += weight * vertices[i].height }
