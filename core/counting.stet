@@ -48,6 +48,8 @@ pub proof fn looser_gives_fewer_triangles(patches: [Patch], tight: F64, loose: F
     spec (x, y, cells) = (patch.square.x, patch.square.y, patch.square.cells)
     looser_gives_fewer_pieces(patch, x + cells, y, :north, cells, tight, loose)
     looser_gives_fewer_pieces(patch, x, y + cells, :south, cells, tight, loose)
+
+    // The same, if the tile has the other diagonal.
     looser_gives_fewer_pieces(patch, x, y, :east, cells, tight, loose)
     looser_gives_fewer_pieces(patch, x + cells, y + cells, :west, cells, tight, loose)
   }
