@@ -1,13 +1,13 @@
 // Checks a mesh against the samples, with no idea of how it was made.
 
-import arrays
 import ../terrain_mesh { Mesh, Tile }
 import ./plain { Corners, Spot, cells_of, cross, error_of, samples_of }
 
 pub fn corners_of(mesh: Mesh) -> List<Corners> {
-  mesh.triangles.map(
-    triangle => arrays.map(triangle, i => (mesh.vertices[i].x, mesh.vertices[i].y))
-  )
+  mesh.triangles.map(triangle => {
+    spots = triangle.map(i => (mesh.vertices[i].x, mesh.vertices[i].y))
+    [spots[0], spots[1], spots[2]]
+  })
 }
 
 pub fn check_rules(tiles: [Tile], mesh: Mesh) {
@@ -44,8 +44,8 @@ fn check_no_vertex_between(start: Spot, end: Spot, vertices: Set<Spot>) {
 
 // The diagonals cut each cell into four parts, and a triangle covers all of a part or none of it.
 // This returns a point inside each part, in quarters of a cell.
-fn probes_in(x: Int, y: Int) -> [Spot; 4] {
-  arrays.map([(2, 1), (3, 2), (2, 3), (1, 2)], ((i, j)) => (4 * x + i, 4 * y + j))
+fn probes_in(x: Int, y: Int) -> List<Spot> {
+  [(2, 1), (3, 2), (2, 3), (1, 2)].map(((i, j)) => (4 * x + i, 4 * y + j))
 }
 
 fn check_cover(tiles: [Tile], triangles: [Corners]) {
@@ -58,7 +58,8 @@ fn check_cover(tiles: [Tile], triangles: [Corners]) {
   }
 
   for corners in triangles {
-    [a, b, c] = arrays.map(corners, ((x, y)) => (4 * x, 4 * y))
+    spots = corners.map(((x, y)) => (4 * x, 4 * y))
+    (a, b, c) = (spots[0], spots[1], spots[2])
     for y in min(a.1, min(b.1, c.1)) / 4..max(a.1, max(b.1, c.1)) / 4 {
       for x in min(a.0, min(b.0, c.0)) / 4..max(a.0, max(b.0, c.0)) / 4 {
         for probe in probes_in(x, y) {
