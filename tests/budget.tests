@@ -1,5 +1,6 @@
 import ../terrain_mesh { BudgetTooSmall, Terrain, Tile }
 import ./lands { Land }
+import ./plain { Spot, plain_vertices_for_budget }
 import ./rules { check_rules, corners_of }
 
 test "a budget has to cover the coarsest mesh" (land: Land) {
@@ -30,6 +31,34 @@ test "every budget is used, even where all the needs are the same" {
     expect budget - 1 <= mesh.triangles.size <= budget
     check_rules(tiles, mesh)
   }
+}
+
+// Lists the vertices that a budget adds to those of a smaller one.
+fn bought(terrain: Terrain, had: Int, budget: Int) -> List<Spot> {
+  before = terrain.mesh_of_at_most(had).vertices
+  added = terrain.mesh_of_at_most(budget).vertices.filter(vertex => not before.has(vertex))
+  added.map(vertex => (vertex.x, vertex.y))
+}
+
+test "of equal needs, the larger triangle is split first, then the lowest y, then the lowest x" {
+  // Each tile has the same bump in its center, which takes two more triangles.
+  bump: List<i32> = [0, 0, 0, 0, 8, 0, 0, 0, 0]
+  places: List<(i32, i32)> = [(2, 0), (-2, 2), (0, 0), (4, -2)]
+  var tiles = places.map(((column, row)) => Tile { column, row, heights: bump })
+  tiles.push(Tile.sampled(5, 5, 5, (x, y) => i32(8 - 4 * max((x - 22).abs(), (y - 22).abs()))))
+
+  terrain = Terrain(tiles)
+  expect [12, 14, 16, 18, 20].flat_map(budget => bought(terrain, budget - 2, budget))
+    == [(22, 22), (9, -3), (1, 1), (5, 1), (-3, 5)]
+}
+
+test "a budget's vertices are the plain version's" (land: Land, extra: u16) {
+  tiles = land.tiles()
+  terrain = Terrain(tiles)
+  fewest = terrain.mesh_within(F64.infinity()).triangles.size
+  budget = fewest + extra % (terrain.mesh_within(0.0).triangles.size - fewest + 3)
+  expect Set.of(terrain.mesh_of_at_most(budget).vertices.map(vertex => (vertex.x, vertex.y)))
+    == plain_vertices_for_budget(tiles, budget)
 }
 
 test "a budget's mesh keeps the rules, and no tolerance does better" (land: Land, extra: u16) {

@@ -105,3 +105,31 @@ pub fn plain_mesh(tiles: [Tile], needs: Map<Spot, F64>, tolerance: F64) -> List<
 
   kept
 }
+
+// Makes the splits in the order that NOTES.md gives, and stops at the first that doesn't fit. It
+// returns the places that are then vertices.
+pub fn plain_vertices_for_budget(tiles: [Tile], budget: Int) -> Set<Spot> {
+  needs = plain_needs(tiles)
+  var waiting = tiles.flat_map(first_triangles), count = waiting.size
+  var vertices = Set.of(waiting.flat_map(corners => copy corners[..]))
+  var areas = Map<Spot, Int>(), costs = Map<Spot, Int>()
+  while waiting.pop() is some(corners) {
+    middle = middle_of(corners) else continue
+    areas[middle] = cross(corners[0], corners[1], corners[2])
+    costs.increment(middle)
+    waiting.extend(halves_of(corners, middle))
+  }
+
+  var splits = areas.map((spot, area) => {
+    (needs.get(spot) else panic("every middle has a need"), area, spot)
+  })
+
+  splits.sort_by(((need, area, (x, y))) => (-need, -area, y, x))
+  for (need, _, spot) in splits {
+    count += costs.get(spot) else panic("every middle has a cost")
+    if need == 0.0 or count > budget { break }
+    vertices.add(spot)
+  }
+
+  vertices
+}
