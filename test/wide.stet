@@ -1,0 +1,61 @@
+// Checks wide tiles, where the numbers are largest and the splits go deepest. The widest that's
+// allowed, 32769, takes 13 GB, so it's only tried if you give that width as the argument.
+
+import terrain_mesh { Mesh, Terrain, Tile }
+
+const low = i32.min_value()
+const high = i32.max_value()
+
+fn check(holds: Bool, rule: Str) {
+  if not holds { panic("broken: {rule}") }
+}
+
+fn check_flat(width: u16, height: i32) {
+  mesh = Terrain([Tile.sampled(0, 0, width, (_, _) => height)]).mesh_within(0.0)
+  check(mesh.triangles.size == 2 and mesh.error == 0.0, "a flat tile gives two triangles")
+  check(mesh.height_at(1.0, 2.0) == F64(height), "a flat tile keeps its height")
+}
+
+fn has_half_a_cell(mesh: Mesh) -> Bool {
+  mesh.triangles.any(triangle => {
+    (apex, first) = (mesh.vertices[triangle[0]], mesh.vertices[triangle[1]])
+    (first.x - apex.x).abs() + (first.y - apex.y).abs() == 1
+  })
+}
+
+// The tile is as far out as a tile can be, and as high, but for one sample that's as low as can be.
+// That sample is the middle of one of the last splits.
+fn check_pit(width: u16) {
+  cells = Int(width) - 1
+  (pit_x, pit_y) = (cells * high + cells / 2 + 1, cells * low + 6)
+  tile =
+    Tile.sampled(high, low, width, (x, y) => if x == pit_x and y == pit_y { low } else { high })
+  terrain = Terrain([tile])
+
+  coarse = terrain.mesh_within(F64.infinity())
+  check(coarse.triangles.size == 2, "the coarsest mesh has two triangles")
+  check(coarse.error == F64(Int(high) - low), "the error is the depth of the pit")
+
+  for mesh in [terrain.mesh_within(0.0), terrain.mesh_of_at_most(100_000)] {
+    check(mesh.error == 0.0 and has_half_a_cell(mesh), "the pit is split all the way down")
+    for y in pit_y - 6..=pit_y + 6 {
+      for x in pit_x - 6..=pit_x + 6 {
+        height = if x == pit_x and y == pit_y { low } else { high }
+        check(mesh.height_at(F64(x), F64(y)) == F64(height), "an exact mesh has every height")
+      }
+    }
+
+    check(
+      mesh.slope_at(F64(pit_x) + 0.25, F64(pit_y) + 0.125) is some(slope)
+        and slope.x == F64(Int(high) - low),
+      "the pit's wall is as steep as a slope can be",
+    )
+  }
+}
+
+fn main() {
+  for height in [low, 2_000_000_000, high] { check_flat(1025, height) }
+
+  width = u16.of((Env.args().first() else "8193").to_int() else -1) else panic("expected a width")
+  check_pit(width)
+}
