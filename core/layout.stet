@@ -1,5 +1,7 @@
 // Where the tiles lie on the ground, and where they touch.
 
+import ./grid { is_multiple, is_step }
+
 // Triangles refer to their vertices by 32-bit indexes, and there are up to two for each sample.
 pub const max_samples = 1 << 31
 
@@ -19,6 +21,85 @@ pub data Seam { first: Size, second: Size, start: Point, end: Point }
 pub data Overlap { first: Size, second: Size }
 
 pub type Layout { pub readonly squares: List<Square>, tiles: Map<Square, Size>, sizes: List<Cells> }
+  claim every square in @squares {
+    square.is_tile() and @tiles.has(square) and @sizes.has(square.cells)
+  }
+  claim every square, tile in @tiles { tile < @squares.size and @squares[tile] == square }
+  claim every cells in @sizes { is_step(cells) }
+  claim every j in 0..@sizes.size {
+    every i in 0..j { @sizes[i] >= @sizes[j] }
+  }
+
+pub spec fn Square.is_aligned(self) -> Bool {
+  is_step(@cells) and is_multiple(@x, @cells) and is_multiple(@y, @cells)
+}
+
+// A tile's column and row have 32 bits, so it can only be this far out.
+pub spec fn Square.is_tile(self) -> Bool {
+  @is_aligned() and -(1 << 46) <= @x <= 1 << 46 and -(1 << 46) <= @y <= 1 << 46
+}
+
+pub spec fn Square.holds(self, x: Int, y: Int) -> Bool {
+  @x <= x <= @x + @cells and @y <= y <= @y + @cells
+}
+
+pub spec fn Square.contains(self, other: Square) -> Bool {
+  @holds(other.x, other.y) and @holds(other.x + other.cells, other.y + other.cells)
+}
+
+// Squares that only touch don't overlap.
+pub spec fn Square.overlaps(self, other: Square) -> Bool {
+  @x < other.x + other.cells
+    and other.x < @x + @cells
+    and @y < other.y + other.cells
+    and other.y < @y + @cells
+}
+
+pub spec fn Square.touches(self, other: Square) -> Bool {
+  @x <= other.x + other.cells
+    and other.x <= @x + @cells
+    and @y <= other.y + other.cells
+    and other.y <= @y + @cells
+}
+
+pub spec fn Seam.is_in(self, squares: [Square]) -> Bool {
+  @first < @second < squares.size and @joins(squares[@first], squares[@second])
+}
+
+// Says that the seam has just the samples that are in both squares.
+pub spec fn Seam.joins(self, a: Square, b: Square) -> Bool {
+  a.touches(b)
+    and not a.overlaps(b)
+    and @start.x == max(a.x, b.x)
+    and @end.x == min(a.x + a.cells, b.x + b.cells)
+    and @start.y == max(a.y, b.y)
+    and @end.y == min(a.y + a.cells, b.y + b.cells)
+}
+
+pub spec fn has_seam(seams: [Seam], first: Int, second: Int) -> Bool {
+  any seam in seams { seam.first == first and seam.second == second }
+}
+
+// Says that these are the seams of all the squares that touch, and of no others.
+pub spec fn are_seams_of(seams: [Seam], squares: [Square]) -> Bool {
+  (every seam in seams { seam.is_in(squares) }) and every j in 0..squares.size {
+    every i in 0..j { not squares[i].touches(squares[j]) or has_seam(seams, i, j) }
+  }
+}
+
+pub spec fn are_apart(squares: [Square]) -> Bool {
+  every i, a in squares {
+    every j, b in squares { i == j or not a.overlaps(b) }
+  }
+}
+
+proof fn squares_nest(small: Square, large: Square) {
+  require small.is_aligned(), large.is_aligned(), small.cells <= large.cells
+  claim if small.overlaps(large) { large.contains(small) }
+
+  grid.stretches_nest(small.x, small.cells, large.x, large.cells)
+  grid.stretches_nest(small.y, small.cells, large.y, large.cells)
+}
 
 pub fn Square.has(self, point: Point) -> Bool {
   @x <= point.x <= @x + @cells and @y <= point.y <= @y + @cells
@@ -31,6 +112,20 @@ pub fn Square.is_on_border(self, point: Point) -> Bool {
 // Returns where a point of the square is in a list that holds its samples row by row.
 pub fn Square.index_of(self, point: Point) -> Int { (point.y - @y) * (@cells + 1) + (point.x - @x) }
 
+pub spec fn Square.sample_count(self) -> Int { (@cells + 1) * (@cells + 1) }
+
+// The same as index_of, for proofs.
+pub spec fn Square.place_of(self, x: Int, y: Int) -> Int {
+  claim if @holds(x, y) { 0 <= result < @sample_count() }
+
+  (y - @y) * (@cells + 1) + (x - @x)
+}
+
+pub spec fn Square.height_in(self, heights: [i32], x: Int, y: Int) -> Int {
+  at = @place_of(x, y)
+  if 0 <= at < heights.size { heights[at] } else { 0 }
+}
+
 // Returns the number of samples in the seam, less one.
 pub fn Seam.length(self) -> Int { (@end.x - @start.x) + (@end.y - @start.y) }
 
@@ -42,9 +137,21 @@ pub fn Seam.point(self, offset: Int) -> Point {
   }
 }
 
+pub spec fn Seam.offset_of(self, point: Point) -> Int {
+  (point.x - @start.x) + (point.y - @start.y)
+}
+
 pub fn Layout.new(take squares: List<Square>) -> Layout fails Overlap {
+  proved require every square in squares { square.is_tile() }
+  claim succeeds == are_apart(squares)
+  claim if succeeds { result.squares == squares }
+
   var tiles = Map<Square, Size>(), sizes = List<Cells>()
   for tile, square in squares {
+    invariant every i in 0..tile { tiles.has(squares[i]) and sizes.has(squares[i].cells) }
+    invariant every found, at in tiles { at < squares.size and squares[at] == found }
+    invariant every cells in sizes { is_step(cells) }
+
     tiles[square] = tile
     sizes.push_unique(square.cells)
   }
@@ -52,20 +159,49 @@ pub fn Layout.new(take squares: List<Square>) -> Layout fails Overlap {
   sizes.sort_by(cells => -cells)
   layout = Layout { squares, tiles, sizes }
   for tile, square in layout.squares {
+    invariant every i in 0..tile { layout.is_widest_over(i, layout.squares[i]) }
+
     if layout.tile_over(square) is some(other) and other != tile {
       fail Overlap { first: min(tile, other), second: max(tile, other) }
     }
   }
 
+  prove every i, a in layout.squares {
+    every j, b in layout.squares { i == j or a.cells > b.cells or not a.overlaps(b) }
+  } by {
+    if a.cells <= b.cells { squares_nest(a, b) }
+  }
+
   layout
+}
+
+spec fn Layout.is_widest_over(self, tile: Int, square: Square) -> Bool {
+  0 <= tile < @squares.size
+    and @squares[tile].contains(square)
+    and (@tiles.get(@squares[tile]) is some(listed) and listed == tile)
+    and every other in @squares {
+      not other.contains(square) or other.cells <= @squares[tile].cells
+    }
 }
 
 // Returns the widest tile that covers the whole square.
 pub fn Layout.tile_over(self, square: Square) -> Size? {
-  for cells in @sizes {
+  proved require square.is_aligned() and square.x >= -(3 << 61) and square.y >= -(3 << 61)
+  claim if result is some(tile) { @is_widest_over(tile, square) }
+  claim if result is none {
+    every other in @squares { not other.contains(square) }
+  }
+
+  for at, cells in @sizes {
+    invariant every other in @squares {
+      not other.contains(square) or not @sizes[..at].has(other.cells)
+    }
+
     if cells < square.cells { break }
-    around = Square { x: square.x.round_down(cells), y: square.y.round_down(cells), cells }
-    if @tiles.get(around) is some(tile) { return tile }
+    over = Square { x: square.x.round_down(cells), y: square.y.round_down(cells), cells }
+    prove over.is_aligned()
+    proof squares_nest(square, over)
+    if @tiles.get(over) is some(tile) { return tile }
   }
 
   none
@@ -73,6 +209,8 @@ pub fn Layout.tile_over(self, square: Square) -> Size? {
 
 // Returns a tile that has the point inside it or on its border.
 pub fn Layout.tile_at(self, x: F64, y: F64) -> Size? {
+  claim if result is some(tile) { tile < @squares.size }
+
   // No tile is anywhere near this far out, and the limit leaves room for the sums below.
   far = 1 << 62
   (left, right) = (try x.floor().to_int(-far, far), try x.ceil().to_int(-far, far))
@@ -90,9 +228,28 @@ pub fn Layout.tile_at(self, x: F64, y: F64) -> Size? {
 
 // Returns a seam for each pair of tiles that touch, even if only at a corner.
 pub fn Layout.seams(self) -> List<Seam> {
+  proved require are_apart(@squares)
+  claim are_seams_of(result, @squares)
+
   var seams = List<Seam>()
   for tile, square in @squares {
-    for other in @neighbors_at_least_as_wide(square) {
+    invariant every seam in seams { seam.is_in(@squares) }
+    invariant every i in 0..tile {
+      every j in 0..@squares.size { not @finds(i, j) or has_seam(seams, min(i, j), max(i, j)) }
+    }
+
+    neighbors = @neighbors_at_least_as_wide(tile)
+    for at, other in neighbors {
+      invariant every seam in seams { seam.is_in(@squares) }
+      invariant every i in 0..tile {
+        every j in 0..@squares.size { not @finds(i, j) or has_seam(seams, min(i, j), max(i, j)) }
+      }
+
+      invariant every k in 0..at {
+        not @finds(tile, neighbors[k])
+          or has_seam(seams, min(tile, neighbors[k]), max(tile, neighbors[k]))
+      }
+
       // Tiles of the same width find each other, and one seam is enough.
       if @squares[other].cells > square.cells or other > tile {
         seams.push(@seam_between(min(tile, other), max(tile, other)))
@@ -100,26 +257,97 @@ pub fn Layout.seams(self) -> List<Seam> {
     }
   }
 
+  prove every j in 0..@squares.size {
+    every i in 0..j {
+      not @squares[i].touches(@squares[j]) or @finds(i, j) or @finds(j, i)
+    }
+  }
+
   seams
 }
 
-fn Layout.neighbors_at_least_as_wide(self, square: Square) -> List<Size> {
+// Of two tiles that touch, this says that it's the first one's job to add their seam.
+spec fn Layout.finds(self, tile: Int, other: Int) -> Bool {
+  0 <= tile < @squares.size
+    and 0 <= other < @squares.size
+    and @squares[tile].touches(@squares[other])
+    and (@squares[other].cells > @squares[tile].cells
+      or (@squares[other].cells == @squares[tile].cells and other > tile))
+}
+
+spec fn Layout.is_neighbor(self, tile: Int, other: Int) -> Bool {
+  0 <= tile < @squares.size
+    and 0 <= other < @squares.size
+    and tile != other
+    and @squares[tile].touches(@squares[other])
+    and @squares[other].cells >= @squares[tile].cells
+}
+
+// Says that `other` has all of the square that's as wide as this one, and so many squares away.
+spec fn Square.has_beside(self, other: Square, across: Int, down: Int) -> Bool {
+  (x, y) = (@x + across * @cells, @y + down * @cells)
+  other.holds(x, y) and other.holds(x + @cells, y + @cells)
+}
+
+fn Layout.neighbors_at_least_as_wide(self, tile: Size) -> List<Size> {
+  proved require tile < @squares.size and are_apart(@squares)
+  claim every other in result { @is_neighbor(tile, other) }
+  claim every other in 0..@squares.size { not @is_neighbor(tile, other) or result.has(other) }
+
+  square = @squares[tile]
   var neighbors = List<Size>()
-  for down in -1..=1 {
-    for across in -1..=1 {
-      if across == 0 and down == 0 { continue }
-      x = square.x + across * square.cells
-      y = square.y + down * square.cells
-      if @tile_over(Square { x, y, cells: square.cells }) is some(tile) {
-        neighbors.push_unique(tile)
+  for at, (across, down) in around {
+    invariant every other in neighbors { @is_neighbor(tile, other) }
+    invariant every other in 0..@squares.size {
+      every k in 0..at {
+        not square.has_beside(@squares[other], around[k].0, around[k].1) or neighbors.has(other)
       }
     }
+
+    x = square.x + across * square.cells
+    y = square.y + down * square.cells
+    proof {
+      grid.the_next_multiples(square.x, square.cells)
+      grid.the_next_multiples(square.y, square.cells)
+    }
+
+    if @tile_over(Square { x, y, cells: square.cells }) is some(other) {
+      neighbors.push_unique(other)
+    }
+  }
+
+  prove every other in 0..@squares.size {
+    not @is_neighbor(tile, other) or neighbors.has(other)
+  } by {
+    if @is_neighbor(tile, other) { a_wider_neighbor_is_beside(square, @squares[other]) }
   }
 
   neighbors
 }
 
+const around: [(Int, Int); 8] = [
+  (-1, -1),
+  (0, -1),
+  (1, -1),
+  (-1, 0),
+  (1, 0),
+  (-1, 1),
+  (0, 1),
+  (1, 1),
+]
+
+proof fn a_wider_neighbor_is_beside(square: Square, other: Square) {
+  require square.is_aligned(), other.is_aligned(), square.cells <= other.cells
+  require square.touches(other), not square.overlaps(other)
+  claim any k in 0..8 { square.has_beside(other, around[k].0, around[k].1) }
+
+  grid.stretches_nest(square.x, square.cells, other.x, other.cells)
+  grid.stretches_nest(square.y, square.cells, other.y, other.cells)
+}
+
 fn Layout.seam_between(self, first: Size, second: Size) -> Seam {
+  proved require first < second < @squares.size
+
   a = @squares[first]
   b = @squares[second]
   start = Point { x: max(a.x, b.x), y: max(a.y, b.y) }

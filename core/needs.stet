@@ -5,7 +5,7 @@
 // splits whose needs are over a tolerance include all that they wait for, and leave no cracks.
 
 import ./deviation { deviation }
-import ./layout { Cells, Layout, Point, Seam, Square }
+import ./layout { Cells, Layout, Point, Seam, Square, are_apart }
 import ./tiles { Tile }
 import ./triangle { split_at }
 
@@ -16,6 +16,8 @@ pub data Patch { square: Square, heights: List<i32>, needs: List<F64> }
 pub fn Patch.need_at(self, point: Point) -> F64 { @needs[@square.index_of(point)] }
 
 pub fn measure(take tiles: List<Tile>, layout: Layout) -> List<Patch> {
+  proved require are_apart(layout.squares)
+
   var patches = List<Patch>()
   for index, tile in take tiles {
     patches.push(Patch { square: layout.squares[index], heights: take tile.heights, needs: [] })

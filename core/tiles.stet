@@ -1,6 +1,7 @@
 // The tiles that a caller supplies, and the checks that they have to pass.
 
-import ./layout { Cells, Layout, Overlap, Seam, Square }
+import ./grid { is_step }
+import ./layout { Cells, Layout, Overlap, Point, Seam, Square, are_apart }
 
 // A square of heights, row by row, that's one more than a power of two wide. A tile that's w wide
 // starts at x = column * (w - 1) and y = row * (w - 1), so it shares its edges with its neighbors.
@@ -47,22 +48,77 @@ pub fn Tile.sampled<E>(
   Tile { column, row, heights }
 }
 
+pub spec fn lies_on(tile: Tile, square: Square) -> Bool {
+  tile.heights.size == square.sample_count()
+    and square.x == tile.column * square.cells
+    and square.y == tile.row * square.cells
+}
+
+spec fn agree(a: Square, in_a: [i32], b: Square, in_b: [i32]) -> Bool {
+  every point: Point {
+    if a.holds(point.x, point.y) and b.holds(point.x, point.y) {
+      a.height_in(in_a, point.x, point.y) == b.height_in(in_b, point.x, point.y)
+    }
+  }
+}
+
+// Says that the tiles lie on these squares, don't overlap, and agree on every sample that they
+// share.
+pub spec fn fit_together(tiles: [Tile], squares: [Square]) -> Bool {
+  tiles.size == squares.size
+    and (every i in 0..tiles.size { lies_on(tiles[i], squares[i]) })
+    and are_apart(squares)
+    and every j in 0..tiles.size {
+      every i in 0..j {
+        agree(squares[i], tiles[i].heights, squares[j], tiles[j].heights)
+      }
+    }
+}
+
 // Lays the tiles out, if they fit together.
-pub fn arrange(tiles: [Tile], max_samples: Int) -> Layout fails TileError {
-  if tiles.sum(tile => tile.heights.size) > max_samples { fail :too_many_samples(max_samples) }
+pub fn arrange(tiles: [Tile], max_samples: Size) -> Layout fails TileError {
+  claim if succeeds { fit_together(tiles, result.squares) }
+  claim if succeeds { tiles.sum(tile => tile.heights.size) <= max_samples }
+
+  var samples = 0
+  for index, tile in tiles {
+    invariant 0 <= samples <= max_samples
+      and samples == tiles[..index].sum(each => each.heights.size)
+
+    samples += tile.heights.size
+    if samples > max_samples { fail :too_many_samples(max_samples) }
+  }
 
   var squares = List<Square>()
   for index, tile in tiles {
+    invariant squares.size == index
+    invariant every i in 0..index { lies_on(tiles[i], squares[i]) and squares[i].is_tile() }
+
     cells = cells_for(tile.heights.size) else fail :bad_size(index, tile.heights.size)
     squares.push(Square { x: Int(tile.column) * cells, y: Int(tile.row) * cells, cells })
   }
 
   arranged = Layout(squares) catch Overlap(e) { fail :overlap(e.first, e.second) }
-  for seam in arranged.seams() { check_seam(tiles, arranged, seam) }
+  seams = arranged.seams()
+  for at, seam in seams {
+    invariant every done in seams[..at] {
+      agree(
+        arranged.squares[done.first],
+        tiles[done.first].heights,
+        arranged.squares[done.second],
+        tiles[done.second].heights,
+      )
+    }
+
+    check_seam(tiles, arranged, seam)
+  }
+
   arranged
 }
 
 fn cells_for(samples: Size) -> Cells? {
+  claim if result is some(cells) { is_step(cells) and samples == (cells + 1) * (cells + 1) }
+
   width = samples.isqrt()
   if width * width == samples and (width - 1).is_power_of_two() {
     Cells.of(width - 1)
@@ -72,7 +128,23 @@ fn cells_for(samples: Size) -> Cells? {
 }
 
 fn check_seam(tiles: [Tile], arranged: Layout, seam: Seam) fails TileError {
-  for offset in 0..=seam.length() {
+  proved require tiles.size == arranged.squares.size and seam.is_in(arranged.squares)
+  proved require every i in 0..tiles.size { lies_on(tiles[i], arranged.squares[i]) }
+  spec a = arranged.squares[seam.first]
+  spec b = arranged.squares[seam.second]
+  spec in_a = tiles[seam.first].heights
+  spec in_b = tiles[seam.second].heights
+  claim succeeds == agree(a, in_a, b, in_b)
+
+  for offset in 0..seam.length() + 1 {
+    invariant every point: Point {
+      if a.holds(point.x, point.y)
+          and b.holds(point.x, point.y)
+          and seam.offset_of(point) < offset {
+        a.height_in(in_a, point.x, point.y) == b.height_in(in_b, point.x, point.y)
+      }
+    }
+
     point = seam.point(offset)
     first = tiles[seam.first].heights[arranged.squares[seam.first].index_of(point)]
     second = tiles[seam.second].heights[arranged.squares[seam.second].index_of(point)]
