@@ -12,6 +12,25 @@ pub spec fn is_step(step: Int) -> Bool {
   step is 1 | 2 | 4 | 8 | 16 | 32 | 64 | 128 | 256 | 512 | 1024 | 2048 | 4096 | 8192 | 16384 | 32768
 }
 
+pub spec fn is_on_grid(x: Int, y: Int, step: Int) -> Bool {
+  is_multiple(x, step) and is_multiple(y, step)
+}
+
+// The center of a square that's 2 * reach wide.
+pub spec fn is_center(x: Int, y: Int, reach: Int) -> Bool {
+  is_on_grid(x, y, reach) and not is_multiple(x, 2 * reach) and not is_multiple(y, 2 * reach)
+}
+
+// The middle of a side of a square that's 2 * reach wide.
+pub spec fn is_side(x: Int, y: Int, reach: Int) -> Bool {
+  is_on_grid(x, y, reach) and is_multiple(x, 2 * reach) != is_multiple(y, 2 * reach)
+}
+
+// The point is on the grid of this step, and on no coarser one.
+pub spec fn has_reach(x: Int, y: Int, reach: Int) -> Bool {
+  is_step(reach) and is_on_grid(x, y, reach) and not is_on_grid(x, y, 2 * reach)
+}
+
 pub proof fn multiples_are_a_step_apart(a: Int, b: Int, step: Int) {
   about is_multiple(a, step), is_multiple(b, step)
   claim if is_multiple(a, step) and is_multiple(b, step) and a < b { a + step <= b }
@@ -39,4 +58,46 @@ pub proof fn stretches_nest(a: Int, small: Int, b: Int, large: Int) {
   the_next_multiples(b, large)
   a_multiple_of_smaller_steps(b, large, small)
   a_multiple_of_smaller_steps(b + large, large, small)
+}
+
+pub proof fn a_multiple_of_half(n: Int, step: Int) {
+  claim if is_multiple(n, 2 * step) { is_multiple(n, step) }
+}
+
+pub proof fn off_coarser_grids(x: Int, y: Int, reach: Int, step: Int) {
+  require has_reach(x, y, reach), is_step(step), reach < step
+  claim not is_on_grid(x, y, step)
+
+  if is_on_grid(x, y, step) {
+    a_multiple_of_smaller_steps(x, step, 2 * reach)
+    a_multiple_of_smaller_steps(y, step, 2 * reach)
+  }
+}
+
+pub proof fn a_point_has_one_reach(x: Int, y: Int, a: Int, b: Int) {
+  require has_reach(x, y, a), has_reach(x, y, b)
+  claim a == b
+
+  if a < b { off_coarser_grids(x, y, a, b) }
+  if b < a { off_coarser_grids(x, y, b, a) }
+}
+
+// The code tells even multiples from odd ones by a bit.
+pub proof fn the_bit_of_a_step(n: Int, step: Int) {
+  require -(1 << 62) <= n <= 1 << 62, is_step(step), is_multiple(n, step)
+  claim ((n & step) == 0) == is_multiple(n, 2 * step)
+}
+
+pub proof fn the_bits_of_a_step(x: Int, y: Int, step: Int) {
+  require -(1 << 62) <= x <= 1 << 62,
+    -(1 << 62) <= y <= 1 << 62,
+    is_step(step),
+    is_on_grid(x, y, step)
+  claim (((x ^ y) & step) == 0) == (is_multiple(x, 2 * step) == is_multiple(y, 2 * step))
+  claim ((x & y & step) != 0) == is_center(x, y, step)
+
+  the_bit_of_a_step(x, step)
+  the_bit_of_a_step(y, step)
+  prove (((x ^ y) & step) == 0) == (((x & step) == 0) == ((y & step) == 0))
+  prove ((x & y & step) != 0) == ((x & step) != 0 and (y & step) != 0)
 }

@@ -1,5 +1,6 @@
 // The nested right triangles that a square can be split into.
 
+import ./grid { has_reach, is_center, is_side, is_step }
 import ./layout { Cells, Point, Square }
 
 type Unit = Int where -1 <= it <= 1
@@ -67,6 +68,62 @@ pub proof fn a_split_loses_no_sample(triangle: Triangle, x: Int, y: Int) {
   claim 2 * triangle.second_half().double_area() == triangle.double_area()
 }
 
+// Says that splitting some aligned square leads to this triangle.
+pub spec fn Triangle.is_nested(self) -> Bool {
+  opaque
+
+  is_step(@size)
+    and if @heading.is_diagonal() {
+      is_center(@apex.x, @apex.y, @size)
+    } else {
+      is_side(@apex.x, @apex.y, @size)
+    }
+}
+
+pub spec fn Triangle.has_corners_in(self, square: Square) -> Bool {
+  square.holds(@apex.x, @apex.y)
+    and square.holds(@apex.x + @size * @heading.x, @apex.y + @size * @heading.y)
+    and square.holds(@apex.x - @size * @heading.y, @apex.y + @size * @heading.x)
+}
+
+// Says that this is one of the triangles that a tile can be split into.
+pub spec fn Triangle.is_part_of(self, square: Square) -> Bool {
+  square.is_tile() and @is_nested() and @has_corners_in(square)
+}
+
+pub spec fn Triangle.is_split_in(self, square: Square) -> Bool {
+  @is_part_of(square) and @can_split()
+}
+
+pub proof fn a_split_stays_in_its_tile(triangle: Triangle, square: Square) {
+  require triangle.is_split_in(square)
+  claim triangle.first_half().is_part_of(square) and triangle.second_half().is_part_of(square)
+
+  where_a_middle_is(triangle)
+  cases triangle.heading
+}
+
+pub proof fn where_a_middle_is(triangle: Triangle) {
+  require triangle.is_nested(), triangle.can_split()
+  require -(1 << 47) <= triangle.apex.x <= 1 << 47, -(1 << 47) <= triangle.apex.y <= 1 << 47
+
+  spec middle = triangle.middle()
+  spec reach = triangle.reach()
+  claim has_reach(middle.x, middle.y, reach)
+  claim if triangle.heading.is_diagonal() {
+    is_side(middle.x, middle.y, reach)
+  } else {
+    is_center(middle.x, middle.y, reach)
+  }
+
+  unfold triangle.is_nested()
+  grid.a_multiple_of_half(triangle.apex.x, reach)
+  grid.a_multiple_of_half(triangle.apex.y, reach)
+  grid.the_next_multiples(triangle.apex.x, reach)
+  grid.the_next_multiples(triangle.apex.y, reach)
+  cases triangle.heading
+}
+
 // Twice the area, which is a whole number.
 pub fn Triangle.double_area(self) -> Int {
   @size * @size * if @heading.is_diagonal() { 2 } else { 1 }
@@ -81,7 +138,7 @@ pub spec fn Triangle.splits_left(self) -> Int {
 }
 
 // The number of steps from the apex to the middle of the hypotenuse.
-fn Triangle.reach(self) -> Cells {
+pub fn Triangle.reach(self) -> Cells {
   require @can_split()
 
   if @heading.is_diagonal() { @size } else { @size / 2 }
@@ -160,7 +217,17 @@ pub fn halves_of(square: Square) -> [Triangle; 2] {
     square.has(point) == (result[0].covers(point.x, point.y) or result[1].covers(point.x, point.y))
   }
 
+  claim if square.is_tile() {
+    result[0].is_part_of(square) and result[1].is_part_of(square)
+  }
+
   Square { x, y, cells } = square
+  proof if square.is_tile() {
+    grid.the_bits_of_a_step(x, y, cells)
+    grid.the_next_multiples(x, cells)
+    grid.the_next_multiples(y, cells)
+  }
+
   if ((x ^ y) & cells) == 0 {
     [
       Triangle { apex: Point { x: x + cells, y }, heading: :north, size: cells },
@@ -186,4 +253,26 @@ pub fn split_at(point: Point, reach: Cells) -> [Triangle; 2] {
     Triangle { apex: step(point, across, reach), heading: across.turned(3), size: reach },
     Triangle { apex: step(point, across, -reach), heading: across.turned(7), size: reach },
   ]
+}
+
+// split_at finds every split of a tile at this point, and its others are outside the tile.
+pub proof fn split_at_misses_none(triangle: Triangle, square: Square, reach: Cells) {
+  require triangle.is_split_in(square), has_reach(triangle.middle().x, triangle.middle().y, reach)
+  claim triangle.reach() == reach
+  claim triangle == split_at(triangle.middle(), reach)[0]
+    or triangle == split_at(triangle.middle(), reach)[1]
+
+  middle = triangle.middle()
+  where_a_middle_is(triangle)
+  grid.a_point_has_one_reach(middle.x, middle.y, reach, triangle.reach())
+  grid.the_bits_of_a_step(middle.x, middle.y, reach)
+  grid.the_bit_of_a_step(middle.x, reach)
+  unfold triangle.is_nested()
+  if not triangle.heading.is_diagonal() {
+    grid.the_next_multiples(triangle.apex.x, 2 * reach)
+    grid.the_next_multiples(triangle.apex.y, 2 * reach)
+    grid.the_bits_of_a_step(middle.x - reach, middle.y - reach, 2 * reach)
+  }
+
+  cases triangle.heading
 }
