@@ -11,28 +11,77 @@ type Span { low: Int, high: Int }
 // Looking only at the middle of the hypotenuse would be quicker, but then small errors could add up
 // over the levels. The answer is exact, as it's a number of at most 50 bits over a power of two.
 pub fn deviation(square: Square, heights: [i32], triangle: Triangle) -> F64 {
-  F64(scaled_deviation(square, heights, triangle)) / F64(triangle.scale())
+  proved require square.is_tile() and heights.size == square.sample_count()
+  proved require triangle.has_corners_in(square)
+  claim result >= 0.0 and fits_within(square, heights, triangle, result)
+
+  worst = scaled_deviation(square, heights, triangle)
+  distance = F64(worst) / F64(triangle.scale())
+  prove every point: Point {
+    if triangle.covers(point.x, point.y) {
+      is_at_most(
+        scaled_gap(square, heights, triangle, point.x, point.y),
+        triangle.scale(),
+        distance,
+      )
+    }
+  } by {
+    a_smaller_gap(scaled_gap(square, heights, triangle, point.x, point.y), worst, triangle.scale())
+  }
+
+  distance
 }
 
-spec fn height_at(square: Square, heights: [i32], x: Int, y: Int) -> Int {
-  at = (y - square.y) * (square.cells + 1) + (x - square.x)
-  if 0 <= at < heights.size { heights[at] } else { 0 }
+proof fn a_smaller_gap(gap: Int, worst: Int, scale: Int) {
+  require 0 <= gap <= worst <= 1 << 53, 1 <= scale <= 1 << 16
+  claim is_at_most(gap, scale, F64(worst) / F64(scale))
+}
+
+// Says that no sample under the triangle is farther from it than the limit.
+pub spec fn fits_within(square: Square, heights: [i32], triangle: Triangle, limit: F64) -> Bool {
+  every point: Point {
+    if triangle.covers(point.x, point.y) {
+      is_at_most(scaled_gap(square, heights, triangle, point.x, point.y), triangle.scale(), limit)
+    }
+  }
+}
+
+// Says that gap / scale is at most the limit. A float holds a gap of this size exactly.
+pub spec fn is_at_most(gap: Int, scale: Int, limit: F64) -> Bool {
+  0 <= gap <= 1 << 53 and 1 <= scale <= 1 << 16 and F64(gap) / F64(scale) <= limit
 }
 
 // The vertical distance from a sample to the triangle's plane, times the triangle's scale.
-spec fn scaled_gap(square: Square, heights: [i32], triangle: Triangle, x: Int, y: Int) -> Int {
+pub spec fn scaled_gap(square: Square, heights: [i32], triangle: Triangle, x: Int, y: Int) -> Int {
   Triangle { apex, heading, size } = triangle
-  at_apex = height_at(square, heights, apex.x, apex.y)
-  at_first = height_at(square, heights, apex.x + size * heading.x, apex.y + size * heading.y)
-  at_second = height_at(square, heights, apex.x - size * heading.y, apex.y + size * heading.x)
+  at_apex = square.height_in(heights, apex.x, apex.y)
+  at_first = square.height_in(heights, apex.x + size * heading.x, apex.y + size * heading.y)
+  at_second = square.height_in(heights, apex.x - size * heading.y, apex.y + size * heading.x)
   plane = triangle.scale() * at_apex
     + triangle.first_weight(x, y) * (at_first - at_apex)
     + triangle.second_weight(x, y) * (at_second - at_apex)
-  gap = height_at(square, heights, x, y) * triangle.scale() - plane
+  gap = square.height_in(heights, x, y) * triangle.scale() - plane
   max(gap, -gap)
 }
 
+pub proof fn the_gap_at_a_middle(square: Square, heights: [i32], triangle: Triangle) {
+  require triangle.is_split_in(square), triangle.reach() == 1
+
+  spec x = triangle.middle().x
+  spec y = triangle.middle().y
+  spec along = triangle.heading.turned(3)
+  spec gap = 2 * square.height_in(heights, x, y)
+    - square.height_in(heights, x + along.x, y + along.y)
+    - square.height_in(heights, x - along.x, y - along.y)
+  claim triangle.scale() == 2 and scaled_gap(square, heights, triangle, x, y) == max(gap, -gap)
+
+  cases triangle.heading
+}
+
 simd fn scaled_deviation(square: Square, heights: [i32], triangle: Triangle) -> Int {
+  proved require square.is_tile() and heights.size == square.sample_count()
+  proved require triangle.has_corners_in(square)
+  claim 0 <= result <= 1 << 53
   claim every point: Point {
     if triangle.covers(point.x, point.y) {
       scaled_gap(square, heights, triangle, point.x, point.y) <= result
@@ -48,6 +97,7 @@ simd fn scaled_deviation(square: Square, heights: [i32], triangle: Triangle) -> 
 
   var worst = 0
   for y in min(apex.y, min(first.y, second.y))..max(apex.y, max(first.y, second.y)) + 1 {
+    invariant 0 <= worst <= 1 << 53
     invariant every point: Point {
       if point.y < y and triangle.covers(point.x, point.y) {
         scaled_gap(square, heights, triangle, point.x, point.y) <= worst
@@ -68,6 +118,7 @@ fn deviation_in_row(row: [i32], scale: Int, plane: Int, per_column: Int) -> Int 
   // With these limits nothing below can overflow, so the loop needs no guards.
   require row.size <= 1 << 16, 0 < scale <= 1 << 16
   require -(1 << 52) < plane < 1 << 52, -(1 << 34) < per_column < 1 << 34
+  claim 0 <= result <= 1 << 53
   claim every i, height in row { -result <= height * scale - plane - i * per_column <= result }
 
   var worst = 0

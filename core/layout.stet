@@ -93,6 +93,30 @@ pub spec fn are_apart(squares: [Square]) -> Bool {
   }
 }
 
+// A point that's an odd multiple of a step along one axis is at least that far from both sides.
+pub proof fn there_is_room(square: Square, x: Int, y: Int, reach: Int) {
+  require square.is_aligned(), square.holds(x, y), is_step(reach), reach < square.cells
+  require is_multiple(x, reach), is_multiple(y, reach)
+  claim is_multiple(x, 2 * reach) or square.x + reach <= x <= square.x + square.cells - reach
+  claim is_multiple(y, 2 * reach) or square.y + reach <= y <= square.y + square.cells - reach
+
+  corners_are_on_grid(square, reach)
+  corners_are_on_grid(square, 2 * reach)
+}
+
+pub proof fn corners_are_on_grid(square: Square, step: Int) {
+  require square.is_aligned(), is_step(step), step <= square.cells
+  claim is_multiple(square.x, step) and is_multiple(square.x + square.cells, step)
+  claim is_multiple(square.y, step) and is_multiple(square.y + square.cells, step)
+
+  grid.the_next_multiples(square.x, square.cells)
+  grid.the_next_multiples(square.y, square.cells)
+  grid.a_multiple_of_smaller_steps(square.x, square.cells, step)
+  grid.a_multiple_of_smaller_steps(square.y, square.cells, step)
+  grid.a_multiple_of_smaller_steps(square.x + square.cells, square.cells, step)
+  grid.a_multiple_of_smaller_steps(square.y + square.cells, square.cells, step)
+}
+
 proof fn squares_nest(small: Square, large: Square) {
   require small.is_aligned(), large.is_aligned(), small.cells <= large.cells
   claim if small.overlaps(large) { large.contains(small) }

@@ -255,7 +255,6 @@ pub fn split_at(point: Point, reach: Cells) -> [Triangle; 2] {
   ]
 }
 
-// split_at finds every split of a tile at this point, and its others are outside the tile.
 pub proof fn split_at_misses_none(triangle: Triangle, square: Square, reach: Cells) {
   require triangle.is_split_in(square), has_reach(triangle.middle().x, triangle.middle().y, reach)
   claim triangle.reach() == reach
@@ -275,4 +274,32 @@ pub proof fn split_at_misses_none(triangle: Triangle, square: Square, reach: Cel
   }
 
   cases triangle.heading
+}
+
+pub proof fn split_at_stays_in_the_tile(point: Point, square: Square, reach: Cells) {
+  require square.is_tile(), square.holds(point.x, point.y)
+  require has_reach(point.x, point.y, reach), reach < square.cells
+  claim every triangle in split_at(point, reach) {
+    if square.holds(triangle.apex.x, triangle.apex.y) { triangle.has_corners_in(square) }
+  }
+
+  layout.there_is_room(square, point.x, point.y, reach)
+  grid.the_bits_of_a_step(point.x, point.y, reach)
+  grid.the_bit_of_a_step(point.x, reach)
+}
+
+// A tile's corners are the only samples that aren't the middle of some split.
+pub proof fn a_middle_is_no_corner(triangle: Triangle, square: Square) {
+  require triangle.is_split_in(square)
+
+  spec middle = triangle.middle()
+  claim square.holds(middle.x, middle.y) and triangle.reach() < square.cells
+  claim not grid.is_on_grid(middle.x, middle.y, square.cells)
+
+  where_a_middle_is(triangle)
+  prove square.holds(middle.x, middle.y) and triangle.reach() < square.cells by {
+    cases triangle.heading
+  }
+
+  grid.off_coarser_grids(middle.x, middle.y, triangle.reach(), square.cells)
 }
