@@ -7,7 +7,8 @@ import ./core/budget { cutoff_within }
 import ./core/counting
 import ./core/layout { Layout, max_samples }
 import ./core/mesh
-import ./core/needs { Patch, measure }
+import ./core/needs { measure }
+import ./core/patch { Patch }
 import ./core/rank { cutoff_for }
 import ./core/tiles
 

@@ -2,7 +2,7 @@
 
 import sorted
 
-import ./needs { Patch }
+import ./patch { Patch }
 import ./rank { Rank, cutoff_for, rank_of }
 import ./triangle { Triangle, halves_of }
 

@@ -1,6 +1,6 @@
 // How many triangles a tolerance gives. This is only for proofs, and is never run.
 
-import ./needs { Patch }
+import ./patch { Patch }
 import ./triangle { Heading }
 
 // The number of pieces that the triangle with its apex at (x, y) ends up in.

@@ -78,6 +78,33 @@ pub proof fn the_gap_at_a_middle(square: Square, heights: [i32], triangle: Trian
   cases triangle.heading
 }
 
+spec fn middle_is_within(square: Square, heights: [i32], triangle: Triangle, limit: F64) -> Bool {
+  triangle.is_split_in(square)
+    and is_at_most(
+      scaled_gap(square, heights, triangle, triangle.middle().x, triangle.middle().y),
+      2,
+      limit,
+    )
+}
+
+// Besides its corners, a triangle with a reach of one covers only its middle and those of its
+// halves.
+pub proof fn the_finest_splits_fit(square: Square, heights: [i32], triangle: Triangle, limit: F64) {
+  require middle_is_within(square, heights, triangle, limit), triangle.reach() == 1
+  require triangle.size == 1
+    or (middle_is_within(square, heights, triangle.first_half(), limit)
+      and middle_is_within(square, heights, triangle.second_half(), limit))
+  claim every point: Point {
+    if triangle.covers(point.x, point.y) {
+      is_at_most(scaled_gap(square, heights, triangle, point.x, point.y), triangle.scale(), limit)
+    }
+  } by {
+    cases triangle.heading,
+      triangle.first_weight(point.x, point.y),
+      triangle.second_weight(point.x, point.y)
+  }
+}
+
 simd fn scaled_deviation(square: Square, heights: [i32], triangle: Triangle) -> Int {
   proved require square.is_tile() and heights.size == square.sample_count()
   proved require triangle.has_corners_in(square)

@@ -64,6 +64,16 @@ pub proof fn a_multiple_of_half(n: Int, step: Int) {
   claim if is_multiple(n, 2 * step) { is_multiple(n, step) }
 }
 
+pub proof fn a_square_has_a_center(x: Int, y: Int, reach: Int) {
+  require is_on_grid(x, y, 2 * reach)
+  claim is_center(x + reach, y + reach, reach)
+
+  a_multiple_of_half(x, reach)
+  a_multiple_of_half(y, reach)
+  the_next_multiples(x, reach)
+  the_next_multiples(y, reach)
+}
+
 pub proof fn off_coarser_grids(x: Int, y: Int, reach: Int, step: Int) {
   require has_reach(x, y, reach), is_step(step), reach < step
   claim not is_on_grid(x, y, step)
@@ -80,6 +90,27 @@ pub proof fn a_point_has_one_reach(x: Int, y: Int, a: Int, b: Int) {
 
   if a < b { off_coarser_grids(x, y, a, b) }
   if b < a { off_coarser_grids(x, y, b, a) }
+}
+
+pub proof fn along_a_side(start: Int, across: Int, cells: Int, offset: Int, reach: Int) {
+  require is_step(cells), is_step(reach), is_on_grid(start, across, cells), 0 < offset < cells
+  claim if reach < cells {
+    is_multiple(across, reach) and is_multiple(across, 2 * reach)
+  } else {
+    not is_multiple(start + offset, reach)
+  }
+
+  claim (offset % (2 * reach) == reach)
+    == (is_multiple(start + offset, reach) and not is_multiple(start + offset, 2 * reach))
+
+  if reach < cells {
+    a_multiple_of_smaller_steps(across, cells, reach)
+    a_multiple_of_smaller_steps(across, cells, 2 * reach)
+    a_multiple_of_smaller_steps(start, cells, 2 * reach)
+    cases reach
+  } else if is_multiple(start + offset, reach) {
+    a_multiple_of_smaller_steps(start + offset, reach, cells)
+  }
 }
 
 // The code tells even multiples from odd ones by a bit.

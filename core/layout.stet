@@ -165,6 +165,35 @@ pub spec fn Seam.offset_of(self, point: Point) -> Int {
   (point.x - @start.x) + (point.y - @start.y)
 }
 
+// Says that the point is on the seam, and isn't one of its ends.
+pub spec fn Seam.has_inside(self, point: Point) -> Bool {
+  @start.x <= point.x <= @end.x
+    and @start.y <= point.y <= @end.y
+    and point != @start
+    and point != @end
+}
+
+// A seam that's more than a point is a whole side of its narrower tile, so the splits with one
+// reach are evenly spaced along it.
+pub proof fn the_grid_along_a_seam(seam: Seam, a: Square, b: Square, point: Point, reach: Int) {
+  require a.is_aligned(), b.is_aligned(), seam.joins(a, b), seam.has_inside(point), is_step(reach)
+  claim (seam.offset_of(point) % (2 * reach) == reach) == grid.has_reach(point.x, point.y, reach)
+  claim not grid.is_center(point.x, point.y, reach)
+  claim if grid.is_on_grid(point.x, point.y, reach) { reach < min(a.cells, b.cells) }
+
+  (narrow, wide) = if a.cells <= b.cells { (a, b) } else { (b, a) }
+  grid.stretches_nest(narrow.x, narrow.cells, wide.x, wide.cells)
+  grid.stretches_nest(narrow.y, narrow.cells, wide.y, wide.cells)
+  corners_are_on_grid(narrow, narrow.cells)
+  prove grid.is_on_grid(seam.start.x, seam.start.y, narrow.cells)
+  prove 0 < seam.offset_of(point) < narrow.cells
+  if seam.start.x == seam.end.x {
+    grid.along_a_side(seam.start.y, seam.start.x, narrow.cells, seam.offset_of(point), reach)
+  } else {
+    grid.along_a_side(seam.start.x, seam.start.y, narrow.cells, seam.offset_of(point), reach)
+  }
+}
+
 pub fn Layout.new(take squares: List<Square>) -> Layout fails Overlap {
   proved require every square in squares { square.is_tile() }
   claim succeeds == are_apart(squares)

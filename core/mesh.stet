@@ -2,7 +2,7 @@
 
 import ./counting { pieces, triangle_count }
 import ./layout { Layout, Point }
-import ./needs { Patch }
+import ./patch { Patch }
 import ./rank { Rank, rank_of }
 import ./triangle { Triangle, halves_of }
 

@@ -154,3 +154,11 @@ proof fn a_finest_hypotenuse(split: Triangle, square: Square) {
   unfold split.is_nested()
   cases split.heading
 }
+
+pub proof fn more_is_enough(square: Square, heights: [i32], x: Int, y: Int, need: F64, more: F64) {
+  require is_enough(square, heights, x, y, need), need <= more
+  claim is_enough(square, heights, x, y, more)
+
+  unfold is_enough(square, heights, x, y, need)
+  unfold is_enough(square, heights, x, y, more)
+}

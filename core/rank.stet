@@ -1,7 +1,7 @@
 // One order for all of a terrain's splits. A mesh makes the splits that come before some cutoff.
 
 import ./layout { Point }
-import ./needs { Patch }
+import ./patch { Patch }
 import ./triangle { Triangle }
 
 // Greater needs come first. Ties go to the larger triangle, so a split comes after all that it
