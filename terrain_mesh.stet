@@ -4,10 +4,10 @@
 pub module
 
 import ./core/budget { cutoff_within }
-import ./core/counting
 import ./core/layout { Layout, max_samples }
+import ./core/leaves
 import ./core/mesh
-import ./core/needs { measure }
+import ./core/needs { are_measured, measure }
 import ./core/patch { Patch }
 import ./core/rank { cutoff_for }
 import ./core/tiles
@@ -37,6 +37,7 @@ BudgetTooSmall is Shown {
 
 // Tiles that have been measured together, from which any number of meshes can be extracted.
 pub type Terrain { patches: List<Patch>, layout: Layout }
+  claim are_measured(@patches)
 
 // Measures the tiles. They may be in any order, differ in width and leave gaps, but they can't
 // overlap, and where they touch, their heights have to agree.
@@ -50,7 +51,7 @@ pub fn Terrain.mesh_within(self, tolerance: F64) -> Mesh fails BadTolerance {
   claim succeeds == (tolerance >= 0.0)
   claim if succeeds { result.error <= tolerance }
   claim if succeeds {
-    result.triangles.size == counting.triangle_count(@patches, cutoff_for(tolerance).need)
+    result.triangles.size == leaves.triangle_count(@patches, cutoff_for(tolerance))
   }
 
   if tolerance.is_nan() or tolerance < 0.0 { fail BadTolerance { tolerance } }
@@ -63,16 +64,17 @@ pub proof fn loosening_never_adds_a_triangle(terrain: Terrain, tight: F64, loose
     coarse.triangles.size <= fine.triangles.size
   }
 
-  counting.looser_gives_fewer_triangles(
-    terrain.patches,
-    cutoff_for(tight).need,
-    cutoff_for(loose).need,
-  )
+  leaves.an_earlier_cutoff_leaves_fewer(terrain.patches, cutoff_for(loose), cutoff_for(tight))
 }
 
 // Extracts a mesh of at most `budget` triangles, whose reported error is as low as that allows. It
 // leaves at most one of them unused, unless it's exact with fewer.
 pub fn Terrain.mesh_of_at_most(self, budget: Int) -> Mesh fails BudgetTooSmall {
+  claim if succeeds { result.triangles.size <= budget }
+
+  // A budget is refused only if even an infinite tolerance would give more triangles.
+  claim succeeds == (budget >= leaves.triangle_count(@patches, cutoff_for(F64.infinity())))
+
   cutoff = cutoff_within(@patches, budget) else {
     coarsest = mesh.extract(@patches, @layout, cutoff_for(F64.infinity()))
     fail BudgetTooSmall { budget, minimum: coarsest.triangles.size }

@@ -1,10 +1,10 @@
 // Finds how far down the order of splits a number of triangles will go.
 
-import sorted
-
+import ./leaves { an_earlier_cutoff_leaves_fewer, every_tile_has_two, leaves, triangle_count }
 import ./patch { Patch }
-import ./rank { Rank, cutoff_for, rank_of }
-import ./triangle { Triangle, halves_of }
+import ./rank { Rank, cutoff_for, halves_wait_for_their_parent, rank_of }
+import ./select { is_selected, select }
+import ./triangle { Triangle, halves_of, most_splits }
 
 // The splits that are still in the running: a rank for each triangle that they cut, and the
 // triangles whose halves haven't been looked at yet.
@@ -20,37 +20,214 @@ type Search { cutoff: Rank, ranks: List<Rank> = [], frontier: List<(Size, Triang
 // comes before one that it waits for, so the search never looks under those, and its time depends
 // on the budget and not on the number of samples.
 pub fn cutoff_within(patches: [Patch], budget: Int) -> Rank? {
+  proved require every patch in patches { patch.is_measured() }
+  claim (result is none) == (budget < triangle_count(patches, cutoff_for(F64.infinity())))
+  claim if result is some(cutoff) {
+    is_in_range(cutoff)
+      and triangle_count(patches, cutoff) <= budget
+      and none_later_fits(patches, cutoff, budget)
+  }
+
+  proof every_tile_has_two(patches, cutoff_for(F64.infinity()))
   if budget < 2 * patches.size { return none }
   room = budget - 2 * patches.size
 
   var search = Search { cutoff: cutoff_for(0.0) }
   for tile, patch in patches {
-    for root in halves_of(patch.square) { search.offer(patch, tile, root) }
+    invariant are_splits(search.frontier, patches, 1 << most_splits)
+    invariant search.accounts_for(patches, patches[..tile])
+      and identical(search.cutoff, cutoff_for(0.0))
+    invariant search.ranks.size == search.frontier.size
+
+    [first, second] = halves_of(patch.square)
+    search.offer(patches, tile, first)
+    search.offer(patches, tile, second)
   }
 
-  while not search.frontier.is_empty() {
-    search.keep_best(room)
-    for (tile, triangle) in replace(edit search.frontier, []) {
-      search.offer(patches[tile], tile, triangle.first_half())
-      search.offer(patches[tile], tile, triangle.second_half())
-    }
+  for depth in 0..most_splits {
+    invariant are_splits(search.frontier, patches, 1 << (most_splits - depth))
+    invariant search.accounts_for(patches, patches)
+      and none_later_fits(patches, search.cutoff, budget)
+    invariant search.ranks.size <= room or not search.frontier.is_empty()
+
+    search.keep_best(patches, room)
+    search.go_down(patches, proof_only(1 << (most_splits - depth - 1)))
+  }
+
+  prove search.frontier.is_empty() by {
+    if not search.frontier.is_empty() { search.frontier[0].1.a_split_halves_the_area() }
+  }
+
+  prove search.cutoff.is_no_later_than(search.cutoff)
+  prove triangle_count(patches, search.cutoff) <= budget
+  proof if search.cutoff.need.is_finite() {
+    an_earlier_cutoff_leaves_fewer(patches, cutoff_for(F64.infinity()), search.cutoff)
   }
 
   if search.cutoff.need.is_finite() { search.cutoff } else { none }
 }
 
-fn Search.offer(edit self, patch: Patch, tile: Size, triangle: Triangle) {
+// Says that the cutoff is after the splits that every mesh needs, and before those that none does.
+pub spec fn is_in_range(cutoff: Rank) -> Bool {
+  cutoff_for(F64.infinity()).is_no_later_than(cutoff) and cutoff.is_no_later_than(cutoff_for(0.0))
+}
+
+pub spec fn none_later_fits(patches: [Patch], cutoff: Rank, budget: Int) -> Bool {
+  every later: Rank {
+    if cutoff.is_before(later) and later.is_no_later_than(cutoff_for(0.0)) {
+      triangle_count(patches, later) > budget
+    }
+  }
+}
+
+// Says that each triangle is a part of its tile that can be split, and is no larger than the limit.
+spec fn are_splits(frontier: [(Size, Triangle)], patches: [Patch], double_area: Int) -> Bool {
+  every item in frontier {
+    item.0 < patches.size
+      and item.1.is_split_in(patches[item.0].square)
+      and item.1.double_area() <= double_area
+  }
+}
+
+// The number of cuts that a cutoff makes in the two halves of a triangle.
+spec fn cuts_below(patches: [Patch], item: (Size, Triangle), cutoff: Rank) -> Int {
+  claim result >= 0
+
+  (tile, triangle) = item
+  if tile >= patches.size or not triangle.is_split_in(patches[tile].square) { return 0 }
+  leaves(patches[tile], triangle.first_half(), cutoff).size
+    + leaves(patches[tile], triangle.second_half(), cutoff).size
+    - 2
+}
+
+spec fn cuts_below_all(patches: [Patch], frontier: [(Size, Triangle)], cutoff: Rank) -> Int {
+  frontier.sum(item => cuts_below(patches, item, cutoff))
+}
+
+spec fn count_before(ranks: [Rank], cutoff: Rank) -> Int {
+  ranks.count(rank => rank.is_before(cutoff))
+}
+
+spec fn Search.cuts(self, patches: [Patch], cutoff: Rank) -> Int {
+  count_before(@ranks, cutoff) + cuts_below_all(patches, @frontier, cutoff)
+}
+
+spec fn Search.is_in_order(self) -> Bool {
+  @cutoff.is_no_later_than(cutoff_for(0.0))
+    and (@cutoff.double_area < Int.max_value() or identical(@cutoff, cutoff_for(0.0)))
+    and every rank in @ranks {
+      rank.is_no_later_than(@cutoff) and rank.double_area < Int.max_value()
+    }
+}
+
+// Says that wherever the cutoff ends up, each cut in these tiles is either in the list of ranks or
+// below the frontier.
+spec fn Search.accounts_for(self, patches: [Patch], tiles: [Patch]) -> Bool {
+  @is_in_order() and every cutoff: Rank {
+    if cutoff.is_no_later_than(@cutoff) {
+      triangle_count(tiles, cutoff) == 2 * tiles.size + @cuts(patches, cutoff)
+    }
+  }
+}
+
+fn Search.go_down(edit self, patches: [Patch], half_area: ProofOnly<Int>) {
+  proved require every patch in patches { patch.is_measured() }
+  proved require are_splits(@frontier, patches, 2 * half_area) and @accounts_for(patches, patches)
+  claim are_splits(@frontier, patches, half_area) and @accounts_for(patches, patches)
+  claim @ranks.size == old @ranks.size + @frontier.size and identical(@cutoff, old @cutoff)
+
+  level = replace(edit @frontier, [])
+  for at, (tile, triangle) in level {
+    invariant identical(@cutoff, old @cutoff) and @ranks.size == old @ranks.size + @frontier.size
+    invariant are_splits(@frontier, patches, half_area) and @is_in_order()
+    invariant every cutoff: Rank {
+      if cutoff.is_no_later_than(@cutoff) {
+        count_before(old @ranks, cutoff) + cuts_below_all(patches, level[..at], cutoff)
+          == @cuts(patches, cutoff)
+      }
+    }
+
+    proof {
+      triangle.splits_within(patches[tile].square)
+      triangle.a_split_halves_the_area()
+    }
+
+    @offer(patches, tile, triangle.first_half())
+    @offer(patches, tile, triangle.second_half())
+  }
+}
+
+fn Search.offer(edit self, patches: [Patch], tile: Size, triangle: Triangle) {
+  proved require tile < patches.size
+    and patches[tile].is_measured()
+    and triangle.is_part_of(patches[tile].square)
+  claim identical(@cutoff, old @cutoff)
+    and @ranks.size - old @ranks.size == @frontier.size - old @frontier.size
+  claim if (old self).is_in_order() { @is_in_order() }
+  claim @frontier == old @frontier
+    or (triangle.can_split() and @frontier == old @frontier + [(tile, triangle)])
+  claim every cutoff: Rank {
+    if cutoff.is_no_later_than(@cutoff) {
+      (old self).cuts(patches, cutoff) + leaves(patches[tile], triangle, cutoff).size - 1
+        == @cuts(patches, cutoff)
+    }
+  }
+
   if not triangle.can_split() { return }
-  rank = rank_of(patch, triangle)
+  rank = rank_of(patches[tile], triangle)
   if rank.is_before(@cutoff) {
     @ranks.push(rank)
     @frontier.push((tile, triangle))
   }
+
+  prove every cutoff: Rank {
+    leaves(patches[tile], triangle, cutoff).size
+        == 1 + Int(rank.is_before(cutoff)) + cuts_below(patches, (tile, triangle), cutoff)
+      and (rank.is_before(cutoff) or cuts_below(patches, (tile, triangle), cutoff) == 0)
+  } by {
+    halves_wait_for_their_parent(patches[tile], triangle, cutoff)
+  }
 }
 
-fn Search.keep_best(edit self, room: Int) {
+fn Search.keep_best(edit self, patches: [Patch], room: Int) {
+  spec budget = 2 * patches.size + room
+  proved require room >= 0
+    and @accounts_for(patches, patches)
+    and none_later_fits(patches, @cutoff, budget)
+  claim @ranks.size <= room and @frontier == old @frontier
+  claim @accounts_for(patches, patches) and none_later_fits(patches, @cutoff, budget)
+
   if @ranks.size <= room { return }
-  sorted.select_nth(edit @ranks, room, (a, b) => a.is_before(b))
+  select(edit @ranks, room)
+  proof permutation_all(
+    @ranks,
+    old @ranks,
+    rank => rank.is_no_later_than(old @cutoff) and rank.double_area < Int.max_value(),
+  )
+  prove every cutoff: Rank {
+    if cutoff.is_no_later_than(@ranks[room]) {
+      count_before(old @ranks, cutoff) == count_before(@ranks[..room], cutoff)
+    } else {
+      not @ranks[room].is_before(cutoff) or count_before(old @ranks, cutoff) > room
+    }
+  } by {
+    counting_around_a_selection(old @ranks, @ranks, room, cutoff)
+  }
+
   @cutoff = @ranks[room]
   @ranks.truncate(room)
+}
+
+proof fn counting_around_a_selection(ranks: [Rank], selected: [Rank], at: Int, cutoff: Rank) {
+  require is_permutation(selected, ranks), is_selected(selected, at)
+  claim if cutoff.is_no_later_than(selected[at]) {
+    count_before(ranks, cutoff) == count_before(selected[..at], cutoff)
+  }
+
+  claim if selected[at].is_before(cutoff) { count_before(ranks, cutoff) > at }
+
+  prove count_before(ranks, cutoff) == count_before(selected, cutoff)
+
+  if cutoff.is_no_later_than(selected[at]) { prove count_before(selected[at..], cutoff) == 0 }
+  if selected[at].is_before(cutoff) { prove count_before(selected[..at + 1], cutoff) == at + 1 }
 }

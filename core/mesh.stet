@@ -1,10 +1,10 @@
 // Extracts a mesh from measured tiles, and answers queries on it.
 
-import ./counting { pieces, triangle_count }
 import ./layout { Layout, Point }
+import ./leaves { leaves, triangle_count }
 import ./patch { Patch }
 import ./rank { Rank, rank_of }
-import ./triangle { Triangle, halves_of }
+import ./triangle { Triangle, halves_of, most_splits }
 
 // One of the caller's samples, in the coordinates of the whole terrain.
 pub data Vertex { x: Int, y: Int, height: i32 }
@@ -95,19 +95,17 @@ type Builder {
   unpaired: List<List<u32>> = List.filled(most_splits, List<u32>()),
 }
 
-// Two splits halve a triangle's legs, and the widest tile has 2^15 cells.
-const most_splits = 30
-
 // Makes every split that comes before the cutoff.
 pub fn extract(patches: [Patch], layout: Layout, cutoff: Rank) -> Mesh {
-  claim if cutoff.is_by_need_alone() {
-    result.triangles.size == triangle_count(patches, cutoff.need)
-  }
-
+  proved require every patch in patches { patch.has_needs() }
+  claim result.triangles.size == triangle_count(patches, cutoff)
   claim if cutoff.need >= 0.0 { result.error <= cutoff.need }
 
   var builder = Builder { mesh: Mesh { layout }, cutoff }
-  for patch in patches {
+  for tile, patch in patches {
+    invariant identical(builder.cutoff, cutoff)
+    invariant builder.mesh.triangles.size == triangle_count(patches[..tile], cutoff)
+
     for root in halves_of(patch.square) {
       apex = builder.border_vertex(patch, root.apex)
       first = builder.border_vertex(patch, root.first())
@@ -122,15 +120,10 @@ pub fn extract(patches: [Patch], layout: Layout, cutoff: Rank) -> Mesh {
 
 fn Builder.add(edit self, patch: Patch, triangle: Triangle, corners: [u32; 3], depth: Size) {
   decreases triangle.splits_left()
+  proved require patch.has_needs() and triangle.is_part_of(patch.square)
   claim terminates
   claim identical(@cutoff, old @cutoff)
-  claim if @cutoff.is_by_need_alone() {
-    @mesh.triangles.size
-      == old @mesh.triangles.size + pieces(
-        patch, triangle.apex.x, triangle.apex.y, triangle.heading, triangle.size, @cutoff.need,
-      )
-  }
-
+  claim @mesh.triangles.size == old @mesh.triangles.size + leaves(patch, triangle, @cutoff).size
   claim if old @mesh.error <= @cutoff.need { @mesh.error <= @cutoff.need }
 
   if not triangle.can_split() {
@@ -145,6 +138,7 @@ fn Builder.add(edit self, patch: Patch, triangle: Triangle, corners: [u32; 3], d
     return
   }
 
+  proof triangle.splits_within(patch.square)
   point = rank.middle
   middle = if patch.square.is_on_border(point) {
     @border_vertex(patch, point)

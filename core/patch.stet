@@ -396,7 +396,7 @@ pub proof fn Patch.is_measured_when_settled(self, reach: Int) {
     @has_enough_for(split)
     if split.reach() == 1 {
       if split.size == 2 {
-        triangle.a_split_stays_in_its_tile(split, @square)
+        split.splits_within(@square)
         @has_enough_for(split.first_half())
         @has_enough_for(split.second_half())
         prove @passes_up(split.first_half()) and @passes_up(split.second_half())

@@ -16,11 +16,41 @@ pub fn Rank.is_before(self, other: Rank) -> Bool {
   @middle.x < other.middle.x
 }
 
-// No triangle is this large, so such a cutoff comes before every split that has the same need.
-pub spec fn Rank.is_by_need_alone(self) -> Bool { @double_area == Int.max_value() }
+pub spec fn Rank.is_no_later_than(self, other: Rank) -> Bool {
+  @need >= other.need and not other.is_before(self)
+}
+
+pub spec fn rank_in(patch: Patch, triangle: Triangle) -> Rank {
+  require triangle.is_split_in(patch.square)
+
+  middle = triangle.middle()
+  Rank { need: patch.need(middle.x, middle.y), double_area: triangle.double_area(), middle }
+}
+
+// Says that a mesh with this cutoff splits the triangle, if it gets that far.
+pub spec fn is_cut(patch: Patch, triangle: Triangle, cutoff: Rank) -> Bool {
+  triangle.is_split_in(patch.square) and rank_in(patch, triangle).is_before(cutoff)
+}
+
+// A split's halves come after it, so they're only cut if it is.
+pub proof fn halves_wait_for_their_parent(patch: Patch, triangle: Triangle, cutoff: Rank) {
+  require patch.is_measured(), triangle.is_split_in(patch.square)
+  claim if not is_cut(patch, triangle, cutoff) {
+    not is_cut(patch, triangle.first_half(), cutoff)
+      and not is_cut(patch, triangle.second_half(), cutoff)
+  }
+
+  triangle.splits_within(patch.square)
+  triangle.a_split_halves_the_area()
+  if triangle.first_half().can_split() {
+    prove patch.passes_up(triangle.first_half()) and patch.passes_up(triangle.second_half())
+  }
+}
 
 pub fn rank_of(patch: Patch, triangle: Triangle) -> Rank {
   require triangle.can_split()
+  proved require patch.has_needs() and triangle.is_part_of(patch.square)
+  claim identical(result, rank_in(patch, triangle))
 
   middle = triangle.middle()
   Rank { need: patch.need_at(middle), double_area: triangle.double_area(), middle }
@@ -30,5 +60,7 @@ pub fn rank_of(patch: Patch, triangle: Triangle) -> Rank {
 pub fn cutoff_for(tolerance: F64) -> Rank {
   // Even an infinite tolerance mustn't skip the splits that every mesh needs.
   need = if tolerance > F64.max_value() { F64.max_value() } else { tolerance }
+
+  // No triangle is this large, so the cutoff comes before every split that has the same need.
   Rank { need, double_area: Int.max_value(), middle: Point { x: 0, y: 0 } }
 }

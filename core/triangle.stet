@@ -95,12 +95,12 @@ pub spec fn Triangle.is_split_in(self, square: Square) -> Bool {
   @is_part_of(square) and @can_split()
 }
 
-pub proof fn a_split_stays_in_its_tile(triangle: Triangle, square: Square) {
-  require triangle.is_split_in(square)
-  claim triangle.first_half().is_part_of(square) and triangle.second_half().is_part_of(square)
+pub proof fn Triangle.splits_within(self, square: Square) {
+  require @is_split_in(square)
+  claim @first_half().is_part_of(square) and @second_half().is_part_of(square)
 
-  where_a_middle_is(triangle)
-  cases triangle.heading
+  where_a_middle_is(self)
+  cases @heading
 }
 
 pub proof fn where_a_middle_is(triangle: Triangle) {
@@ -127,6 +127,16 @@ pub proof fn where_a_middle_is(triangle: Triangle) {
 // Twice the area, which is a whole number.
 pub fn Triangle.double_area(self) -> Int {
   @size * @size * if @heading.is_diagonal() { 2 } else { 1 }
+}
+
+// Two splits halve a triangle's legs, and the widest tile has 2^15 cells.
+pub const most_splits = 30
+
+pub proof fn Triangle.a_split_halves_the_area(self) {
+  require @can_split(), -(1 << 47) <= @apex.x <= 1 << 47, -(1 << 47) <= @apex.y <= 1 << 47
+  claim 2 * @first_half().double_area() == @double_area()
+    and 2 * @second_half().double_area() == @double_area()
+  claim @double_area() >= 2
 }
 
 // Only half of a single cell has no sample in the middle of its hypotenuse.
