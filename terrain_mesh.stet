@@ -3,7 +3,7 @@
 
 pub module
 
-import ./core/budget { cutoff_within }
+import ./core/budget { cutoff_within, is_least_error, the_latest_cutoff_is_best }
 import ./core/layout { Layout, max_samples }
 import ./core/leaves
 import ./core/mesh
@@ -51,6 +51,10 @@ pub fn Terrain.mesh_within(self, tolerance: F64) -> Mesh fails BadTolerance {
   claim succeeds == (tolerance >= 0.0)
   claim if succeeds { result.error <= tolerance }
   claim if succeeds {
+    result.error == leaves.error_in_all(@patches, cutoff_for(tolerance))
+  }
+
+  claim if succeeds {
     result.triangles.size == leaves.triangle_count(@patches, cutoff_for(tolerance))
   }
 
@@ -71,6 +75,7 @@ pub proof fn loosening_never_adds_a_triangle(terrain: Terrain, tight: F64, loose
 // leaves at most one of them unused, unless it's exact with fewer.
 pub fn Terrain.mesh_of_at_most(self, budget: Int) -> Mesh fails BudgetTooSmall {
   claim if succeeds { result.triangles.size <= budget }
+  claim if succeeds { is_least_error(@patches, budget, result.error) }
 
   // A budget is refused only if even an infinite tolerance would give more triangles.
   claim succeeds == (budget >= leaves.triangle_count(@patches, cutoff_for(F64.infinity())))
@@ -80,5 +85,21 @@ pub fn Terrain.mesh_of_at_most(self, budget: Int) -> Mesh fails BudgetTooSmall {
     fail BudgetTooSmall { budget, minimum: coarsest.triangles.size }
   }
 
+  proof the_latest_cutoff_is_best(@patches, cutoff, budget)
   mesh.extract(@patches, @layout, cutoff)
+}
+
+pub proof fn a_larger_budget_never_reports_more_error(terrain: Terrain, small: Int, large: Int) {
+  require small <= large
+  claim if terrain.mesh_of_at_most(small) returns coarse
+      and terrain.mesh_of_at_most(large) returns fine {
+    fine.error <= coarse.error
+  }
+}
+
+pub proof fn no_tolerance_beats_a_budget(terrain: Terrain, tolerance: F64, budget: Int) {
+  claim if terrain.mesh_within(tolerance) returns within
+      and terrain.mesh_of_at_most(budget) returns budgeted {
+    within.triangles.size > budget or budgeted.error <= within.error
+  }
 }

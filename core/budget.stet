@@ -1,6 +1,9 @@
 // Finds how far down the order of splits a number of triangles will go.
 
-import ./leaves { an_earlier_cutoff_leaves_fewer, every_tile_has_two, leaves, triangle_count }
+import ./leaves {
+  a_later_cutoff_leaves_less_error, an_earlier_cutoff_leaves_fewer, error_in_all,
+  every_tile_has_two, leaves, triangle_count,
+}
 import ./patch { Patch }
 import ./rank { Rank, cutoff_for, halves_wait_for_their_parent, rank_of }
 import ./select { is_selected, select }
@@ -77,6 +80,36 @@ pub spec fn none_later_fits(patches: [Patch], cutoff: Rank, budget: Int) -> Bool
     if cutoff.is_before(later) and later.is_no_later_than(cutoff_for(0.0)) {
       triangle_count(patches, later) > budget
     }
+  }
+}
+
+// Says that some cutoff that fits the budget leaves this error, and that none leaves less.
+pub spec fn is_least_error(patches: [Patch], budget: Int, error: F64) -> Bool {
+  (any cutoff: Rank {
+    fits(patches, cutoff, budget) and error == error_in_all(patches, cutoff)
+  })
+    and every cutoff: Rank {
+      not fits(patches, cutoff, budget) or error <= error_in_all(patches, cutoff)
+    }
+}
+
+spec fn fits(patches: [Patch], cutoff: Rank, budget: Int) -> Bool {
+  cutoff.is_no_later_than(cutoff_for(0.0)) and triangle_count(patches, cutoff) <= budget
+}
+
+pub proof fn the_latest_cutoff_is_best(patches: [Patch], cutoff: Rank, budget: Int) {
+  require every patch in patches { patch.is_measured() }
+  require is_in_range(cutoff),
+    triangle_count(patches, cutoff) <= budget,
+    none_later_fits(patches, cutoff, budget)
+  claim is_least_error(patches, budget, error_in_all(patches, cutoff))
+
+  prove every other: Rank {
+    if fits(patches, other, budget) {
+      error_in_all(patches, cutoff) <= error_in_all(patches, other)
+    }
+  } by {
+    a_later_cutoff_leaves_less_error(patches, other, cutoff)
   }
 }
 

@@ -1,7 +1,7 @@
 // The triangles that a cutoff leaves. This is only for proofs, and is never run.
 
 import ./patch { Patch }
-import ./rank { Rank, is_cut }
+import ./rank { Rank, halves_wait_for_their_parent, is_cut, rank_in }
 import ./triangle { Triangle, halves_of }
 
 // The pieces that a triangle ends up in, in the order of the mesh.
@@ -21,6 +21,56 @@ pub spec fn leaves_of_tile(patch: Patch, cutoff: Rank) -> [Triangle] {
 
 pub spec fn triangle_count(patches: [Patch], cutoff: Rank) -> Int {
   patches.sum(patch => leaves_of_tile(patch, cutoff).size)
+}
+
+// The greatest need of a split that's left undone in a triangle.
+pub spec fn error_in(patch: Patch, triangle: Triangle, cutoff: Rank) -> F64 {
+  decreases triangle.splits_left()
+  claim result >= 0.0
+
+  if not triangle.is_split_in(patch.square) { return 0.0 }
+  if not is_cut(patch, triangle, cutoff) { return rank_in(patch, triangle).need }
+  max(
+    error_in(patch, triangle.first_half(), cutoff),
+    error_in(patch, triangle.second_half(), cutoff),
+  )
+}
+
+pub spec fn error_in_tile(patch: Patch, cutoff: Rank) -> F64 {
+  max(
+    error_in(patch, halves_of(patch.square)[0], cutoff),
+    error_in(patch, halves_of(patch.square)[1], cutoff),
+  )
+}
+
+pub spec fn error_in_all(patches: [Patch], cutoff: Rank) -> F64 {
+  claim result >= 0.0 and every patch in patches { error_in_tile(patch, cutoff) <= result }
+
+  last = patches.last() else return 0.0
+  max(error_in_all(patches[..patches.size - 1], cutoff), error_in_tile(last, cutoff))
+}
+
+pub proof fn a_later_cutoff_leaves_less_error(patches: [Patch], early: Rank, late: Rank) {
+  require early.is_no_later_than(late), every patch in patches { patch.is_measured() }
+  claim error_in_all(patches, late) <= error_in_all(patches, early)
+
+  if patches.last() is some(last) {
+    a_later_cutoff_leaves_less_error(patches[..patches.size - 1], early, late)
+    less_error(last, halves_of(last.square)[0], early, late)
+    less_error(last, halves_of(last.square)[1], early, late)
+  }
+}
+
+proof fn less_error(patch: Patch, triangle: Triangle, early: Rank, late: Rank) {
+  require early.is_no_later_than(late), patch.is_measured()
+  decreases triangle.splits_left()
+  claim error_in(patch, triangle, late) <= error_in(patch, triangle, early)
+
+  if is_cut(patch, triangle, late) {
+    halves_wait_for_their_parent(patch, triangle, early)
+    less_error(patch, triangle.first_half(), early, late)
+    less_error(patch, triangle.second_half(), early, late)
+  }
 }
 
 pub proof fn every_tile_has_two(patches: [Patch], cutoff: Rank) {

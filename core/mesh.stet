@@ -1,7 +1,7 @@
 // Extracts a mesh from measured tiles, and answers queries on it.
 
 import ./layout { Layout, Point }
-import ./leaves { leaves, triangle_count }
+import ./leaves { error_in, error_in_all, leaves, triangle_count }
 import ./patch { Patch }
 import ./rank { Rank, rank_of }
 import ./triangle { Triangle, halves_of, most_splits }
@@ -99,12 +99,14 @@ type Builder {
 pub fn extract(patches: [Patch], layout: Layout, cutoff: Rank) -> Mesh {
   proved require every patch in patches { patch.has_needs() }
   claim result.triangles.size == triangle_count(patches, cutoff)
+  claim result.error == error_in_all(patches, cutoff)
   claim if cutoff.need >= 0.0 { result.error <= cutoff.need }
 
   var builder = Builder { mesh: Mesh { layout }, cutoff }
   for tile, patch in patches {
     invariant identical(builder.cutoff, cutoff)
     invariant builder.mesh.triangles.size == triangle_count(patches[..tile], cutoff)
+    invariant builder.mesh.error == error_in_all(patches[..tile], cutoff)
 
     for root in halves_of(patch.square) {
       apex = builder.border_vertex(patch, root.apex)
@@ -124,6 +126,10 @@ fn Builder.add(edit self, patch: Patch, triangle: Triangle, corners: [u32; 3], d
   claim terminates
   claim identical(@cutoff, old @cutoff)
   claim @mesh.triangles.size == old @mesh.triangles.size + leaves(patch, triangle, @cutoff).size
+  claim if old @mesh.error >= 0.0 {
+    @mesh.error == max(old @mesh.error, error_in(patch, triangle, @cutoff))
+  }
+
   claim if old @mesh.error <= @cutoff.need { @mesh.error <= @cutoff.need }
 
   if not triangle.can_split() {

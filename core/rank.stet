@@ -40,6 +40,11 @@ pub proof fn halves_wait_for_their_parent(patch: Patch, triangle: Triangle, cuto
       and not is_cut(patch, triangle.second_half(), cutoff)
   }
 
+  claim every half in [triangle.first_half(), triangle.second_half()] {
+    half.is_part_of(patch.square)
+      and (not half.can_split() or rank_in(patch, half).need <= rank_in(patch, triangle).need)
+  }
+
   triangle.splits_within(patch.square)
   triangle.a_split_halves_the_area()
   if triangle.first_half().can_split() {
