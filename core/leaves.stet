@@ -19,6 +19,13 @@ pub spec fn leaves_of_tile(patch: Patch, cutoff: Rank) -> [Triangle] {
     + leaves(patch, halves_of(patch.square)[1], cutoff)
 }
 
+pub spec fn all_leaves(patches: [Patch], cutoff: Rank) -> [Triangle] {
+  claim result.size == triangle_count(patches, cutoff)
+
+  last = patches.last() else return []
+  all_leaves(patches[..patches.size - 1], cutoff) + leaves_of_tile(last, cutoff)
+}
+
 pub spec fn triangle_count(patches: [Patch], cutoff: Rank) -> Int {
   patches.sum(patch => leaves_of_tile(patch, cutoff).size)
 }

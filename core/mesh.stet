@@ -1,9 +1,10 @@
 // Extracts a mesh from measured tiles, and answers queries on it.
 
+import ./grid { is_on_grid }
 import ./layout { Layout, Point }
-import ./leaves { error_in, error_in_all, leaves, triangle_count }
+import ./leaves { all_leaves, error_in, error_in_all, leaves, triangle_count }
 import ./patch { Patch }
-import ./rank { Rank, rank_of }
+import ./rank { Rank, a_cut_is_due, is_due, rank_of }
 import ./triangle { Triangle, halves_of, most_splits }
 
 // One of the caller's samples, in the coordinates of the whole terrain.
@@ -11,23 +12,60 @@ pub data Vertex { x: Int, y: Int, height: i32 }
 
 pub type Mesh {
   // No two are at the same place, even on a border between tiles.
-  pub readonly vertices: List<Vertex> = [],
+  pub readonly vertices: List<Vertex>,
 
   // Indexes into `vertices`. Each triangle starts at its right angle, and goes counterclockwise if
   // y points north.
-  pub readonly triangles: List<[u32; 3]> = [],
+  pub readonly triangles: List<[u32; 3]>,
 
   // No sample is farther than this from the mesh, measured vertically.
-  pub readonly error: F64 = 0.0,
+  pub readonly error: F64,
 
   layout: Layout,
 
   // Where the triangles of each half of each tile start, and then where the last ones end.
-  starts: List<u32> = [0],
+  starts: List<u32>,
 
   // For each triangle that was split, in the order of the walk, where the triangles of its later
   // half start. A triangle that ended up in n pieces has n - 1 entries, beginning with its own.
-  forks: List<u32> = [],
+  forks: List<u32>,
+
+  shapes: ProofOnly<List<Triangle>>,
+}
+  claim have_shapes(@vertices, @triangles, @shapes)
+
+spec fn is_at(vertices: [Vertex], index: Int, x: Int, y: Int) -> Bool {
+  0 <= index < vertices.size and vertices[index].x == x and vertices[index].y == y
+}
+
+pub spec fn has_shape(vertices: [Vertex], corners: [u32; 3], shape: Triangle) -> Bool {
+  Triangle { apex, heading, size } = shape
+  is_at(vertices, corners[0], apex.x, apex.y)
+    and is_at(vertices, corners[1], apex.x + size * heading.x, apex.y + size * heading.y)
+    and is_at(vertices, corners[2], apex.x - size * heading.y, apex.y + size * heading.x)
+}
+
+pub spec fn have_shapes(vertices: [Vertex], triangles: [[u32; 3]], shapes: [Triangle]) -> Bool {
+  triangles.size == shapes.size
+    and every i in 0..shapes.size { has_shape(vertices, triangles[i], shapes[i]) }
+}
+
+// Says that the vertex is one of the tile's samples, and that its split comes before the cutoff.
+pub spec fn is_vertex_of(patch: Patch, cutoff: Rank, vertex: Vertex) -> Bool {
+  Vertex { x, y, height } = vertex
+  patch.square.holds(x, y)
+    and height == patch.square.height_in(patch.heights, x, y)
+    and is_due(patch.need(x, y), Point { x, y }, cutoff)
+}
+
+pub spec fn is_vertex_of_any(patches: [Patch], cutoff: Rank, vertex: Vertex) -> Bool {
+  any patch in patches { is_vertex_of(patch, cutoff, vertex) }
+}
+
+pub spec fn is_extracted(mesh: Mesh, patches: [Patch], cutoff: Rank) -> Bool {
+  have_shapes(mesh.vertices, mesh.triangles, all_leaves(patches, cutoff))
+    and mesh.error == error_in_all(patches, cutoff)
+    and every vertex in mesh.vertices { is_vertex_of_any(patches, cutoff, vertex) }
 }
 
 // How much the ground rises for each step of one sample in x, and in y.
@@ -86,115 +124,204 @@ fn Mesh.locate(self, x: F64, y: F64) -> (Int, Triangle)? {
   (start, triangle)
 }
 
+// The parts of a mesh that are being collected.
 type Builder {
-  mesh: Mesh,
   cutoff: Rank,
+  vertices: Vertices = Vertices {},
+  triangles: List<[u32; 3]> = [],
+  error: F64 = 0.0,
+  forks: List<u32> = [],
+  shapes: ProofOnly<List<Triangle>> = proof_only([]),
+}
+
+// The vertices so far, and what's needed to give each place just one.
+type Vertices {
+  all: List<Vertex> = [],
   on_borders: Map<Point, u32> = Map(),
 
   // For each depth, the vertices inside this tile that only one of their two triangles has reached.
   unpaired: List<List<u32>> = List.filled(most_splits, List<u32>()),
 }
+  claim every point, index in @on_borders { is_at(@all, index, point.x, point.y) }
+
+// Says that vertices have only been added, and that the new ones are this tile's.
+spec fn have_grown(vertices: [Vertex], before: [Vertex], patch: Patch, cutoff: Rank) -> Bool {
+  before.size <= vertices.size
+    and (every i in 0..before.size { vertices[i] == before[i] })
+    and every i in before.size..vertices.size { is_vertex_of(patch, cutoff, vertices[i]) }
+}
+
+spec fn Builder.is_consistent(self) -> Bool {
+  have_shapes(@vertices.all, @triangles, @shapes)
+    and @error >= 0.0
+    and 0.0 <= @cutoff.need <= F64.max_value()
+}
 
 // Makes every split that comes before the cutoff.
 pub fn extract(patches: [Patch], layout: Layout, cutoff: Rank) -> Mesh {
-  proved require every patch in patches { patch.has_needs() }
-  claim result.triangles.size == triangle_count(patches, cutoff)
-  claim result.error == error_in_all(patches, cutoff)
-  claim if cutoff.need >= 0.0 { result.error <= cutoff.need }
+  proved require every patch in patches { patch.is_measured() }
+  proved require 0.0 <= cutoff.need <= F64.max_value()
+  claim is_extracted(result, patches, cutoff)
+  claim result.triangles.size == triangle_count(patches, cutoff) and result.error <= cutoff.need
 
-  var builder = Builder { mesh: Mesh { layout }, cutoff }
+  var builder = Builder { cutoff }, starts: List<u32> = [0]
   for tile, patch in patches {
-    invariant identical(builder.cutoff, cutoff)
-    invariant builder.mesh.triangles.size == triangle_count(patches[..tile], cutoff)
-    invariant builder.mesh.error == error_in_all(patches[..tile], cutoff)
+    invariant identical(builder.cutoff, cutoff) and builder.is_consistent()
+    invariant builder.shapes == all_leaves(patches[..tile], cutoff)
+    invariant builder.error == error_in_all(patches[..tile], cutoff)
+      and builder.error <= cutoff.need
+    invariant every vertex in builder.vertices.all { is_vertex_of_any(patches, cutoff, vertex) }
 
-    for root in halves_of(patch.square) {
-      apex = builder.border_vertex(patch, root.apex)
-      first = builder.border_vertex(patch, root.first())
-      second = builder.border_vertex(patch, root.second())
-      builder.add(patch, root, [apex, first, second], 0)
-      builder.mesh.starts.push(u32(builder.mesh.triangles.size))
-    }
+    [first, second] = halves_of(patch.square)
+    builder.add_root(patch, first)
+    starts.push(u32(builder.triangles.size))
+    builder.add_root(patch, second)
+    starts.push(u32(builder.triangles.size))
   }
 
-  take builder.mesh
+  Builder { vertices, triangles, error, forks, shapes, .. } = take builder
+  Mesh { vertices: take vertices.all, triangles, error, layout, starts, forks, shapes }
+}
+
+// Says that the builder has added the pieces of one triangle, and nothing else.
+spec fn Builder.has_added(self, before: Builder, patch: Patch, triangle: Triangle) -> Bool {
+  identical(@cutoff, before.cutoff)
+    and @is_consistent()
+    and @shapes == before.shapes + leaves(patch, triangle, @cutoff)
+    and @error == max(before.error, error_in(patch, triangle, @cutoff))
+    and (before.error > @cutoff.need or @error <= @cutoff.need)
+    and have_grown(@vertices.all, before.vertices.all, patch, @cutoff)
+}
+
+fn Builder.add_root(edit self, patch: Patch, root: Triangle) {
+  proved require @is_consistent() and patch.is_measured() and halves_of(patch.square).has(root)
+  claim @has_added(old self, patch, root)
+
+  proof layout.corners_are_on_grid(patch.square, patch.square.cells)
+  prove every corner in [root.apex, root.first(), root.second()] {
+    patch.square.holds(corner.x, corner.y)
+      and is_on_grid(corner.x, corner.y, patch.square.cells)
+      and is_due(patch.need(corner.x, corner.y), corner, @cutoff)
+  }
+
+  apex = @vertices.on_border(patch, root.apex)
+  first = @vertices.on_border(patch, root.first())
+  second = @vertices.on_border(patch, root.second())
+  prove have_grown(@vertices.all, old @vertices.all, patch, @cutoff)
+  @add(patch, root, [apex, first, second], 0)
 }
 
 fn Builder.add(edit self, patch: Patch, triangle: Triangle, corners: [u32; 3], depth: Size) {
   decreases triangle.splits_left()
-  proved require patch.has_needs() and triangle.is_part_of(patch.square)
+  proved require @is_consistent() and patch.has_needs() and triangle.is_part_of(patch.square)
+  proved require has_shape(@vertices.all, corners, triangle)
   claim terminates
-  claim identical(@cutoff, old @cutoff)
-  claim @mesh.triangles.size == old @mesh.triangles.size + leaves(patch, triangle, @cutoff).size
-  claim if old @mesh.error >= 0.0 {
-    @mesh.error == max(old @mesh.error, error_in(patch, triangle, @cutoff))
-  }
-
-  claim if old @mesh.error <= @cutoff.need { @mesh.error <= @cutoff.need }
+  claim @has_added(old self, patch, triangle)
 
   if not triangle.can_split() {
-    @mesh.triangles.push(corners)
+    @triangles.push(corners)
+    @shapes = proof_only(@shapes + [triangle])
     return
   }
 
   rank = rank_of(patch, triangle)
   if not rank.is_before(@cutoff) {
-    @mesh.triangles.push(corners)
-    if rank.need > @mesh.error { @mesh.error = rank.need }
+    @triangles.push(corners)
+    @shapes = proof_only(@shapes + [triangle])
+    if rank.need > @error { @error = rank.need }
     return
   }
 
-  proof triangle.splits_within(patch.square)
-  point = rank.middle
-  middle = if patch.square.is_on_border(point) {
-    @border_vertex(patch, point)
-  } else {
-    @inner_vertex(patch, point, depth)
+  proof {
+    triangle.splits_within(patch.square)
+    a_cut_is_due(patch, triangle, @cutoff)
   }
 
-  [apex, first, second] = corners
+  point = rank.middle
+  middle = if patch.square.is_on_border(point) {
+    @vertices.on_border(patch, point)
+  } else {
+    @vertices.inside(patch, point, depth)
+  }
+
+  prove have_grown(@vertices.all, old @vertices.all, patch, @cutoff)
   (earlier, later) = triangle.halves_along_curve()
-  (earlier_corners, later_corners) = if triangle.heading.is_diagonal() {
+  (earlier_corners, later_corners) = corners_along_curve(triangle, corners, middle)
+  proof the_halves_have_their_corners(@vertices.all, triangle, corners, middle)
+
+  fork = @forks.size
+  @forks.push(0)
+
+  // allow(deep-input): it goes at most most_splits deep
+  @add(patch, earlier, earlier_corners, depth + 1)
+  @forks[fork] = u32(@triangles.size)
+  @add(patch, later, later_corners, depth + 1)
+}
+
+fn corners_along_curve(triangle: Triangle, corners: [u32; 3], middle: u32) -> ([u32; 3], [u32; 3]) {
+  [apex, first, second] = corners
+  if triangle.heading.is_diagonal() {
     ([middle, second, apex], [middle, apex, first])
   } else {
     ([middle, apex, first], [middle, second, apex])
   }
+}
 
-  fork = @mesh.forks.size
-  @mesh.forks.push(0)
+proof fn the_halves_have_their_corners(
+  vertices: [Vertex],
+  triangle: Triangle,
+  corners: [u32; 3],
+  middle: u32,
+) {
+  require triangle.is_near(), triangle.can_split(), has_shape(vertices, corners, triangle)
+  require is_at(vertices, middle, triangle.middle().x, triangle.middle().y)
 
-  // allow(deep-input): it goes at most most_splits deep
-  @add(patch, earlier, earlier_corners, depth + 1)
-  @mesh.forks[fork] = u32(@mesh.triangles.size)
-  @add(patch, later, later_corners, depth + 1)
+  spec halves = triangle.halves_along_curve()
+  claim has_shape(vertices, corners_along_curve(triangle, corners, middle).0, halves.0)
+  claim has_shape(vertices, corners_along_curve(triangle, corners, middle).1, halves.1)
+
+  cases triangle.heading
+}
+
+// Says that the vertex with this index is at the point, and that no other has been added.
+spec fn Vertices.has_found(self, before: Vertices, patch: Patch, point: Point, index: Int) -> Bool {
+  is_at(@all, index, point.x, point.y)
+    and (@all == before.all
+      or (index == before.all.size
+        and @all == before.all + [@all[index]]
+        and @all[index].height == patch.square.height_in(patch.heights, point.x, point.y)))
 }
 
 // Two triangles ask for each inner vertex. The curve that visits them never crosses itself, and has
 // all the hypotenuses of one depth on the same side, so those pairs nest like brackets. A stack can
 // therefore match them, with no table the size of the tile.
-fn Builder.inner_vertex(edit self, patch: Patch, point: Point, depth: Size) -> u32 {
+fn Vertices.inside(edit self, patch: Patch, point: Point, depth: Size) -> u32 {
+  claim @has_found(old self, patch, point, result)
+
   if @unpaired[depth].last() is some(top) {
-    vertex = @mesh.vertices[top]
+    vertex = @all[top]
     if vertex.x == point.x and vertex.y == point.y {
       _ = @unpaired[depth].pop()
       return top
     }
   }
 
-  index = @new_vertex(patch, point)
+  index = @add(patch, point)
   @unpaired[depth].push(index)
   index
 }
 
-fn Builder.border_vertex(edit self, patch: Patch, point: Point) -> u32 {
+fn Vertices.on_border(edit self, patch: Patch, point: Point) -> u32 {
+  claim @has_found(old self, patch, point, result)
+
   if @on_borders.get(point) is some(index) { return index }
-  index = @new_vertex(patch, point)
+  index = @add(patch, point)
   @on_borders[point] = index
   index
 }
 
-fn Builder.new_vertex(edit self, patch: Patch, point: Point) -> u32 {
+fn Vertices.add(edit self, patch: Patch, point: Point) -> u32 {
   height = patch.heights[patch.square.index_of(point)]
-  @mesh.vertices.push(Vertex { x: point.x, y: point.y, height })
-  u32(@mesh.vertices.size - 1)
+  @all.push(Vertex { x: point.x, y: point.y, height })
+  u32(@all.size - 1)
 }

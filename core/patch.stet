@@ -148,9 +148,7 @@ spec fn Patch.is_settled_up_to(self, splits_left: Int, width: Int, x: Int, y: In
 }
 
 spec fn center_of(split: Triangle) -> Point {
-  require split.can_split(),
-    -(1 << 47) <= split.apex.x <= 1 << 47,
-    -(1 << 47) <= split.apex.y <= 1 << 47
+  require split.can_split(), split.is_near()
 
   if split.heading.is_diagonal() { split.apex } else { split.middle() }
 }

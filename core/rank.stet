@@ -1,5 +1,6 @@
 // One order for all of a terrain's splits. A mesh makes the splits that come before some cutoff.
 
+import ./grid
 import ./layout { Point }
 import ./patch { Patch }
 import ./triangle { Triangle }
@@ -30,6 +31,34 @@ pub spec fn rank_in(patch: Patch, triangle: Triangle) -> Rank {
 // Says that a mesh with this cutoff splits the triangle, if it gets that far.
 pub spec fn is_cut(patch: Patch, triangle: Triangle, cutoff: Rank) -> Bool {
   triangle.is_split_in(patch.square) and rank_in(patch, triangle).is_before(cutoff)
+}
+
+// Says that the split at this point comes before the cutoff, whichever triangle it's asked of.
+pub spec fn is_due(need: F64, point: Point, cutoff: Rank) -> Bool {
+  every split: Triangle {
+    if split.is_near() and split.is_nested() and split.can_split() and split.middle() == point {
+      Rank { need, double_area: split.double_area(), middle: point }.is_before(cutoff)
+    }
+  }
+}
+
+pub proof fn a_cut_is_due(patch: Patch, cut: Triangle, cutoff: Rank) {
+  require is_cut(patch, cut, cutoff)
+  claim is_due(rank_in(patch, cut).need, cut.middle(), cutoff)
+
+  prove every split: Triangle {
+    if split.is_near()
+        and split.is_nested()
+        and split.can_split()
+        and split.middle() == cut.middle() {
+      split.double_area() == cut.double_area()
+    }
+  } by {
+    triangle.where_a_middle_is(cut)
+    triangle.where_a_middle_is(split)
+    grid.a_point_has_one_reach(cut.middle().x, cut.middle().y, cut.reach(), split.reach())
+    prove split.heading.is_diagonal() == cut.heading.is_diagonal() and split.size == cut.size
+  }
 }
 
 // A split's halves come after it, so they're only cut if it is.

@@ -68,6 +68,11 @@ pub proof fn a_split_loses_no_sample(triangle: Triangle, x: Int, y: Int) {
   claim 2 * triangle.second_half().double_area() == triangle.double_area()
 }
 
+// No tile is farther out than this, so sums of its coordinates can't overflow.
+pub spec fn Triangle.is_near(self) -> Bool {
+  -(1 << 47) <= @apex.x <= 1 << 47 and -(1 << 47) <= @apex.y <= 1 << 47
+}
+
 // Says that splitting some aligned square leads to this triangle.
 pub spec fn Triangle.is_nested(self) -> Bool {
   opaque
@@ -98,6 +103,7 @@ pub spec fn Triangle.is_split_in(self, square: Square) -> Bool {
 pub proof fn Triangle.splits_within(self, square: Square) {
   require @is_split_in(square)
   claim @first_half().is_part_of(square) and @second_half().is_part_of(square)
+  claim square.holds(@middle().x, @middle().y)
 
   where_a_middle_is(self)
   cases @heading
@@ -105,7 +111,7 @@ pub proof fn Triangle.splits_within(self, square: Square) {
 
 pub proof fn where_a_middle_is(triangle: Triangle) {
   require triangle.is_nested(), triangle.can_split()
-  require -(1 << 47) <= triangle.apex.x <= 1 << 47, -(1 << 47) <= triangle.apex.y <= 1 << 47
+  require triangle.is_near()
 
   spec middle = triangle.middle()
   spec reach = triangle.reach()
@@ -133,7 +139,7 @@ pub fn Triangle.double_area(self) -> Int {
 pub const most_splits = 30
 
 pub proof fn Triangle.a_split_halves_the_area(self) {
-  require @can_split(), -(1 << 47) <= @apex.x <= 1 << 47, -(1 << 47) <= @apex.y <= 1 << 47
+  require @can_split(), @is_near()
   claim 2 * @first_half().double_area() == @double_area()
     and 2 * @second_half().double_area() == @double_area()
   claim @double_area() >= 2
