@@ -7,9 +7,10 @@ import ./core/budget { cutoff_within, is_least_error, the_latest_cutoff_is_best 
 import ./core/layout { Layout, max_samples }
 import ./core/leaves
 import ./core/mesh
-import ./core/needs { are_measured, measure }
+import ./core/needs { are_made_from, are_measured, measure }
 import ./core/patch { Patch }
-import ./core/rank { cutoff_for }
+import ./core/promises { has_no_cracks, is_within_its_error }
+import ./core/rank { Rank, cutoff_for }
 import ./core/tiles
 
 pub type Tile = tiles.Tile
@@ -36,20 +37,27 @@ BudgetTooSmall is Shown {
 }
 
 // Tiles that have been measured together, from which any number of meshes can be extracted.
-pub type Terrain { patches: List<Patch>, layout: Layout }
-  claim are_measured(@patches)
+pub type Terrain { patches: List<Patch>, layout: Layout, tiles: ProofOnly<List<Tile>> }
+  claim tiles.fit_together(@tiles, @layout.squares)
+  claim are_made_from(@patches, @tiles, @layout.squares) and are_measured(@patches)
 
 // Measures the tiles. They may be in any order, differ in width and leave gaps, but they can't
 // overlap, and where they touch, their heights have to agree.
 pub fn Terrain.new(take all_tiles: List<Tile>) -> Terrain fails TileError {
+  claim if succeeds { result.tiles == old all_tiles }
+
   layout = tiles.arrange(all_tiles, max_samples)
-  Terrain { patches: measure(all_tiles, layout), layout }
+  Terrain { tiles: proof_only(all_tiles), patches: measure(all_tiles, layout), layout }
 }
 
 // Extracts a mesh whose error is at most the tolerance, which is in the same unit as the heights.
 pub fn Terrain.mesh_within(self, tolerance: F64) -> Mesh fails BadTolerance {
   claim succeeds == (tolerance >= 0.0)
   claim if succeeds { result.error <= tolerance }
+  claim if succeeds {
+    is_within_its_error(result, @tiles) and has_no_cracks(result)
+  }
+
   claim if succeeds {
     result.error == leaves.error_in_all(@patches, cutoff_for(tolerance))
   }
@@ -59,7 +67,7 @@ pub fn Terrain.mesh_within(self, tolerance: F64) -> Mesh fails BadTolerance {
   }
 
   if tolerance.is_nan() or tolerance < 0.0 { fail BadTolerance { tolerance } }
-  mesh.extract(@patches, @layout, cutoff_for(tolerance))
+  @extract(cutoff_for(tolerance))
 }
 
 pub proof fn loosening_never_adds_a_triangle(terrain: Terrain, tight: F64, loose: F64) {
@@ -75,18 +83,22 @@ pub proof fn loosening_never_adds_a_triangle(terrain: Terrain, tight: F64, loose
 // leaves at most one of them unused, unless it's exact with fewer.
 pub fn Terrain.mesh_of_at_most(self, budget: Int) -> Mesh fails BudgetTooSmall {
   claim if succeeds { result.triangles.size <= budget }
+  claim if succeeds {
+    is_within_its_error(result, @tiles) and has_no_cracks(result)
+  }
+
   claim if succeeds { is_least_error(@patches, budget, result.error) }
 
   // A budget is refused only if even an infinite tolerance would give more triangles.
   claim succeeds == (budget >= leaves.triangle_count(@patches, cutoff_for(F64.infinity())))
 
   cutoff = cutoff_within(@patches, budget) else {
-    coarsest = mesh.extract(@patches, @layout, cutoff_for(F64.infinity()))
+    coarsest = @extract(cutoff_for(F64.infinity()))
     fail BudgetTooSmall { budget, minimum: coarsest.triangles.size }
   }
 
   proof the_latest_cutoff_is_best(@patches, cutoff, budget)
-  mesh.extract(@patches, @layout, cutoff)
+  @extract(cutoff)
 }
 
 pub proof fn a_larger_budget_never_reports_more_error(terrain: Terrain, small: Int, large: Int) {
@@ -102,4 +114,15 @@ pub proof fn no_tolerance_beats_a_budget(terrain: Terrain, tolerance: F64, budge
       and terrain.mesh_of_at_most(budget) returns budgeted {
     within.triangles.size > budget or budgeted.error <= within.error
   }
+}
+
+fn Terrain.extract(self, cutoff: Rank) -> Mesh {
+  proved require 0.0 <= cutoff.need <= F64.max_value()
+  claim is_within_its_error(result, @tiles) and has_no_cracks(result)
+  claim result.triangles.size == leaves.triangle_count(@patches, cutoff)
+  claim result.error == leaves.error_in_all(@patches, cutoff) and result.error <= cutoff.need
+
+  extracted = mesh.extract(@patches, @layout, cutoff)
+  proof promises.are_kept(extracted, @tiles, @layout.squares, @patches, cutoff)
+  extracted
 }

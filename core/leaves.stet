@@ -1,8 +1,10 @@
 // The triangles that a cutoff leaves. This is only for proofs, and is never run.
 
+import ./deviation { fits_within, is_at_most, scaled_gap }
+import ./layout { Point }
 import ./patch { Patch }
-import ./rank { Rank, halves_wait_for_their_parent, is_cut, rank_in }
-import ./triangle { Triangle, halves_of }
+import ./rank { Rank, halves_wait_for_their_parent, is_cut, is_due, rank_in }
+import ./triangle { Triangle, a_split_loses_no_sample, halves_of }
 
 // The pieces that a triangle ends up in, in the order of the mesh.
 pub spec fn leaves(patch: Patch, triangle: Triangle, cutoff: Rank) -> [Triangle] {
@@ -104,5 +106,104 @@ proof fn fewer_leaves(patch: Patch, triangle: Triangle, early: Rank, late: Rank)
   if is_cut(patch, triangle, early) {
     fewer_leaves(patch, triangle.first_half(), early, late)
     fewer_leaves(patch, triangle.second_half(), early, late)
+  }
+}
+
+// Says that a triangle of the tile is left whole, and that its split's need is at most the error.
+pub spec fn is_leaf(triangle: Triangle, patch: Patch, cutoff: Rank, error: F64) -> Bool {
+  triangle.is_part_of(patch.square)
+    and not is_cut(patch, triangle, cutoff)
+    and error_in(patch, triangle, cutoff) <= error
+}
+
+pub proof fn all_are_leaves(patches: [Patch], cutoff: Rank) {
+  claim every leaf in all_leaves(patches, cutoff) {
+    any patch in patches { is_leaf(leaf, patch, cutoff, error_in_all(patches, cutoff)) }
+  }
+
+  if patches.last() is some(last) {
+    all_are_leaves(patches[..patches.size - 1], cutoff)
+    pieces_are_leaves(last, halves_of(last.square)[0], cutoff, error_in_all(patches, cutoff))
+    pieces_are_leaves(last, halves_of(last.square)[1], cutoff, error_in_all(patches, cutoff))
+  }
+}
+
+proof fn pieces_are_leaves(patch: Patch, triangle: Triangle, cutoff: Rank, error: F64) {
+  require triangle.is_part_of(patch.square), error_in(patch, triangle, cutoff) <= error
+  decreases triangle.splits_left()
+  claim every leaf in leaves(patch, triangle, cutoff) { is_leaf(leaf, patch, cutoff, error) }
+
+  if is_cut(patch, triangle, cutoff) {
+    triangle.splits_within(patch.square)
+    pieces_are_leaves(patch, triangle.first_half(), cutoff, error)
+    pieces_are_leaves(patch, triangle.second_half(), cutoff, error)
+  }
+}
+
+pub proof fn some_leaf_covers(patches: [Patch], cutoff: Rank, tile: Int, point: Point) {
+  require 0 <= tile < patches.size, patches[tile].square.holds(point.x, point.y)
+  claim any leaf in all_leaves(patches, cutoff) { leaf.covers(point.x, point.y) }
+
+  patch = patches[tile]
+  if tile < patches.size - 1 {
+    some_leaf_covers(patches[..patches.size - 1], cutoff, tile, point)
+  } else {
+    prove patch.square.has(point)
+    some_piece_covers(patch, halves_of(patch.square)[0], cutoff, point)
+    some_piece_covers(patch, halves_of(patch.square)[1], cutoff, point)
+  }
+}
+
+proof fn some_piece_covers(patch: Patch, triangle: Triangle, cutoff: Rank, point: Point) {
+  decreases triangle.splits_left()
+  claim if triangle.covers(point.x, point.y) {
+    any leaf in leaves(patch, triangle, cutoff) { leaf.covers(point.x, point.y) }
+  }
+
+  if is_cut(patch, triangle, cutoff) {
+    a_split_loses_no_sample(triangle, point.x, point.y)
+    some_piece_covers(patch, triangle.first_half(), cutoff, point)
+    some_piece_covers(patch, triangle.second_half(), cutoff, point)
+  }
+}
+
+pub proof fn a_leaf_fits(patch: Patch, leaf: Triangle, cutoff: Rank, error: F64, point: Point) {
+  require patch.is_measured(), is_leaf(leaf, patch, cutoff, error), leaf.covers(point.x, point.y)
+
+  spec gap = scaled_gap(patch.square, patch.heights, leaf, point.x, point.y)
+  claim is_at_most(gap, leaf.scale(), error)
+
+  if leaf.can_split() {
+    prove fits_within(patch.square, patch.heights, leaf, rank_in(patch, leaf).need)
+  } else {
+    leaf.covers_only_its_corners(patch.square, point)
+    prove gap == 0 by { cases leaf.heading }
+  }
+}
+
+// This is why there are no cracks. Any other sample under the triangle is the middle of a split
+// that waits for the triangle's own.
+pub proof fn nothing_is_due_in_a_leaf(
+  patch: Patch,
+  triangle: Triangle,
+  cutoff: Rank,
+  point: Point,
+) {
+  require patch.is_measured(),
+    triangle.is_part_of(patch.square),
+    not is_cut(patch, triangle, cutoff)
+  require is_due(patch.need(point.x, point.y), point, cutoff)
+  decreases triangle.splits_left()
+  claim if triangle.covers(point.x, point.y) { triangle.has_corner(point) }
+
+  if triangle.can_split() {
+    halves_wait_for_their_parent(patch, triangle, cutoff)
+    a_split_loses_no_sample(triangle, point.x, point.y)
+    triangle.a_split_adds_one_corner(point)
+    prove point != triangle.middle()
+    nothing_is_due_in_a_leaf(patch, triangle.first_half(), cutoff, point)
+    nothing_is_due_in_a_leaf(patch, triangle.second_half(), cutoff, point)
+  } else {
+    triangle.covers_only_its_corners(patch.square, point)
   }
 }

@@ -25,6 +25,8 @@ pub fn Patch.new(square: Square, take heights: List<i32>) -> Patch {
 
 pub spec fn Patch.has_needs(self) -> Bool { @needs.size == @heights.size }
 
+pub spec fn Patch.height(self, x: Int, y: Int) -> Int { @square.height_in(@heights, x, y) }
+
 pub spec fn Patch.need(self, x: Int, y: Int) -> F64 {
   opaque
 

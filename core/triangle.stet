@@ -130,6 +130,29 @@ pub proof fn where_a_middle_is(triangle: Triangle) {
   cases triangle.heading
 }
 
+pub spec fn Triangle.has_corner(self, point: Point) -> Bool {
+  point == @apex
+    or (point.x == @apex.x + @size * @heading.x and point.y == @apex.y + @size * @heading.y)
+    or (point.x == @apex.x - @size * @heading.y and point.y == @apex.y + @size * @heading.x)
+}
+
+pub proof fn Triangle.a_split_adds_one_corner(self, point: Point) {
+  require @is_near(), @can_split()
+  claim if @first_half().has_corner(point) or @second_half().has_corner(point) {
+    @has_corner(point) or point == @middle()
+  }
+
+  cases @heading
+}
+
+pub proof fn Triangle.covers_only_its_corners(self, square: Square, point: Point) {
+  require @is_part_of(square), not @can_split()
+  claim @size == 1 and @covers(point.x, point.y) == @has_corner(point)
+
+  unfold @is_nested()
+  cases @heading
+}
+
 // Twice the area, which is a whole number.
 pub fn Triangle.double_area(self) -> Int {
   @size * @size * if @heading.is_diagonal() { 2 } else { 1 }

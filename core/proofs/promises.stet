@@ -1,0 +1,288 @@
+// Why an extracted mesh keeps its promises.
+
+part of promises
+
+pub proof fn are_kept(
+  mesh: Mesh,
+  tiles: [Tile],
+  squares: [Square],
+  patches: [Patch],
+  cutoff: Rank,
+) {
+  require fit_together(tiles, squares),
+    are_made_from(patches, tiles, squares),
+    are_measured(patches)
+  require is_extracted(mesh, patches, cutoff)
+  claim is_within_its_error(mesh, tiles) and has_no_cracks(mesh)
+
+  every_face_is_a_leaf(mesh, patches, cutoff)
+  prove every face in faces_of(mesh) {
+    every vertex in mesh.vertices {
+      if face.has(vertex.x, vertex.y) { vertex == face.a or vertex == face.b or vertex == face.c }
+    }
+  } by {
+    only_at_a_corner(face, vertex, patches, cutoff, mesh.error)
+  }
+
+  prove every i in 0..tiles.size {
+    every point: Point {
+      if sample_at(tiles[i], point.x, point.y) is some(height) {
+        faces_of(mesh).any(face => face.has(point.x, point.y)) and every face in faces_of(mesh) {
+          if face.has(point.x, point.y) { face.is_within(mesh.error, point.x, point.y, height) }
+        }
+      }
+    }
+  } by {
+    the_samples_of_a_tile(tiles[i], squares[i], point.x, point.y)
+    a_sample_is_under_a_face(mesh, patches, cutoff, i, point)
+    prove every face in faces_of(mesh) {
+      if face.has(point.x, point.y) {
+        face.is_within(mesh.error, point.x, point.y, patches[i].height(point.x, point.y))
+      }
+    } by {
+      a_sample_is_near_its_face(face, patches, cutoff, mesh.error, i, point)
+    }
+  }
+}
+
+spec fn Face.has_shape(self, shape: Triangle) -> Bool {
+  Triangle { apex, heading, size } = shape
+  @a.x == apex.x
+    and @a.y == apex.y
+    and @b.x == apex.x + size * heading.x
+    and @b.y == apex.y + size * heading.y
+    and @c.x == apex.x - size * heading.y
+    and @c.y == apex.y + size * heading.x
+}
+
+// Says that the face is a triangle of this tile that wasn't cut, with the tile's heights.
+spec fn Face.is_leaf(self, shape: Triangle, patch: Patch, cutoff: Rank, error: F64) -> Bool {
+  @has_shape(shape)
+    and is_leaf(shape, patch, cutoff, error)
+    and @a.height == patch.height(@a.x, @a.y)
+    and @b.height == patch.height(@b.x, @b.y)
+    and @c.height == patch.height(@c.x, @c.y)
+}
+
+spec fn Face.is_any_leaf(self, patches: [Patch], cutoff: Rank, error: F64) -> Bool {
+  any patch in patches {
+    any shape: Triangle { @is_leaf(shape, patch, cutoff, error) }
+  }
+}
+
+proof fn every_face_is_a_leaf(mesh: Mesh, patches: [Patch], cutoff: Rank) {
+  require are_measured(patches), is_extracted(mesh, patches, cutoff)
+  claim every i in 0..mesh.triangles.size {
+    faces_of(mesh)[i].is_any_leaf(patches, cutoff, mesh.error)
+  } by {
+    all_are_leaves(patches, cutoff)
+    a_face_is_a_leaf(
+      mesh.vertices,
+      mesh.triangles[i],
+      all_leaves(patches, cutoff)[i],
+      patches,
+      cutoff,
+      mesh.error,
+    )
+  }
+}
+
+proof fn a_face_is_a_leaf(
+  vertices: [Vertex],
+  corners: [u32; 3],
+  shape: Triangle,
+  patches: [Patch],
+  cutoff: Rank,
+  error: F64,
+) {
+  require are_measured(patches), has_shape(vertices, corners, shape)
+  require every vertex in vertices { is_vertex_of_any(patches, cutoff, vertex) }
+  require any patch in patches { is_leaf(shape, patch, cutoff, error) }
+  claim face_of(vertices, corners).is_any_leaf(patches, cutoff, error)
+
+  face = face_of(vertices, corners)
+  prove every patch in patches {
+    if is_leaf(shape, patch, cutoff, error) { face.is_leaf(shape, patch, cutoff, error) }
+  } by {
+    neighbors_share_a_vertex(face.a, patch, patches, cutoff)
+    neighbors_share_a_vertex(face.b, patch, patches, cutoff)
+    neighbors_share_a_vertex(face.c, patch, patches, cutoff)
+  }
+}
+
+// This is where the borders come in. A vertex that one tile added is due in any other that has it.
+proof fn neighbors_share_a_vertex(vertex: Vertex, patch: Patch, patches: [Patch], cutoff: Rank) {
+  require is_vertex_of_any(patches, cutoff, vertex), patch.square.holds(vertex.x, vertex.y)
+  require every other in patches { agree(other, patch) }
+  claim is_vertex_of(patch, cutoff, vertex)
+
+  point = Point { x: vertex.x, y: vertex.y }
+  prove every other in patches {
+    if is_vertex_of(other, cutoff, vertex) { is_vertex_of(patch, cutoff, vertex) }
+  } by {
+    prove other.need(point.x, point.y) == patch.need(point.x, point.y)
+  }
+}
+
+// A face's cross products are its shape's weights, times its size.
+proof fn crosses_are_weights(face: Face, shape: Triangle, x: Int, y: Int) {
+  require face.has_shape(shape)
+
+  spec first = shape.first_weight(x, y)
+  spec second = shape.second_weight(x, y)
+  claim cross(face.c, face.a, x, y) == shape.size * first
+    and cross(face.a, face.b, x, y) == shape.size * second
+  claim cross(face.b, face.c, x, y) == shape.size * (shape.scale() - first - second)
+  claim face.double_area() == shape.size * shape.scale()
+
+  cases shape.heading
+}
+
+proof fn a_face_has_what_its_shape_covers(
+  face: Face,
+  shape: Triangle,
+  square: Square,
+  x: Int,
+  y: Int,
+) {
+  require face.has_shape(shape), shape.has_corners_in(square)
+  claim face.has(x, y) == shape.covers(x, y)
+  claim if shape.covers(x, y) { square.holds(x, y) } by { cases shape.heading }
+
+  crosses_are_weights(face, shape, x, y)
+}
+
+proof fn only_at_a_corner(face: Face, vertex: Vertex, patches: [Patch], cutoff: Rank, error: F64) {
+  require are_measured(patches), face.is_any_leaf(patches, cutoff, error)
+  require is_vertex_of_any(patches, cutoff, vertex), face.has(vertex.x, vertex.y)
+  claim vertex == face.a or vertex == face.b or vertex == face.c
+
+  prove every patch in patches {
+    every shape: Triangle {
+      if face.is_leaf(shape, patch, cutoff, error) {
+        vertex == face.a or vertex == face.b or vertex == face.c
+      }
+    }
+  } by {
+    a_face_has_what_its_shape_covers(face, shape, patch.square, vertex.x, vertex.y)
+    neighbors_share_a_vertex(vertex, patch, patches, cutoff)
+    nothing_is_due_in_a_leaf(patch, shape, cutoff, Point { x: vertex.x, y: vertex.y })
+  }
+}
+
+proof fn the_samples_of_a_tile(tile: Tile, square: Square, x: Int, y: Int) {
+  require lies_on(tile, square)
+  claim cells_of(tile) == square.cells
+  claim (sample_at(tile, x, y) is not none) == square.holds(x, y)
+  claim if sample_at(tile, x, y) is some(height) { height == square.height_in(tile.heights, x, y) }
+
+  prove cells_of(tile) == square.cells
+  prove if square.holds(x, y) { 0 <= square.place_of(x, y) < tile.heights.size }
+}
+
+proof fn a_sample_is_under_a_face(
+  mesh: Mesh,
+  patches: [Patch],
+  cutoff: Rank,
+  tile: Int,
+  point: Point,
+) {
+  require is_extracted(mesh, patches, cutoff),
+    0 <= tile < patches.size,
+    patches[tile].square.holds(point.x, point.y)
+  claim faces_of(mesh).any(face => face.has(point.x, point.y))
+
+  shapes = all_leaves(patches, cutoff)
+  some_leaf_covers(patches, cutoff, tile, point)
+  prove every i in 0..shapes.size {
+    if shapes[i].covers(point.x, point.y) { faces_of(mesh)[i].has(point.x, point.y) }
+  } by {
+    crosses_are_weights(faces_of(mesh)[i], shapes[i], point.x, point.y)
+  }
+}
+
+proof fn a_sample_is_near_its_face(
+  face: Face,
+  patches: [Patch],
+  cutoff: Rank,
+  error: F64,
+  tile: Int,
+  point: Point,
+) {
+  require are_measured(patches),
+    face.is_any_leaf(patches, cutoff, error),
+    face.has(point.x, point.y)
+  require 0 <= tile < patches.size, patches[tile].square.holds(point.x, point.y)
+
+  spec height = patches[tile].height(point.x, point.y)
+  claim face.is_within(error, point.x, point.y, height)
+
+  prove every patch in patches {
+    every shape: Triangle {
+      if face.is_leaf(shape, patch, cutoff, error) {
+        face.is_within(error, point.x, point.y, height)
+      }
+    }
+  } by {
+    a_face_has_what_its_shape_covers(face, shape, patch.square, point.x, point.y)
+    prove agree(patch, patches[tile]) and height == patch.height(point.x, point.y)
+    a_leaf_fits(patch, shape, cutoff, error, point)
+    a_gap_is_a_distance(face, shape, patch, cutoff, error, point.x, point.y)
+  }
+}
+
+proof fn a_gap_is_a_distance(
+  face: Face,
+  shape: Triangle,
+  patch: Patch,
+  cutoff: Rank,
+  error: F64,
+  x: Int,
+  y: Int,
+) {
+  spec gap = scaled_gap(patch.square, patch.heights, shape, x, y)
+
+  require face.is_leaf(shape, patch, cutoff, error), is_at_most(gap, shape.scale(), error)
+
+  claim face.is_within(error, x, y, patch.height(x, y))
+
+  a_gap_in_weights(face, shape, x, y, patch.height(x, y))
+  crosses_are_weights(face, shape, x, y)
+  unfold shape.is_nested()
+  prove gap == weighed_gap(face, shape, x, y, patch.height(x, y))
+  prove face.gap(x, y, patch.height(x, y)) == shape.size * gap
+  distance = Fraction { top: gap, bottom: shape.scale() }
+  prove distance.is_at_most(error)
+  prove distance.top * face.double_area() == face.gap(x, y, patch.height(x, y)) * distance.bottom
+}
+
+spec fn weighed_gap(face: Face, shape: Triangle, x: Int, y: Int, height: Int) -> Int {
+  plane = shape.scale() * face.a.height
+    + shape.first_weight(x, y) * (face.b.height - face.a.height)
+    + shape.second_weight(x, y) * (face.c.height - face.a.height)
+  max(height * shape.scale() - plane, plane - height * shape.scale())
+}
+
+proof fn a_gap_in_weights(face: Face, shape: Triangle, x: Int, y: Int, height: Int) {
+  require face.has_shape(shape)
+  claim face.gap(x, y, height) == shape.size * weighed_gap(face, shape, x, y, height)
+
+  crosses_are_weights(face, shape, x, y)
+  (first, second) = (shape.first_weight(x, y), shape.second_weight(x, y))
+  rest = shape.scale() - first - second
+  multiply_both_sides(cross(face.b, face.c, x, y), shape.size * rest, face.a.height)
+  multiply_both_sides(cross(face.c, face.a, x, y), shape.size * first, face.b.height)
+  multiply_both_sides(cross(face.a, face.b, x, y), shape.size * second, face.c.height)
+  multiply_both_sides(face.double_area(), shape.size * shape.scale(), height)
+
+  signed =
+    rest * face.a.height + first * face.b.height + second * face.c.height - shape.scale() * height
+  prove weighed_gap(face, shape, x, y, height) == max(signed, -signed)
+  prove face.gap(x, y, height) == max(shape.size * signed, -shape.size * signed)
+  scaling_a_distance(shape.size, signed, weighed_gap(face, shape, x, y, height))
+}
+
+proof fn scaling_a_distance(size: Int, signed: Int, distance: Int) {
+  require size > 0, distance == max(signed, -signed)
+  claim max(size * signed, -size * signed) == size * distance
+}
