@@ -1,19 +1,20 @@
 // What a mesh promises, in terms of the caller's tiles and the mesh's public fields. None of this
 // is ever run, and none of it calls the code that it judges.
 
-part proofs/promises
+part proofs/promises, proofs/cover
 
 import ./deviation { is_at_most, scaled_gap }
-import ./layout { Point, Square }
+import ./layout { Point, Square, are_apart }
 import ./leaves {
-  a_leaf_fits, all_are_leaves, all_leaves, is_leaf, nothing_is_due_in_a_leaf, some_leaf_covers,
+  a_leaf_fits, all_are_leaves, all_leaves, is_leaf, leaves, nothing_is_due_in_a_leaf,
+  some_leaf_covers,
 }
 import ./mesh { Mesh, Vertex, has_shape, is_extracted, is_vertex_of, is_vertex_of_any }
 import ./needs { agree, are_made_from, are_measured }
 import ./patch { Patch }
-import ./rank { Rank }
+import ./rank { Rank, is_cut }
 import ./tiles { Tile, fit_together, lies_on }
-import ./triangle { Triangle }
+import ./triangle { Triangle, halves_of }
 
 // Rule 1. Each sample is under some triangle, and is within the reported error of every triangle
 // that it's under.
@@ -39,6 +40,26 @@ pub spec fn has_no_cracks(mesh: Mesh) -> Bool {
   }
 }
 
+// Rule 3. Each vertex is a sample, each triangle is a right triangle of those vertices, and
+// together they cover the tiles once and nothing else.
+pub spec fn covers_just_the_tiles(mesh: Mesh, tiles: [Tile]) -> Bool {
+  (every vertex in mesh.vertices {
+    any tile in tiles {
+      sample_at(tile, vertex.x, vertex.y) is some(height) and height == vertex.height
+    }
+  })
+    and (every corners in mesh.triangles {
+      every corner in corners { corner < mesh.vertices.size }
+    })
+    and (every face in faces_of(mesh) { face.is_right() })
+    and every probe: Point {
+      if is_probe(probe) {
+        faces_of(mesh).count(face => face.has_probe(probe))
+          == Int(tiles.any(tile => has_probe(tile, probe)))
+      }
+    }
+}
+
 // A triangle of the mesh, with its corners looked up.
 spec data Face { a: Vertex, b: Vertex, c: Vertex }
 
@@ -62,6 +83,35 @@ spec fn cross(start: Vertex, end: Vertex, x: Int, y: Int) -> Int {
 
 spec fn Face.has(self, x: Int, y: Int) -> Bool {
   cross(@a, @b, x, y) >= 0 and cross(@b, @c, x, y) >= 0 and cross(@c, @a, x, y) >= 0
+}
+
+// The first leg runs along a row, a column or a diagonal, and the second is the same, turned a
+// quarter counterclockwise.
+spec fn Face.is_right(self) -> Bool {
+  (across, down) = (@b.x - @a.x, @b.y - @a.y)
+  (across != 0 or down != 0)
+    and (across == 0 or down == 0 or across == down or across == -down)
+    and @c.x - @a.x == -down
+    and @c.y - @a.y == across
+}
+
+// Its diagonals cut a cell into four parts, and a right triangle covers all of a part or none of
+// it. A probe is a point inside one of those parts, in quarters of a cell.
+spec fn is_probe(point: Point) -> Bool {
+  point.x % 4 != 0
+    and point.y % 4 != 0
+    and (point.x + point.y) % 4 != 0
+    and (point.x - point.y) % 4 != 0
+}
+
+spec fn cross_to_probe(start: Vertex, end: Vertex, probe: Point) -> Int {
+  (end.x - start.x) * (probe.y - 4 * start.y) - (end.y - start.y) * (probe.x - 4 * start.x)
+}
+
+spec fn Face.has_probe(self, probe: Point) -> Bool {
+  cross_to_probe(@a, @b, probe) >= 0
+    and cross_to_probe(@b, @c, probe) >= 0
+    and cross_to_probe(@c, @a, probe) >= 0
 }
 
 spec fn Face.double_area(self) -> Int { cross(@a, @b, @c.x, @c.y) }
@@ -102,4 +152,9 @@ spec fn sample_at(tile: Tile, x: Int, y: Int) -> Int? {
   } else {
     none
   }
+}
+
+spec fn has_probe(tile: Tile, probe: Point) -> Bool {
+  side = 4 * cells_of(tile)
+  0 <= probe.x - tile.column * side <= side and 0 <= probe.y - tile.row * side <= side
 }
