@@ -45,6 +45,7 @@ pub type Terrain { patches: List<Patch>, layout: Layout, tiles: ProofOnly<List<T
 // overlap, and where they touch, their heights have to agree.
 pub fn Terrain.new(take all_tiles: List<Tile>) -> Terrain fails TileError {
   claim if succeeds { result.tiles == old all_tiles }
+  claim never panics
 
   layout = tiles.arrange(all_tiles, max_samples)
   Terrain { tiles: proof_only(all_tiles), patches: measure(all_tiles, layout), layout }

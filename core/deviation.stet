@@ -122,6 +122,8 @@ simd fn scaled_deviation(square: Square, heights: [i32], triangle: Triangle) -> 
   Tilt { per_column, per_row, scale } =
     triangle.tilt(base, heights[square.index_of(first)], heights[square.index_of(second)])
 
+  prove -(1 << 33) < per_column < 1 << 33 and -(1 << 33) < per_row < 1 << 33
+
   var worst = 0
   for y in min(apex.y, min(first.y, second.y))..max(apex.y, max(first.y, second.y)) + 1 {
     invariant 0 <= worst <= 1 << 53
@@ -132,6 +134,7 @@ simd fn scaled_deviation(square: Square, heights: [i32], triangle: Triangle) -> 
     }
 
     span = span_in_row(triangle, y)
+    prove -(1 << 15) <= span.low - apex.x <= 1 << 15 and -(1 << 15) <= y - apex.y <= 1 << 15
     start = square.index_of(Point { x: span.low, y })
     plane = base * scale + (span.low - apex.x) * per_column + (y - apex.y) * per_row
     row = heights[start..start + span.high - span.low + 1]
@@ -158,6 +161,9 @@ fn deviation_in_row(row: [i32], scale: Int, plane: Int, per_column: Int) -> Int 
 
 // Returns the part of a row that the triangle covers. The row has to cross the triangle.
 fn span_in_row(triangle: Triangle, y: Int) -> Span {
+  proved require triangle.is_near() and -triangle.size <= y - triangle.apex.y <= triangle.size
+  claim triangle.apex.x - triangle.size <= result.low
+    and result.high <= triangle.apex.x + triangle.size
   claim every x: Int {
     if triangle.covers(x, y) { result.low <= x <= result.high }
   }
@@ -173,6 +179,8 @@ fn span_in_row(triangle: Triangle, y: Int) -> Span {
 
 // Keeps the part of row y that's on the `inward` side of an edge through `corner`.
 fn Span.inside_edge(self, corner: Point, inward: Heading, y: Int) -> Span {
+  proved require -(1 << 48) <= corner.x <= 1 << 48 and -(1 << 16) <= y - corner.y <= 1 << 16
+
   shift = (y - corner.y) * inward.y
   match inward.x {
     1 => Span { low: max(@low, corner.x - shift), high: @high }

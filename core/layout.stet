@@ -39,6 +39,11 @@ pub spec fn Square.is_tile(self) -> Bool {
   @is_aligned() and -(1 << 46) <= @x <= 1 << 46 and -(1 << 46) <= @y <= 1 << 46
 }
 
+// No sample is farther out than this, so sums of coordinates can't overflow.
+pub spec fn is_near(x: Int, y: Int) -> Bool {
+  -(1 << 47) <= x <= 1 << 47 and -(1 << 47) <= y <= 1 << 47
+}
+
 pub spec fn Square.holds(self, x: Int, y: Int) -> Bool {
   @x <= x <= @x + @cells and @y <= y <= @y + @cells
 }
@@ -126,15 +131,24 @@ proof fn squares_nest(small: Square, large: Square) {
 }
 
 pub fn Square.has(self, point: Point) -> Bool {
+  proved require is_near(@x, @y)
+
   @x <= point.x <= @x + @cells and @y <= point.y <= @y + @cells
 }
 
 pub fn Square.is_on_border(self, point: Point) -> Bool {
+  proved require is_near(@x, @y)
+
   point.x == @x or point.x == @x + @cells or point.y == @y or point.y == @y + @cells
 }
 
 // Returns where a point of the square is in a list that holds its samples row by row.
-pub fn Square.index_of(self, point: Point) -> Int { (point.y - @y) * (@cells + 1) + (point.x - @x) }
+pub fn Square.index_of(self, point: Point) -> Int {
+  proved require @holds(point.x, point.y)
+  claim result == @place_of(point.x, point.y)
+
+  (point.y - @y) * (@cells + 1) + (point.x - @x)
+}
 
 pub spec fn Square.sample_count(self) -> Int { (@cells + 1) * (@cells + 1) }
 
@@ -151,9 +165,15 @@ pub spec fn Square.height_in(self, heights: [i32], x: Int, y: Int) -> Int {
 }
 
 // Returns the number of samples in the seam, less one.
-pub fn Seam.length(self) -> Int { (@end.x - @start.x) + (@end.y - @start.y) }
+pub fn Seam.length(self) -> Int {
+  proved require is_near(@start.x, @start.y) and is_near(@end.x, @end.y)
 
-pub fn Seam.point(self, offset: Int) -> Point {
+  (@end.x - @start.x) + (@end.y - @start.y)
+}
+
+pub fn Seam.point(self, offset: Size) -> Point {
+  proved require is_near(@start.x, @start.y)
+
   if @start.x == @end.x {
     Point { x: @start.x, y: @start.y + offset }
   } else {

@@ -112,8 +112,11 @@ fn Mesh.locate(self, x: F64, y: F64) -> (Int, Triangle)? {
   var triangle = roots[side], start = Int(@starts[root]), end = Int(@starts[root + 1])
   var fork = start - root
   while end - start > 1 {
+    invariant triangle.is_part_of(@layout.squares[tile])
+
     boundary = Int(@forks[fork])
     (earlier, later) = triangle.halves_along_curve()
+    proof triangle.splits_within(@layout.squares[tile])
     if triangle.is_in_earlier_half(x, y) {
       (triangle, fork, end) = (earlier, fork + 1, boundary)
     } else {
@@ -296,6 +299,7 @@ spec fn Vertices.has_found(self, before: Vertices, patch: Patch, point: Point, i
 // all the hypotenuses of one depth on the same side, so those pairs nest like brackets. A stack can
 // therefore match them, with no table the size of the tile.
 fn Vertices.inside(edit self, patch: Patch, point: Point, depth: Size) -> u32 {
+  proved require patch.square.holds(point.x, point.y)
   claim @has_found(old self, patch, point, result)
 
   if @unpaired[depth].last() is some(top) {
@@ -312,6 +316,7 @@ fn Vertices.inside(edit self, patch: Patch, point: Point, depth: Size) -> u32 {
 }
 
 fn Vertices.on_border(edit self, patch: Patch, point: Point) -> u32 {
+  proved require patch.square.holds(point.x, point.y)
   claim @has_found(old self, patch, point, result)
 
   if @on_borders.get(point) is some(index) { return index }
@@ -321,6 +326,8 @@ fn Vertices.on_border(edit self, patch: Patch, point: Point) -> u32 {
 }
 
 fn Vertices.add(edit self, patch: Patch, point: Point) -> u32 {
+  proved require patch.square.holds(point.x, point.y)
+
   height = patch.heights[patch.square.index_of(point)]
   @all.push(Vertex { x: point.x, y: point.y, height })
   u32(@all.size - 1)

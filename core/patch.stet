@@ -103,6 +103,7 @@ pub spec fn Patch.is_settled_below(self, splits_left: Int) -> Bool {
 }
 
 pub inline fn Patch.need_at(self, point: Point) -> F64 {
+  proved require @has_needs() and @square.holds(point.x, point.y)
   claim identical(result, @need(point.x, point.y))
 
   @needs[@square.index_of(point)]

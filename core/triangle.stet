@@ -1,7 +1,7 @@
 // The nested right triangles that a square can be split into.
 
 import ./grid { has_reach, is_center, is_side, is_step }
-import ./layout { Cells, Point, Square }
+import ./layout { Cells, Point, Square, is_near }
 
 type Unit = Int where -1 <= it <= 1
 
@@ -22,6 +22,8 @@ pub fn Heading.turned(self, eighths: Size) -> Heading { Heading.all[(Int(self) +
 pub fn Heading.is_diagonal(self) -> Bool { Int(self) % 2 == 1 }
 
 pub fn step(start: Point, heading: Heading, count: Int) -> Point {
+  proved require is_near(start.x, start.y) and -(1 << 15) <= count <= 1 << 15
+
   Point { x: start.x + count * heading.x, y: start.y + count * heading.y }
 }
 
@@ -29,9 +31,17 @@ pub fn step(start: Point, heading: Heading, count: Int) -> Point {
 // `heading`, and the second is a quarter turn counterclockwise from it.
 pub data Triangle { apex: Point, heading: Heading, size: Cells }
 
-pub fn Triangle.first(self) -> Point { step(@apex, @heading, @size) }
+pub fn Triangle.first(self) -> Point {
+  proved require @is_near()
 
-pub fn Triangle.second(self) -> Point { step(@apex, @heading.turned(2), @size) }
+  step(@apex, @heading, @size)
+}
+
+pub fn Triangle.second(self) -> Point {
+  proved require @is_near()
+
+  step(@apex, @heading.turned(2), @size)
+}
 
 // A point is the average of the triangle's corners, each with a weight. These are the weights of
 // the first and second corners, out of scale(), and the apex has the rest.
@@ -50,6 +60,8 @@ pub spec fn Triangle.covers(self, x: Int, y: Int) -> Bool {
 }
 
 pub proof fn weights_lead_to_the_point(triangle: Triangle, x: Int, y: Int) {
+  require triangle.is_near()
+
   spec (apex, first, second) =
     (triangle.apex, triangle.first_weight(x, y), triangle.second_weight(x, y))
   spec rest = triangle.scale() - first - second
@@ -61,17 +73,14 @@ pub proof fn weights_lead_to_the_point(triangle: Triangle, x: Int, y: Int) {
 }
 
 pub proof fn a_split_loses_no_sample(triangle: Triangle, x: Int, y: Int) {
-  require triangle.can_split()
+  require triangle.can_split(), triangle.is_near()
   claim triangle.covers(x, y)
     == (triangle.first_half().covers(x, y) or triangle.second_half().covers(x, y))
   claim 2 * triangle.first_half().double_area() == triangle.double_area()
   claim 2 * triangle.second_half().double_area() == triangle.double_area()
 }
 
-// No tile is farther out than this, so sums of its coordinates can't overflow.
-pub spec fn Triangle.is_near(self) -> Bool {
-  -(1 << 47) <= @apex.x <= 1 << 47 and -(1 << 47) <= @apex.y <= 1 << 47
-}
+pub spec fn Triangle.is_near(self) -> Bool { is_near(@apex.x, @apex.y) }
 
 // Says that splitting some aligned square leads to this triangle.
 pub spec fn Triangle.is_nested(self) -> Bool {
@@ -186,6 +195,7 @@ pub fn Triangle.reach(self) -> Cells {
 // The middle of the hypotenuse, where a split adds its vertex.
 pub fn Triangle.middle(self) -> Point {
   require @can_split()
+  proved require @is_near()
 
   step(@apex, @heading.turned(1), @reach())
 }
@@ -193,6 +203,7 @@ pub fn Triangle.middle(self) -> Point {
 // The half that has this triangle's first corner. Its corners are (middle, apex, first).
 pub fn Triangle.first_half(self) -> Triangle {
   require @can_split()
+  proved require @is_near()
 
   Triangle { apex: @middle(), heading: @heading.turned(5), size: @reach() }
 }
@@ -200,6 +211,7 @@ pub fn Triangle.first_half(self) -> Triangle {
 // The half that has this triangle's second corner. Its corners are (middle, second, apex).
 pub fn Triangle.second_half(self) -> Triangle {
   require @can_split()
+  proved require @is_near()
 
   Triangle { apex: @middle(), heading: @heading.turned(3), size: @reach() }
 }
@@ -208,6 +220,7 @@ pub fn Triangle.second_half(self) -> Triangle {
 // to the other.
 pub fn Triangle.halves_along_curve(self) -> (Triangle, Triangle) {
   require @can_split()
+  proved require @is_near()
 
   if @heading.is_diagonal() {
     (@second_half(), @first_half())
@@ -218,6 +231,8 @@ pub fn Triangle.halves_along_curve(self) -> (Triangle, Triangle) {
 
 // Says whether a point is on the apex's side of the hypotenuse, or on it.
 pub fn Triangle.is_within_hypotenuse(self, x: F64, y: F64) -> Bool {
+  proved require @is_near()
+
   is_ahead(@first(), @heading.turned(5), x, y)
 }
 
@@ -252,6 +267,7 @@ pub fn Triangle.scale(self) -> Int {
 // Returns the two triangles that make up a square. Diagonals alternate like the squares of a
 // chessboard, which is also the pattern that splitting a larger square leaves.
 pub fn halves_of(square: Square) -> [Triangle; 2] {
+  proved require is_near(square.x, square.y)
   claim every point: Point {
     square.has(point) == (result[0].covers(point.x, point.y) or result[1].covers(point.x, point.y))
   }
@@ -283,6 +299,9 @@ pub fn halves_of(square: Square) -> [Triangle; 2] {
 // Returns the two triangles that share the hypotenuse whose middle is `point`, which is `reach`
 // steps from all of their corners. On a tile's border, one of them lies outside the tile.
 pub fn split_at(point: Point, reach: Cells) -> [Triangle; 2] {
+  proved require is_near(point.x, point.y) and is_near(point.x - reach, point.y - reach)
+  proved require is_step(2 * reach)
+
   if (point.x & point.y & reach) != 0 {
     return halves_of(Square { x: point.x - reach, y: point.y - reach, cells: 2 * reach })
   }
