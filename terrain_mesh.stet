@@ -39,6 +39,7 @@ BudgetTooSmall is Shown {
 // Tiles that have been measured together, from which any number of meshes can be extracted.
 pub type Terrain { patches: List<Patch>, layout: Layout, tiles: ProofOnly<List<Tile>> }
   claim tiles.fit_together(@tiles, @layout.squares)
+  claim @tiles.sum(tile => tile.heights.size) <= max_samples
   claim are_made_from(@patches, @tiles, @layout.squares) and are_measured(@patches)
 
 // Measures the tiles. They may be in any order, differ in width and leave gaps, but they can't
@@ -53,6 +54,7 @@ pub fn Terrain.new(take all_tiles: List<Tile>) -> Terrain fails TileError {
 
 // Extracts a mesh whose error is at most the tolerance, which is in the same unit as the heights.
 pub fn Terrain.mesh_within(self, tolerance: F64) -> Mesh fails BadTolerance {
+  claim never panics except ["deep recursion"]
   claim succeeds == (tolerance >= 0.0)
   claim if succeeds { result.error <= tolerance }
   claim if succeeds {
@@ -84,6 +86,7 @@ pub proof fn loosening_never_adds_a_triangle(terrain: Terrain, tight: F64, loose
 // Extracts a mesh of at most `budget` triangles, whose reported error is as low as that allows. It
 // leaves at most one of them unused, unless it's exact with fewer.
 pub fn Terrain.mesh_of_at_most(self, budget: Int) -> Mesh fails BudgetTooSmall {
+  claim never panics except ["deep recursion"]
   claim if succeeds { result.triangles.size <= budget }
   claim if succeeds {
     is_within_its_error(result, @tiles) and has_no_cracks(result)
@@ -126,6 +129,7 @@ fn Terrain.extract(self, cutoff: Rank) -> Mesh {
   claim result.triangles.size == leaves.triangle_count(@patches, cutoff)
   claim result.error == leaves.error_in_all(@patches, cutoff) and result.error <= cutoff.need
 
+  prove @patches.sum(patch => patch.heights.size) == @tiles.sum(tile => tile.heights.size)
   extracted = mesh.extract(@patches, @layout, cutoff)
   proof promises.are_kept(extracted, @tiles, @layout.squares, @patches, cutoff)
   proof promises.the_tiles_are_covered(extracted, @tiles, @layout.squares, @patches, cutoff)

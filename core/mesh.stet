@@ -1,7 +1,7 @@
 // Extracts a mesh from measured tiles, and answers queries on it.
 
 import ./grid { is_on_grid }
-import ./layout { Layout, Point }
+import ./layout { Layout, Point, max_samples }
 import ./leaves { all_leaves, error_in, error_in_all, leaves, triangle_count }
 import ./patch { Patch }
 import ./rank { Rank, a_cut_is_due, is_due, rank_of }
@@ -127,6 +127,9 @@ fn Mesh.locate(self, x: F64, y: F64) -> (Int, Triangle)? {
   (start, triangle)
 }
 
+// Vertices and triangles are counted in 32 bits.
+const index_limit = 1 << 32
+
 // The parts of a mesh that are being collected.
 type Builder {
   cutoff: Rank,
@@ -146,6 +149,10 @@ type Vertices {
   unpaired: List<List<u32>> = List.filled(most_splits, List<u32>()),
 }
   claim every point, index in @on_borders { is_at(@all, index, point.x, point.y) }
+  claim @unpaired.size == most_splits
+  claim every stack in @unpaired {
+    every index in stack { index < @all.size }
+  }
 
 // Says that vertices have only been added, and that the new ones are this tile's.
 spec fn have_grown(vertices: [Vertex], before: [Vertex], patch: Patch, cutoff: Rank) -> Bool {
@@ -160,10 +167,13 @@ spec fn Builder.is_consistent(self) -> Bool {
     and 0.0 <= @cutoff.need <= F64.max_value()
 }
 
+spec fn Builder.size(self) -> Int { max(@triangles.size, @vertices.all.size) }
+
 // Makes every split that comes before the cutoff.
 pub fn extract(patches: [Patch], layout: Layout, cutoff: Rank) -> Mesh {
   proved require every patch in patches { patch.is_measured() }
   proved require 0.0 <= cutoff.need <= F64.max_value()
+  proved require patches.sum(patch => patch.heights.size) <= max_samples
   claim is_extracted(result, patches, cutoff)
   claim result.triangles.size == triangle_count(patches, cutoff) and result.error <= cutoff.need
 
@@ -174,7 +184,9 @@ pub fn extract(patches: [Patch], layout: Layout, cutoff: Rank) -> Mesh {
     invariant builder.error == error_in_all(patches[..tile], cutoff)
       and builder.error <= cutoff.need
     invariant every vertex in builder.vertices.all { is_vertex_of_any(patches, cutoff, vertex) }
+    invariant builder.size() <= 2 * patches[..tile].sum(each => each.heights.size)
 
+    prove patches[..tile + 1].sum(each => each.heights.size) <= max_samples
     [first, second] = halves_of(patch.square)
     builder.add_root(patch, first)
     starts.push(u32(builder.triangles.size))
@@ -198,7 +210,9 @@ spec fn Builder.has_added(self, before: Builder, patch: Patch, triangle: Triangl
 
 fn Builder.add_root(edit self, patch: Patch, root: Triangle) {
   proved require @is_consistent() and patch.is_measured() and halves_of(patch.square).has(root)
+  proved require @size() + patch.heights.size <= index_limit
   claim @has_added(old self, patch, root)
+  claim @size() < (old self).size() + patch.heights.size
 
   proof layout.corners_are_on_grid(patch.square, patch.square.cells)
   prove every corner in [root.apex, root.first(), root.second()] {
@@ -207,6 +221,7 @@ fn Builder.add_root(edit self, patch: Patch, root: Triangle) {
       and is_due(patch.need(corner.x, corner.y), corner, @cutoff)
   }
 
+  prove root.double_area() + 3 <= patch.heights.size and root.double_area() <= 1 << most_splits
   apex = @vertices.on_border(patch, root.apex)
   first = @vertices.on_border(patch, root.first())
   second = @vertices.on_border(patch, root.second())
@@ -218,8 +233,15 @@ fn Builder.add(edit self, patch: Patch, triangle: Triangle, corners: [u32; 3], d
   decreases triangle.splits_left()
   proved require @is_consistent() and patch.has_needs() and triangle.is_part_of(patch.square)
   proved require has_shape(@vertices.all, corners, triangle)
+  proved require depth <= most_splits and triangle.double_area() <= 1 << (most_splits - depth)
   claim terminates
   claim @has_added(old self, patch, triangle)
+
+  // Each piece is at least half a cell, and each split adds at most one vertex.
+  spec most_triangles = old @triangles.size + triangle.double_area()
+  spec most_vertices = old @vertices.all.size + triangle.double_area() - 1
+  proved require most_triangles < index_limit and most_vertices < index_limit
+  claim @triangles.size <= most_triangles and @vertices.all.size <= most_vertices
 
   if not triangle.can_split() {
     @triangles.push(corners)
@@ -237,6 +259,7 @@ fn Builder.add(edit self, patch: Patch, triangle: Triangle, corners: [u32; 3], d
 
   proof {
     triangle.splits_within(patch.square)
+    triangle.a_split_halves_the_area()
     a_cut_is_due(patch, triangle, @cutoff)
   }
 
@@ -299,7 +322,8 @@ spec fn Vertices.has_found(self, before: Vertices, patch: Patch, point: Point, i
 // all the hypotenuses of one depth on the same side, so those pairs nest like brackets. A stack can
 // therefore match them, with no table the size of the tile.
 fn Vertices.inside(edit self, patch: Patch, point: Point, depth: Size) -> u32 {
-  proved require patch.square.holds(point.x, point.y)
+  proved require depth < most_splits
+  proved require patch.square.holds(point.x, point.y) and @all.size < index_limit
   claim @has_found(old self, patch, point, result)
 
   if @unpaired[depth].last() is some(top) {
@@ -316,7 +340,7 @@ fn Vertices.inside(edit self, patch: Patch, point: Point, depth: Size) -> u32 {
 }
 
 fn Vertices.on_border(edit self, patch: Patch, point: Point) -> u32 {
-  proved require patch.square.holds(point.x, point.y)
+  proved require patch.square.holds(point.x, point.y) and @all.size < index_limit
   claim @has_found(old self, patch, point, result)
 
   if @on_borders.get(point) is some(index) { return index }
@@ -326,7 +350,7 @@ fn Vertices.on_border(edit self, patch: Patch, point: Point) -> u32 {
 }
 
 fn Vertices.add(edit self, patch: Patch, point: Point) -> u32 {
-  proved require patch.square.holds(point.x, point.y)
+  proved require patch.square.holds(point.x, point.y) and @all.size < index_limit
 
   height = patch.heights[patch.square.index_of(point)]
   @all.push(Vertex { x: point.x, y: point.y, height })
