@@ -280,23 +280,33 @@ pub fn Layout.tile_over(self, square: Square) -> Size? {
   none
 }
 
-// Returns a tile that has the point inside it or on its border.
-pub fn Layout.tile_at(self, x: F64, y: F64) -> Size? {
-  claim if result is some(tile) { tile < @squares.size }
+// Returns a tile that has the point inside it or on its border, and the lowest corner of one of its
+// cells that does.
+pub fn Layout.cell_at(self, x: F64, y: F64) -> (Size, Point)? {
+  claim if result is some((tile, cell)) {
+    tile < @squares.size and @squares[tile].contains(Square { x: cell.x, y: cell.y, cells: 1 })
+  }
 
-  // No tile is anywhere near this far out, and the limit leaves room for the sums below.
-  far = 1 << 62
-  (left, right) = (try x.floor().to_int(-far, far), try x.ceil().to_int(-far, far))
-  (below, above) = (try y.floor().to_int(-far, far), try y.ceil().to_int(-far, far))
-
-  // A point on a grid line belongs to the cells on both sides.
-  for cell_y in reverse above - 1..below + 1 {
-    for cell_x in reverse right - 1..left + 1 {
-      if @tile_over(Square { x: cell_x, y: cell_y, cells: 1 }) is some(tile) { return tile }
+  (west, east) = try cells_along(x)
+  (south, north) = try cells_along(y)
+  for cell_y in reverse south..north + 1 {
+    for cell_x in reverse west..east + 1 {
+      if @tile_over(Square { x: cell_x, y: cell_y, cells: 1 }) is some(tile) {
+        return (tile, Point { x: cell_x, y: cell_y })
+      }
     }
   }
 
   none
+}
+
+// Returns the first and the last cell that have a coordinate. A grid line belongs to the cells on
+// both sides.
+fn cells_along(at: F64) -> (Int, Int)? {
+  // No tile is this far out.
+  far = 1 << 47
+  line = try at.round().to_int(-far, far)
+  (if at > F64(line) { line } else { line - 1 }, if at < F64(line) { line - 1 } else { line })
 }
 
 // Returns a seam for each pair of tiles that touch, even if only at a corner.

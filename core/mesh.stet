@@ -4,6 +4,7 @@ import ./grid { is_on_grid }
 import ./layout { Layout, Point, max_samples }
 import ./leaves { all_leaves, error_in, error_in_all, leaves, triangle_count }
 import ./patch { Patch }
+import ./probe { probe_for }
 import ./rank { Rank, a_cut_is_due, is_due, rank_of }
 import ./triangle { Triangle, halves_of, most_splits }
 
@@ -104,9 +105,10 @@ fn Mesh.plane_at(self, x: F64, y: F64) -> (Vertex, Slope)? {
 
 // Follows the splits down to the triangle that has the point, and returns its index and its shape.
 fn Mesh.locate(self, x: F64, y: F64) -> (Int, Triangle)? {
-  tile = try @layout.tile_at(x, y)
+  (tile, cell) = try @layout.cell_at(x, y)
+  probe = probe_for(cell, x, y)
   roots = halves_of(@layout.squares[tile])
-  side = if roots[0].is_within_hypotenuse(x, y) { 0 } else { 1 }
+  side = if roots[0].is_within_hypotenuse(probe) { 0 } else { 1 }
   root = 2 * tile + side
 
   var triangle = roots[side], start = Int(@starts[root]), end = Int(@starts[root + 1])
@@ -117,7 +119,7 @@ fn Mesh.locate(self, x: F64, y: F64) -> (Int, Triangle)? {
     boundary = Int(@forks[fork])
     (earlier, later) = triangle.halves_along_curve()
     proof triangle.splits_within(@layout.squares[tile])
-    if triangle.is_in_earlier_half(x, y) {
+    if triangle.is_in_earlier_half(probe) {
       (triangle, fork, end) = (earlier, fork + 1, boundary)
     } else {
       (triangle, fork, start) = (later, fork + (boundary - start), boundary)

@@ -229,20 +229,22 @@ pub fn Triangle.halves_along_curve(self) -> (Triangle, Triangle) {
   }
 }
 
-// Says whether a point is on the apex's side of the hypotenuse, or on it.
-pub fn Triangle.is_within_hypotenuse(self, x: F64, y: F64) -> Bool {
-  proved require @is_near()
+// Says whether a probe is on the apex's side of the hypotenuse.
+pub fn Triangle.is_within_hypotenuse(self, probe: Point) -> Bool {
+  proved require @is_near() and is_near(probe.x / 4, probe.y / 4)
 
-  is_ahead(@first(), @heading.turned(5), x, y)
+  is_ahead(@first(), @heading.turned(5), probe)
 }
 
-// Says whether a point of this triangle is in the half that the curve visits first.
-pub fn Triangle.is_in_earlier_half(self, x: F64, y: F64) -> Bool {
-  is_ahead(@apex, @heading.turned(if @heading.is_diagonal() { 3 } else { 7 }), x, y)
+// Says whether a probe in this triangle is in the half that the curve visits first.
+pub fn Triangle.is_in_earlier_half(self, probe: Point) -> Bool {
+  proved require @is_near() and is_near(probe.x / 4, probe.y / 4)
+
+  is_ahead(@apex, @heading.turned(if @heading.is_diagonal() { 3 } else { 7 }), probe)
 }
 
-fn is_ahead(start: Point, heading: Heading, x: F64, y: F64) -> Bool {
-  (x - F64(start.x)) * F64(heading.x) + (y - F64(start.y)) * F64(heading.y) >= 0.0
+inline fn is_ahead(start: Point, heading: Heading, probe: Point) -> Bool {
+  (probe.x - 4 * start.x) * heading.x + (probe.y - 4 * start.y) * heading.y >= 0
 }
 
 // A plane rises by per_column / scale with each step in x, and by per_row / scale with each in y.
