@@ -3,6 +3,9 @@
 
 pub module
 
+// `must not panic` would also apply to the closures that callers give to Tile.sampled.
+must only panic explicitly
+
 import ./core/budget { cutoff_within, is_least_error, the_latest_cutoff_is_best }
 import ./core/layout { Layout, max_samples }
 import ./core/leaves
@@ -47,6 +50,7 @@ pub type Terrain { patches: List<Patch>, layout: Layout, tiles: ProofOnly<List<T
 pub fn Terrain.new(take all_tiles: List<Tile>) -> Terrain fails TileError {
   claim if succeeds { result.tiles == old all_tiles }
   claim never panics
+  claim terminates
 
   layout = tiles.arrange(all_tiles, max_samples)
   Terrain { tiles: proof_only(all_tiles), patches: measure(all_tiles, layout), layout }
@@ -55,6 +59,7 @@ pub fn Terrain.new(take all_tiles: List<Tile>) -> Terrain fails TileError {
 // Extracts a mesh whose error is at most the tolerance, which is in the same unit as the heights.
 pub fn Terrain.mesh_within(self, tolerance: F64) -> Mesh fails BadTolerance {
   claim never panics except ["deep recursion"]
+  claim terminates
   claim succeeds == (tolerance >= 0.0)
   claim if succeeds { result.error <= tolerance }
   claim if succeeds {
@@ -87,6 +92,7 @@ pub proof fn loosening_never_adds_a_triangle(terrain: Terrain, tight: F64, loose
 // leaves at most one of them unused, unless it's exact with fewer.
 pub fn Terrain.mesh_of_at_most(self, budget: Int) -> Mesh fails BudgetTooSmall {
   claim never panics except ["deep recursion"]
+  claim terminates
   claim if succeeds { result.triangles.size <= budget }
   claim if succeeds {
     is_within_its_error(result, @tiles) and has_no_cracks(result)

@@ -1,7 +1,11 @@
 // Extracts a mesh from measured tiles, and answers queries on it.
 
+// This also proves that the recursion has a limit on its depth.
+must not panic
+
+import ./forks { Forks, a_split_lasts, root_of, split_tiles_last }
 import ./grid { is_on_grid }
-import ./layout { Layout, Point, max_samples }
+import ./layout { Layout, Point, corners_are_on_grid, max_samples }
 import ./leaves { all_leaves, error_in, error_in_all, leaves, triangle_count }
 import ./patch { Patch }
 import ./probe { probe_for }
@@ -34,6 +38,8 @@ pub type Mesh {
   shapes: ProofOnly<List<Triangle>>,
 }
   claim have_shapes(@vertices, @triangles, @shapes)
+  claim @starts.size == 2 * @layout.squares.size + 1
+  claim Forks { shapes: @shapes, boundaries: @forks }.split_tiles(@layout, @starts)
 
 spec fn is_at(vertices: [Vertex], index: Int, x: Int, y: Int) -> Bool {
   0 <= index < vertices.size and vertices[index].x == x and vertices[index].y == y
@@ -86,13 +92,21 @@ pub fn Mesh.tile_count(self) -> Size { @layout.squares.size }
 
 // Returns the height of the mesh at a point, or none if no tile is there.
 pub fn Mesh.height_at(self, x: F64, y: F64) -> F64? {
+  claim never panics
+  claim terminates
+
   (apex, slope) = try @plane_at(x, y)
   F64(apex.height) + (x - F64(apex.x)) * slope.x + (y - F64(apex.y)) * slope.y
 }
 
 // Returns the slope of the triangle at a point, or none if no tile is there. On an edge or a
 // vertex, it's that of one of the triangles that meet there.
-pub fn Mesh.slope_at(self, x: F64, y: F64) -> Slope? { (try @plane_at(x, y)).1 }
+pub fn Mesh.slope_at(self, x: F64, y: F64) -> Slope? {
+  claim never panics
+  claim terminates
+
+  (try @plane_at(x, y)).1
+}
 
 fn Mesh.plane_at(self, x: F64, y: F64) -> (Vertex, Slope)? {
   (index, triangle) = try @locate(x, y)
@@ -105,6 +119,8 @@ fn Mesh.plane_at(self, x: F64, y: F64) -> (Vertex, Slope)? {
 
 // Follows the splits down to the triangle that has the point, and returns its index and its shape.
 fn Mesh.locate(self, x: F64, y: F64) -> (Int, Triangle)? {
+  claim if result is some((index, shape)) { 0 <= index < @shapes.size and @shapes[index] == shape }
+
   (tile, cell) = try @layout.cell_at(x, y)
   probe = probe_for(cell, x, y)
   roots = halves_of(@layout.squares[tile])
@@ -113,12 +129,16 @@ fn Mesh.locate(self, x: F64, y: F64) -> (Int, Triangle)? {
 
   var triangle = roots[side], start = Int(@starts[root]), end = Int(@starts[root + 1])
   var fork = start - root
-  while end - start > 1 {
+  for depth in 0..most_splits {
+    invariant triangle.double_area() <= 1 << (most_splits - depth)
     invariant triangle.is_part_of(@layout.squares[tile])
+    invariant Forks { shapes: @shapes, boundaries: @forks }.split(triangle, start, end, fork)
 
+    if end - start == 1 { break }
     boundary = Int(@forks[fork])
     (earlier, later) = triangle.halves_along_curve()
     proof triangle.splits_within(@layout.squares[tile])
+    proof triangle.a_split_halves_the_area()
     if triangle.is_in_earlier_half(probe) {
       (triangle, fork, end) = (earlier, fork + 1, boundary)
     } else {
@@ -131,6 +151,9 @@ fn Mesh.locate(self, x: F64, y: F64) -> (Int, Triangle)? {
 
 // Vertices and triangles are counted in 32 bits.
 const index_limit = 1 << 32
+
+// The number of splits that led to a triangle.
+type Depth = Int where 0 <= it <= most_splits
 
 // The parts of a mesh that are being collected.
 type Builder {
@@ -169,6 +192,15 @@ spec fn Builder.is_consistent(self) -> Bool {
     and 0.0 <= @cutoff.need <= F64.max_value()
 }
 
+spec fn Builder.as_forks(self) -> Forks { Forks { shapes: @shapes, boundaries: @forks } }
+
+// Says that the builder has added the forks of one triangle, and left the others alone.
+spec fn Builder.has_forked(self, before: Builder, triangle: Triangle) -> Bool {
+  @as_forks().start_with(before.as_forks())
+    and @as_forks().split(triangle, before.shapes.size, @shapes.size, before.forks.size)
+    and @forks.size - before.forks.size == @shapes.size - before.shapes.size - 1
+}
+
 spec fn Builder.size(self) -> Int { max(@triangles.size, @vertices.all.size) }
 
 // Makes every split that comes before the cutoff.
@@ -176,6 +208,8 @@ pub fn extract(patches: [Patch], layout: Layout, cutoff: Rank) -> Mesh {
   proved require every patch in patches { patch.is_measured() }
   proved require 0.0 <= cutoff.need <= F64.max_value()
   proved require patches.sum(patch => patch.heights.size) <= max_samples
+  proved require patches.size == layout.squares.size
+    and every i, patch in patches { patch.square == layout.squares[i] }
   claim is_extracted(result, patches, cutoff)
   claim result.triangles.size == triangle_count(patches, cutoff) and result.error <= cutoff.need
 
@@ -187,13 +221,12 @@ pub fn extract(patches: [Patch], layout: Layout, cutoff: Rank) -> Mesh {
       and builder.error <= cutoff.need
     invariant every vertex in builder.vertices.all { is_vertex_of_any(patches, cutoff, vertex) }
     invariant builder.size() <= 2 * patches[..tile].sum(each => each.heights.size)
+    invariant starts.size == 2 * tile + 1 and builder.has_starts(layout, starts)
 
     prove patches[..tile + 1].sum(each => each.heights.size) <= max_samples
     [first, second] = halves_of(patch.square)
-    builder.add_root(patch, first)
-    starts.push(u32(builder.triangles.size))
-    builder.add_root(patch, second)
-    starts.push(u32(builder.triangles.size))
+    builder.add_root(patch, first, layout, edit starts)
+    builder.add_root(patch, second, layout, edit starts)
   }
 
   Builder { vertices, triangles, error, forks, shapes, .. } = take builder
@@ -210,13 +243,31 @@ spec fn Builder.has_added(self, before: Builder, patch: Patch, triangle: Triangl
     and have_grown(@vertices.all, before.vertices.all, patch, @cutoff)
 }
 
-fn Builder.add_root(edit self, patch: Patch, root: Triangle) {
+spec fn Builder.has_starts(self, layout: Layout, starts: [u32]) -> Bool {
+  starts.size > 0
+    and starts[starts.size - 1] == @triangles.size
+    and @forks.size == @triangles.size - (starts.size - 1)
+    and @as_forks().split_tiles(layout, starts)
+}
+
+// Adds the next half of a tile, and notes where its triangles end.
+fn Builder.add_root(
+  edit self,
+  patch: Patch,
+  root: Triangle,
+  layout: Layout,
+  edit starts: List<u32>,
+) {
   proved require @is_consistent() and patch.is_measured() and halves_of(patch.square).has(root)
   proved require @size() + patch.heights.size <= index_limit
+  proved require @has_starts(layout, starts)
+    and starts.size <= 2 * layout.squares.size
+    and root == root_of(layout, starts.size - 1)
   claim @has_added(old self, patch, root)
   claim @size() < (old self).size() + patch.heights.size
+  claim starts.size == old starts.size + 1 and @has_starts(layout, starts)
 
-  proof layout.corners_are_on_grid(patch.square, patch.square.cells)
+  proof corners_are_on_grid(patch.square, patch.square.cells)
   prove every corner in [root.apex, root.first(), root.second()] {
     patch.square.holds(corner.x, corner.y)
       and is_on_grid(corner.x, corner.y, patch.square.cells)
@@ -229,15 +280,17 @@ fn Builder.add_root(edit self, patch: Patch, root: Triangle) {
   second = @vertices.on_border(patch, root.second())
   prove have_grown(@vertices.all, old @vertices.all, patch, @cutoff)
   @add(patch, root, [apex, first, second], 0)
+  proof split_tiles_last((old self).as_forks(), @as_forks(), layout, starts)
+  starts.push(u32(@triangles.size))
 }
 
-fn Builder.add(edit self, patch: Patch, triangle: Triangle, corners: [u32; 3], depth: Size) {
-  decreases triangle.splits_left()
+fn Builder.add(edit self, patch: Patch, triangle: Triangle, corners: [u32; 3], depth: Depth) {
+  decreases most_splits - depth
   proved require @is_consistent() and patch.has_needs() and triangle.is_part_of(patch.square)
   proved require has_shape(@vertices.all, corners, triangle)
   proved require depth <= most_splits and triangle.double_area() <= 1 << (most_splits - depth)
   claim terminates
-  claim @has_added(old self, patch, triangle)
+  claim @has_added(old self, patch, triangle) and @has_forked(old self, triangle)
 
   // Each piece is at least half a cell, and each split adds at most one vertex.
   spec most_triangles = old @triangles.size + triangle.double_area()
@@ -280,10 +333,18 @@ fn Builder.add(edit self, patch: Patch, triangle: Triangle, corners: [u32; 3], d
   fork = @forks.size
   @forks.push(0)
 
-  // allow(deep-input): it goes at most most_splits deep
   @add(patch, earlier, earlier_corners, depth + 1)
+  spec halfway = @as_forks()
   @forks[fork] = u32(@triangles.size)
   @add(patch, later, later_corners, depth + 1)
+  proof a_split_lasts(
+    halfway,
+    @as_forks(),
+    earlier,
+    old @shapes.size,
+    halfway.shapes.size,
+    fork + 1,
+  )
 }
 
 fn corners_along_curve(triangle: Triangle, corners: [u32; 3], middle: u32) -> ([u32; 3], [u32; 3]) {
@@ -323,7 +384,7 @@ spec fn Vertices.has_found(self, before: Vertices, patch: Patch, point: Point, i
 // Two triangles ask for each inner vertex. The curve that visits them never crosses itself, and has
 // all the hypotenuses of one depth on the same side, so those pairs nest like brackets. A stack can
 // therefore match them, with no table the size of the tile.
-fn Vertices.inside(edit self, patch: Patch, point: Point, depth: Size) -> u32 {
+fn Vertices.inside(edit self, patch: Patch, point: Point, depth: Depth) -> u32 {
   proved require depth < most_splits
   proved require patch.square.holds(point.x, point.y) and @all.size < index_limit
   claim @has_found(old self, patch, point, result)
