@@ -12,7 +12,9 @@ import ./core/leaves
 import ./core/mesh
 import ./core/needs { are_made_from, are_measured, measure }
 import ./core/patch { Patch }
-import ./core/promises { covers_just_the_tiles, has_no_cracks, is_within_its_error }
+import ./core/promises {
+  covers_just_the_tiles, has_no_cracks, is_within_its_error, lies_over_the_tiles,
+}
 import ./core/rank { Rank, cutoff_for }
 import ./core/tiles
 
@@ -66,7 +68,10 @@ pub fn Terrain.mesh_within(self, tolerance: F64) -> Mesh fails BadTolerance {
     is_within_its_error(result, @tiles) and has_no_cracks(result)
   }
 
-  claim if succeeds { covers_just_the_tiles(result, @tiles) }
+  claim if succeeds {
+    covers_just_the_tiles(result, @tiles) and lies_over_the_tiles(result, @tiles)
+  }
+
   claim if succeeds {
     result.error == leaves.error_in_all(@patches, cutoff_for(tolerance))
   }
@@ -98,7 +103,10 @@ pub fn Terrain.mesh_of_at_most(self, budget: Int) -> Mesh fails BudgetTooSmall {
     is_within_its_error(result, @tiles) and has_no_cracks(result)
   }
 
-  claim if succeeds { covers_just_the_tiles(result, @tiles) }
+  claim if succeeds {
+    covers_just_the_tiles(result, @tiles) and lies_over_the_tiles(result, @tiles)
+  }
+
   claim if succeeds { is_least_error(@patches, budget, result.error) }
 
   // A budget is refused only if even an infinite tolerance would give more triangles.
@@ -131,7 +139,7 @@ pub proof fn no_tolerance_beats_a_budget(terrain: Terrain, tolerance: F64, budge
 fn Terrain.extract(self, cutoff: Rank) -> Mesh {
   proved require 0.0 <= cutoff.need <= F64.max_value()
   claim is_within_its_error(result, @tiles) and has_no_cracks(result)
-  claim covers_just_the_tiles(result, @tiles)
+  claim covers_just_the_tiles(result, @tiles) and lies_over_the_tiles(result, @tiles)
   claim result.triangles.size == leaves.triangle_count(@patches, cutoff)
   claim result.error == leaves.error_in_all(@patches, cutoff) and result.error <= cutoff.need
 
@@ -139,5 +147,6 @@ fn Terrain.extract(self, cutoff: Rank) -> Mesh {
   extracted = mesh.extract(@patches, @layout, cutoff)
   proof promises.are_kept(extracted, @tiles, @layout.squares, @patches, cutoff)
   proof promises.the_tiles_are_covered(extracted, @tiles, @layout.squares, @patches, cutoff)
+  proof promises.the_squares_are_the_tiles(extracted, @tiles, @layout.squares)
   extracted
 }

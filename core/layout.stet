@@ -48,6 +48,10 @@ pub spec fn Square.holds(self, x: Int, y: Int) -> Bool {
   @x <= x <= @x + @cells and @y <= y <= @y + @cells
 }
 
+pub spec fn Square.has_point(self, x: F64, y: F64) -> Bool {
+  is_near(@x, @y) and F64(@x) <= x <= F64(@x + @cells) and F64(@y) <= y <= F64(@y + @cells)
+}
+
 pub spec fn Square.contains(self, other: Square) -> Bool {
   @holds(other.x, other.y) and @holds(other.x + other.cells, other.y + other.cells)
 }
@@ -284,13 +288,27 @@ pub fn Layout.tile_over(self, square: Square) -> Size? {
 // cells that does.
 pub fn Layout.cell_at(self, x: F64, y: F64) -> (Size, Point)? {
   claim if result is some((tile, cell)) {
-    tile < @squares.size and @squares[tile].contains(Square { x: cell.x, y: cell.y, cells: 1 })
+    tile < @squares.size
+      and @squares[tile].contains(Square { x: cell.x, y: cell.y, cells: 1 })
+      and Square { x: cell.x, y: cell.y, cells: 1 }.has_point(x, y)
   }
+
+  claim (result is not none) == @squares.any(square => square.has_point(x, y))
 
   (west, east) = try cells_along(x)
   (south, north) = try cells_along(y)
   for cell_y in reverse south..north + 1 {
+    invariant every square in @squares {
+      not square.has_point(x, y) or min(north, square.y + square.cells - 1) < cell_y
+    }
+
     for cell_x in reverse west..east + 1 {
+      invariant every square in @squares {
+        not square.has_point(x, y)
+          or min(north, square.y + square.cells - 1) < cell_y
+          or min(east, square.x + square.cells - 1) < cell_x
+      }
+
       if @tile_over(Square { x: cell_x, y: cell_y, cells: 1 }) is some(tile) {
         return (tile, Point { x: cell_x, y: cell_y })
       }
@@ -303,10 +321,20 @@ pub fn Layout.cell_at(self, x: F64, y: F64) -> (Size, Point)? {
 // Returns the first and the last cell that have a coordinate. A grid line belongs to the cells on
 // both sides.
 fn cells_along(at: F64) -> (Int, Int)? {
+  claim if result is none { not (-1.0e14 <= at <= 1.0e14) }
+  claim if result is some((first, last)) {
+    -(1 << 48) <= first <= last <= 1 << 48 and every line in -(1 << 49)..1 << 49 {
+      (F64(line) <= at) == (line <= last) and (at <= F64(line)) == (first < line)
+    }
+  }
+
   // No tile is this far out.
   far = 1 << 47
-  line = try at.round().to_int(-far, far)
-  (if at > F64(line) { line } else { line - 1 }, if at < F64(line) { line - 1 } else { line })
+  nearest = try at.round().to_int(-far, far)
+  prove F64(nearest - 1) < at < F64(nearest + 1)
+  first = if at > F64(nearest) { nearest } else { nearest - 1 }
+  last = if at < F64(nearest) { nearest - 1 } else { nearest }
+  (first, last)
 }
 
 // Returns a seam for each pair of tiles that touch, even if only at a corner.

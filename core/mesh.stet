@@ -1,14 +1,12 @@
 // Extracts a mesh from measured tiles, and answers queries on it.
 
-// This also proves that the recursion has a limit on its depth.
-must not panic
-
 import ./forks { Forks, a_split_lasts, root_of, split_tiles_last }
 import ./grid { is_on_grid }
-import ./layout { Layout, Point, corners_are_on_grid, max_samples }
+import ./layout { Layout, Point, Square, corners_are_on_grid, max_samples }
 import ./leaves { all_leaves, error_in, error_in_all, leaves, triangle_count }
 import ./patch { Patch }
-import ./probe { probe_for }
+import ./probe { probe_for, stands_for }
+import ./promises { a_shape_gives_the_plane, is_height_at, is_plane_at, is_slope_at }
 import ./rank { Rank, a_cut_is_due, is_due, rank_of }
 import ./triangle { Triangle, halves_of, most_splits }
 
@@ -90,8 +88,16 @@ pub fn Mesh.triangles_of(self, tile: Size) -> [[u32; 3]] {
 
 pub fn Mesh.tile_count(self) -> Size { @layout.squares.size }
 
+pub spec fn squares_of(mesh: Mesh) -> [Square] { mesh.layout.squares }
+
+pub spec fn Mesh.is_over(self, x: F64, y: F64) -> Bool {
+  @layout.squares.any(square => square.has_point(x, y))
+}
+
 // Returns the height of the mesh at a point, or none if no tile is there.
 pub fn Mesh.height_at(self, x: F64, y: F64) -> F64? {
+  claim (result is not none) == @is_over(x, y)
+  claim if result is some(height) { is_height_at(self, x, y, height) }
   claim never panics
   claim terminates
 
@@ -102,6 +108,8 @@ pub fn Mesh.height_at(self, x: F64, y: F64) -> F64? {
 // Returns the slope of the triangle at a point, or none if no tile is there. On an edge or a
 // vertex, it's that of one of the triangles that meet there.
 pub fn Mesh.slope_at(self, x: F64, y: F64) -> Slope? {
+  claim (result is not none) == @is_over(x, y)
+  claim if result is some(slope) { is_slope_at(self, x, y, slope) }
   claim never panics
   claim terminates
 
@@ -109,17 +117,28 @@ pub fn Mesh.slope_at(self, x: F64, y: F64) -> Slope? {
 }
 
 fn Mesh.plane_at(self, x: F64, y: F64) -> (Vertex, Slope)? {
+  claim (result is not none) == @is_over(x, y)
+  claim if result is some(plane) { is_plane_at(self, x, y, plane.0, plane.1) }
+
   (index, triangle) = try @locate(x, y)
   [i, j, k] = @triangles[index]
   (apex, first, second) = (@vertices[i], @vertices[j], @vertices[k])
   tilt = triangle.tilt(apex.height, first.height, second.height)
   scale = F64(tilt.scale)
-  (apex, Slope { x: F64(tilt.per_column) / scale, y: F64(tilt.per_row) / scale })
+  slope = Slope { x: F64(tilt.per_column) / scale, y: F64(tilt.per_row) / scale }
+  proof a_shape_gives_the_plane(self, index, triangle, x, y, slope)
+  (apex, slope)
 }
 
 // Follows the splits down to the triangle that has the point, and returns its index and its shape.
 fn Mesh.locate(self, x: F64, y: F64) -> (Int, Triangle)? {
-  claim if result is some((index, shape)) { 0 <= index < @shapes.size and @shapes[index] == shape }
+  claim (result is not none) == @is_over(x, y)
+  claim if result is some((index, shape)) {
+    0 <= index < @shapes.size
+      and @shapes[index] == shape
+      and shape.is_nested()
+      and any probe: Point { stands_for(probe, x, y) and shape.has_probe(probe) }
+  }
 
   (tile, cell) = try @layout.cell_at(x, y)
   probe = probe_for(cell, x, y)
@@ -131,14 +150,18 @@ fn Mesh.locate(self, x: F64, y: F64) -> (Int, Triangle)? {
   var fork = start - root
   for depth in 0..most_splits {
     invariant triangle.double_area() <= 1 << (most_splits - depth)
-    invariant triangle.is_part_of(@layout.squares[tile])
+    invariant triangle.is_part_of(@layout.squares[tile]) and triangle.has_probe(probe)
     invariant Forks { shapes: @shapes, boundaries: @forks }.split(triangle, start, end, fork)
 
     if end - start == 1 { break }
     boundary = Int(@forks[fork])
     (earlier, later) = triangle.halves_along_curve()
-    proof triangle.splits_within(@layout.squares[tile])
-    proof triangle.a_split_halves_the_area()
+    proof {
+      triangle.splits_within(@layout.squares[tile])
+      triangle.a_split_halves_the_area()
+      triangle.a_probe_is_in_its_half(probe)
+    }
+
     if triangle.is_in_earlier_half(probe) {
       (triangle, fork, end) = (earlier, fork + 1, boundary)
     } else {
@@ -210,7 +233,7 @@ pub fn extract(patches: [Patch], layout: Layout, cutoff: Rank) -> Mesh {
   proved require patches.sum(patch => patch.heights.size) <= max_samples
   proved require patches.size == layout.squares.size
     and every i, patch in patches { patch.square == layout.squares[i] }
-  claim is_extracted(result, patches, cutoff)
+  claim is_extracted(result, patches, cutoff) and squares_of(result) == layout.squares
   claim result.triangles.size == triangle_count(patches, cutoff) and result.error <= cutoff.need
 
   var builder = Builder { cutoff }, starts: List<u32> = [0]

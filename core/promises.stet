@@ -1,7 +1,7 @@
 // What a mesh promises, in terms of the caller's tiles and the mesh's public fields. None of this
 // is ever run, and none of it calls the code that it judges.
 
-part proofs/promises, proofs/cover
+part proofs/promises, proofs/cover, proofs/queries
 
 import ./deviation { is_at_most, scaled_gap }
 import ./layout { Point, Square, are_apart }
@@ -9,12 +9,15 @@ import ./leaves {
   a_leaf_fits, all_are_leaves, all_leaves, is_leaf, leaves, nothing_is_due_in_a_leaf,
   some_leaf_covers,
 }
-import ./mesh { Mesh, Vertex, has_shape, is_extracted, is_vertex_of, is_vertex_of_any }
+import ./mesh {
+  Mesh, Slope, Vertex, has_shape, is_extracted, is_vertex_of, is_vertex_of_any, squares_of,
+}
 import ./needs { agree, are_made_from, are_measured }
 import ./patch { Patch }
+import ./probe { is_probe, stands_for }
 import ./rank { Rank, is_cut }
 import ./tiles { Tile, fit_together, lies_on }
-import ./triangle { Triangle, halves_of }
+import ./triangle { Tilt, Triangle, halves_of }
 
 // Rule 1. Each sample is under some triangle, and is within the reported error of every triangle
 // that it's under.
@@ -60,6 +63,44 @@ pub spec fn covers_just_the_tiles(mesh: Mesh, tiles: [Tile]) -> Bool {
     }
 }
 
+// Rule 6. Queries are answered at just the points that are on some tile or its border.
+pub spec fn lies_over_the_tiles(mesh: Mesh, tiles: [Tile]) -> Bool {
+  every x: F64 {
+    every y: F64 {
+      mesh.is_over(x, y) == tiles.any(tile => has_point(tile, x, y))
+    }
+  }
+}
+
+// Rule 6. The slope is exactly that of a triangle that has the point.
+pub spec fn is_slope_at(mesh: Mesh, x: F64, y: F64, slope: Slope) -> Bool {
+  any corner: Vertex { is_plane_at(mesh, x, y, corner, slope) }
+}
+
+// Rule 6. The height is that of such a triangle's plane, as floats work it out.
+pub spec fn is_height_at(mesh: Mesh, x: F64, y: F64, height: F64) -> Bool {
+  any corner: Vertex {
+    any slope: Slope {
+      is_plane_at(mesh, x, y, corner, slope)
+        and identical(
+          height,
+          F64(corner.height) + (x - F64(corner.x)) * slope.x + (y - F64(corner.y)) * slope.y,
+        )
+    }
+  }
+}
+
+// Says that a triangle with its right angle at this corner has the point, and has this slope.
+pub spec fn is_plane_at(mesh: Mesh, x: F64, y: F64, corner: Vertex, slope: Slope) -> Bool {
+  opaque
+
+  any face in faces_of(mesh) {
+    face.a == corner
+      and (any probe: Point { stands_for(probe, x, y) and face.has_probe(probe) })
+      and any tilt: Tilt { face.has_tilt(tilt, slope) }
+  }
+}
+
 // A triangle of the mesh, with its corners looked up.
 spec data Face { a: Vertex, b: Vertex, c: Vertex }
 
@@ -95,15 +136,6 @@ spec fn Face.is_right(self) -> Bool {
     and @c.y - @a.y == across
 }
 
-// Its diagonals cut a cell into four parts, and a right triangle covers all of a part or none of
-// it. A probe is a point inside one of those parts, in quarters of a cell.
-spec fn is_probe(point: Point) -> Bool {
-  point.x % 4 != 0
-    and point.y % 4 != 0
-    and (point.x + point.y) % 4 != 0
-    and (point.x - point.y) % 4 != 0
-}
-
 spec fn cross_to_probe(start: Vertex, end: Vertex, probe: Point) -> Int {
   (end.x - start.x) * (probe.y - 4 * start.y) - (end.y - start.y) * (probe.x - 4 * start.x)
 }
@@ -126,12 +158,30 @@ spec fn Face.gap(self, x: Int, y: Int, height: Int) -> Int {
 
 spec data Fraction { top: Int, bottom: Int }
 
-// Says that a fraction is one that floats divide with no rounding, and that it's at most the limit.
+// Says that floats divide this fraction with no rounding.
+spec fn Fraction.is_exact(self) -> Bool {
+  -(1 << 53) <= @top <= 1 << 53 and 1 <= @bottom <= 1 << 16 and Int(@bottom).is_power_of_two()
+}
+
 spec fn Fraction.is_at_most(self, limit: F64) -> Bool {
-  0 <= @top <= 1 << 53
-    and 1 <= @bottom <= 1 << 16
-    and Int(@bottom).is_power_of_two()
-    and F64(@top) / F64(@bottom) <= limit
+  @top >= 0 and @is_exact() and F64(@top) / F64(@bottom) <= limit
+}
+
+spec fn Fraction.equals(self, value: F64) -> Bool {
+  @is_exact() and F64(@top) / F64(@bottom) == value
+}
+
+// Says that the face's plane has this tilt, and that the slope is the same in floats.
+spec fn Face.has_tilt(self, tilt: Tilt, slope: Slope) -> Bool {
+  leads(tilt, @a, @b)
+    and leads(tilt, @a, @c)
+    and Fraction { top: tilt.per_column, bottom: tilt.scale }.equals(slope.x)
+    and Fraction { top: tilt.per_row, bottom: tilt.scale }.equals(slope.y)
+}
+
+spec fn leads(tilt: Tilt, start: Vertex, end: Vertex) -> Bool {
+  (end.x - start.x) * tilt.per_column + (end.y - start.y) * tilt.per_row
+    == (end.height - start.height) * tilt.scale
 }
 
 spec fn Face.is_within(self, limit: F64, x: Int, y: Int, height: Int) -> Bool {
@@ -157,4 +207,10 @@ spec fn sample_at(tile: Tile, x: Int, y: Int) -> Int? {
 spec fn has_probe(tile: Tile, probe: Point) -> Bool {
   side = 4 * cells_of(tile)
   0 <= probe.x - tile.column * side <= side and 0 <= probe.y - tile.row * side <= side
+}
+
+spec fn has_point(tile: Tile, x: F64, y: F64) -> Bool {
+  cells = cells_of(tile)
+  (west, south) = (tile.column * cells, tile.row * cells)
+  cells <= 1 << 15 and F64(west) <= x <= F64(west + cells) and F64(south) <= y <= F64(south + cells)
 }

@@ -229,6 +229,17 @@ pub fn Triangle.halves_along_curve(self) -> (Triangle, Triangle) {
   }
 }
 
+// The weights of the first and second corners for a probe, which is in quarters of a cell.
+pub spec fn Triangle.weights_of(self, probe: Point) -> (Int, Int) {
+  (x, y) = (probe.x - 4 * @apex.x, probe.y - 4 * @apex.y)
+  (x * @heading.x + y * @heading.y, y * @heading.x - x * @heading.y)
+}
+
+pub spec fn Triangle.has_probe(self, probe: Point) -> Bool {
+  (first, second) = @weights_of(probe)
+  first >= 0 and second >= 0 and first + second <= 4 * @scale()
+}
+
 // Says whether a probe is on the apex's side of the hypotenuse.
 pub fn Triangle.is_within_hypotenuse(self, probe: Point) -> Bool {
   proved require @is_near() and is_near(probe.x / 4, probe.y / 4)
@@ -241,6 +252,19 @@ pub fn Triangle.is_in_earlier_half(self, probe: Point) -> Bool {
   proved require @is_near() and is_near(probe.x / 4, probe.y / 4)
 
   is_ahead(@apex, @heading.turned(if @heading.is_diagonal() { 3 } else { 7 }), probe)
+}
+
+pub proof fn Triangle.a_probe_is_in_its_half(self, probe: Point) {
+  require @is_near(), @can_split(), is_near(probe.x / 4, probe.y / 4), @has_probe(probe)
+
+  spec halves = @halves_along_curve()
+  claim if @is_in_earlier_half(probe) {
+    halves.0.has_probe(probe)
+  } else {
+    halves.1.has_probe(probe)
+  }
+
+  cases @heading
 }
 
 inline fn is_ahead(start: Point, heading: Heading, probe: Point) -> Bool {

@@ -61,21 +61,11 @@ spec fn is_in_square(probe: Point, square: Square) -> Bool {
     and 0 <= probe.y - 4 * square.y <= 4 * square.cells
 }
 
-spec fn weights_of(probe: Point, shape: Triangle) -> (Int, Int) {
-  (x, y) = (probe.x - 4 * shape.apex.x, probe.y - 4 * shape.apex.y)
-  (x * shape.heading.x + y * shape.heading.y, y * shape.heading.x - x * shape.heading.y)
-}
-
-spec fn is_in_shape(probe: Point, shape: Triangle) -> Bool {
-  (first, second) = weights_of(probe, shape)
-  first >= 0 and second >= 0 and first + second <= 4 * shape.scale()
-}
-
 proof fn a_face_has_its_shapes_probes(face: Face, shape: Triangle, probe: Point) {
   require face.has_shape(shape)
-  claim face.has_probe(probe) == is_in_shape(probe, shape)
+  claim face.has_probe(probe) == shape.has_probe(probe)
 
-  (first, second) = weights_of(probe, shape)
+  (first, second) = shape.weights_of(probe)
   prove cross_to_probe(face.c, face.a, probe) == shape.size * first by { cases shape.heading }
   prove cross_to_probe(face.a, face.b, probe) == shape.size * second by { cases shape.heading }
   prove cross_to_probe(face.b, face.c, probe)
@@ -86,8 +76,7 @@ proof fn a_face_has_its_shapes_probes(face: Face, shape: Triangle, probe: Point)
 
 proof fn faces_count_as_their_shapes(faces: [Face], shapes: [Triangle], probe: Point) {
   require faces.size == shapes.size, every i in 0..faces.size { faces[i].has_shape(shapes[i]) }
-  claim faces.count(face => face.has_probe(probe))
-    == shapes.count(shape => is_in_shape(probe, shape))
+  claim faces.count(face => face.has_probe(probe)) == shapes.count(shape => shape.has_probe(probe))
 
   if faces.size > 0 {
     last = faces.size - 1
@@ -99,7 +88,7 @@ proof fn faces_count_as_their_shapes(faces: [Face], shapes: [Triangle], probe: P
 proof fn all_leaves_cover_once(patches: [Patch], squares: [Square], cutoff: Rank, probe: Point) {
   require is_probe(probe), are_apart(squares), patches.size == squares.size
   require every i in 0..patches.size { patches[i].square == squares[i] }
-  claim all_leaves(patches, cutoff).count(shape => is_in_shape(probe, shape))
+  claim all_leaves(patches, cutoff).count(shape => shape.has_probe(probe))
     == Int(squares.any(square => is_in_square(probe, square)))
 
   if patches.last() is some(patch) {
@@ -116,16 +105,15 @@ proof fn all_leaves_cover_once(patches: [Patch], squares: [Square], cutoff: Rank
 
 proof fn roots_cover_once(square: Square, probe: Point) {
   require is_probe(probe), square.is_tile()
-  claim Int(is_in_shape(probe, halves_of(square)[0]))
-      + Int(is_in_shape(probe, halves_of(square)[1]))
+  claim Int(halves_of(square)[0].has_probe(probe)) + Int(halves_of(square)[1].has_probe(probe))
     == Int(is_in_square(probe, square))
 }
 
 proof fn leaves_cover_once(patch: Patch, triangle: Triangle, cutoff: Rank, probe: Point) {
   require is_probe(probe)
   decreases triangle.splits_left()
-  claim leaves(patch, triangle, cutoff).count(shape => is_in_shape(probe, shape))
-    == Int(is_in_shape(probe, triangle))
+  claim leaves(patch, triangle, cutoff).count(shape => shape.has_probe(probe))
+    == Int(triangle.has_probe(probe))
 
   if is_cut(patch, triangle, cutoff) {
     halves_cover_once(triangle, probe)
@@ -136,9 +124,8 @@ proof fn leaves_cover_once(patch: Patch, triangle: Triangle, cutoff: Rank, probe
 
 proof fn halves_cover_once(triangle: Triangle, probe: Point) {
   require is_probe(probe), triangle.is_near(), triangle.can_split()
-  claim Int(is_in_shape(probe, triangle.first_half()))
-      + Int(is_in_shape(probe, triangle.second_half()))
-    == Int(is_in_shape(probe, triangle))
+  claim Int(triangle.first_half().has_probe(probe)) + Int(triangle.second_half().has_probe(probe))
+    == Int(triangle.has_probe(probe))
 
   cases triangle.heading
 }
