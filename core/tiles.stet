@@ -75,8 +75,22 @@ pub spec fn fit_together(tiles: [Tile], squares: [Square]) -> Bool {
     }
 }
 
+// Says that each tile is one more than a power of two wide, and that they fit together.
+pub spec fn are_valid(tiles: [Tile], max_samples: Int) -> Bool {
+  tiles.sum(tile => tile.heights.size) <= max_samples
+    and fit_together(tiles, tiles.map(tile => square_of(tile)))
+}
+
+// Where a tile should lie. One of a bad size gets a square that it doesn't fill.
+spec fn square_of(tile: Tile) -> Square {
+  width = tile.heights.size.isqrt()
+  cells = if is_step(width - 1) { width - 1 } else { 1 }
+  Square { x: tile.column * cells, y: tile.row * cells, cells }
+}
+
 // Lays the tiles out, if they fit together.
 pub fn arrange(tiles: [Tile], max_samples: Size) -> Layout fails TileError {
+  claim succeeds == are_valid(tiles, max_samples)
   claim if succeeds { fit_together(tiles, result.squares) }
   claim if succeeds { tiles.sum(tile => tile.heights.size) <= max_samples }
 
@@ -86,12 +100,13 @@ pub fn arrange(tiles: [Tile], max_samples: Size) -> Layout fails TileError {
       and samples == tiles[..index].sum(each => each.heights.size)
 
     samples += tile.heights.size
+    prove samples <= tiles.sum(each => each.heights.size)
     if samples > max_samples { fail :too_many_samples(max_samples) }
   }
 
   var squares = List<Square>()
   for index, tile in tiles {
-    invariant squares.size == index
+    invariant squares == tiles[..index].map(each => square_of(each))
     invariant every i in 0..index { lies_on(tiles[i], squares[i]) and squares[i].is_tile() }
 
     cells = cells_for(tile.heights.size) else fail :bad_size(index, tile.heights.size)
@@ -117,6 +132,10 @@ pub fn arrange(tiles: [Tile], max_samples: Size) -> Layout fails TileError {
 }
 
 fn cells_for(samples: Size) -> Cells? {
+  claim if result is none {
+    not is_step(samples.isqrt() - 1) or samples.isqrt() * samples.isqrt() != samples
+  }
+
   claim if result is some(cells) { is_step(cells) and samples == (cells + 1) * (cells + 1) }
 
   width = samples.isqrt()
