@@ -14,6 +14,7 @@ pub fn deviation(square: Square, heights: [i32], triangle: Triangle) -> F64 {
   proved require square.is_tile() and heights.size == square.sample_count()
   proved require triangle.has_corners_in(square)
   claim result >= 0.0 and fits_within(square, heights, triangle, result)
+  claim if is_level(heights) { result == 0.0 }
 
   worst = scaled_deviation(square, heights, triangle)
   distance = F64(worst) / F64(triangle.scale())
@@ -35,6 +36,10 @@ pub fn deviation(square: Square, heights: [i32], triangle: Triangle) -> F64 {
 proof fn a_smaller_gap(gap: Int, worst: Int, scale: Int) {
   require 0 <= gap <= worst <= 1 << 53, 1 <= scale <= 1 << 16
   claim is_at_most(gap, scale, F64(worst) / F64(scale))
+}
+
+pub spec fn is_level(heights: [i32]) -> Bool {
+  every height in heights { height == heights[0] }
 }
 
 // Says that no sample under the triangle is farther from it than the limit.
@@ -109,6 +114,7 @@ simd fn scaled_deviation(square: Square, heights: [i32], triangle: Triangle) -> 
   proved require square.is_tile() and heights.size == square.sample_count()
   proved require triangle.has_corners_in(square)
   claim 0 <= result <= 1 << 53
+  claim if is_level(heights) { result == 0 }
   claim every point: Point {
     if triangle.covers(point.x, point.y) {
       scaled_gap(square, heights, triangle, point.x, point.y) <= result
@@ -122,11 +128,12 @@ simd fn scaled_deviation(square: Square, heights: [i32], triangle: Triangle) -> 
   Tilt { per_column, per_row, scale } =
     triangle.tilt(base, heights[square.index_of(first)], heights[square.index_of(second)])
 
+  prove if is_level(heights) { per_column == 0 and per_row == 0 and base == heights[0] }
   prove -(1 << 33) < per_column < 1 << 33 and -(1 << 33) < per_row < 1 << 33
 
   var worst = 0
   for y in min(apex.y, min(first.y, second.y))..max(apex.y, max(first.y, second.y)) + 1 {
-    invariant 0 <= worst <= 1 << 53
+    invariant 0 <= worst <= 1 << 53 and (worst == 0 or not is_level(heights))
     invariant every point: Point {
       if point.y < y and triangle.covers(point.x, point.y) {
         scaled_gap(square, heights, triangle, point.x, point.y) <= worst
@@ -150,6 +157,7 @@ fn deviation_in_row(row: [i32], scale: Int, plane: Int, per_column: Int) -> Int 
   require -(1 << 52) < plane < 1 << 52, -(1 << 34) < per_column < 1 << 34
   claim 0 <= result <= 1 << 53
   claim every i, height in row { -result <= height * scale - plane - i * per_column <= result }
+  claim result == 0 or per_column != 0 or any height in row { height * scale != plane }
 
   var worst = 0
   for i, height in row {

@@ -84,6 +84,15 @@ pub proof fn off_coarser_grids(x: Int, y: Int, reach: Int, step: Int) {
   }
 }
 
+// Neither the row nor the column of a center is a line of any coarser grid.
+pub proof fn sides_are_off_coarser_grids(x: Int, y: Int, reach: Int, step: Int) {
+  require is_center(x, y, reach), is_step(2 * reach), is_step(step), 2 * reach <= step
+  claim not is_multiple(x, step) and not is_multiple(y, step)
+
+  if is_multiple(x, step) { a_multiple_of_smaller_steps(x, step, 2 * reach) }
+  if is_multiple(y, step) { a_multiple_of_smaller_steps(y, step, 2 * reach) }
+}
+
 pub proof fn a_point_has_one_reach(x: Int, y: Int, a: Int, b: Int) {
   require has_reach(x, y, a), has_reach(x, y, b)
   claim a == b

@@ -3,7 +3,7 @@
 import ./deviation { fits_within, is_at_most, scaled_gap }
 import ./layout { Point }
 import ./patch { Patch }
-import ./rank { Rank, halves_wait_for_their_parent, is_cut, is_due, rank_in }
+import ./rank { Rank, cutoff_for, halves_wait_for_their_parent, is_cut, is_due, rank_in }
 import ./triangle { Triangle, a_split_loses_no_sample, halves_of }
 
 // The pieces that a triangle ends up in, in the order of the mesh.
@@ -84,6 +84,20 @@ proof fn less_error(patch: Patch, triangle: Triangle, early: Rank, late: Rank) {
 
 pub proof fn every_tile_has_two(patches: [Patch], cutoff: Rank) {
   claim triangle_count(patches, cutoff) >= 2 * patches.size
+}
+
+pub proof fn corners_alone_give_two(patches: [Patch], cutoff: Rank) {
+  require patches.size == 1,
+    patches[0].needs_only_corners(),
+    cutoff.is_no_later_than(cutoff_for(0.0))
+  claim triangle_count(patches, cutoff) == 2 and error_in_all(patches, cutoff) == 0.0
+
+  square = patches[0].square
+  prove every root in halves_of(square) {
+    not root.can_split() or rank_in(patches[0], root).need == 0.0
+  } by {
+    if root.can_split() { triangle.a_middle_is_no_corner(root, square) }
+  }
 }
 
 pub proof fn an_earlier_cutoff_leaves_fewer(patches: [Patch], early: Rank, late: Rank) {

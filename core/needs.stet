@@ -4,6 +4,7 @@
 // it. Its need is the worst deviation of those two, or of any split that has to wait for it. So the
 // splits whose needs are over a tolerance include all that they wait for, and leave no cracks.
 
+import ./deviation { is_level }
 import ./grid { is_on_grid, is_side, is_step }
 import ./layout { Cells, Layout, Point, Seam, Square, are_apart, are_seams_of }
 import ./patch { Patch }
@@ -36,6 +37,9 @@ pub fn measure(take tiles: List<Tile>, layout: Layout) -> List<Patch> {
   proved require fit_together(tiles, layout.squares)
   claim are_made_from(result, old tiles, layout.squares) and are_measured(result)
 
+  spec is_lone_and_level = old tiles.size == 1 and is_level((old tiles)[0].heights)
+  claim if is_lone_and_level { result[0].needs_only_corners() }
+
   var patches = List<Patch>()
   for index, tile in take tiles {
     invariant are_made_from(patches, (old tiles)[..index], layout.squares[..index])
@@ -61,6 +65,7 @@ pub fn measure(take tiles: List<Tile>, layout: Layout) -> List<Patch> {
     decreases widest - reach
     invariant is_step(reach) and are_made_from(patches, old tiles, layout.squares)
     invariant are_ready(patches, seams, 2 * reach) and are_shared(patches, seams, reach)
+    invariant if is_lone_and_level { patches[0].needs_only_corners() }
 
     raise_level(edit patches, seams, reach)
     reach *= 2
@@ -84,6 +89,10 @@ spec fn have_seams(patches: [Patch], seams: [Seam]) -> Bool {
 spec fn are_raised_from(patches: [Patch], before: [Patch], step: Int) -> Bool {
   patches.size == before.size
     and every i in 0..patches.size { patches[i].is_raised_from(before[i], step) }
+}
+
+spec fn is_lone_and_bare(patches: [Patch]) -> Bool {
+  patches.size == 1 and patches[0].needs_only_corners()
 }
 
 spec fn is_pinned(patches: [Patch], seam: Seam) -> Bool {
@@ -137,10 +146,10 @@ fn raise_level(edit patches: [Patch], seams: [Seam], reach: Cells) {
   claim patches.size == old patches.size
     and every i in 0..patches.size { patches[i].is_same_tile((old patches)[i]) }
   claim are_ready(patches, seams, 4 * reach) and are_shared(patches, seams, 2 * reach)
+  claim if is_lone_and_bare(old patches) { is_lone_and_bare(patches) }
 
   prove every patch in patches { patch.has_own_corners() } by { patch.own_needs_pin_the_corners() }
-  patches.parallel_each((_, edit patch) => patch.raise_sides(reach))
-  prove are_raised_from(patches, old patches, reach)
+  raise_all_sides(edit patches, reach)
   proof raising_keeps_the_rest(old patches, patches, seams, reach, 2 * reach)
   prove are_ready(patches, seams, 2 * reach + 1) and are_shared(patches, seams, reach)
 
@@ -156,6 +165,18 @@ fn raise_level(edit patches: [Patch], seams: [Seam], reach: Cells) {
   }
 }
 
+fn raise_all_sides(edit patches: [Patch], reach: Cells) {
+  proved require is_step(reach) and every patch in patches {
+    patch.has_own_corners() and patch.is_settled_below(2 * reach)
+  }
+
+  claim are_raised_from(patches, old patches, reach)
+    and every patch in patches { patch.is_settled_below(2 * reach + 1) }
+  claim if is_lone_and_bare(old patches) { is_lone_and_bare(patches) }
+
+  patches.parallel_each((_, edit patch) => patch.raise_sides(reach))
+}
+
 fn raise_all_centers(edit patches: [Patch], reach: Cells) {
   proved require is_step(reach)
     and every patch in patches { patch.has_needs() and patch.is_settled_below(2 * reach + 1) }
@@ -163,6 +184,8 @@ fn raise_all_centers(edit patches: [Patch], reach: Cells) {
     patches[i].has_raised_centers((old patches)[i], reach)
       and patches[i].is_settled_below(4 * reach)
   }
+
+  claim if is_lone_and_bare(old patches) { is_lone_and_bare(patches) }
 
   patches.parallel_each((_, edit patch) => patch.raise_centers(reach))
 }
@@ -198,10 +221,12 @@ fn share_all(edit patches: [Patch], seams: [Seam], reach: Cells) {
   proved require is_step(reach) and do_not_cross(seams) and have_seams(patches, seams)
   proved require are_shared(patches, seams, reach)
   claim are_raised_from(patches, old patches, reach) and are_shared(patches, seams, 2 * reach)
+  claim if patches.size == 1 { identical(patches, old patches) }
 
   for at, seam in seams {
     invariant are_raised_from(patches, old patches, reach)
     invariant every i in 0..at { is_shared(patches, seams[i], 2 * reach) }
+    invariant if patches.size == 1 { identical(patches, old patches) }
 
     prove is_between(seam, patches) and is_shared(patches, seam, reach)
     share(edit patches, seam, reach)

@@ -1,6 +1,6 @@
 // Works out how much each split is needed by its own triangles, within one tile.
 
-import ./deviation { deviation, fits_within, is_at_most, scaled_gap, the_gap_at_a_middle }
+import ./deviation { deviation, fits_within, is_at_most, is_level, scaled_gap, the_gap_at_a_middle }
 import ./grid { has_reach, is_on_grid, is_step }
 import ./layout { Cells, Point, Square }
 import ./triangle { Triangle, split_at }
@@ -23,6 +23,11 @@ pub spec fn is_enough(square: Square, heights: [i32], x: Int, y: Int, need: F64)
     }
 }
 
+// Says that level ground needs nothing but its tile's corners.
+pub spec fn is_sparing(square: Square, heights: [i32], x: Int, y: Int, need: F64) -> Bool {
+  not is_level(heights) or is_on_grid(x, y, square.cells) or need == 0.0
+}
+
 // Returns each split's need within this tile, before any are passed up.
 pub fn own_needs(square: Square, heights: [i32]) -> List<F64> {
   proved require square.is_tile() and heights.size == square.sample_count()
@@ -30,6 +35,7 @@ pub fn own_needs(square: Square, heights: [i32]) -> List<F64> {
   claim result.size == heights.size
   claim every i, need in result {
     is_enough(square, heights, square.x + i % width, square.y + i / width, need)
+      and is_sparing(square, heights, square.x + i % width, square.y + i / width, need)
   }
 
   var needs = List.filled(heights.size, 0.0)
@@ -47,6 +53,7 @@ fn own_need(square: Square, heights: [i32], point: Point) -> F64 {
   proved require square.is_tile() and heights.size == square.sample_count()
   proved require square.holds(point.x, point.y)
   claim is_enough(square, heights, point.x, point.y, result)
+  claim is_sparing(square, heights, point.x, point.y, result)
 
   reach = reach_of(point, square.cells)
   proof splits_at_a_point(square, point, reach)
@@ -102,6 +109,7 @@ fn finest_need(square: Square, heights: [i32], point: Point) -> F64 {
     and square.cells > 1
     and has_reach(point.x, point.y, 1)
   claim result >= 0.0
+  claim if is_level(heights) { result == 0.0 }
   claim every split: Triangle {
     if split.is_split_in(square) and split.middle() == point and split.reach() == 1 {
       is_at_most(scaled_gap(square, heights, split, point.x, point.y), 2, result)

@@ -1,9 +1,9 @@
 // One tile with the needs of its splits, and how they're passed up within it.
 
-import ./deviation { fits_within, is_at_most, scaled_gap }
+import ./deviation { fits_within, is_at_most, is_level, scaled_gap }
 import ./grid { is_center, is_multiple, is_on_grid, is_side, is_step }
 import ./layout { Cells, Point, Square }
-import ./own_needs { is_enough, more_is_enough, own_needs }
+import ./own_needs { is_enough, is_sparing, more_is_enough, own_needs }
 import ./triangle { Triangle }
 
 // A tile, with the need of the split at each of its samples. A sample that has to be a vertex of
@@ -67,6 +67,14 @@ pub spec fn Patch.has_own_corners(self) -> Bool {
   }
 }
 
+pub spec fn Patch.needs_only_corners(self) -> Bool {
+  every point: Point {
+    if @square.holds(point.x, point.y) and not is_on_grid(point.x, point.y, @square.cells) {
+      @need(point.x, point.y) == 0.0
+    }
+  }
+}
+
 pub spec fn Patch.has_raised_centers(self, before: Patch, reach: Int) -> Bool {
   @is_same_tile(before) and every point: Point {
     if @square.holds(point.x, point.y) {
@@ -111,11 +119,13 @@ pub inline fn Patch.need_at(self, point: Point) -> F64 {
 
 pub fn Patch.find_own_needs(edit self) {
   claim @square == old @square and @heights == old @heights and @has_own_needs()
+  claim if is_level(@heights) { @needs_only_corners() }
 
   @needs = own_needs(@square, @heights)
   prove every point: Point {
     if @square.holds(point.x, point.y) {
       is_enough(@square, @heights, point.x, point.y, @need(point.x, point.y))
+        and is_sparing(@square, @heights, point.x, point.y, @need(point.x, point.y))
     }
   } by {
     index_splits(point.y - @square.y, point.x - @square.x, @square.cells + 1)
@@ -165,6 +175,7 @@ spec fn is_earlier(point: Point, width: Int, x: Int, y: Int) -> Bool {
 pub fn Patch.raise_sides(edit self, reach: Cells) {
   proved require @has_own_corners() and is_step(reach) and @is_settled_below(2 * reach)
   claim @is_raised_from(old self, reach) and @is_settled_below(2 * reach + 1)
+  claim if (old self).needs_only_corners() { @needs_only_corners() }
 
   Square { x: left, y: bottom, cells } = @square
   if reach == 1 or reach >= cells {
@@ -176,11 +187,13 @@ pub fn Patch.raise_sides(edit self, reach: Cells) {
   for y in bottom..bottom + cells by reach {
     invariant is_multiple(y, reach) and @is_raised_from(old self, reach)
     invariant @is_settled_up_to(2 * reach, reach, left, y)
+    invariant if (old self).needs_only_corners() { @needs_only_corners() }
 
     proof grid.the_next_multiples(y, reach)
     for x in left..left + cells by reach {
       invariant is_multiple(x, reach) and @is_raised_from(old self, reach)
       invariant @is_settled_up_to(2 * reach, reach, x, y)
+      invariant if (old self).needs_only_corners() { @needs_only_corners() }
 
       proof grid.the_next_multiples(x, reach)
       @raise_sides_from(x, y, reach)
@@ -195,6 +208,7 @@ inline fn Patch.raise_sides_from(edit self, x: Int, y: Int, reach: Cells) {
   proved require @square.holds(x, y) and @square.holds(x + reach, y + reach)
   proved require @is_settled_up_to(2 * reach, reach, x, y)
   claim @is_raised_from(old self, reach) and @is_settled_up_to(2 * reach, reach, x + reach, y)
+  claim if (old self).needs_only_corners() { @needs_only_corners() }
 
   need = @need_at(Point { x: x + reach / 2, y: y + reach / 2 })
   lean = if ((x ^ y) & reach) == 0 { reach } else { 0 }
@@ -204,6 +218,8 @@ inline fn Patch.raise_sides_from(edit self, x: Int, y: Int, reach: Cells) {
   proof {
     grid.the_next_multiples(x, reach)
     grid.the_next_multiples(y, reach)
+    grid.a_square_has_a_center(x, y, reach / 2)
+    grid.off_coarser_grids(x + reach / 2, y + reach / 2, reach / 2, @square.cells)
   }
 
   prove @is_raised_from(old self, reach)
@@ -227,6 +243,7 @@ inline fn Patch.raise_sides_from(edit self, x: Int, y: Int, reach: Cells) {
 pub fn Patch.raise_centers(edit self, reach: Cells) {
   proved require @has_needs() and is_step(reach) and @is_settled_below(2 * reach + 1)
   claim @has_raised_centers(old self, reach) and @is_settled_below(4 * reach)
+  claim if (old self).needs_only_corners() { @needs_only_corners() }
 
   Square { x: left, y: bottom, cells } = @square
   width = 2 * reach
@@ -239,11 +256,13 @@ pub fn Patch.raise_centers(edit self, reach: Cells) {
   for y in bottom..bottom + cells by width {
     invariant is_multiple(y, width) and @has_raised_centers(old self, reach)
     invariant @is_settled_up_to(width + 1, width, left, y)
+    invariant if (old self).needs_only_corners() { @needs_only_corners() }
 
     proof grid.the_next_multiples(y, width)
     for x in left..left + cells by width {
       invariant is_multiple(x, width) and @has_raised_centers(old self, reach)
       invariant @is_settled_up_to(width + 1, width, x, y)
+      invariant if (old self).needs_only_corners() { @needs_only_corners() }
 
       proof grid.the_next_multiples(x, width)
       @raise_center(x + reach, y + reach, reach)
@@ -264,12 +283,14 @@ inline fn Patch.raise_center(edit self, x: Int, y: Int, reach: Cells) {
   proved require @is_settled_up_to(2 * reach + 1, 2 * reach, x - reach, y - reach)
   claim @has_raised_centers(old self, reach)
   claim @is_settled_up_to(2 * reach + 1, 2 * reach, x + reach, y - reach)
+  claim if (old self).needs_only_corners() { @needs_only_corners() }
 
   in_row = max(@need_at(Point { x: x - reach, y }), @need_at(Point { x: x + reach, y }))
   in_column = max(@need_at(Point { x, y: y - reach }), @need_at(Point { x, y: y + reach }))
   @raise(Point { x, y }, max(in_row, in_column))
 
   proof grid.a_square_has_a_center(x - reach, y - reach, reach)
+  proof grid.sides_are_off_coarser_grids(x, y, reach, @square.cells)
   prove @has_raised_centers(old self, reach)
   prove every split: Triangle {
     if split.is_split_in(@square)
