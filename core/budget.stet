@@ -1,9 +1,6 @@
 // Finds how far down the order of splits a number of triangles will go.
 
-import ./leaves {
-  a_later_cutoff_leaves_less_error, an_earlier_cutoff_leaves_fewer, error_in_all,
-  every_tile_has_two, leaves, triangle_count,
-}
+import ./leaves { a_later_cutoff_leaves_less_error, error_in_all, leaves, triangle_count }
 import ./patch { Patch }
 import ./rank { Rank, cutoff_for, halves_wait_for_their_parent, rank_of }
 import ./select { is_selected, select }
@@ -31,7 +28,6 @@ pub fn cutoff_within(patches: [Patch], budget: Int) -> Rank? {
       and none_later_fits(patches, cutoff, budget)
   }
 
-  proof every_tile_has_two(patches, cutoff_for(F64.infinity()))
   if budget < 2 * patches.size { return none }
   room = budget - 2 * patches.size
 
@@ -40,7 +36,6 @@ pub fn cutoff_within(patches: [Patch], budget: Int) -> Rank? {
     invariant are_splits(search.frontier, patches, 1 << most_splits)
     invariant search.accounts_for(patches, patches[..tile])
       and identical(search.cutoff, cutoff_for(0.0))
-    invariant search.ranks.size == search.frontier.size
 
     [first, second] = halves_of(patch.square)
     search.offer(patches, tile, first)
@@ -57,15 +52,10 @@ pub fn cutoff_within(patches: [Patch], budget: Int) -> Rank? {
     search.go_down(patches, proof_only(1 << (most_splits - depth - 1)))
   }
 
-  prove search.frontier.is_empty() by {
-    if not search.frontier.is_empty() { search.frontier[0].1.a_split_halves_the_area() }
-  }
+  prove search.frontier.is_empty()
 
   prove search.cutoff.is_no_later_than(search.cutoff)
   prove triangle_count(patches, search.cutoff) <= budget
-  proof if search.cutoff.need.is_finite() {
-    an_earlier_cutoff_leaves_fewer(patches, cutoff_for(F64.infinity()), search.cutoff)
-  }
 
   if search.cutoff.need.is_finite() { search.cutoff } else { none }
 }
@@ -171,8 +161,6 @@ fn Search.go_down(edit self, patches: [Patch], half_area: ProofOnly<Int>) {
 
   level = replace(edit @frontier, [])
   for at, (tile, triangle) in level {
-    invariant identical(@cutoff, old @cutoff) and @ranks.size == old @ranks.size + @frontier.size
-    invariant are_splits(@frontier, patches, half_area) and @is_in_order()
     invariant every cutoff: Rank {
       if cutoff.is_no_later_than(@cutoff) {
         count_before(old @ranks, cutoff) + cuts_below_all(patches, level[..at], cutoff)
@@ -232,11 +220,6 @@ fn Search.keep_best(edit self, patches: [Patch], room: Int) {
 
   if @ranks.size <= room { return }
   select(edit @ranks, room)
-  proof permutation_all(
-    @ranks,
-    old @ranks,
-    rank => rank.is_no_later_than(old @cutoff) and rank.double_area < Int.max_value(),
-  )
   prove every cutoff: Rank {
     if cutoff.is_no_later_than(@ranks[room]) {
       count_before(old @ranks, cutoff) == count_before(@ranks[..room], cutoff)
@@ -259,8 +242,5 @@ proof fn counting_around_a_selection(ranks: [Rank], selected: [Rank], at: Int, c
 
   claim if selected[at].is_before(cutoff) { count_before(ranks, cutoff) > at }
 
-  prove count_before(ranks, cutoff) == count_before(selected, cutoff)
-
-  if cutoff.is_no_later_than(selected[at]) { prove count_before(selected[at..], cutoff) == 0 }
   if selected[at].is_before(cutoff) { prove count_before(selected[..at + 1], cutoff) == at + 1 }
 }

@@ -79,8 +79,6 @@ pub proof fn the_gap_at_a_middle(square: Square, heights: [i32], triangle: Trian
     - square.height_in(heights, x + along.x, y + along.y)
     - square.height_in(heights, x - along.x, y - along.y)
   claim triangle.scale() == 2 and scaled_gap(square, heights, triangle, x, y) == max(gap, -gap)
-
-  cases triangle.heading
 }
 
 spec fn middle_is_within(square: Square, heights: [i32], triangle: Triangle, limit: F64) -> Bool {

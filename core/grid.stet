@@ -55,42 +55,24 @@ pub proof fn stretches_nest(a: Int, small: Int, b: Int, large: Int) {
   require is_multiple(a, small), is_multiple(b, large)
   claim a + small <= b or (b <= a and a + small <= b + large) or b + large <= a
 
-  the_next_multiples(b, large)
   a_multiple_of_smaller_steps(b, large, small)
   a_multiple_of_smaller_steps(b + large, large, small)
-}
-
-pub proof fn a_multiple_of_half(n: Int, step: Int) {
-  claim if is_multiple(n, 2 * step) { is_multiple(n, step) }
 }
 
 pub proof fn a_square_has_a_center(x: Int, y: Int, reach: Int) {
   require is_on_grid(x, y, 2 * reach)
   claim is_center(x + reach, y + reach, reach)
-
-  a_multiple_of_half(x, reach)
-  a_multiple_of_half(y, reach)
-  the_next_multiples(x, reach)
-  the_next_multiples(y, reach)
 }
 
 pub proof fn off_coarser_grids(x: Int, y: Int, reach: Int, step: Int) {
   require has_reach(x, y, reach), is_step(step), reach < step
   claim not is_on_grid(x, y, step)
 
+  // Otherwise both x and y would be on the grid of twice the reach.
   if is_on_grid(x, y, step) {
     a_multiple_of_smaller_steps(x, step, 2 * reach)
     a_multiple_of_smaller_steps(y, step, 2 * reach)
   }
-}
-
-// Neither the row nor the column of a center is a line of any coarser grid.
-pub proof fn sides_are_off_coarser_grids(x: Int, y: Int, reach: Int, step: Int) {
-  require is_center(x, y, reach), is_step(2 * reach), is_step(step), 2 * reach <= step
-  claim not is_multiple(x, step) and not is_multiple(y, step)
-
-  if is_multiple(x, step) { a_multiple_of_smaller_steps(x, step, 2 * reach) }
-  if is_multiple(y, step) { a_multiple_of_smaller_steps(y, step, 2 * reach) }
 }
 
 pub proof fn a_point_has_one_reach(x: Int, y: Int, a: Int, b: Int) {
@@ -113,12 +95,8 @@ pub proof fn along_a_side(start: Int, across: Int, cells: Int, offset: Int, reac
     == (is_multiple(start + offset, reach) and not is_multiple(start + offset, 2 * reach))
 
   if reach < cells {
-    a_multiple_of_smaller_steps(across, cells, reach)
     a_multiple_of_smaller_steps(across, cells, 2 * reach)
     a_multiple_of_smaller_steps(start, cells, 2 * reach)
-    cases reach
-  } else if is_multiple(start + offset, reach) {
-    a_multiple_of_smaller_steps(start + offset, reach, cells)
   }
 }
 
@@ -137,7 +115,7 @@ pub proof fn the_bits_of_a_step(x: Int, y: Int, step: Int) {
   claim ((x & y & step) != 0) == is_center(x, y, step)
 
   the_bit_of_a_step(x, step)
-  the_bit_of_a_step(y, step)
+  the_bit_of_a_step(y, step)  // Each coordinate has its own bit.
   prove (((x ^ y) & step) == 0) == (((x & step) == 0) == ((y & step) == 0))
   prove ((x & y & step) != 0) == ((x & step) != 0 and (y & step) != 0)
 }

@@ -121,9 +121,6 @@ pub proof fn corners_are_on_grid(square: Square, step: Int) {
   grid.the_next_multiples(square.x, square.cells)
   grid.the_next_multiples(square.y, square.cells)
   grid.a_multiple_of_smaller_steps(square.x, square.cells, step)
-  grid.a_multiple_of_smaller_steps(square.y, square.cells, step)
-  grid.a_multiple_of_smaller_steps(square.x + square.cells, square.cells, step)
-  grid.a_multiple_of_smaller_steps(square.y + square.cells, square.cells, step)
 }
 
 proof fn squares_nest(small: Square, large: Square) {
@@ -209,8 +206,6 @@ pub proof fn the_grid_along_a_seam(seam: Seam, a: Square, b: Square, point: Poin
   grid.stretches_nest(narrow.x, narrow.cells, wide.x, wide.cells)
   grid.stretches_nest(narrow.y, narrow.cells, wide.y, wide.cells)
   corners_are_on_grid(narrow, narrow.cells)
-  prove grid.is_on_grid(seam.start.x, seam.start.y, narrow.cells)
-  prove 0 < seam.offset_of(point) < narrow.cells
   if seam.start.x == seam.end.x {
     grid.along_a_side(seam.start.y, seam.start.x, narrow.cells, seam.offset_of(point), reach)
   } else {
@@ -236,8 +231,6 @@ pub fn Layout.new(take squares: List<Square>) -> Layout fails Overlap {
   sizes.sort_by(cells => -cells)
   layout = Layout { squares, tiles, sizes }
   for tile, square in layout.squares {
-    invariant every i in 0..tile { layout.is_widest_over(i, layout.squares[i]) }
-
     if layout.tile_over(square) is some(other) and other != tile {
       fail Overlap { first: min(tile, other), second: max(tile, other) }
     }
@@ -451,9 +444,6 @@ proof fn a_wider_neighbor_is_beside(square: Square, other: Square) {
   require square.is_aligned(), other.is_aligned(), square.cells <= other.cells
   require square.touches(other), not square.overlaps(other)
   claim any k in 0..8 { square.has_beside(other, around[k].0, around[k].1) }
-
-  grid.stretches_nest(square.x, square.cells, other.x, other.cells)
-  grid.stretches_nest(square.y, square.cells, other.y, other.cells)
 }
 
 fn Layout.seam_between(self, first: Size, second: Size) -> Seam {

@@ -66,7 +66,7 @@ pub proof fn a_later_cutoff_leaves_less_error(patches: [Patch], early: Rank, lat
   if patches.last() is some(last) {
     a_later_cutoff_leaves_less_error(patches[..patches.size - 1], early, late)
     less_error(last, halves_of(last.square)[0], early, late)
-    less_error(last, halves_of(last.square)[1], early, late)
+    less_error(last, halves_of(last.square)[1], early, late)  // Either half may have the error.
   }
 }
 
@@ -80,10 +80,6 @@ proof fn less_error(patch: Patch, triangle: Triangle, early: Rank, late: Rank) {
     less_error(patch, triangle.first_half(), early, late)
     less_error(patch, triangle.second_half(), early, late)
   }
-}
-
-pub proof fn every_tile_has_two(patches: [Patch], cutoff: Rank) {
-  claim triangle_count(patches, cutoff) >= 2 * patches.size
 }
 
 pub proof fn corners_alone_give_two(patches: [Patch], cutoff: Rank) {
@@ -108,7 +104,7 @@ pub proof fn an_earlier_cutoff_leaves_fewer(patches: [Patch], early: Rank, late:
     leaves_of_tile(patch, early).size <= leaves_of_tile(patch, late).size
   } by {
     fewer_leaves(patch, halves_of(patch.square)[0], early, late)
-    fewer_leaves(patch, halves_of(patch.square)[1], early, late)
+    fewer_leaves(patch, halves_of(patch.square)[1], early, late)  // Both halves count.
   }
 }
 
@@ -162,7 +158,6 @@ pub proof fn some_leaf_covers(patches: [Patch], cutoff: Rank, tile: Int, point: 
   if tile < patches.size - 1 {
     some_leaf_covers(patches[..patches.size - 1], cutoff, tile, point)
   } else {
-    prove patch.square.has(point)
     some_piece_covers(patch, halves_of(patch.square)[0], cutoff, point)
     some_piece_covers(patch, halves_of(patch.square)[1], cutoff, point)
   }
@@ -191,7 +186,7 @@ pub proof fn a_leaf_fits(patch: Patch, leaf: Triangle, cutoff: Rank, error: F64,
     prove fits_within(patch.square, patch.heights, leaf, rank_in(patch, leaf).need)
   } else {
     leaf.covers_only_its_corners(patch.square, point)
-    prove gap == 0 by { cases leaf.heading }
+    prove gap == 0
   }
 }
 
@@ -214,10 +209,8 @@ pub proof fn nothing_is_due_in_a_leaf(
     halves_wait_for_their_parent(patch, triangle, cutoff)
     a_split_loses_no_sample(triangle, point.x, point.y)
     triangle.a_split_adds_one_corner(point)
-    prove point != triangle.middle()
+    prove point != triangle.middle()  // If the middle were due, the triangle would be cut.
     nothing_is_due_in_a_leaf(patch, triangle.first_half(), cutoff, point)
     nothing_is_due_in_a_leaf(patch, triangle.second_half(), cutoff, point)
-  } else {
-    triangle.covers_only_its_corners(patch.square, point)
   }
 }

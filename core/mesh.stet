@@ -238,7 +238,6 @@ pub fn extract(patches: [Patch], layout: Layout, cutoff: Rank) -> Mesh {
 
   var builder = Builder { cutoff }, starts: List<u32> = [0]
   for tile, patch in patches {
-    invariant identical(builder.cutoff, cutoff) and builder.is_consistent()
     invariant builder.shapes == all_leaves(patches[..tile], cutoff)
     invariant builder.error == error_in_all(patches[..tile], cutoff)
       and builder.error <= cutoff.need
@@ -301,7 +300,6 @@ fn Builder.add_root(
   apex = @vertices.on_border(patch, root.apex)
   first = @vertices.on_border(patch, root.first())
   second = @vertices.on_border(patch, root.second())
-  prove have_grown(@vertices.all, old @vertices.all, patch, @cutoff)
   @add(patch, root, [apex, first, second], 0)
   proof split_tiles_last((old self).as_forks(), @as_forks(), layout, starts)
   starts.push(u32(@triangles.size))
@@ -391,8 +389,6 @@ proof fn the_halves_have_their_corners(
   spec halves = triangle.halves_along_curve()
   claim has_shape(vertices, corners_along_curve(triangle, corners, middle).0, halves.0)
   claim has_shape(vertices, corners_along_curve(triangle, corners, middle).1, halves.1)
-
-  cases triangle.heading
 }
 
 // Says that the vertex with this index is at the point, and that no other has been added.

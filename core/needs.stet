@@ -226,9 +226,7 @@ fn share_all(edit patches: [Patch], seams: [Seam], reach: Cells) {
   for at, seam in seams {
     invariant are_raised_from(patches, old patches, reach)
     invariant every i in 0..at { is_shared(patches, seams[i], 2 * reach) }
-    invariant if patches.size == 1 { identical(patches, old patches) }
 
-    prove is_between(seam, patches) and is_shared(patches, seam, reach)
     share(edit patches, seam, reach)
   }
 }
@@ -356,10 +354,6 @@ proof fn all_levels_are_done(
 
   prove every j in 0..patches.size {
     every i in 0..j { agree(patches[i], patches[j]) }
-  }
-
-  prove every j in 0..patches.size {
-    every i in 0..patches.size { agree(patches[i], patches[j]) }
   }
 }
 

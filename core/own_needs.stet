@@ -82,7 +82,6 @@ proof fn splits_at_a_point(square: Square, point: Point, reach: Cells) {
         and (split == split_at(point, reach)[0] or split == split_at(point, reach)[1])
     }
   } by {
-    triangle.a_middle_is_no_corner(split, square)
     triangle.split_at_misses_none(split, square, reach)
   }
 
@@ -125,8 +124,6 @@ fn finest_need(square: Square, heights: [i32], point: Point) -> F64 {
   stride = down * (square.cells + 1) + across
   gap = (2 * Int(heights[at]) - heights[at - stride] - heights[at + stride]).abs()
   prove heights[at] == square.height_in(heights, point.x, point.y)
-  prove heights[at + stride] == square.height_in(heights, point.x + across, point.y + down)
-  prove heights[at - stride] == square.height_in(heights, point.x - across, point.y - down)
   prove every split: Triangle {
     if split.is_split_in(square) and split.middle() == point and split.reach() == 1 {
       scaled_gap(square, heights, split, point.x, point.y) == gap
@@ -158,15 +155,9 @@ proof fn a_finest_hypotenuse(split: Triangle, square: Square) {
   spec along = split.heading.turned(3)
   spec found = finest_hypotenuse(split.middle())
   claim (found.0 == along.x and found.1 == along.y) or (found.0 == -along.x and found.1 == -along.y)
-
-  unfold split.is_nested()
-  cases split.heading
 }
 
 pub proof fn more_is_enough(square: Square, heights: [i32], x: Int, y: Int, need: F64, more: F64) {
   require is_enough(square, heights, x, y, need), need <= more
   claim is_enough(square, heights, x, y, more)
-
-  unfold is_enough(square, heights, x, y, need)
-  unfold is_enough(square, heights, x, y, more)
 }

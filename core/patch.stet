@@ -222,7 +222,6 @@ inline fn Patch.raise_sides_from(edit self, x: Int, y: Int, reach: Cells) {
     grid.off_coarser_grids(x + reach / 2, y + reach / 2, reach / 2, @square.cells)
   }
 
-  prove @is_raised_from(old self, reach)
   prove every split: Triangle {
     if split.is_split_in(@square)
         and split.splits_left() == 2 * reach
@@ -230,7 +229,6 @@ inline fn Patch.raise_sides_from(edit self, x: Int, y: Int, reach: Cells) {
       @passes_up(split)
     }
   } by {
-    a_finer_middle(split, @square, reach)
     if not is_earlier(center_of(split), reach, x, y) {
       the_next_center(split, @square, reach, x, y)
       the_apex_over_a_center(split, @square, x, y)
@@ -247,10 +245,7 @@ pub fn Patch.raise_centers(edit self, reach: Cells) {
 
   Square { x: left, y: bottom, cells } = @square
   width = 2 * reach
-  if width > cells {
-    proof no_centers_to_raise(self, reach)
-    return
-  }
+  if width > cells { return }
 
   proof layout.corners_are_on_grid(@square, width)
   for y in bottom..bottom + cells by width {
@@ -258,12 +253,7 @@ pub fn Patch.raise_centers(edit self, reach: Cells) {
     invariant @is_settled_up_to(width + 1, width, left, y)
     invariant if (old self).needs_only_corners() { @needs_only_corners() }
 
-    proof grid.the_next_multiples(y, width)
     for x in left..left + cells by width {
-      invariant is_multiple(x, width) and @has_raised_centers(old self, reach)
-      invariant @is_settled_up_to(width + 1, width, x, y)
-      invariant if (old self).needs_only_corners() { @needs_only_corners() }
-
       proof grid.the_next_multiples(x, width)
       @raise_center(x + reach, y + reach, reach)
     }
@@ -272,8 +262,6 @@ pub fn Patch.raise_centers(edit self, reach: Cells) {
   proof @raising_keeps_it_settled(old self, reach, width + 1)
   prove every split: Triangle {
     if split.is_split_in(@square) and split.splits_left() < 4 * reach { @passes_up(split) }
-  } by {
-    unfold split.is_nested()
   }
 }
 
@@ -290,8 +278,6 @@ inline fn Patch.raise_center(edit self, x: Int, y: Int, reach: Cells) {
   @raise(Point { x, y }, max(in_row, in_column))
 
   proof grid.a_square_has_a_center(x - reach, y - reach, reach)
-  proof grid.sides_are_off_coarser_grids(x, y, reach, @square.cells)
-  prove @has_raised_centers(old self, reach)
   prove every split: Triangle {
     if split.is_split_in(@square)
         and split.splits_left() == 2 * reach + 1
@@ -299,11 +285,8 @@ inline fn Patch.raise_center(edit self, x: Int, y: Int, reach: Cells) {
       @passes_up(split)
     }
   } by {
-    triangle.where_a_middle_is(split)
-    triangle.a_middle_is_no_corner(split, @square)
     if not is_earlier(center_of(split), 2 * reach, x - reach, y - reach) {
       the_next_center(split, @square, 2 * reach, x - reach, y - reach)
-      cases split.heading
     }
   }
 }
@@ -314,7 +297,6 @@ proof fn a_finer_middle(split: Triangle, square: Square, step: Int) {
     and not is_on_grid(split.middle().x, split.middle().y, step)
 
   triangle.where_a_middle_is(split)
-  triangle.a_middle_is_no_corner(split, square)
   grid.off_coarser_grids(split.middle().x, split.middle().y, split.reach(), step)
 }
 
@@ -336,7 +318,6 @@ proof fn the_next_center(split: Triangle, square: Square, width: Int, x: Int, y:
   claim center_of(split).x == x + split.reach() and center_of(split).y == y + split.reach()
 
   triangle.where_a_middle_is(split)
-  unfold split.is_nested()
   grid.the_next_multiples(center_of(split).x, split.reach())
   grid.the_next_multiples(center_of(split).y, split.reach())
 }
@@ -353,7 +334,6 @@ proof fn the_apex_over_a_center(split: Triangle, square: Square, x: Int, y: Int)
   grid.the_bits_of_a_step(x, y, split.size)
   grid.the_next_multiples(x, split.size)
   grid.the_next_multiples(y, split.size)
-  cases split.heading
 }
 
 // A triangle that's as wide as its tile has its apex at a corner.
@@ -365,9 +345,6 @@ proof fn no_sides_to_raise(patch: Patch, reach: Int) {
     if split.is_split_in(patch.square) and split.splits_left() < 2 * reach + 1 {
       patch.passes_up(split)
     }
-  } by {
-    unfold split.is_nested()
-    cases split.heading
   }
 }
 
@@ -375,8 +352,6 @@ proof fn no_centers_to_raise(patch: Patch, reach: Int) {
   require patch.is_settled_below(2 * reach + 1), is_step(reach), 2 * reach > patch.square.cells
   claim every split: Triangle {
     if split.is_split_in(patch.square) { split.splits_left() <= 2 * reach }
-  } by {
-    cases split.heading
   }
 }
 
@@ -407,21 +382,17 @@ pub proof fn Patch.is_measured_when_settled(self, reach: Int) {
   require @has_own_needs(), @is_settled_below(2 * reach), is_step(reach), @square.cells <= reach
   claim @is_measured()
 
-  @own_needs_pin_the_corners()
-  no_sides_to_raise(self, reach)
   no_centers_to_raise(self, reach)
   prove every split: Triangle {
     if split.is_split_in(@square) {
       fits_within(@square, @heights, split, @need(split.middle().x, split.middle().y))
     }
   } by {
-    @has_enough_for(split)
     if split.reach() == 1 {
       if split.size == 2 {
         split.splits_within(@square)
         @has_enough_for(split.first_half())
         @has_enough_for(split.second_half())
-        prove @passes_up(split.first_half()) and @passes_up(split.second_half())
       }
 
       deviation.the_finest_splits_fit(
@@ -444,7 +415,4 @@ proof fn Patch.has_enough_for(self, split: Triangle) {
   } else {
     fits_within(@square, @heights, split, need)
   }
-
-  triangle.a_middle_is_no_corner(split, @square)
-  unfold is_enough(@square, @heights, middle.x, middle.y, need)
 }

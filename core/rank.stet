@@ -57,7 +57,6 @@ pub proof fn a_cut_is_due(patch: Patch, cut: Triangle, cutoff: Rank) {
     triangle.where_a_middle_is(cut)
     triangle.where_a_middle_is(split)
     grid.a_point_has_one_reach(cut.middle().x, cut.middle().y, cut.reach(), split.reach())
-    prove split.heading.is_diagonal() == cut.heading.is_diagonal() and split.size == cut.size
   }
 }
 
@@ -76,9 +75,6 @@ pub proof fn halves_wait_for_their_parent(patch: Patch, triangle: Triangle, cuto
 
   triangle.splits_within(patch.square)
   triangle.a_split_halves_the_area()
-  if triangle.first_half().can_split() {
-    prove patch.passes_up(triangle.first_half()) and patch.passes_up(triangle.second_half())
-  }
 }
 
 pub fn rank_of(patch: Patch, triangle: Triangle) -> Rank {

@@ -27,7 +27,8 @@ pub fn select(edit ranks: [Rank], at: Size, rounds: Size = 64) {
   var low = 0, high = ranks.size
   for _ in 0..rounds {
     invariant 0 <= low <= at < high <= ranks.size and is_permutation(ranks, old ranks)
-    invariant every rank in ranks { rank.need >= 0.0 }
+
+    // The ranks outside low..high are already on the right side of it.
     invariant is_split_at(ranks, low) and is_split_at(ranks, high)
 
     pivot = partition(edit ranks, low, high, guess(ranks, low, high, at))

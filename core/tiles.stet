@@ -100,7 +100,6 @@ pub fn arrange(tiles: [Tile], max_samples: Size) -> Layout fails TileError {
       and samples == tiles[..index].sum(each => each.heights.size)
 
     samples += tile.heights.size
-    prove samples <= tiles.sum(each => each.heights.size)
     if samples > max_samples { fail :too_many_samples(max_samples) }
   }
 

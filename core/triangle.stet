@@ -115,7 +115,6 @@ pub proof fn Triangle.splits_within(self, square: Square) {
   claim square.holds(@middle().x, @middle().y)
 
   where_a_middle_is(self)
-  cases @heading
 }
 
 pub proof fn where_a_middle_is(triangle: Triangle) {
@@ -132,11 +131,8 @@ pub proof fn where_a_middle_is(triangle: Triangle) {
   }
 
   unfold triangle.is_nested()
-  grid.a_multiple_of_half(triangle.apex.x, reach)
-  grid.a_multiple_of_half(triangle.apex.y, reach)
   grid.the_next_multiples(triangle.apex.x, reach)
   grid.the_next_multiples(triangle.apex.y, reach)
-  cases triangle.heading
 }
 
 pub spec fn Triangle.has_corner(self, point: Point) -> Bool {
@@ -150,16 +146,11 @@ pub proof fn Triangle.a_split_adds_one_corner(self, point: Point) {
   claim if @first_half().has_corner(point) or @second_half().has_corner(point) {
     @has_corner(point) or point == @middle()
   }
-
-  cases @heading
 }
 
 pub proof fn Triangle.covers_only_its_corners(self, square: Square, point: Point) {
   require @is_part_of(square), not @can_split()
   claim @size == 1 and @covers(point.x, point.y) == @has_corner(point)
-
-  unfold @is_nested()
-  cases @heading
 }
 
 // Twice the area, which is a whole number.
@@ -263,8 +254,6 @@ pub proof fn Triangle.a_probe_is_in_its_half(self, probe: Point) {
   } else {
     halves.1.has_probe(probe)
   }
-
-  cases @heading
 }
 
 inline fn is_ahead(start: Point, heading: Heading, probe: Point) -> Bool {
@@ -350,14 +339,11 @@ pub proof fn split_at_misses_none(triangle: Triangle, square: Square, reach: Cel
   grid.a_point_has_one_reach(middle.x, middle.y, reach, triangle.reach())
   grid.the_bits_of_a_step(middle.x, middle.y, reach)
   grid.the_bit_of_a_step(middle.x, reach)
-  unfold triangle.is_nested()
   if not triangle.heading.is_diagonal() {
     grid.the_next_multiples(triangle.apex.x, 2 * reach)
     grid.the_next_multiples(triangle.apex.y, 2 * reach)
     grid.the_bits_of_a_step(middle.x - reach, middle.y - reach, 2 * reach)
   }
-
-  cases triangle.heading
 }
 
 pub proof fn split_at_stays_in_the_tile(point: Point, square: Square, reach: Cells) {
@@ -381,9 +367,6 @@ pub proof fn a_middle_is_no_corner(triangle: Triangle, square: Square) {
   claim not grid.is_on_grid(middle.x, middle.y, square.cells)
 
   where_a_middle_is(triangle)
-  prove square.holds(middle.x, middle.y) and triangle.reach() < square.cells by {
-    cases triangle.heading
-  }
 
   grid.off_coarser_grids(middle.x, middle.y, triangle.reach(), square.cells)
 }

@@ -30,9 +30,6 @@ pub proof fn the_tiles_are_covered(
   shapes = all_leaves(patches, cutoff)
   faces = faces_of(mesh)
   prove every i in 0..faces.size { faces[i].has_shape(shapes[i]) }
-  prove every i in 0..faces.size { faces[i].is_right() } by {
-    a_shape_is_right(faces[i], shapes[i])
-  }
 
   prove every probe: Point {
     if is_probe(probe) {
@@ -49,13 +46,6 @@ pub proof fn the_tiles_are_covered(
   }
 }
 
-proof fn a_shape_is_right(face: Face, shape: Triangle) {
-  require face.has_shape(shape)
-  claim face.is_right()
-
-  cases shape.heading
-}
-
 spec fn is_in_square(probe: Point, square: Square) -> Bool {
   0 <= probe.x - 4 * square.x <= 4 * square.cells
     and 0 <= probe.y - 4 * square.y <= 4 * square.cells
@@ -66,12 +56,9 @@ proof fn a_face_has_its_shapes_probes(face: Face, shape: Triangle, probe: Point)
   claim face.has_probe(probe) == shape.has_probe(probe)
 
   (first, second) = shape.weights_of(probe)
-  prove cross_to_probe(face.c, face.a, probe) == shape.size * first by { cases shape.heading }
-  prove cross_to_probe(face.a, face.b, probe) == shape.size * second by { cases shape.heading }
-  prove cross_to_probe(face.b, face.c, probe)
-      == shape.size * (4 * shape.scale() - first - second) by {
-    cases shape.heading
-  }
+  prove cross_to_probe(face.c, face.a, probe) == shape.size * first
+  prove cross_to_probe(face.a, face.b, probe) == shape.size * second
+  prove cross_to_probe(face.b, face.c, probe) == shape.size * (4 * shape.scale() - first - second)
 }
 
 proof fn faces_count_as_their_shapes(faces: [Face], shapes: [Triangle], probe: Point) {
@@ -126,6 +113,4 @@ proof fn halves_cover_once(triangle: Triangle, probe: Point) {
   require is_probe(probe), triangle.is_near(), triangle.can_split()
   claim Int(triangle.first_half().has_probe(probe)) + Int(triangle.second_half().has_probe(probe))
     == Int(triangle.has_probe(probe))
-
-  cases triangle.heading
 }

@@ -101,6 +101,8 @@ proof fn a_face_is_a_leaf(
   claim face_of(vertices, corners).is_any_leaf(patches, cutoff, error)
 
   face = face_of(vertices, corners)
+
+  // A corner may have been added by another tile, but then the two agree on its height.
   prove every patch in patches {
     if is_leaf(shape, patch, cutoff, error) { face.is_leaf(shape, patch, cutoff, error) }
   } by {
@@ -115,13 +117,6 @@ proof fn neighbors_share_a_vertex(vertex: Vertex, patch: Patch, patches: [Patch]
   require is_vertex_of_any(patches, cutoff, vertex), patch.square.holds(vertex.x, vertex.y)
   require every other in patches { agree(other, patch) }
   claim is_vertex_of(patch, cutoff, vertex)
-
-  point = Point { x: vertex.x, y: vertex.y }
-  prove every other in patches {
-    if is_vertex_of(other, cutoff, vertex) { is_vertex_of(patch, cutoff, vertex) }
-  } by {
-    prove other.need(point.x, point.y) == patch.need(point.x, point.y)
-  }
 }
 
 // A face's cross products are its shape's weights, times its size.
@@ -134,8 +129,6 @@ proof fn crosses_are_weights(face: Face, shape: Triangle, x: Int, y: Int) {
     and cross(face.a, face.b, x, y) == shape.size * second
   claim cross(face.b, face.c, x, y) == shape.size * (shape.scale() - first - second)
   claim face.double_area() == shape.size * shape.scale()
-
-  cases shape.heading
 }
 
 proof fn a_face_has_what_its_shape_covers(
@@ -147,7 +140,7 @@ proof fn a_face_has_what_its_shape_covers(
 ) {
   require face.has_shape(shape), shape.has_corners_in(square)
   claim face.has(x, y) == shape.covers(x, y)
-  claim if shape.covers(x, y) { square.holds(x, y) } by { cases shape.heading }
+  claim if shape.covers(x, y) { square.holds(x, y) }
 
   crosses_are_weights(face, shape, x, y)
 }
@@ -175,9 +168,6 @@ proof fn the_samples_of_a_tile(tile: Tile, square: Square, x: Int, y: Int) {
   claim cells_of(tile) == square.cells
   claim (sample_at(tile, x, y) is not none) == square.holds(x, y)
   claim if sample_at(tile, x, y) is some(height) { height == square.height_in(tile.heights, x, y) }
-
-  prove cells_of(tile) == square.cells
-  prove if square.holds(x, y) { 0 <= square.place_of(x, y) < tile.heights.size }
 }
 
 proof fn a_sample_is_under_a_face(
@@ -225,7 +215,6 @@ proof fn a_sample_is_near_its_face(
     }
   } by {
     a_face_has_what_its_shape_covers(face, shape, patch.square, point.x, point.y)
-    prove agree(patch, patches[tile]) and height == patch.height(point.x, point.y)
     a_leaf_fits(patch, shape, cutoff, error, point)
     a_gap_is_a_distance(face, shape, patch, cutoff, error, point.x, point.y)
   }
@@ -250,7 +239,6 @@ proof fn a_gap_is_a_distance(
   crosses_are_weights(face, shape, x, y)
   unfold shape.is_nested()
   prove gap == weighed_gap(face, shape, x, y, patch.height(x, y))
-  prove face.gap(x, y, patch.height(x, y)) == shape.size * gap
   distance = Fraction { top: gap, bottom: shape.scale() }
   prove distance.is_at_most(error)
   prove distance.top * face.double_area() == face.gap(x, y, patch.height(x, y)) * distance.bottom
@@ -270,15 +258,9 @@ proof fn a_gap_in_weights(face: Face, shape: Triangle, x: Int, y: Int, height: I
   crosses_are_weights(face, shape, x, y)
   (first, second) = (shape.first_weight(x, y), shape.second_weight(x, y))
   rest = shape.scale() - first - second
-  multiply_both_sides(cross(face.b, face.c, x, y), shape.size * rest, face.a.height)
-  multiply_both_sides(cross(face.c, face.a, x, y), shape.size * first, face.b.height)
-  multiply_both_sides(cross(face.a, face.b, x, y), shape.size * second, face.c.height)
-  multiply_both_sides(face.double_area(), shape.size * shape.scale(), height)
 
   signed =
     rest * face.a.height + first * face.b.height + second * face.c.height - shape.scale() * height
-  prove weighed_gap(face, shape, x, y, height) == max(signed, -signed)
-  prove face.gap(x, y, height) == max(shape.size * signed, -shape.size * signed)
   scaling_a_distance(shape.size, signed, weighed_gap(face, shape, x, y, height))
 }
 

@@ -26,10 +26,8 @@ pub proof fn a_shape_gives_the_plane(
     a_face_has_its_shapes_probes(face, shape, probe)
   }
 
-  unfold shape.is_nested()
-  prove leads(tilt, face.a, face.b) and leads(tilt, face.a, face.c) by { cases shape.heading }
+  prove leads(tilt, face.a, face.b) and leads(tilt, face.a, face.c)
   prove face.has_tilt(tilt, slope)
-  prove faces_of(mesh)[index] == face
 }
 
 pub proof fn the_squares_are_the_tiles(mesh: Mesh, tiles: [Tile], squares: [Square]) {
