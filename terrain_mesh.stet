@@ -52,7 +52,7 @@ pub type Terrain { patches: List<Patch>, layout: Layout, tiles: ProofOnly<List<T
 // Measures the tiles. They may be in any order, differ in width and leave gaps, but they can't
 // overlap, and where they touch, their heights have to agree.
 pub fn Terrain.new(take all_tiles: List<Tile>) -> Terrain fails TileError {
-  claim succeeds == tiles.are_valid(old all_tiles, max_samples)
+  claim succeeds == tiles.are_valid(old all_tiles, 1 << 31)
   claim if succeeds { result.tiles == old all_tiles }
   claim never panics
   claim terminates
