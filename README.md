@@ -60,19 +60,32 @@ A terrain keeps 12 bytes for each sample. The time to extract a mesh depends on 
 | A million heights at random places | 0.8 s |
 
 ## What's proved
-These are about calls that return. That the package never panics isn't proved.
-- Every tolerance of 0 or more is accepted, and the reported error is never more than it.
-- Loosening the tolerance never adds a triangle.
-- A tile's first two triangles cover exactly its samples. A triangle's two halves cover exactly its samples, and each has half its area.
-- The scan of one triangle misses nothing: no sample under it is farther from its plane than the scan says. That's about the whole number that the scan finds, before it's divided into a float. The finest splits use a shortcut, which is only tested.
+These hold for any tiles, and for a mesh by tolerance or by budget. core/promises.stet says what they mean, in terms of your tiles and the mesh's vertices, triangles and error.
+- **Error.** Every sample is under a triangle, and is within the reported error of each triangle that it's under.
+- **Cracks.** A vertex that touches a triangle is one of its corners, within and between tiles.
+- **Cover.** Each vertex is one of your samples. The triangles are right triangles that go counterclockwise, and they cover your tiles exactly once, and nothing else.
+- **Tiles.** They're refused if one has a bad size, two overlap or disagree, or there are more than 2^31 samples, and otherwise they're accepted.
+- **Tolerance.** Every tolerance of 0 or more is accepted, and the reported error is never more than it. Loosening it never adds a triangle. At any tolerance, a lone tile whose heights are all the same gives exactly two.
+- **Budget.** A mesh keeps to its budget, which is refused only if an infinite tolerance would give more triangles. A larger budget never reports more error, and no tolerance that fits the budget reports less.
+- **Queries.** There's a height and a slope at every point on a tile or its border, and nowhere else. Both come from a triangle of the mesh that has the point, and the slope is exactly that triangle's.
+- **Panics.** Measuring, extracting and asking for a height or a slope always end, and never panic, given enough memory and the stack for 31 nested calls. No index or arithmetic in the package can fail.
+
+The proofs stop at these places:
+- A height is proved to be its triangle's plane as floats work it out. How much that rounds isn't proved.
+- The claims take two facts about floats for granted: that dividing a whole number of up to 53 bits by a power of two is exact, and that so is a point's distance to the nearest side of its cell.
+- They trust Stet's standard library, and that its parallel loops give a plain loop's result.
+
+Your own `stet prove` checks the claims that rule out panics again, which takes about half a minute the first time.
+
+## What's checked at run time
+`triangles_of` panics if you ask for a tile that isn't in your list.
 
 ## What's only tested
-Passing needs up and across borders is only tested, and so these are too. The tests use generated terrains with holes, mixed widths and extreme heights, and compare them with a slow, plain version. test/large.stet checks the first two, and a budget, on four million samples.
-- Every sample lies within the reported error of the mesh.
-- No vertex sits partway along another triangle's edge, within or between tiles.
-- The triangles are right triangles that cover the tiles exactly once, and each vertex is a sample.
-- A lone flat tile gives exactly two triangles.
-- A mesh keeps to its budget, no tolerance that fits the budget reports less error, and a larger budget never reports more.
+The tests use generated terrains with holes, mixed widths and extreme heights, and compare them with a slow, plain version. test/large.stet checks the main rules on four million samples. test/wide.stet splits a tile that's 8193 wide all the way down, with the largest heights and coordinates.
+- A mesh makes no split that its tolerance doesn't need, and a lone tile that's flat but tilted gives two triangles.
 - The reported error is at most twice the true one.
-- Heights and slopes agree with a search of all the triangles.
-- Tiles that don't fit together are refused.
+- A budget leaves at most one triangle unused, unless the mesh is exact, and it breaks ties in the order that NOTES.md gives.
+- No two vertices are at the same place, and each is used by a triangle.
+- `height_at` is exact at quarters of a cell on small tiles, and within the reported error at every sample.
+- `triangles_of`, `tile_count`, `Tile.sampled` and `steepness` give the right answers.
+- A refusal names the right tiles, place or minimum.
