@@ -46,6 +46,14 @@ test "a point has its own triangle's slope, however close it is to the next one"
   expect mesh.slope_at(F64(across) * far, F64(up) * near) == Slope { x: 0.0, y: F64(up) }
 }
 
+test "a shore isn't below sea level, and a ridge isn't above its top" {
+  shore = Terrain([Tile { heights: [0, 0, 416, 0] }]).mesh_within(0.0)
+  expect shore.height_at(0.1, 0.1) == 0.0
+
+  ridge = Terrain([Tile { heights: [484, 0, 0, 484] }]).mesh_within(0.0)
+  expect ridge.height_at(0.2, 0.2) == 484.0
+}
+
 test "queries are exact on the farthest tile" {
   left = 8 * Int(i32.max_value())
   tile = Tile.sampled(i32.max_value(), i32.min_value(), 9, (x, _) => i32(3 * (x - left)))
