@@ -6,7 +6,9 @@ import ./layout { Layout, Point, Square, corners_are_on_grid, max_samples }
 import ./leaves { all_leaves, error_in, error_in_all, leaves, triangle_count }
 import ./patch { Patch }
 import ./probe { probe_for, stands_for }
-import ./promises { a_shape_gives_the_plane, is_height_at, is_plane_at, is_slope_at }
+import ./promises {
+  a_shape_gives_the_plane, is_between_corners, is_height_at, is_plane_at, is_slope_at,
+}
 import ./rank { Rank, a_cut_is_due, is_due, rank_of }
 import ./triangle { Triangle, halves_of, most_splits }
 
@@ -98,6 +100,7 @@ pub spec fn Mesh.is_over(self, x: F64, y: F64) -> Bool {
 pub fn Mesh.height_at(self, x: F64, y: F64) -> F64? {
   claim (result is not none) == @is_over(x, y)
   claim if result is some(height) { is_height_at(self, x, y, height) }
+  claim if result is some(height) { is_between_corners(self, x, y, height) }
   claim never panics
   claim terminates
 

@@ -90,14 +90,20 @@ pub spec fn is_height_at(mesh: Mesh, x: F64, y: F64, height: F64) -> Bool {
   }
 }
 
+// Rule 6. However it rounds, a height is between the lowest and the highest corner of a triangle
+// that has the point.
+pub spec fn is_between_corners(mesh: Mesh, x: F64, y: F64, height: F64) -> Bool {
+  any face in faces_of(mesh) {
+    face.has_point(x, y) and F64(face.lowest()) <= height <= F64(face.highest())
+  }
+}
+
 // Says that a triangle with its right angle at this corner has the point, and has this slope.
 pub spec fn is_plane_at(mesh: Mesh, x: F64, y: F64, corner: Vertex, slope: Slope) -> Bool {
   opaque
 
   any face in faces_of(mesh) {
-    face.a == corner
-      and (any probe: Point { stands_for(probe, x, y) and face.has_probe(probe) })
-      and any tilt: Tilt { face.has_tilt(tilt, slope) }
+    face.a == corner and face.has_point(x, y) and any tilt: Tilt { face.has_tilt(tilt, slope) }
   }
 }
 
@@ -145,6 +151,14 @@ spec fn Face.has_probe(self, probe: Point) -> Bool {
     and cross_to_probe(@b, @c, probe) >= 0
     and cross_to_probe(@c, @a, probe) >= 0
 }
+
+spec fn Face.has_point(self, x: F64, y: F64) -> Bool {
+  any probe: Point { stands_for(probe, x, y) and @has_probe(probe) }
+}
+
+spec fn Face.lowest(self) -> i32 { min(@a.height, min(@b.height, @c.height)) }
+
+spec fn Face.highest(self) -> i32 { max(@a.height, max(@b.height, @c.height)) }
 
 spec fn Face.double_area(self) -> Int { cross(@a, @b, @c.x, @c.y) }
 

@@ -4,7 +4,7 @@ import random
 
 import ../core/tiles { Tile }
 
-pub type Relief = spikes | hills | rough | terraces | extremes
+pub type Relief = spikes | hills | rough | terraces | islands | extremes
 
 // How a square of 32 by 32 cells around the origin is tiled. A patchwork has holes, and tiles of
 // every width from 2 to 17.
@@ -56,6 +56,7 @@ fn made_up_heights(relief: Relief, edit rng: random.Rng) -> List<i32> {
         :hills => (60.0 * wave).to_int() else panic("a wave is small")
         :rough => rng.between(-20, 20)
         :terraces => if wave > 0.3 { 8 } else { 0 }
+        :islands => if rng.chance(0.3) { rng.between(1, 100_000) } else { 0 }
         :extremes => if rng.chance(0.1) { i32.max_value() } else { i32.min_value() }
       }))
     }

@@ -120,6 +120,46 @@ test "a query agrees with a search of all the triangles" (land: Land, extra: u16
   }
 }
 
+// A float holds any point of a Land exactly, if it's given in this many parts of a cell.
+const parts = 1 << 48
+
+// Returns a triangle's height at such a point, rounded just once, or none if the point is off it.
+fn fine_height(corners: [Vertex], x: Int, y: Int) -> F64? {
+  var total = i128(0), weights = 0
+  for i, corner in corners {
+    (a, b) = (corners[(i + 1) % 3], corners[(i + 2) % 3])
+    weight = (b.x - a.x) * (y - parts * a.y) - (b.y - a.y) * (x - parts * a.x)
+    if weight < 0 { return none }
+    total += i128(weight) * corner.height
+    weights += weight
+  }
+
+  F64(total) / F64(weights)
+}
+
+test "a height is barely rounded, and never past its triangle's corners" (land: Land, extra: u16) {
+  mesh = some_mesh(land.tiles(), extra)
+  triangles = mesh.triangles.map(triangle => triangle.map(i => mesh.vertices[i]))
+  var rng = random.new(extra)
+  for _ in 0..min(60, triangles.size) {
+    // Half of these points are on a hypotenuse, where there's the least room to round.
+    chosen = triangles[rng.below(triangles.size)]
+    (a, b, c) = (chosen[0], chosen[1], chosen[2])
+    to_b = rng.below(parts)
+    to_c = if rng.chance(0.5) { parts - to_b } else { rng.below(parts - to_b) }
+    x = parts * a.x + to_b * (b.x - a.x) + to_c * (c.x - a.x)
+    y = parts * a.y + to_b * (b.y - a.y) + to_c * (c.y - a.y)
+
+    found = mesh.height_at(F64(x) / F64(parts), F64(y) / F64(parts)) else panic("it's on the mesh")
+    expect triangles.any(corners => {
+      exact = fine_height(corners, x, y) else return false
+      heights = corners.map(corner => F64(corner.height)).sorted()
+      (low, high) = (heights[0], heights[2])
+      low <= found <= high and (found - exact).abs() <= 1.0e-15 * max(-low, high)
+    })
+  }
+}
+
 test "each tile's triangles can be taken by themselves" (land: Land, extra: u16) {
   tiles = land.tiles()
   mesh = some_mesh(tiles, extra)
