@@ -11,7 +11,7 @@
 3. The triangles are right triangles that cover my tiles exactly once, and each vertex is one of my samples.
 4. Loosening the tolerance never adds a triangle, and a lone flat tile gives exactly two.
 5. A mesh never has more triangles than my budget, and a larger budget never reports a larger error.
-6. Heights and slopes are those of the mesh that I was given, anywhere on it, and there are none off it.
+6. Heights and slopes are those of the mesh that I was given, anywhere on it, and there are none off it. Rounding never takes a height past the corners of its triangle.
 
 ## Other rules
 - When a budget can't pay for all the splits that are equally needed, larger triangles are split first, and then those with the lowest y and x.

@@ -67,11 +67,11 @@ These hold for any tiles, and for a mesh by tolerance or by budget. core/promise
 - **Tiles.** They're refused if one has a bad size, two overlap or disagree, or there are more than 2^31 samples, and otherwise they're accepted.
 - **Tolerance.** Every tolerance of 0 or more is accepted, and the reported error is never more than it. Loosening it never adds a triangle. At any tolerance, a lone tile whose heights are all the same gives exactly two.
 - **Budget.** A mesh keeps to its budget, which is refused only if an infinite tolerance would give more triangles. A larger budget never reports more error, and no tolerance that fits the budget reports less.
-- **Queries.** There's a height and a slope at every point on a tile or its border, and nowhere else. Both come from a triangle of the mesh that has the point, and the slope is exactly that triangle's.
+- **Queries.** There's a height and a slope at every point on a tile or its border, and nowhere else. Both come from a triangle of the mesh that has the point, and the slope is exactly that triangle's. The height is never below its lowest corner, or above its highest.
 - **Panics.** Measuring, extracting and asking for a height or a slope always end, and never panic, given enough memory and the stack for 31 nested calls. No index or arithmetic in the package can fail.
 
 The proofs stop at these places:
-- A height is proved to be its triangle's plane as floats work it out. How much that rounds isn't proved.
+- A height is proved to be its triangle's plane as floats work it out, kept between its corners. How much that rounds isn't proved.
 - The claims take two facts about floats for granted: that dividing a whole number of up to 53 bits by a power of two is exact, and that so is a point's distance to the nearest side of its cell.
 - They trust Stet's standard library, and that its parallel loops give a plain loop's result.
 
@@ -86,6 +86,6 @@ The tests use generated terrains with holes, mixed widths and extreme heights, a
 - The reported error is at most twice the true one.
 - A budget leaves at most one triangle unused, unless the mesh is exact, and it breaks ties in the order that NOTES.md gives.
 - No two vertices are at the same place, and each is used by a triangle.
-- `height_at` is exact at quarters of a cell on small tiles, and within the reported error at every sample.
+- `height_at` is exact at quarters of a cell on small tiles, and within the reported error at every sample. Elsewhere, it rounds by at most 1e-15 of the triangle's greatest height or depth.
 - `triangles_of`, `tile_count`, `Tile.sampled` and `steepness` give the right answers.
 - A refusal names the right tiles, place or minimum.

@@ -7,7 +7,7 @@ import ./leaves { all_leaves, error_in, error_in_all, leaves, triangle_count }
 import ./patch { Patch }
 import ./probe { probe_for, stands_for }
 import ./promises {
-  a_shape_gives_the_plane, is_between_corners, is_height_at, is_plane_at, is_slope_at,
+  a_shape_gives_the_facet, is_between_corners, is_facet_at, is_height_at, is_slope_at,
 }
 import ./rank { Rank, a_cut_is_due, is_due, rank_of }
 import ./triangle { Triangle, halves_of, most_splits }
@@ -104,8 +104,13 @@ pub fn Mesh.height_at(self, x: F64, y: F64) -> F64? {
   claim never panics
   claim terminates
 
-  (apex, slope) = try @plane_at(x, y)
-  F64(apex.height) + (x - F64(apex.x)) * slope.x + (y - F64(apex.y)) * slope.y
+  facet = try @facet_at(x, y)
+  proof promises.a_plane_is_a_number(self, x, y, facet)
+  Facet { apex, slope, lowest, highest } = facet
+  height = F64(apex.height) + (x - F64(apex.x)) * slope.x + (y - F64(apex.y)) * slope.y
+
+  // Rounding could take it past the corners, and put a shore under the sea.
+  height.clamp(F64(lowest), F64(highest))
 }
 
 // Returns the slope of the triangle at a point, or none if no tile is there. On an edge or a
@@ -116,21 +121,30 @@ pub fn Mesh.slope_at(self, x: F64, y: F64) -> Slope? {
   claim never panics
   claim terminates
 
-  (try @plane_at(x, y)).1
+  (try @facet_at(x, y)).slope
 }
 
-fn Mesh.plane_at(self, x: F64, y: F64) -> (Vertex, Slope)? {
+// What a query needs of a triangle: its right angle, its slope, and the range of its heights.
+pub data Facet { apex: Vertex, slope: Slope, lowest: i32, highest: i32 }
+
+fn Mesh.facet_at(self, x: F64, y: F64) -> Facet? {
   claim (result is not none) == @is_over(x, y)
-  claim if result is some(plane) { is_plane_at(self, x, y, plane.0, plane.1) }
+  claim if result is some(facet) { is_facet_at(self, x, y, facet) }
 
   (index, triangle) = try @locate(x, y)
   [i, j, k] = @triangles[index]
   (apex, first, second) = (@vertices[i], @vertices[j], @vertices[k])
   tilt = triangle.tilt(apex.height, first.height, second.height)
   scale = F64(tilt.scale)
-  slope = Slope { x: F64(tilt.per_column) / scale, y: F64(tilt.per_row) / scale }
-  proof a_shape_gives_the_plane(self, index, triangle, x, y, slope)
-  (apex, slope)
+  facet = Facet {
+    apex,
+    slope: Slope { x: F64(tilt.per_column) / scale, y: F64(tilt.per_row) / scale },
+    lowest: min(apex.height, min(first.height, second.height)),
+    highest: max(apex.height, max(first.height, second.height)),
+  }
+
+  proof a_shape_gives_the_facet(self, index, triangle, x, y, facet)
+  facet
 }
 
 // Follows the splits down to the triangle that has the point, and returns its index and its shape.

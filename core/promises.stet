@@ -10,7 +10,7 @@ import ./leaves {
   some_leaf_covers,
 }
 import ./mesh {
-  Mesh, Slope, Vertex, has_shape, is_extracted, is_vertex_of, is_vertex_of_any, squares_of,
+  Facet, Mesh, Slope, Vertex, has_shape, is_extracted, is_vertex_of, is_vertex_of_any, squares_of,
 }
 import ./needs { agree, are_made_from, are_measured }
 import ./patch { Patch }
@@ -74,20 +74,23 @@ pub spec fn lies_over_the_tiles(mesh: Mesh, tiles: [Tile]) -> Bool {
 
 // Rule 6. The slope is exactly that of a triangle that has the point.
 pub spec fn is_slope_at(mesh: Mesh, x: F64, y: F64, slope: Slope) -> Bool {
-  any corner: Vertex { is_plane_at(mesh, x, y, corner, slope) }
+  any facet: Facet {
+    is_facet_at(mesh, x, y, facet) and identical(facet.slope, slope)
+  }
 }
 
-// Rule 6. The height is that of such a triangle's plane, as floats work it out.
+// Rule 6. The height is that of such a triangle's plane, as floats work it out, unless that's past
+// the triangle's corners.
 pub spec fn is_height_at(mesh: Mesh, x: F64, y: F64, height: F64) -> Bool {
-  any corner: Vertex {
-    any slope: Slope {
-      is_plane_at(mesh, x, y, corner, slope)
-        and identical(
-          height,
-          F64(corner.height) + (x - F64(corner.x)) * slope.x + (y - F64(corner.y)) * slope.y,
-        )
-    }
+  any facet: Facet {
+    is_facet_at(mesh, x, y, facet)
+      and identical(height, plane_at(facet, x, y).clamp(F64(facet.lowest), F64(facet.highest)))
   }
+}
+
+spec fn plane_at(facet: Facet, x: F64, y: F64) -> F64 {
+  Facet { apex, slope, .. } = facet
+  F64(apex.height) + (x - F64(apex.x)) * slope.x + (y - F64(apex.y)) * slope.y
 }
 
 // Rule 6. However it rounds, a height is between the lowest and the highest corner of a triangle
@@ -98,12 +101,16 @@ pub spec fn is_between_corners(mesh: Mesh, x: F64, y: F64, height: F64) -> Bool 
   }
 }
 
-// Says that a triangle with its right angle at this corner has the point, and has this slope.
-pub spec fn is_plane_at(mesh: Mesh, x: F64, y: F64, corner: Vertex, slope: Slope) -> Bool {
+// Says that the facet is that of a triangle that has the point.
+pub spec fn is_facet_at(mesh: Mesh, x: F64, y: F64, facet: Facet) -> Bool {
   opaque
 
   any face in faces_of(mesh) {
-    face.a == corner and face.has_point(x, y) and any tilt: Tilt { face.has_tilt(tilt, slope) }
+    face.has_point(x, y)
+      and face.a == facet.apex
+      and face.lowest() == facet.lowest
+      and face.highest() == facet.highest
+      and any tilt: Tilt { face.has_tilt(tilt, facet.slope) }
   }
 }
 
@@ -182,6 +189,8 @@ spec fn Fraction.is_at_most(self, limit: F64) -> Bool {
 }
 
 spec fn Fraction.equals(self, value: F64) -> Bool {
+  claim if result { -1.0e16 <= value <= 1.0e16 }
+
   @is_exact() and F64(@top) / F64(@bottom) == value
 }
 
