@@ -38,6 +38,7 @@ fn check_pit(width: u16) {
 
   for mesh in [terrain.mesh_within(0.0), terrain.mesh_of_at_most(100_000)] {
     check(mesh.error == 0.0 and has_half_a_cell(mesh), "the pit is split all the way down")
+    check(Set.of(mesh.vertices).size == mesh.vertices.size, "no two vertices are the same")
     for y in pit_y - 6..=pit_y + 6 {
       for x in pit_x - 6..=pit_x + 6 {
         height = if x == pit_x and y == pit_y { low } else { high }
@@ -53,8 +54,21 @@ fn check_pit(width: u16) {
   }
 }
 
+// A bowl needs every split. If each inner vertex finds its two triangles here, then it does in
+// every mesh of a tile this wide, since those only leave pairs out. The column sets the first
+// diagonal.
+fn check_bowl(column: i32, width: u16) {
+  tile = Tile.sampled(column, 0, width, (x, y) => i32(x * x + y * y))
+  mesh = Terrain([tile]).mesh_within(0.0)
+  check(mesh.triangles.size == 2 * (Int(width) - 1).pow(2), "a bowl is split all the way down")
+  check(mesh.vertices.size == Int(width).pow(2), "each sample of a bowl is one vertex")
+}
+
 fn main() {
   for height in [low, 2_000_000_000, high] { check_flat(1025, height) }
+  for level in 0..=10 {
+    for column in [0, 1] { check_bowl(i32(column), u16((1 << level) + 1)) }
+  }
 
   width = u16.of((Env.args().first() else "8193").to_int() else -1) else panic("expected a width")
   check_pit(width)
