@@ -20,8 +20,7 @@ test "a bump's need is passed up to the center, and across the border" {
   expect patch.need_at(Point { x: 0, y: 2 }) == 0.0
 }
 
-test "every need is the plain version's" (land: Land) {
-  tiles = land.tiles()
+fn check_needs(tiles: List<Tile>) {
   expected = plain_needs(tiles)
   for patch in measured(tiles) {
     Square { x, y, cells } = patch.square
@@ -29,4 +28,22 @@ test "every need is the plain version's" (land: Land) {
       expect expected.get((x + i % (cells + 1), y + i / (cells + 1))) == need
     }
   }
+}
+
+test "every need is the plain version's" (land: Land) { check_needs(land.tiles()) }
+
+// The claims let a need be too high, and a Land's tiles are at most 17 wide.
+test "needs are no higher than they have to be in wide tiles, or along their seams" {
+  set_time_limit(120s)
+  places: List<(i32, i32, u16)> = [
+    (-1, 0, 129),
+    (0, 0, 129),
+    (0, -1, 65),
+    (1, -1, 65),
+    (-2, -1, 33),
+    (128, 77, 2),
+  ]
+  check_needs(places.map(((column, row, width)) => {
+    Tile.sampled(column, row, width, (x, y) => i32(x * x * y / 50 + (x * 37 + y * y) % 23))
+  }))
 }

@@ -51,11 +51,15 @@ fn check_mesh(mesh: Mesh, heights: [i32]) {
     check((a.x == b.x and a.x % side == 0) or (a.y == b.y and a.y % side == 0), "no cracks")
   }
 
+  var worst = 0.0
   for i, height in heights {
     found =
       mesh.height_at(F64(i % (side + 1)), F64(i / (side + 1))) else panic("a sample is missed")
-    check((found - F64(height)).abs() <= mesh.error, "every sample is within the error")
+    worst = max(worst, (found - F64(height)).abs())
   }
+
+  check(worst <= mesh.error, "every sample is within the error")
+  check(mesh.error <= 2.0 * worst, "the error is at most twice the true one")
 }
 
 fn main() {
