@@ -65,7 +65,7 @@ These hold for any tiles, and for a mesh by tolerance or by budget. core/promise
 - **Cracks.** A vertex that touches a triangle is one of its corners, within and between tiles.
 - **Cover.** Each vertex is one of your samples. The triangles are right triangles that go counterclockwise, and they cover your tiles exactly once, and nothing else.
 - **Tiles.** They're refused if one has a bad size, two overlap or disagree, or there are more than 2^31 samples, and otherwise they're accepted.
-- **Tolerance.** Every tolerance of 0 or more is accepted, and the reported error is never more than it. Loosening it never adds a triangle. At any tolerance, a lone tile whose heights are all the same gives exactly two.
+- **Tolerance.** Every tolerance of 0 or more is accepted, and the reported error is never more than it. Loosening it never adds a triangle. At any tolerance, a lone flat tile gives exactly two, whether it's level or tilted.
 - **Budget.** A mesh keeps to its budget, which is refused only if an infinite tolerance would give more triangles. A larger budget never reports more error, and no tolerance that fits the budget reports less.
 - **Queries.** There's a height and a slope at every point on a tile or its border, and nowhere else. Both come from a triangle of the mesh that has the point, and the slope is exactly that triangle's. The height is never below its lowest corner, or above its highest.
 - **Panics.** Measuring, extracting and asking for a height or a slope always end, and never panic, given enough memory and the stack for 31 nested calls. No index or arithmetic in the package can fail.
@@ -82,7 +82,7 @@ Your own `stet prove` checks the claims that rule out panics again, which takes 
 
 ## What's only tested
 The tests use generated terrains with holes, mixed widths and extreme heights, and compare them with a slow, plain version. test/large.stet checks the main rules on four million samples. test/wide.stet splits a tile that's 8193 wide all the way down, with the largest heights and coordinates.
-- A mesh makes no split that its tolerance doesn't need, and a lone tile that's flat but tilted gives two triangles.
+- A mesh makes no split that its tolerance doesn't need.
 - The reported error is at most twice the true one.
 - A budget leaves at most one triangle unused, unless the mesh is exact, and it breaks ties in the order that NOTES.md gives.
 - No two vertices are at the same place, and each is used by a triangle.

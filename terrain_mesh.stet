@@ -7,7 +7,7 @@ pub module
 must only panic explicitly
 
 import ./core/budget { cutoff_within, is_least_error, the_latest_cutoff_is_best }
-import ./core/deviation { is_level }
+import ./core/flat { is_flat }
 import ./core/layout { Layout, max_samples }
 import ./core/leaves
 import ./core/mesh
@@ -47,7 +47,9 @@ pub type Terrain { patches: List<Patch>, layout: Layout, tiles: ProofOnly<List<T
   claim tiles.fit_together(@tiles, @layout.squares)
   claim @tiles.sum(tile => tile.heights.size) <= max_samples
   claim are_made_from(@patches, @tiles, @layout.squares) and are_measured(@patches)
-  claim if @tiles.size == 1 and is_level(@tiles[0].heights) { @patches[0].needs_only_corners() }
+  claim if @tiles.size == 1 and is_flat(@layout.squares[0], @tiles[0].heights) {
+    @patches[0].needs_only_corners()
+  }
 
 // Measures the tiles. They may be in any order, differ in width and leave gaps, but they can't
 // overlap, and where they touch, their heights have to agree.
@@ -96,10 +98,12 @@ pub proof fn loosening_never_adds_a_triangle(terrain: Terrain, tight: F64, loose
   leaves.an_earlier_cutoff_leaves_fewer(terrain.patches, cutoff_for(loose), cutoff_for(tight))
 }
 
-pub proof fn a_lone_level_tile_gives_two_triangles(terrain: Terrain, tolerance: F64) {
-  require terrain.tiles.size == 1, is_level(terrain.tiles[0].heights), tolerance >= 0.0
-  claim if terrain.mesh_within(tolerance) returns flat {
-    flat.triangles.size == 2 and flat.error == 0.0
+pub proof fn a_lone_flat_tile_gives_two_triangles(terrain: Terrain, tolerance: F64) {
+  require terrain.tiles.size == 1,
+    is_flat(terrain.layout.squares[0], terrain.tiles[0].heights),
+    tolerance >= 0.0
+  claim if terrain.mesh_within(tolerance) returns extracted {
+    extracted.triangles.size == 2 and extracted.error == 0.0
   }
 
   leaves.corners_alone_give_two(terrain.patches, cutoff_for(tolerance))

@@ -1,5 +1,6 @@
 // How far the samples under a triangle are from the plane through its corners.
 
+import ./flat { a_flat_row, is_flat }
 import ./layout { Point, Square }
 import ./triangle { Heading, Tilt, Triangle }
 
@@ -14,7 +15,7 @@ pub fn deviation(square: Square, heights: [i32], triangle: Triangle) -> F64 {
   proved require square.is_tile() and heights.size == square.sample_count()
   proved require triangle.has_corners_in(square)
   claim result >= 0.0 and fits_within(square, heights, triangle, result)
-  claim if is_level(heights) { result == 0.0 }
+  claim if is_flat(square, heights) { result == 0.0 }
 
   worst = scaled_deviation(square, heights, triangle)
   distance = F64(worst) / F64(triangle.scale())
@@ -36,10 +37,6 @@ pub fn deviation(square: Square, heights: [i32], triangle: Triangle) -> F64 {
 proof fn a_smaller_gap(gap: Int, worst: Int, scale: Int) {
   require 0 <= gap <= worst <= 1 << 53, 1 <= scale <= 1 << 16
   claim is_at_most(gap, scale, F64(worst) / F64(scale))
-}
-
-pub spec fn is_level(heights: [i32]) -> Bool {
-  every height in heights { height == heights[0] }
 }
 
 // Says that no sample under the triangle is farther from it than the limit.
@@ -112,7 +109,7 @@ simd fn scaled_deviation(square: Square, heights: [i32], triangle: Triangle) -> 
   proved require square.is_tile() and heights.size == square.sample_count()
   proved require triangle.has_corners_in(square)
   claim 0 <= result <= 1 << 53
-  claim if is_level(heights) { result == 0 }
+  claim if is_flat(square, heights) { result == 0 }
   claim every point: Point {
     if triangle.covers(point.x, point.y) {
       scaled_gap(square, heights, triangle, point.x, point.y) <= result
@@ -126,12 +123,11 @@ simd fn scaled_deviation(square: Square, heights: [i32], triangle: Triangle) -> 
   Tilt { per_column, per_row, scale } =
     triangle.tilt(base, heights[square.index_of(first)], heights[square.index_of(second)])
 
-  prove if is_level(heights) { per_column == 0 and per_row == 0 and base == heights[0] }
   prove -(1 << 33) < per_column < 1 << 33 and -(1 << 33) < per_row < 1 << 33
 
   var worst = 0
   for y in min(apex.y, min(first.y, second.y))..max(apex.y, max(first.y, second.y)) + 1 {
-    invariant 0 <= worst <= 1 << 53 and (worst == 0 or not is_level(heights))
+    invariant 0 <= worst <= 1 << 53 and (worst == 0 or not is_flat(square, heights))
     invariant every point: Point {
       if point.y < y and triangle.covers(point.x, point.y) {
         scaled_gap(square, heights, triangle, point.x, point.y) <= worst
@@ -143,6 +139,10 @@ simd fn scaled_deviation(square: Square, heights: [i32], triangle: Triangle) -> 
     start = square.index_of(Point { x: span.low, y })
     plane = base * scale + (span.low - apex.x) * per_column + (y - apex.y) * per_row
     row = heights[start..start + span.high - span.low + 1]
+    proof if is_flat(square, heights) {
+      a_flat_row(square, heights, triangle, Point { x: span.low, y }, row.size, plane)
+    }
+
     worst = max(worst, deviation_in_row(row, scale, plane, per_column))
   }
 
@@ -155,7 +155,7 @@ fn deviation_in_row(row: [i32], scale: Int, plane: Int, per_column: Int) -> Int 
   require -(1 << 52) < plane < 1 << 52, -(1 << 34) < per_column < 1 << 34
   claim 0 <= result <= 1 << 53
   claim every i, height in row { -result <= height * scale - plane - i * per_column <= result }
-  claim result == 0 or per_column != 0 or any height in row { height * scale != plane }
+  claim result == 0 or any i, height in row { height * scale != plane + i * per_column }
 
   var worst = 0
   for i, height in row {

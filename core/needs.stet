@@ -4,7 +4,7 @@
 // it. Its need is the worst deviation of those two, or of any split that has to wait for it. So the
 // splits whose needs are over a tolerance include all that they wait for, and leave no cracks.
 
-import ./deviation { is_level }
+import ./flat { is_flat }
 import ./grid { is_on_grid, is_side, is_step }
 import ./layout { Cells, Layout, Point, Seam, Square, are_apart, are_seams_of }
 import ./patch { Patch }
@@ -37,8 +37,8 @@ pub fn measure(take tiles: List<Tile>, layout: Layout) -> List<Patch> {
   proved require fit_together(tiles, layout.squares)
   claim are_made_from(result, old tiles, layout.squares) and are_measured(result)
 
-  spec is_lone_and_level = old tiles.size == 1 and is_level((old tiles)[0].heights)
-  claim if is_lone_and_level { result[0].needs_only_corners() }
+  spec is_lone_and_flat = old tiles.size == 1 and is_flat(layout.squares[0], (old tiles)[0].heights)
+  claim if is_lone_and_flat { result[0].needs_only_corners() }
 
   var patches = List<Patch>()
   for index, tile in take tiles {
@@ -65,7 +65,7 @@ pub fn measure(take tiles: List<Tile>, layout: Layout) -> List<Patch> {
     decreases widest - reach
     invariant is_step(reach) and are_made_from(patches, old tiles, layout.squares)
     invariant are_ready(patches, seams, 2 * reach) and are_shared(patches, seams, reach)
-    invariant if is_lone_and_level { patches[0].needs_only_corners() }
+    invariant if is_lone_and_flat { patches[0].needs_only_corners() }
 
     raise_level(edit patches, seams, reach)
     reach *= 2

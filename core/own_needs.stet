@@ -1,6 +1,7 @@
 // Works out how much each split is needed by its own triangles, within one tile.
 
-import ./deviation { deviation, fits_within, is_at_most, is_level, scaled_gap, the_gap_at_a_middle }
+import ./deviation { deviation, fits_within, is_at_most, scaled_gap, the_gap_at_a_middle }
+import ./flat { a_flat_line, is_flat }
 import ./grid { has_reach, is_on_grid, is_step }
 import ./layout { Cells, Point, Square }
 import ./triangle { Triangle, split_at }
@@ -23,9 +24,9 @@ pub spec fn is_enough(square: Square, heights: [i32], x: Int, y: Int, need: F64)
     }
 }
 
-// Says that level ground needs nothing but its tile's corners.
+// Says that flat ground needs nothing but its tile's corners.
 pub spec fn is_sparing(square: Square, heights: [i32], x: Int, y: Int, need: F64) -> Bool {
-  not is_level(heights) or is_on_grid(x, y, square.cells) or need == 0.0
+  not is_flat(square, heights) or is_on_grid(x, y, square.cells) or need == 0.0
 }
 
 // Returns each split's need within this tile, before any are passed up.
@@ -108,7 +109,7 @@ fn finest_need(square: Square, heights: [i32], point: Point) -> F64 {
     and square.cells > 1
     and has_reach(point.x, point.y, 1)
   claim result >= 0.0
-  claim if is_level(heights) { result == 0.0 }
+  claim if is_flat(square, heights) { result == 0.0 }
   claim every split: Triangle {
     if split.is_split_in(square) and split.middle() == point and split.reach() == 1 {
       is_at_most(scaled_gap(square, heights, split, point.x, point.y), 2, result)
@@ -133,6 +134,7 @@ fn finest_need(square: Square, heights: [i32], point: Point) -> F64 {
     the_gap_at_a_middle(square, heights, split)
   }
 
+  proof if is_flat(square, heights) { a_flat_line(square, heights, point, across, down) }
   F64(gap) / 2.0
 }
 

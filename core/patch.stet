@@ -1,6 +1,7 @@
 // One tile with the needs of its splits, and how they're passed up within it.
 
-import ./deviation { fits_within, is_at_most, is_level, scaled_gap }
+import ./deviation { fits_within, is_at_most, scaled_gap }
+import ./flat { is_flat }
 import ./grid { is_center, is_multiple, is_on_grid, is_side, is_step }
 import ./layout { Cells, Point, Square }
 import ./own_needs { is_enough, is_sparing, more_is_enough, own_needs }
@@ -119,7 +120,7 @@ pub inline fn Patch.need_at(self, point: Point) -> F64 {
 
 pub fn Patch.find_own_needs(edit self) {
   claim @square == old @square and @heights == old @heights and @has_own_needs()
-  claim if is_level(@heights) { @needs_only_corners() }
+  claim if is_flat(@square, @heights) { @needs_only_corners() }
 
   @needs = own_needs(@square, @heights)
   prove every point: Point {
