@@ -66,7 +66,7 @@ These hold for any tiles, and for a mesh by tolerance or by budget. core/promise
 - **Cover.** Each vertex is one of your samples. The triangles are right triangles that go counterclockwise, and they cover your tiles exactly once, and nothing else.
 - **Tiles.** They're refused if one has a bad size, two overlap or disagree, or there are more than 2^31 samples, and otherwise they're accepted.
 - **Tolerance.** Every tolerance of 0 or more is accepted, and the reported error is never more than it. Loosening it never adds a triangle. At any tolerance, a lone flat tile gives exactly two, whether it's level or tilted.
-- **Budget.** A mesh keeps to its budget, which is refused only if an infinite tolerance would give more triangles. A larger budget never reports more error, and no tolerance that fits the budget reports less.
+- **Budget.** A mesh keeps to its budget, which is refused only if an infinite tolerance would give more triangles. The minimum that a refusal names is the least budget that's accepted. A larger budget never reports more error, and no tolerance that fits the budget reports less.
 - **Queries.** There's a height and a slope at every point on a tile or its border, and nowhere else. Both come from a triangle of the mesh that has the point, and the slope is exactly that triangle's. The height is never below its lowest corner, or above its highest.
 - **Panics.** Measuring, extracting and asking for a height or a slope always end, and never panic, given enough memory and the stack for 31 nested calls. No index or arithmetic in the package can fail.
 
@@ -88,4 +88,4 @@ The tests use generated terrains with holes, mixed widths and extreme heights, a
 - No two vertices are at the same place, and each is used by a triangle.
 - `height_at` is exact at quarters of a cell on small tiles, and within the reported error at every sample. Elsewhere, it rounds by at most 1e-15 of the triangle's greatest height or depth.
 - `triangles_of`, `tile_count`, `Tile.sampled` and `steepness` give the right answers.
-- A refusal names the right tiles, place or minimum.
+- A `TileError` names the right tiles and place.

@@ -126,7 +126,9 @@ pub fn Terrain.mesh_of_at_most(self, budget: Int) -> Mesh fails BudgetTooSmall {
   claim if succeeds { is_least_error(@patches, budget, result.error) }
 
   // A budget is refused only if even an infinite tolerance would give more triangles.
-  claim succeeds == (budget >= leaves.triangle_count(@patches, cutoff_for(F64.infinity())))
+  spec fewest = leaves.triangle_count(@patches, cutoff_for(F64.infinity()))
+  claim succeeds == (budget >= fewest)
+  claim if fails BudgetTooSmall(refusal) { refusal.budget == budget and refusal.minimum == fewest }
 
   cutoff = cutoff_within(@patches, budget) else {
     coarsest = @extract(cutoff_for(F64.infinity()))
