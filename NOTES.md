@@ -3,6 +3,7 @@
 ## Open questions about the spec
 - **May tiles of one terrain differ in width?** The spec doesn't say that they match, so they may. Samples are equally far apart in every tile. A wide tile is then always split at the corners of its narrower neighbors, or there would be a crack.
 - **Is the reported error the exact worst distance, or a bound on it?** It's a bound: the smallest tolerance that needs no more triangles than the mesh has. The exact distance can grow when a triangle is split, so it would sometimes rise as the tolerance is tightened.
+- **Should a mesh be the smallest that's within its tolerance?** The spec has needs passed up to parents, so it isn't always. A 33-wide tile with its corners at 0, and its other samples at 1 and -1 by turns, gets 2,048 triangles at a tolerance of 1, though two are within 1. The alternative is to split a triangle only for its own error, and force its neighbors' splits while extracting, which isn't the method that the spec gives.
 - **What if neighbors disagree about the heights on their border?** The tiles are refused, since no mesh could then be both free of cracks and exact.
 
 ## Rules that must always hold

@@ -49,6 +49,8 @@ Tiles may come in any order, leave gaps and differ in width. Samples are one uni
 
 A mesh has no cracks within itself. Triangles from two different meshes needn't fit together.
 
+A mesh isn't always the smallest that's within its tolerance, because a triangle that's close enough is still split if a smaller one in it isn't. To smooth over noise, give a tolerance that's at least its height from trough to peak.
+
 ## Speed
 A terrain keeps 12 bytes for each sample. The time to extract a mesh depends on the size of the mesh, and not of the terrain. These times are from bench/main.stet, for 17 million samples on four cores. Only measuring uses more than one.
 
@@ -82,10 +84,10 @@ Your own `stet prove` checks the claims that rule out panics again, which takes 
 
 ## What's only tested
 The tests use generated terrains with holes, mixed widths and extreme heights, and compare them with a slow, plain version. test/large.stet checks the main rules on four million samples. test/wide.stet splits a tile that's 8193 wide all the way down, with the largest heights and coordinates.
-- A mesh makes no split that its tolerance doesn't need.
+- A triangle is split only if it's out of tolerance, if a smaller one in it would be, or to avoid a crack. Except on a lone flat tile, the proofs would allow more triangles, and a higher minimum budget.
 - The reported error is at most twice the true one.
 - A budget leaves at most one triangle unused, unless the mesh is exact, and it breaks ties in the order that NOTES.md gives.
-- No two vertices are at the same place, and each is used by a triangle.
+- No two vertices are at the same place, so triangles that meet have the same indexes there. Each vertex is used by a triangle.
 - `height_at` is exact at quarters of a cell on small tiles, and within the reported error at every sample. Elsewhere, it rounds by at most 1e-15 of the triangle's greatest height or depth.
 - `triangles_of`, `tile_count`, `Tile.sampled` and `steepness` give the right answers.
 - A `TileError` names the right tiles and place.

@@ -1,6 +1,6 @@
 import ../terrain_mesh { BadTolerance, Terrain, Tile }
 import ./lands { Land }
-import ./plain { plain_mesh, plain_needs }
+import ./plain { error_of, plain_mesh, plain_needs, samples_of }
 import ./rules { check_rules, corners_of }
 
 const tolerances = [0.0, 0.5, 1.0, 2.75, 6.0, 20.0, 35.0, 3.0e9, 5.0e9]
@@ -29,6 +29,18 @@ test "errors that are small at each level don't add up unnoticed" {
   tiles = [Tile.sampled(0, 0, 9, (x, _) => profile[x])]
   expect Terrain(tiles).mesh_within(100.0).error == 9.0
   check_rules(tiles, Terrain(tiles).mesh_within(4.0))
+}
+
+test "a triangle that's close enough is still split if a smaller one in it isn't" {
+  // The corners are at 0, and the other samples are at 1 and -1 by turns.
+  tile = Tile.sampled(0, 0, 33, (x, y) => {
+    if x % 32 == 0 and y % 32 == 0 { 0 } else { i32(1 - 2 * ((x + y) % 2)) }
+  })
+
+  terrain = Terrain([tile])
+  coarse = terrain.mesh_within(2.0)
+  expect corners_of(coarse).map(corners => error_of(corners, samples_of([tile]))) == [1.0, 1.0]
+  expect coarse.error == 2.0 and terrain.mesh_within(1.0).triangles.size == 2048
 }
 
 test "a tolerance has to be a number that isn't negative" {
