@@ -44,18 +44,17 @@ pub fn cutoff_within(patches: [Patch], budget: Int) -> Rank? {
 
   for depth in 0..most_splits {
     invariant are_splits(search.frontier, patches, 1 << (most_splits - depth))
+    invariant search.ranks.size <= room or not search.frontier.is_empty()
+
+    // The cutoff only moves past ranks that there's no room for.
     invariant search.accounts_for(patches, patches)
       and none_later_fits(patches, search.cutoff, budget)
-    invariant search.ranks.size <= room or not search.frontier.is_empty()
 
     search.keep_best(patches, room)
     search.go_down(patches, proof_only(1 << (most_splits - depth - 1)))
   }
 
   prove search.frontier.is_empty()
-
-  prove search.cutoff.is_no_later_than(search.cutoff)
-  prove triangle_count(patches, search.cutoff) <= budget
 
   if search.cutoff.need.is_finite() { search.cutoff } else { none }
 }

@@ -31,30 +31,11 @@ pub proof fn level_ground_is_flat(square: Square, heights: [i32]) {
   claim is_flat(square, heights)
 }
 
-pub proof fn flat_ground_rises_evenly(square: Square, heights: [i32], start: Point, end: Point) {
+proof fn flat_ground_rises_evenly(square: Square, heights: [i32], start: Point, end: Point) {
   require is_flat(square, heights), square.holds(start.x, start.y), square.holds(end.x, end.y)
   claim square.height_in(heights, end.x, end.y) - square.height_in(heights, start.x, start.y)
     == (end.x - start.x) * rise(square, heights, 1, 0)
       + (end.y - start.y) * rise(square, heights, 0, 1)
-
-  prove is_in_plane(square, heights, start.x, start.y)
-      and is_in_plane(square, heights, end.x, end.y) by {
-    unfold is_flat(square, heights)
-  }
-}
-
-pub proof fn a_flat_line(square: Square, heights: [i32], middle: Point, across: Int, down: Int) {
-  spec (x, y) = (middle.x, middle.y)
-
-  require is_flat(square, heights), square.is_tile()
-  require square.holds(x - across, y - down), square.holds(x + across, y + down)
-
-  claim 2 * square.height_in(heights, x, y)
-    == square.height_in(heights, x - across, y - down)
-      + square.height_in(heights, x + across, y + down)
-
-  flat_ground_rises_evenly(square, heights, Point { x: x - across, y: y - down }, middle)
-  flat_ground_rises_evenly(square, heights, middle, Point { x: x + across, y: y + down })
 }
 
 // Each sample in a part of a row is in a triangle's plane, which is `plane` / scale at its start.
@@ -86,6 +67,8 @@ pub proof fn a_flat_row(
 
   flat_ground_rises_evenly(square, heights, apex, first)
   flat_ground_rises_evenly(square, heights, apex, second)
+
+  // So the triangle has the ground's own tilt.
   prove tilt.per_column == tilt.scale * rise(square, heights, 1, 0)
       and tilt.per_row == tilt.scale * rise(square, heights, 0, 1) by {
     cases triangle.heading

@@ -1,7 +1,7 @@
 // Works out how much each split is needed by its own triangles, within one tile.
 
 import ./deviation { deviation, fits_within, is_at_most, scaled_gap, the_gap_at_a_middle }
-import ./flat { a_flat_line, is_flat }
+import ./flat { is_flat }
 import ./grid { has_reach, is_on_grid, is_step }
 import ./layout { Cells, Point, Square }
 import ./triangle { Triangle, split_at }
@@ -134,7 +134,6 @@ fn finest_need(square: Square, heights: [i32], point: Point) -> F64 {
     the_gap_at_a_middle(square, heights, split)
   }
 
-  proof if is_flat(square, heights) { a_flat_line(square, heights, point, across, down) }
   F64(gap) / 2.0
 }
 

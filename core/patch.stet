@@ -250,6 +250,7 @@ pub fn Patch.raise_centers(edit self, reach: Cells) {
 
   proof layout.corners_are_on_grid(@square, width)
   for y in bottom..bottom + cells by width {
+    // Only centers are raised, so the sides that they read stay as they were.
     invariant is_multiple(y, width) and @has_raised_centers(old self, reach)
     invariant @is_settled_up_to(width + 1, width, left, y)
     invariant if (old self).needs_only_corners() { @needs_only_corners() }

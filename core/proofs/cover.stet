@@ -57,7 +57,7 @@ proof fn a_face_has_its_shapes_probes(face: Face, shape: Triangle, probe: Point)
 
   (first, second) = shape.weights_of(probe)
   prove cross_to_probe(face.c, face.a, probe) == shape.size * first
-  prove cross_to_probe(face.a, face.b, probe) == shape.size * second
+  prove cross_to_probe(face.a, face.b, probe) == shape.size * second  // Each edge has a weight.
   prove cross_to_probe(face.b, face.c, probe) == shape.size * (4 * shape.scale() - first - second)
 }
 

@@ -27,7 +27,6 @@ pub proof fn a_shape_gives_the_facet(
     a_face_has_its_shapes_probes(face, shape, probe)
   }
 
-  unfold shape.is_nested()
   a_scale_is_a_power_of_two(shape)
   prove leads(tilt, face.a, face.b) and leads(tilt, face.a, face.c)
   prove face.has_tilt(tilt, facet.slope)
@@ -51,9 +50,6 @@ pub proof fn a_plane_is_a_number(mesh: Mesh, x: F64, y: F64, facet: Facet) {
 proof fn a_rise_is_finite(to: F64, from: Int, slope: F64) {
   require -1.0e15 <= to <= 1.0e15, -1.0e16 <= slope <= 1.0e16, -(1 << 63) <= from < 1 << 63
   claim -1.0e40 <= (to - F64(from)) * slope <= 1.0e40
-
-  prove -1.0e19 <= F64(from) <= 1.0e19
-  prove -1.0e20 <= to - F64(from) <= 1.0e20
 }
 
 pub proof fn the_squares_are_the_tiles(mesh: Mesh, tiles: [Tile], squares: [Square]) {
