@@ -139,11 +139,10 @@ simd fn scaled_deviation(square: Square, heights: [i32], triangle: Triangle) -> 
     start = square.index_of(Point { x: span.low, y })
     plane = base * scale + (span.low - apex.x) * per_column + (y - apex.y) * per_row
     row = heights[start..start + span.high - span.low + 1]
-    proof if is_flat(square, heights) {
+    worst = max(worst, deviation_in_row(row, scale, plane, per_column))
+    prove if is_flat(square, heights) { worst == 0 } by {
       a_flat_row(square, heights, triangle, Point { x: span.low, y }, row.size, plane)
     }
-
-    worst = max(worst, deviation_in_row(row, scale, plane, per_column))
   }
 
   worst
