@@ -1,18 +1,21 @@
 # Notes
 
 ## Open questions about the spec
-- **May tiles of one terrain differ in width?** The spec doesn't say that they match, so they may. Samples are equally far apart in every tile. A wide tile is then always split at the corners of its narrower neighbors, or there would be a crack.
-- **Is the reported error the exact worst distance, or a bound on it?** It's a bound: the smallest tolerance that needs no more triangles than the mesh has. The exact distance can grow when a triangle is split, so it would sometimes rise as the tolerance is tightened.
-- **Should a mesh be the smallest that's within its tolerance?** The spec has needs passed up to parents, so it isn't always. A 33-wide tile with its corners at 0, and its other samples at 1 and -1 by turns, gets 2,048 triangles at a tolerance of 1, though two are within 1. The alternative is to split a triangle only for its own error, and force its neighbors' splits while extracting, which isn't the method that the spec gives.
-- **What if neighbors disagree about the heights on their border?** The tiles are refused, since no mesh could then be both free of cracks and exact.
+None. The owner has settled that widths may differ, that the error is a bound, that a mesh needn't be the smallest within its tolerance, and that borders that disagree are refused.
 
 ## Rules that must always hold
-1. Every sample that I gave lies within the reported error of the mesh, and that error is never more than the tolerance that I asked for.
-2. The mesh has no cracks: no vertex sits partway along another triangle's edge, within a tile or between tiles.
+1. Every sample that I gave lies within the reported error of the mesh, and within the near error times its looseness. The near error is never more than the tolerance that I asked for, and without focuses it's the error.
+2. The mesh has no cracks, wherever I put the focuses: no vertex sits partway along another triangle's edge, within a tile or between tiles.
 3. The triangles are right triangles that cover my tiles exactly once, and each vertex is one of my samples.
-4. Loosening the tolerance never adds a triangle, and a lone flat tile gives exactly two.
-5. A mesh never has more triangles than my budget, and a larger budget never reports a larger error.
+4. With the same focuses or none, loosening the tolerance never adds a triangle, and a lone flat tile gives exactly two.
+5. A mesh never has more triangles than my budget. With the same focuses or none, a larger budget never reports more of either error.
 6. Heights and slopes are those of the mesh that I was given, anywhere on it, and there are none off it. Rounding never takes a height past the corners of its triangle.
 
 ## Other rules
+- A point's looseness is its distance from a focus over that focus's radius, for the focus that makes that least, but never less than 1. Outside every radius, bounds that use it may be off by one part in a billion.
+- With focuses, a triangle whose longest edge is L long is split only if an ordinary mesh would split it at the tolerance times the least looseness within 2L of that edge's middle.
+- The error is the smallest tolerance at which an ordinary mesh makes no split that this one leaves out. The near error is the smallest that, with the mesh's focuses, needs no more triangles than it has.
+- A tolerance of 0 gives the exact mesh, and an infinite one the coarsest, wherever the focuses are. The least budget doesn't depend on them.
+- The order of the focuses never changes the triangles. At one tolerance, adding a focus or widening a radius never removes a triangle. If one radius holds all the tiles, the mesh is the ordinary one.
+- Focuses are checked before the tolerance or the budget. An empty list is refused, and so is the first focus whose x or y isn't finite, or whose radius isn't more than 0.
 - When a budget can't pay for all the splits that are equally needed, larger triangles are split first, and then those with the lowest y and x.
