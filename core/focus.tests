@@ -1,0 +1,55 @@
+fn zone_at(x: Int, y: Int, spread: Int = 0) -> Zone {
+  Zone { low: Point { x: x - spread, y: y - spread }, high: Point { x: x + spread, y: y + spread } }
+}
+
+fn eased_at_origin(need: F64, x: F64, y: F64, radius: F64) -> F64 {
+  View([Focus { x, y, radius }]).ease(need, zone_at(0, 0))
+}
+
+fn is_just_over(found: F64, exact: F64) -> Bool { exact <= found <= exact * 1.000000001 }
+
+test "a need is divided by the least looseness in the zone" {
+  view = View([Focus { x: 32.0, y: 42.0, radius: 5.0 }, Focus { x: -100.0, y: 0.0, radius: 1.0 }])
+  expect is_just_over(view.ease(8.0, zone_at(0, 0, 2)), 0.8)
+  expect is_just_over(view.ease(8.0, zone_at(-96, 1, 2)), 4.0)
+  expect View.ordinary().ease(8.0, zone_at(0, 0)) == 8.0
+}
+
+test "a need isn't eased within a radius, even at its very edge" {
+  unit = each(1.0, 3.0, 7.0, 1.0e15 + 1.0, (2.0).powi(200), (2.0).powi(1020))
+  need = each(0.5, 7.0, 4_294_967_295.0)
+  expect eased_at_origin(need, 3.0 * unit, -4.0 * unit, each(5.0 * unit, F64.infinity())) == need
+}
+
+test "distances and loosenesses may be more than a float can hold" {
+  most = F64.max_value()
+  expect is_just_over(eased_at_origin(8.0, most, -most, most), 32.0.sqrt())
+  expect is_just_over(eased_at_origin(8.0, 3.0e200, 4.0e200, 1.0e199), 0.16)
+  expect is_just_over(eased_at_origin(4.0e9, each(1.0e20, -1.0e20), 0.0, 1.0e-300), 4.0e-311)
+  expect is_just_over(eased_at_origin(4.0e9, 0.0, 1.0e300, 1.0e-20), 4.0e-311)
+  expect eased_at_origin(8.0, most, most, F64.infinity()) == 8.0
+}
+
+test "however far off a focus is, only a need of 0 is eased to 0, and an infinite one isn't eased" {
+  expect eased_at_origin(8.0, 1.0e300, 1.0, 1.0e-300) == 5.0e-324
+  need = each(0.0, F64.infinity())
+  expect eased_at_origin(need, 1.0e300, 1.0, each(1.0e-300, F64.infinity())) == need
+}
+
+test "a greater need in a zone around this one is never eased to less" (
+  focus: Focus,
+  x: i32,
+  y: i32,
+  need: u32,
+  more: u8,
+) {
+  view = View([focus]) catch _ { return }
+  expect view.ease(F64(need), zone_at(x, y, 2))
+    <= view.ease(F64(need) + F64(more), zone_at(Int(x) + 1, y, 3))
+}
+
+test "a refusal says what's wrong with the focuses" {
+  expect "{FocusError.no_focuses}" == "there has to be at least one focus"
+  expect "{FocusError.bad_focus(2)}"
+    == "focus 2 has to have a finite x and y, and a radius that's more than 0"
+}
