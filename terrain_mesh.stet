@@ -8,9 +8,10 @@ must only panic explicitly
 
 import ./core/budget { cutoff_within, is_least_error, the_latest_cutoff_is_best }
 import ./core/flat { is_flat }
+import ./core/focus { View }
 import ./core/layout { Layout, max_samples }
 import ./core/leaves
-import ./core/mesh
+import ./core/mesh { errors_of }
 import ./core/needs { are_made_from, are_measured, measure }
 import ./core/patch { Patch }
 import ./core/promises {
@@ -68,7 +69,10 @@ pub fn Terrain.mesh_within(self, tolerance: F64) -> Mesh fails BadTolerance {
   claim never panics except ["deep recursion"]
   claim terminates
   claim succeeds == (tolerance >= 0.0)
-  claim if succeeds { result.error <= tolerance }
+  claim if succeeds {
+    result.error <= tolerance and result.near_error == result.error
+  }
+
   claim if succeeds {
     is_within_its_error(result, @tiles) and has_no_cracks(result)
   }
@@ -78,15 +82,15 @@ pub fn Terrain.mesh_within(self, tolerance: F64) -> Mesh fails BadTolerance {
   }
 
   claim if succeeds {
-    result.error == leaves.error_in_all(@patches, cutoff_for(tolerance))
+    errors_of(result) == leaves.errors_in_all(@patches, View.ordinary(), cutoff_for(tolerance))
   }
 
   claim if succeeds {
-    result.triangles.size == leaves.triangle_count(@patches, cutoff_for(tolerance))
+    result.triangles.size == leaves.triangle_count(@patches, View.ordinary(), cutoff_for(tolerance))
   }
 
   if tolerance.is_nan() or tolerance < 0.0 { fail BadTolerance { tolerance } }
-  @extract(cutoff_for(tolerance))
+  @extract(View.ordinary(), cutoff_for(tolerance))
 }
 
 pub proof fn loosening_never_adds_a_triangle(terrain: Terrain, tight: F64, loose: F64) {
@@ -95,7 +99,12 @@ pub proof fn loosening_never_adds_a_triangle(terrain: Terrain, tight: F64, loose
     coarse.triangles.size <= fine.triangles.size
   }
 
-  leaves.an_earlier_cutoff_leaves_fewer(terrain.patches, cutoff_for(loose), cutoff_for(tight))
+  leaves.an_earlier_cutoff_leaves_fewer(
+    terrain.patches,
+    View.ordinary(),
+    cutoff_for(loose),
+    cutoff_for(tight),
+  )
 }
 
 pub proof fn a_lone_flat_tile_gives_two_triangles(terrain: Terrain, tolerance: F64) {
@@ -106,7 +115,7 @@ pub proof fn a_lone_flat_tile_gives_two_triangles(terrain: Terrain, tolerance: F
     extracted.triangles.size == 2 and extracted.error == 0.0
   }
 
-  leaves.corners_alone_give_two(terrain.patches, cutoff_for(tolerance))
+  leaves.corners_alone_give_two(terrain.patches, View.ordinary(), cutoff_for(tolerance))
 }
 
 // Extracts a mesh of at most `budget` triangles, whose reported error is as low as that allows. It
@@ -114,7 +123,10 @@ pub proof fn a_lone_flat_tile_gives_two_triangles(terrain: Terrain, tolerance: F
 pub fn Terrain.mesh_of_at_most(self, budget: Int) -> Mesh fails BudgetTooSmall {
   claim never panics except ["deep recursion"]
   claim terminates
-  claim if succeeds { result.triangles.size <= budget }
+  claim if succeeds {
+    result.triangles.size <= budget and result.near_error == result.error
+  }
+
   claim if succeeds {
     is_within_its_error(result, @tiles) and has_no_cracks(result)
   }
@@ -123,20 +135,22 @@ pub fn Terrain.mesh_of_at_most(self, budget: Int) -> Mesh fails BudgetTooSmall {
     covers_just_the_tiles(result, @tiles) and lies_over_the_tiles(result, @tiles)
   }
 
-  claim if succeeds { is_least_error(@patches, budget, result.error) }
+  claim if succeeds {
+    is_least_error(@patches, View.ordinary(), budget, errors_of(result))
+  }
 
   // A budget is refused only if even an infinite tolerance would give more triangles.
-  spec fewest = leaves.triangle_count(@patches, cutoff_for(F64.infinity()))
+  spec fewest = leaves.triangle_count(@patches, View.ordinary(), cutoff_for(F64.infinity()))
   claim succeeds == (budget >= fewest)
   claim if fails BudgetTooSmall(refusal) { refusal.budget == budget and refusal.minimum == fewest }
 
-  cutoff = cutoff_within(@patches, budget) else {
-    coarsest = @extract(cutoff_for(F64.infinity()))
+  cutoff = cutoff_within(@patches, View.ordinary(), budget) else {
+    coarsest = @extract(View.ordinary(), cutoff_for(F64.infinity()))
     fail BudgetTooSmall { budget, minimum: coarsest.triangles.size }
   }
 
-  proof the_latest_cutoff_is_best(@patches, cutoff, budget)
-  @extract(cutoff)
+  proof the_latest_cutoff_is_best(@patches, View.ordinary(), cutoff, budget)
+  @extract(View.ordinary(), cutoff)
 }
 
 pub proof fn a_larger_budget_never_reports_more_error(terrain: Terrain, small: Int, large: Int) {
@@ -154,17 +168,18 @@ pub proof fn no_tolerance_beats_a_budget(terrain: Terrain, tolerance: F64, budge
   }
 }
 
-fn Terrain.extract(self, cutoff: Rank) -> Mesh {
+fn Terrain.extract(self, view: View, cutoff: Rank) -> Mesh {
   proved require 0.0 <= cutoff.need <= F64.max_value()
   claim is_within_its_error(result, @tiles) and has_no_cracks(result)
   claim covers_just_the_tiles(result, @tiles) and lies_over_the_tiles(result, @tiles)
-  claim result.triangles.size == leaves.triangle_count(@patches, cutoff)
-  claim result.error == leaves.error_in_all(@patches, cutoff) and result.error <= cutoff.need
+  claim result.triangles.size == leaves.triangle_count(@patches, view, cutoff)
+  claim errors_of(result) == leaves.errors_in_all(@patches, view, cutoff)
+    and result.near_error <= cutoff.need
 
   prove @patches.sum(patch => patch.heights.size) == @tiles.sum(tile => tile.heights.size)
-  extracted = mesh.extract(@patches, @layout, cutoff)
-  proof promises.are_kept(extracted, @tiles, @layout.squares, @patches, cutoff)
-  proof promises.the_tiles_are_covered(extracted, @tiles, @layout.squares, @patches, cutoff)
+  extracted = mesh.extract(@patches, @layout, view, cutoff)
+  proof promises.are_kept(extracted, @tiles, @layout.squares, @patches, view, cutoff)
+  proof promises.the_tiles_are_covered(extracted, @tiles, @layout.squares, @patches, view, cutoff)
   proof promises.the_squares_are_the_tiles(extracted, @tiles, @layout.squares)
   extracted
 }

@@ -1,189 +1,264 @@
 // The triangles that a cutoff leaves. This is only for proofs, and is never run.
 
 import ./deviation { fits_within, is_at_most, scaled_gap }
+import ./focus { View }
 import ./layout { Point }
 import ./patch { Patch }
-import ./rank { Rank, cutoff_for, halves_wait_for_their_parent, is_cut, is_due, rank_in }
+import ./rank { Rank, cutoff_for, halves_wait_for_their_parent, is_cut, is_due, need_of, rank_in }
 import ./triangle { Triangle, a_split_loses_no_sample, halves_of }
 
 // The pieces that a triangle ends up in, in the order of the mesh.
-pub spec fn leaves(patch: Patch, triangle: Triangle, cutoff: Rank) -> [Triangle] {
+pub spec fn leaves(patch: Patch, triangle: Triangle, view: View, cutoff: Rank) -> [Triangle] {
   decreases triangle.splits_left()
   claim result.size >= 1
 
-  if not is_cut(patch, triangle, cutoff) { return [triangle] }
+  if not is_cut(patch, triangle, view, cutoff) { return [triangle] }
   (earlier, later) = triangle.halves_along_curve()
-  leaves(patch, earlier, cutoff) + leaves(patch, later, cutoff)
+  leaves(patch, earlier, view, cutoff) + leaves(patch, later, view, cutoff)
 }
 
-pub spec fn leaves_of_tile(patch: Patch, cutoff: Rank) -> [Triangle] {
-  leaves(patch, halves_of(patch.square)[0], cutoff)
-    + leaves(patch, halves_of(patch.square)[1], cutoff)
+pub spec fn leaves_of_tile(patch: Patch, view: View, cutoff: Rank) -> [Triangle] {
+  leaves(patch, halves_of(patch.square)[0], view, cutoff)
+    + leaves(patch, halves_of(patch.square)[1], view, cutoff)
 }
 
-pub spec fn all_leaves(patches: [Patch], cutoff: Rank) -> [Triangle] {
-  claim result.size == triangle_count(patches, cutoff)
+pub spec fn all_leaves(patches: [Patch], view: View, cutoff: Rank) -> [Triangle] {
+  claim result.size == triangle_count(patches, view, cutoff)
 
   last = patches.last() else return []
-  all_leaves(patches[..patches.size - 1], cutoff) + leaves_of_tile(last, cutoff)
+  all_leaves(patches[..patches.size - 1], view, cutoff) + leaves_of_tile(last, view, cutoff)
 }
 
-pub spec fn triangle_count(patches: [Patch], cutoff: Rank) -> Int {
-  patches.sum(patch => leaves_of_tile(patch, cutoff).size)
+pub spec fn triangle_count(patches: [Patch], view: View, cutoff: Rank) -> Int {
+  patches.sum(patch => leaves_of_tile(patch, view, cutoff).size)
 }
 
-// The greatest need of a split that's left undone in a triangle.
-pub spec fn error_in(patch: Patch, triangle: Triangle, cutoff: Rank) -> F64 {
+// A mesh's error and its near error, or those of a part of it.
+pub spec data Errors { anywhere: F64, near: F64 }
+
+pub spec fn no_errors() -> Errors { Errors { anywhere: 0.0, near: 0.0 } }
+
+pub spec fn Errors.is_at_most(self, other: Errors) -> Bool {
+  @anywhere <= other.anywhere and @near <= other.near
+}
+
+pub spec fn worst_of(a: Errors, b: Errors) -> Errors {
+  Errors { anywhere: max(a.anywhere, b.anywhere), near: max(a.near, b.near) }
+}
+
+// The greatest need of a split that's left undone in a triangle, and the greatest eased need.
+pub spec fn errors_in(patch: Patch, triangle: Triangle, view: View, cutoff: Rank) -> Errors {
   decreases triangle.splits_left()
-  claim result >= 0.0
+  claim no_errors().is_at_most(result)
+  claim if view.focuses.is_empty() { result.near == result.anywhere }
 
-  if not triangle.is_split_in(patch.square) { return 0.0 }
-  if not is_cut(patch, triangle, cutoff) { return rank_in(patch, triangle).need }
-  max(
-    error_in(patch, triangle.first_half(), cutoff),
-    error_in(patch, triangle.second_half(), cutoff),
+  if not triangle.is_split_in(patch.square) { return no_errors() }
+  if not is_cut(patch, triangle, view, cutoff) {
+    return Errors { anywhere: need_of(patch, triangle), near: rank_in(patch, triangle, view).need }
+  }
+
+  worst_of(
+    errors_in(patch, triangle.first_half(), view, cutoff),
+    errors_in(patch, triangle.second_half(), view, cutoff),
   )
 }
 
-pub spec fn error_in_tile(patch: Patch, cutoff: Rank) -> F64 {
-  max(
-    error_in(patch, halves_of(patch.square)[0], cutoff),
-    error_in(patch, halves_of(patch.square)[1], cutoff),
+pub spec fn errors_in_tile(patch: Patch, view: View, cutoff: Rank) -> Errors {
+  worst_of(
+    errors_in(patch, halves_of(patch.square)[0], view, cutoff),
+    errors_in(patch, halves_of(patch.square)[1], view, cutoff),
   )
 }
 
-pub spec fn error_in_all(patches: [Patch], cutoff: Rank) -> F64 {
-  claim result >= 0.0 and every patch in patches { error_in_tile(patch, cutoff) <= result }
+pub spec fn errors_in_all(patches: [Patch], view: View, cutoff: Rank) -> Errors {
+  claim no_errors().is_at_most(result)
+    and every patch in patches { errors_in_tile(patch, view, cutoff).is_at_most(result) }
+  claim if view.focuses.is_empty() { result.near == result.anywhere }
 
-  last = patches.last() else return 0.0
-  max(error_in_all(patches[..patches.size - 1], cutoff), error_in_tile(last, cutoff))
+  last = patches.last() else return no_errors()
+  worst_of(
+    errors_in_all(patches[..patches.size - 1], view, cutoff),
+    errors_in_tile(last, view, cutoff),
+  )
 }
 
-pub proof fn a_later_cutoff_leaves_less_error(patches: [Patch], early: Rank, late: Rank) {
+pub proof fn a_later_cutoff_leaves_less_error(
+  patches: [Patch],
+  view: View,
+  early: Rank,
+  late: Rank,
+) {
   require early.is_no_later_than(late), every patch in patches { patch.is_measured() }
-  claim error_in_all(patches, late) <= error_in_all(patches, early)
+  claim errors_in_all(patches, view, late).is_at_most(errors_in_all(patches, view, early))
 
   if patches.last() is some(last) {
-    a_later_cutoff_leaves_less_error(patches[..patches.size - 1], early, late)
-    less_error(last, halves_of(last.square)[0], early, late)
-    less_error(last, halves_of(last.square)[1], early, late)  // Either half may have the error.
+    a_later_cutoff_leaves_less_error(patches[..patches.size - 1], view, early, late)
+    less_error(last, halves_of(last.square)[0], view, early, late)
+
+    // Either half may have the error.
+    less_error(last, halves_of(last.square)[1], view, early, late)
   }
 }
 
-proof fn less_error(patch: Patch, triangle: Triangle, early: Rank, late: Rank) {
+proof fn less_error(patch: Patch, triangle: Triangle, view: View, early: Rank, late: Rank) {
   require early.is_no_later_than(late), patch.is_measured()
   decreases triangle.splits_left()
-  claim error_in(patch, triangle, late) <= error_in(patch, triangle, early)
+  claim errors_in(patch, triangle, view, late).is_at_most(errors_in(patch, triangle, view, early))
 
-  if is_cut(patch, triangle, late) {
-    halves_wait_for_their_parent(patch, triangle, early)
-    less_error(patch, triangle.first_half(), early, late)
-    less_error(patch, triangle.second_half(), early, late)
+  if is_cut(patch, triangle, view, late) {
+    halves_wait_for_their_parent(patch, triangle, view, early)
+    less_error(patch, triangle.first_half(), view, early, late)
+    less_error(patch, triangle.second_half(), view, early, late)
   }
 }
 
-pub proof fn corners_alone_give_two(patches: [Patch], cutoff: Rank) {
+pub proof fn corners_alone_give_two(patches: [Patch], view: View, cutoff: Rank) {
   require patches.size == 1,
     patches[0].needs_only_corners(),
     cutoff.is_no_later_than(cutoff_for(0.0))
-  claim triangle_count(patches, cutoff) == 2 and error_in_all(patches, cutoff) == 0.0
+  claim triangle_count(patches, view, cutoff) == 2
+    and errors_in_all(patches, view, cutoff) == no_errors()
 
   square = patches[0].square
   prove every root in halves_of(square) {
-    not root.can_split() or rank_in(patches[0], root).need == 0.0
+    not root.can_split() or need_of(patches[0], root) == 0.0
   } by {
     if root.can_split() { triangle.a_middle_is_no_corner(root, square) }
   }
 }
 
-pub proof fn an_earlier_cutoff_leaves_fewer(patches: [Patch], early: Rank, late: Rank) {
+pub proof fn an_earlier_cutoff_leaves_fewer(patches: [Patch], view: View, early: Rank, late: Rank) {
   require early.is_no_later_than(late)
-  claim triangle_count(patches, early) <= triangle_count(patches, late)
+  claim triangle_count(patches, view, early) <= triangle_count(patches, view, late)
 
   prove every patch in patches {
-    leaves_of_tile(patch, early).size <= leaves_of_tile(patch, late).size
+    leaves_of_tile(patch, view, early).size <= leaves_of_tile(patch, view, late).size
   } by {
-    fewer_leaves(patch, halves_of(patch.square)[0], early, late)
-    fewer_leaves(patch, halves_of(patch.square)[1], early, late)  // Both halves count.
+    fewer_leaves(patch, halves_of(patch.square)[0], view, early, late)
+    fewer_leaves(patch, halves_of(patch.square)[1], view, early, late)  // Both halves count.
   }
 }
 
-proof fn fewer_leaves(patch: Patch, triangle: Triangle, early: Rank, late: Rank) {
+proof fn fewer_leaves(patch: Patch, triangle: Triangle, view: View, early: Rank, late: Rank) {
   require early.is_no_later_than(late)
   decreases triangle.splits_left()
-  claim leaves(patch, triangle, early).size <= leaves(patch, triangle, late).size
+  claim leaves(patch, triangle, view, early).size <= leaves(patch, triangle, view, late).size
 
-  if is_cut(patch, triangle, early) {
-    fewer_leaves(patch, triangle.first_half(), early, late)
-    fewer_leaves(patch, triangle.second_half(), early, late)
+  if is_cut(patch, triangle, view, early) {
+    fewer_leaves(patch, triangle.first_half(), view, early, late)
+    fewer_leaves(patch, triangle.second_half(), view, early, late)
   }
 }
 
-// Says that a triangle of the tile is left whole, and that its split's need is at most the error.
-pub spec fn is_leaf(triangle: Triangle, patch: Patch, cutoff: Rank, error: F64) -> Bool {
+// Says that a triangle of the tile is left whole, and that the errors allow for its split.
+pub spec fn is_leaf(
+  triangle: Triangle,
+  patch: Patch,
+  view: View,
+  cutoff: Rank,
+  errors: Errors,
+) -> Bool {
   triangle.is_part_of(patch.square)
-    and not is_cut(patch, triangle, cutoff)
-    and error_in(patch, triangle, cutoff) <= error
+    and not is_cut(patch, triangle, view, cutoff)
+    and errors_in(patch, triangle, view, cutoff).is_at_most(errors)
 }
 
-pub proof fn all_are_leaves(patches: [Patch], cutoff: Rank) {
-  claim every leaf in all_leaves(patches, cutoff) {
-    any patch in patches { is_leaf(leaf, patch, cutoff, error_in_all(patches, cutoff)) }
+pub proof fn all_are_leaves(patches: [Patch], view: View, cutoff: Rank) {
+  claim every leaf in all_leaves(patches, view, cutoff) {
+    any patch in patches {
+      is_leaf(leaf, patch, view, cutoff, errors_in_all(patches, view, cutoff))
+    }
   }
 
   if patches.last() is some(last) {
-    all_are_leaves(patches[..patches.size - 1], cutoff)
-    pieces_are_leaves(last, halves_of(last.square)[0], cutoff, error_in_all(patches, cutoff))
-    pieces_are_leaves(last, halves_of(last.square)[1], cutoff, error_in_all(patches, cutoff))
+    all_are_leaves(patches[..patches.size - 1], view, cutoff)
+    pieces_are_leaves(
+      last,
+      halves_of(last.square)[0],
+      view,
+      cutoff,
+      errors_in_all(patches, view, cutoff),
+    )
+    pieces_are_leaves(
+      last,
+      halves_of(last.square)[1],
+      view,
+      cutoff,
+      errors_in_all(patches, view, cutoff),
+    )
   }
 }
 
-proof fn pieces_are_leaves(patch: Patch, triangle: Triangle, cutoff: Rank, error: F64) {
-  require triangle.is_part_of(patch.square), error_in(patch, triangle, cutoff) <= error
+proof fn pieces_are_leaves(
+  patch: Patch,
+  triangle: Triangle,
+  view: View,
+  cutoff: Rank,
+  errors: Errors,
+) {
+  require triangle.is_part_of(patch.square),
+    errors_in(patch, triangle, view, cutoff).is_at_most(errors)
   decreases triangle.splits_left()
-  claim every leaf in leaves(patch, triangle, cutoff) { is_leaf(leaf, patch, cutoff, error) }
+  claim every leaf in leaves(patch, triangle, view, cutoff) {
+    is_leaf(leaf, patch, view, cutoff, errors)
+  }
 
-  if is_cut(patch, triangle, cutoff) {
+  if is_cut(patch, triangle, view, cutoff) {
     triangle.splits_within(patch.square)
-    pieces_are_leaves(patch, triangle.first_half(), cutoff, error)
-    pieces_are_leaves(patch, triangle.second_half(), cutoff, error)
+    pieces_are_leaves(patch, triangle.first_half(), view, cutoff, errors)
+    pieces_are_leaves(patch, triangle.second_half(), view, cutoff, errors)
   }
 }
 
-pub proof fn some_leaf_covers(patches: [Patch], cutoff: Rank, tile: Int, point: Point) {
+pub proof fn some_leaf_covers(patches: [Patch], view: View, cutoff: Rank, tile: Int, point: Point) {
   require 0 <= tile < patches.size, patches[tile].square.holds(point.x, point.y)
-  claim any leaf in all_leaves(patches, cutoff) { leaf.covers(point.x, point.y) }
+  claim any leaf in all_leaves(patches, view, cutoff) { leaf.covers(point.x, point.y) }
 
   patch = patches[tile]
   if tile < patches.size - 1 {
-    some_leaf_covers(patches[..patches.size - 1], cutoff, tile, point)
+    some_leaf_covers(patches[..patches.size - 1], view, cutoff, tile, point)
   } else {
-    some_piece_covers(patch, halves_of(patch.square)[0], cutoff, point)
-    some_piece_covers(patch, halves_of(patch.square)[1], cutoff, point)
+    some_piece_covers(patch, halves_of(patch.square)[0], view, cutoff, point)
+    some_piece_covers(patch, halves_of(patch.square)[1], view, cutoff, point)
   }
 }
 
-proof fn some_piece_covers(patch: Patch, triangle: Triangle, cutoff: Rank, point: Point) {
+proof fn some_piece_covers(
+  patch: Patch,
+  triangle: Triangle,
+  view: View,
+  cutoff: Rank,
+  point: Point,
+) {
   decreases triangle.splits_left()
   claim if triangle.covers(point.x, point.y) {
-    any leaf in leaves(patch, triangle, cutoff) { leaf.covers(point.x, point.y) }
+    any leaf in leaves(patch, triangle, view, cutoff) { leaf.covers(point.x, point.y) }
   }
 
-  if is_cut(patch, triangle, cutoff) {
+  if is_cut(patch, triangle, view, cutoff) {
     a_split_loses_no_sample(triangle, point.x, point.y)
-    some_piece_covers(patch, triangle.first_half(), cutoff, point)
-    some_piece_covers(patch, triangle.second_half(), cutoff, point)
+    some_piece_covers(patch, triangle.first_half(), view, cutoff, point)
+    some_piece_covers(patch, triangle.second_half(), view, cutoff, point)
   }
 }
 
-pub proof fn a_leaf_fits(patch: Patch, leaf: Triangle, cutoff: Rank, error: F64, point: Point) {
-  require patch.is_measured(), is_leaf(leaf, patch, cutoff, error), leaf.covers(point.x, point.y)
+pub proof fn a_leaf_fits(
+  patch: Patch,
+  leaf: Triangle,
+  view: View,
+  cutoff: Rank,
+  errors: Errors,
+  point: Point,
+) {
+  require patch.is_measured(),
+    is_leaf(leaf, patch, view, cutoff, errors),
+    leaf.covers(point.x, point.y)
 
   spec gap = scaled_gap(patch.square, patch.heights, leaf, point.x, point.y)
-  claim is_at_most(gap, leaf.scale(), error)
+  claim is_at_most(gap, leaf.scale(), errors.anywhere)
 
   if leaf.can_split() {
-    prove fits_within(patch.square, patch.heights, leaf, rank_in(patch, leaf).need)
+    prove fits_within(patch.square, patch.heights, leaf, need_of(patch, leaf))
   } else {
     leaf.covers_only_its_corners(patch.square, point)
     prove gap == 0
@@ -195,22 +270,23 @@ pub proof fn a_leaf_fits(patch: Patch, leaf: Triangle, cutoff: Rank, error: F64,
 pub proof fn nothing_is_due_in_a_leaf(
   patch: Patch,
   triangle: Triangle,
+  view: View,
   cutoff: Rank,
   point: Point,
 ) {
   require patch.is_measured(),
     triangle.is_part_of(patch.square),
-    not is_cut(patch, triangle, cutoff)
-  require is_due(patch.need(point.x, point.y), point, cutoff)
+    not is_cut(patch, triangle, view, cutoff)
+  require is_due(patch.need(point.x, point.y), point, view, cutoff)
   decreases triangle.splits_left()
   claim if triangle.covers(point.x, point.y) { triangle.has_corner(point) }
 
   if triangle.can_split() {
-    halves_wait_for_their_parent(patch, triangle, cutoff)
+    halves_wait_for_their_parent(patch, triangle, view, cutoff)
     a_split_loses_no_sample(triangle, point.x, point.y)
     triangle.a_split_adds_one_corner(point)
     prove point != triangle.middle()  // If the middle were due, the triangle would be cut.
-    nothing_is_due_in_a_leaf(patch, triangle.first_half(), cutoff, point)
-    nothing_is_due_in_a_leaf(patch, triangle.second_half(), cutoff, point)
+    nothing_is_due_in_a_leaf(patch, triangle.first_half(), view, cutoff, point)
+    nothing_is_due_in_a_leaf(patch, triangle.second_half(), view, cutoff, point)
   }
 }

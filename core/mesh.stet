@@ -1,9 +1,10 @@
 // Extracts a mesh from measured tiles, and answers queries on it.
 
+import ./focus { View }
 import ./forks { Forks, a_split_lasts, root_of, split_tiles_last }
 import ./grid { is_on_grid }
 import ./layout { Layout, Point, Square, corners_are_on_grid, max_samples }
-import ./leaves { all_leaves, error_in, error_in_all, leaves, triangle_count }
+import ./leaves { Errors, all_leaves, errors_in, errors_in_all, leaves, triangle_count, worst_of }
 import ./patch { Patch }
 import ./probe { probe_for, stands_for }
 import ./promises {
@@ -25,6 +26,9 @@ pub type Mesh {
 
   // No sample is farther than this from the mesh, measured vertically.
   pub readonly error: F64,
+
+  // No sample is farther than this times its looseness. Without focuses, it's the same as `error`.
+  pub readonly near_error: F64,
 
   layout: Layout,
 
@@ -58,21 +62,25 @@ pub spec fn have_shapes(vertices: [Vertex], triangles: [[u32; 3]], shapes: [Tria
 }
 
 // Says that the vertex is one of the tile's samples, and that its split comes before the cutoff.
-pub spec fn is_vertex_of(patch: Patch, cutoff: Rank, vertex: Vertex) -> Bool {
+pub spec fn is_vertex_of(patch: Patch, view: View, cutoff: Rank, vertex: Vertex) -> Bool {
   Vertex { x, y, height } = vertex
   patch.square.holds(x, y)
     and height == patch.square.height_in(patch.heights, x, y)
-    and is_due(patch.need(x, y), Point { x, y }, cutoff)
+    and is_due(patch.need(x, y), Point { x, y }, view, cutoff)
 }
 
-pub spec fn is_vertex_of_any(patches: [Patch], cutoff: Rank, vertex: Vertex) -> Bool {
-  any patch in patches { is_vertex_of(patch, cutoff, vertex) }
+pub spec fn is_vertex_of_any(patches: [Patch], view: View, cutoff: Rank, vertex: Vertex) -> Bool {
+  any patch in patches { is_vertex_of(patch, view, cutoff, vertex) }
 }
 
-pub spec fn is_extracted(mesh: Mesh, patches: [Patch], cutoff: Rank) -> Bool {
-  have_shapes(mesh.vertices, mesh.triangles, all_leaves(patches, cutoff))
-    and mesh.error == error_in_all(patches, cutoff)
-    and every vertex in mesh.vertices { is_vertex_of_any(patches, cutoff, vertex) }
+pub spec fn errors_of(mesh: Mesh) -> Errors {
+  Errors { anywhere: mesh.error, near: mesh.near_error }
+}
+
+pub spec fn is_extracted(mesh: Mesh, patches: [Patch], view: View, cutoff: Rank) -> Bool {
+  have_shapes(mesh.vertices, mesh.triangles, all_leaves(patches, view, cutoff))
+    and errors_of(mesh) == errors_in_all(patches, view, cutoff)
+    and every vertex in mesh.vertices { is_vertex_of_any(patches, view, cutoff, vertex) }
 }
 
 // How much the ground rises for each step of one sample in x, and in y.
@@ -201,6 +209,7 @@ type Builder {
   vertices: Vertices = Vertices {},
   triangles: List<[u32; 3]> = [],
   error: F64 = 0.0,
+  near_error: F64 = 0.0,
   forks: List<u32> = [],
   shapes: ProofOnly<List<Triangle>> = proof_only([]),
 }
@@ -220,17 +229,26 @@ type Vertices {
   }
 
 // Says that vertices have only been added, and that the new ones are this tile's.
-spec fn have_grown(vertices: [Vertex], before: [Vertex], patch: Patch, cutoff: Rank) -> Bool {
+spec fn have_grown(
+  vertices: [Vertex],
+  before: [Vertex],
+  patch: Patch,
+  view: View,
+  cutoff: Rank,
+) -> Bool {
   before.size <= vertices.size
     and (every i in 0..before.size { vertices[i] == before[i] })
-    and every i in before.size..vertices.size { is_vertex_of(patch, cutoff, vertices[i]) }
+    and every i in before.size..vertices.size { is_vertex_of(patch, view, cutoff, vertices[i]) }
 }
 
 spec fn Builder.is_consistent(self) -> Bool {
   have_shapes(@vertices.all, @triangles, @shapes)
     and @error >= 0.0
+    and @near_error >= 0.0
     and 0.0 <= @cutoff.need <= F64.max_value()
 }
+
+spec fn Builder.errors(self) -> Errors { Errors { anywhere: @error, near: @near_error } }
 
 spec fn Builder.as_forks(self) -> Forks { Forks { shapes: @shapes, boundaries: @forks } }
 
@@ -244,42 +262,52 @@ spec fn Builder.has_forked(self, before: Builder, triangle: Triangle) -> Bool {
 spec fn Builder.size(self) -> Int { max(@triangles.size, @vertices.all.size) }
 
 // Makes every split that comes before the cutoff.
-pub fn extract(patches: [Patch], layout: Layout, cutoff: Rank) -> Mesh {
+pub fn extract(patches: [Patch], layout: Layout, view: View, cutoff: Rank) -> Mesh {
   proved require every patch in patches { patch.is_measured() }
   proved require 0.0 <= cutoff.need <= F64.max_value()
   proved require patches.sum(patch => patch.heights.size) <= max_samples
   proved require patches.size == layout.squares.size
     and every i, patch in patches { patch.square == layout.squares[i] }
-  claim is_extracted(result, patches, cutoff) and squares_of(result) == layout.squares
-  claim result.triangles.size == triangle_count(patches, cutoff) and result.error <= cutoff.need
+  claim is_extracted(result, patches, view, cutoff) and squares_of(result) == layout.squares
+  claim result.triangles.size == triangle_count(patches, view, cutoff)
+    and result.near_error <= cutoff.need
 
   var builder = Builder { cutoff }, starts: List<u32> = [0]
   for tile, patch in patches {
-    invariant builder.shapes == all_leaves(patches[..tile], cutoff)
-    invariant builder.error == error_in_all(patches[..tile], cutoff)
-      and builder.error <= cutoff.need
-    invariant every vertex in builder.vertices.all { is_vertex_of_any(patches, cutoff, vertex) }
+    invariant builder.shapes == all_leaves(patches[..tile], view, cutoff)
+    invariant builder.errors() == errors_in_all(patches[..tile], view, cutoff)
+      and builder.near_error <= cutoff.need
+    invariant every vertex in builder.vertices.all {
+      is_vertex_of_any(patches, view, cutoff, vertex)
+    }
+
     invariant builder.size() <= 2 * patches[..tile].sum(each => each.heights.size)
     invariant starts.size == 2 * tile + 1 and builder.has_starts(layout, starts)
 
     prove patches[..tile + 1].sum(each => each.heights.size) <= max_samples
     [first, second] = halves_of(patch.square)
-    builder.add_root(patch, first, layout, edit starts)
-    builder.add_root(patch, second, layout, edit starts)
+    builder.add_root(patch, first, view, layout, edit starts)
+    builder.add_root(patch, second, view, layout, edit starts)
   }
 
-  Builder { vertices, triangles, error, forks, shapes, .. } = take builder
-  Mesh { vertices: take vertices.all, triangles, error, layout, starts, forks, shapes }
+  Builder { vertices, triangles, error, near_error, forks, shapes, .. } = take builder
+  Mesh { vertices: take vertices.all, triangles, error, near_error, layout, starts, forks, shapes }
 }
 
 // Says that the builder has added the pieces of one triangle, and nothing else.
-spec fn Builder.has_added(self, before: Builder, patch: Patch, triangle: Triangle) -> Bool {
+spec fn Builder.has_added(
+  self,
+  before: Builder,
+  patch: Patch,
+  triangle: Triangle,
+  view: View,
+) -> Bool {
   identical(@cutoff, before.cutoff)
     and @is_consistent()
-    and @shapes == before.shapes + leaves(patch, triangle, @cutoff)
-    and @error == max(before.error, error_in(patch, triangle, @cutoff))
-    and (before.error > @cutoff.need or @error <= @cutoff.need)
-    and have_grown(@vertices.all, before.vertices.all, patch, @cutoff)
+    and @shapes == before.shapes + leaves(patch, triangle, view, @cutoff)
+    and @errors() == worst_of(before.errors(), errors_in(patch, triangle, view, @cutoff))
+    and (before.near_error > @cutoff.need or @near_error <= @cutoff.need)
+    and have_grown(@vertices.all, before.vertices.all, patch, view, @cutoff)
 }
 
 spec fn Builder.has_starts(self, layout: Layout, starts: [u32]) -> Bool {
@@ -294,6 +322,7 @@ fn Builder.add_root(
   edit self,
   patch: Patch,
   root: Triangle,
+  view: View,
   layout: Layout,
   edit starts: List<u32>,
 ) {
@@ -302,7 +331,7 @@ fn Builder.add_root(
   proved require @has_starts(layout, starts)
     and starts.size <= 2 * layout.squares.size
     and root == root_of(layout, starts.size - 1)
-  claim @has_added(old self, patch, root)
+  claim @has_added(old self, patch, root, view)
   claim @size() < (old self).size() + patch.heights.size
   claim starts.size == old starts.size + 1 and @has_starts(layout, starts)
 
@@ -310,25 +339,32 @@ fn Builder.add_root(
   prove every corner in [root.apex, root.first(), root.second()] {
     patch.square.holds(corner.x, corner.y)
       and is_on_grid(corner.x, corner.y, patch.square.cells)
-      and is_due(patch.need(corner.x, corner.y), corner, @cutoff)
+      and is_due(patch.need(corner.x, corner.y), corner, view, @cutoff)
   }
 
   prove root.double_area() + 3 <= patch.heights.size and root.double_area() <= 1 << most_splits
   apex = @vertices.on_border(patch, root.apex)
   first = @vertices.on_border(patch, root.first())
   second = @vertices.on_border(patch, root.second())
-  @add(patch, root, [apex, first, second], 0)
+  @add(patch, root, view, [apex, first, second], 0)
   proof split_tiles_last((old self).as_forks(), @as_forks(), layout, starts)
   starts.push(u32(@triangles.size))
 }
 
-fn Builder.add(edit self, patch: Patch, triangle: Triangle, corners: [u32; 3], depth: Depth) {
+fn Builder.add(
+  edit self,
+  patch: Patch,
+  triangle: Triangle,
+  view: View,
+  corners: [u32; 3],
+  depth: Depth,
+) {
   decreases most_splits - depth
   proved require @is_consistent() and patch.has_needs() and triangle.is_part_of(patch.square)
   proved require has_shape(@vertices.all, corners, triangle)
   proved require depth <= most_splits and triangle.double_area() <= 1 << (most_splits - depth)
   claim terminates
-  claim @has_added(old self, patch, triangle) and @has_forked(old self, triangle)
+  claim @has_added(old self, patch, triangle, view) and @has_forked(old self, triangle)
 
   // Each piece is at least half a cell, and each split adds at most one vertex.
   spec most_triangles = old @triangles.size + triangle.double_area()
@@ -342,18 +378,20 @@ fn Builder.add(edit self, patch: Patch, triangle: Triangle, corners: [u32; 3], d
     return
   }
 
-  rank = rank_of(patch, triangle)
+  rank = rank_of(patch, triangle, view)
   if not rank.is_before(@cutoff) {
     @triangles.push(corners)
     @shapes = proof_only(@shapes + [triangle])
-    if rank.need > @error { @error = rank.need }
+    need = patch.need_at(rank.middle)
+    if need > @error { @error = need }
+    if rank.need > @near_error { @near_error = rank.need }
     return
   }
 
   proof {
     triangle.splits_within(patch.square)
     triangle.a_split_halves_the_area()
-    a_cut_is_due(patch, triangle, @cutoff)
+    a_cut_is_due(patch, triangle, view, @cutoff)
   }
 
   point = rank.middle
@@ -363,7 +401,7 @@ fn Builder.add(edit self, patch: Patch, triangle: Triangle, corners: [u32; 3], d
     @vertices.inside(patch, point, depth)
   }
 
-  prove have_grown(@vertices.all, old @vertices.all, patch, @cutoff)
+  prove have_grown(@vertices.all, old @vertices.all, patch, view, @cutoff)
   (earlier, later) = triangle.halves_along_curve()
   (earlier_corners, later_corners) = corners_along_curve(triangle, corners, middle)
   proof the_halves_have_their_corners(@vertices.all, triangle, corners, middle)
@@ -371,10 +409,10 @@ fn Builder.add(edit self, patch: Patch, triangle: Triangle, corners: [u32; 3], d
   fork = @forks.size
   @forks.push(0)
 
-  @add(patch, earlier, earlier_corners, depth + 1)
+  @add(patch, earlier, view, earlier_corners, depth + 1)
   spec halfway = @as_forks()
   @forks[fork] = u32(@triangles.size)
-  @add(patch, later, later_corners, depth + 1)
+  @add(patch, later, view, later_corners, depth + 1)
   proof a_split_lasts(
     halfway,
     @as_forks(),

@@ -4,13 +4,15 @@
 part proofs/promises, proofs/cover, proofs/queries
 
 import ./deviation { is_at_most, scaled_gap }
+import ./focus { View }
 import ./layout { Point, Square, are_apart }
 import ./leaves {
-  a_leaf_fits, all_are_leaves, all_leaves, is_leaf, leaves, nothing_is_due_in_a_leaf,
+  Errors, a_leaf_fits, all_are_leaves, all_leaves, is_leaf, leaves, nothing_is_due_in_a_leaf,
   some_leaf_covers,
 }
 import ./mesh {
-  Facet, Mesh, Slope, Vertex, has_shape, is_extracted, is_vertex_of, is_vertex_of_any, squares_of,
+  Facet, Mesh, Slope, Vertex, errors_of, has_shape, is_extracted, is_vertex_of, is_vertex_of_any,
+  squares_of,
 }
 import ./needs { agree, are_made_from, are_measured }
 import ./patch { Patch }

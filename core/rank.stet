@@ -1,5 +1,6 @@
 // One order for all of a terrain's splits. A mesh makes the splits that come before some cutoff.
 
+import ./focus { View, Zone }
 import ./grid
 import ./layout { Point }
 import ./patch { Patch }
@@ -7,7 +8,7 @@ import ./triangle { Triangle }
 
 // Greater needs come first. Ties go to the larger triangle, so a split comes after all that it
 // waits for. Two triangles have the same rank only if they share a hypotenuse, so they're split
-// together.
+// together. With focuses, the need is the eased one.
 pub data Rank { need: F64, double_area: Int, middle: Point }
 
 pub fn Rank.is_before(self, other: Rank) -> Bool {
@@ -21,30 +22,56 @@ pub spec fn Rank.is_no_later_than(self, other: Rank) -> Bool {
   @need >= other.need and not other.is_before(self)
 }
 
-pub spec fn rank_in(patch: Patch, triangle: Triangle) -> Rank {
+// The ground that decides how much a split's need is eased. It has the triangle, and the zones of
+// the splits of its halves, and it's within 1.5 hypotenuses of the middle.
+pub fn zone_of(split: Triangle) -> Zone {
+  require split.can_split()
+  proved require split.is_near()
+
+  Point { x, y } = split.middle()
+  spread = split.reach() * if split.heading.is_diagonal() { 2 } else { 3 }
+  Zone { low: Point { x: x - spread, y: y - spread }, high: Point { x: x + spread, y: y + spread } }
+}
+
+pub spec fn rank_for(split: Triangle, need: F64, view: View) -> Rank {
+  require split.is_near(), split.can_split()
+
+  Rank {
+    need: view.ease(need, zone_of(split)),
+    double_area: split.double_area(),
+    middle: split.middle(),
+  }
+}
+
+pub spec fn need_of(patch: Patch, split: Triangle) -> F64 {
+  require split.is_split_in(patch.square)
+
+  patch.need(split.middle().x, split.middle().y)
+}
+
+pub spec fn rank_in(patch: Patch, triangle: Triangle, view: View) -> Rank {
   require triangle.is_split_in(patch.square)
 
-  middle = triangle.middle()
-  Rank { need: patch.need(middle.x, middle.y), double_area: triangle.double_area(), middle }
+  rank_for(triangle, need_of(patch, triangle), view)
 }
 
 // Says that a mesh with this cutoff splits the triangle, if it gets that far.
-pub spec fn is_cut(patch: Patch, triangle: Triangle, cutoff: Rank) -> Bool {
-  triangle.is_split_in(patch.square) and rank_in(patch, triangle).is_before(cutoff)
+pub spec fn is_cut(patch: Patch, triangle: Triangle, view: View, cutoff: Rank) -> Bool {
+  triangle.is_split_in(patch.square) and rank_in(patch, triangle, view).is_before(cutoff)
 }
 
 // Says that the split at this point comes before the cutoff, whichever triangle it's asked of.
-pub spec fn is_due(need: F64, point: Point, cutoff: Rank) -> Bool {
+pub spec fn is_due(need: F64, point: Point, view: View, cutoff: Rank) -> Bool {
   every split: Triangle {
     if split.is_near() and split.is_nested() and split.can_split() and split.middle() == point {
-      Rank { need, double_area: split.double_area(), middle: point }.is_before(cutoff)
+      rank_for(split, need, view).is_before(cutoff)
     }
   }
 }
 
-pub proof fn a_cut_is_due(patch: Patch, cut: Triangle, cutoff: Rank) {
-  require is_cut(patch, cut, cutoff)
-  claim is_due(rank_in(patch, cut).need, cut.middle(), cutoff)
+pub proof fn a_cut_is_due(patch: Patch, cut: Triangle, view: View, cutoff: Rank) {
+  require is_cut(patch, cut, view, cutoff)
+  claim is_due(need_of(patch, cut), cut.middle(), view, cutoff)
 
   prove every split: Triangle {
     if split.is_near()
@@ -61,29 +88,37 @@ pub proof fn a_cut_is_due(patch: Patch, cut: Triangle, cutoff: Rank) {
 }
 
 // A split's halves come after it, so they're only cut if it is.
-pub proof fn halves_wait_for_their_parent(patch: Patch, triangle: Triangle, cutoff: Rank) {
+pub proof fn halves_wait_for_their_parent(
+  patch: Patch,
+  triangle: Triangle,
+  view: View,
+  cutoff: Rank,
+) {
   require patch.is_measured(), triangle.is_split_in(patch.square)
-  claim if not is_cut(patch, triangle, cutoff) {
-    not is_cut(patch, triangle.first_half(), cutoff)
-      and not is_cut(patch, triangle.second_half(), cutoff)
+  claim if not is_cut(patch, triangle, view, cutoff) {
+    not is_cut(patch, triangle.first_half(), view, cutoff)
+      and not is_cut(patch, triangle.second_half(), view, cutoff)
   }
 
   claim every half in [triangle.first_half(), triangle.second_half()] {
     half.is_part_of(patch.square)
-      and (not half.can_split() or rank_in(patch, half).need <= rank_in(patch, triangle).need)
+      and (not half.can_split()
+        or (need_of(patch, half) <= need_of(patch, triangle)
+          and rank_in(patch, half, view).need <= rank_in(patch, triangle, view).need))
   }
 
   triangle.splits_within(patch.square)
   triangle.a_split_halves_the_area()
 }
 
-pub fn rank_of(patch: Patch, triangle: Triangle) -> Rank {
+pub fn rank_of(patch: Patch, triangle: Triangle, view: View) -> Rank {
   require triangle.can_split()
   proved require patch.has_needs() and triangle.is_part_of(patch.square)
-  claim identical(result, rank_in(patch, triangle))
+  claim identical(result, rank_in(patch, triangle, view))
 
   middle = triangle.middle()
-  Rank { need: patch.need_at(middle), double_area: triangle.double_area(), middle }
+  need = view.ease(patch.need_at(middle), zone_of(triangle))
+  Rank { need, double_area: triangle.double_area(), middle }
 }
 
 // Returns the cutoff that comes after just the splits whose needs are over the tolerance.

@@ -69,6 +69,7 @@ test "a budget's mesh keeps the rules, and no tolerance does better" (land: Land
   budget = fewest + extra % (most - fewest + 3)
   mesh = terrain.mesh_of_at_most(budget)
   check_rules(tiles, mesh)
+  expect mesh.near_error == mesh.error
   if budget >= most {
     expect mesh.triangles.size == most and mesh.error == 0.0
   } else {

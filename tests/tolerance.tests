@@ -65,7 +65,7 @@ test "every mesh keeps the rules" (land: Land, choice: u8) {
   tiles = land.tiles()
   tolerance = tolerances[choice % tolerances.size]
   mesh = Terrain(tiles).mesh_within(tolerance)
-  expect mesh.error <= tolerance
+  expect mesh.error <= tolerance and mesh.near_error == mesh.error
   check_rules(tiles, mesh)
 }
 

@@ -7,10 +7,11 @@ pub proof fn the_tiles_are_covered(
   tiles: [Tile],
   squares: [Square],
   patches: [Patch],
+  view: View,
   cutoff: Rank,
 ) {
   require fit_together(tiles, squares), are_made_from(patches, tiles, squares)
-  require is_extracted(mesh, patches, cutoff)
+  require is_extracted(mesh, patches, view, cutoff)
   claim covers_just_the_tiles(mesh, tiles)
 
   prove every vertex in mesh.vertices {
@@ -19,7 +20,7 @@ pub proof fn the_tiles_are_covered(
     }
   } by {
     prove every i in 0..tiles.size {
-      if is_vertex_of(patches[i], cutoff, vertex) {
+      if is_vertex_of(patches[i], view, cutoff, vertex) {
         sample_at(tiles[i], vertex.x, vertex.y) is some(height) and height == vertex.height
       }
     } by {
@@ -27,7 +28,7 @@ pub proof fn the_tiles_are_covered(
     }
   }
 
-  shapes = all_leaves(patches, cutoff)
+  shapes = all_leaves(patches, view, cutoff)
   faces = faces_of(mesh)
   prove every i in 0..faces.size { faces[i].has_shape(shapes[i]) }
 
@@ -37,7 +38,7 @@ pub proof fn the_tiles_are_covered(
     }
   } by {
     faces_count_as_their_shapes(faces, shapes, probe)
-    all_leaves_cover_once(patches, squares, cutoff, probe)
+    all_leaves_cover_once(patches, squares, view, cutoff, probe)
     prove every i in 0..tiles.size {
       has_probe(tiles[i], probe) == is_in_square(probe, squares[i])
     } by {
@@ -72,17 +73,23 @@ proof fn faces_count_as_their_shapes(faces: [Face], shapes: [Triangle], probe: P
   }
 }
 
-proof fn all_leaves_cover_once(patches: [Patch], squares: [Square], cutoff: Rank, probe: Point) {
+proof fn all_leaves_cover_once(
+  patches: [Patch],
+  squares: [Square],
+  view: View,
+  cutoff: Rank,
+  probe: Point,
+) {
   require is_probe(probe), are_apart(squares), patches.size == squares.size
   require every i in 0..patches.size { patches[i].square == squares[i] }
-  claim all_leaves(patches, cutoff).count(shape => shape.has_probe(probe))
+  claim all_leaves(patches, view, cutoff).count(shape => shape.has_probe(probe))
     == Int(squares.any(square => is_in_square(probe, square)))
 
   if patches.last() is some(patch) {
     last = patches.size - 1
-    all_leaves_cover_once(patches[..last], squares[..last], cutoff, probe)
-    leaves_cover_once(patch, halves_of(patch.square)[0], cutoff, probe)
-    leaves_cover_once(patch, halves_of(patch.square)[1], cutoff, probe)
+    all_leaves_cover_once(patches[..last], squares[..last], view, cutoff, probe)
+    leaves_cover_once(patch, halves_of(patch.square)[0], view, cutoff, probe)
+    leaves_cover_once(patch, halves_of(patch.square)[1], view, cutoff, probe)
     roots_cover_once(patch.square, probe)
     prove every i in 0..last {
       not (is_in_square(probe, squares[i]) and is_in_square(probe, squares[last]))
@@ -96,16 +103,22 @@ proof fn roots_cover_once(square: Square, probe: Point) {
     == Int(is_in_square(probe, square))
 }
 
-proof fn leaves_cover_once(patch: Patch, triangle: Triangle, cutoff: Rank, probe: Point) {
+proof fn leaves_cover_once(
+  patch: Patch,
+  triangle: Triangle,
+  view: View,
+  cutoff: Rank,
+  probe: Point,
+) {
   require is_probe(probe)
   decreases triangle.splits_left()
-  claim leaves(patch, triangle, cutoff).count(shape => shape.has_probe(probe))
+  claim leaves(patch, triangle, view, cutoff).count(shape => shape.has_probe(probe))
     == Int(triangle.has_probe(probe))
 
-  if is_cut(patch, triangle, cutoff) {
+  if is_cut(patch, triangle, view, cutoff) {
     halves_cover_once(triangle, probe)
-    leaves_cover_once(patch, triangle.first_half(), cutoff, probe)
-    leaves_cover_once(patch, triangle.second_half(), cutoff, probe)
+    leaves_cover_once(patch, triangle.first_half(), view, cutoff, probe)
+    leaves_cover_once(patch, triangle.second_half(), view, cutoff, probe)
   }
 }
 

@@ -7,21 +7,22 @@ pub proof fn are_kept(
   tiles: [Tile],
   squares: [Square],
   patches: [Patch],
+  view: View,
   cutoff: Rank,
 ) {
   require fit_together(tiles, squares),
     are_made_from(patches, tiles, squares),
     are_measured(patches)
-  require is_extracted(mesh, patches, cutoff)
+  require is_extracted(mesh, patches, view, cutoff)
   claim is_within_its_error(mesh, tiles) and has_no_cracks(mesh)
 
-  every_face_is_a_leaf(mesh, patches, cutoff)
+  every_face_is_a_leaf(mesh, patches, view, cutoff)
   prove every face in faces_of(mesh) {
     every vertex in mesh.vertices {
       if face.has(vertex.x, vertex.y) { vertex == face.a or vertex == face.b or vertex == face.c }
     }
   } by {
-    only_at_a_corner(face, vertex, patches, cutoff, mesh.error)
+    only_at_a_corner(face, vertex, patches, view, cutoff, errors_of(mesh))
   }
 
   prove every i in 0..tiles.size {
@@ -34,13 +35,13 @@ pub proof fn are_kept(
     }
   } by {
     the_samples_of_a_tile(tiles[i], squares[i], point.x, point.y)
-    a_sample_is_under_a_face(mesh, patches, cutoff, i, point)
+    a_sample_is_under_a_face(mesh, patches, view, cutoff, i, point)
     prove every face in faces_of(mesh) {
       if face.has(point.x, point.y) {
         face.is_within(mesh.error, point.x, point.y, patches[i].height(point.x, point.y))
       }
     } by {
-      a_sample_is_near_its_face(face, patches, cutoff, mesh.error, i, point)
+      a_sample_is_near_its_face(face, patches, view, cutoff, errors_of(mesh), i, point)
     }
   }
 }
@@ -56,33 +57,41 @@ spec fn Face.has_shape(self, shape: Triangle) -> Bool {
 }
 
 // Says that the face is a triangle of this tile that wasn't cut, with the tile's heights.
-spec fn Face.is_leaf(self, shape: Triangle, patch: Patch, cutoff: Rank, error: F64) -> Bool {
+spec fn Face.is_leaf(
+  self,
+  shape: Triangle,
+  patch: Patch,
+  view: View,
+  cutoff: Rank,
+  errors: Errors,
+) -> Bool {
   @has_shape(shape)
-    and is_leaf(shape, patch, cutoff, error)
+    and is_leaf(shape, patch, view, cutoff, errors)
     and @a.height == patch.height(@a.x, @a.y)
     and @b.height == patch.height(@b.x, @b.y)
     and @c.height == patch.height(@c.x, @c.y)
 }
 
-spec fn Face.is_any_leaf(self, patches: [Patch], cutoff: Rank, error: F64) -> Bool {
+spec fn Face.is_any_leaf(self, patches: [Patch], view: View, cutoff: Rank, errors: Errors) -> Bool {
   any patch in patches {
-    any shape: Triangle { @is_leaf(shape, patch, cutoff, error) }
+    any shape: Triangle { @is_leaf(shape, patch, view, cutoff, errors) }
   }
 }
 
-proof fn every_face_is_a_leaf(mesh: Mesh, patches: [Patch], cutoff: Rank) {
-  require are_measured(patches), is_extracted(mesh, patches, cutoff)
+proof fn every_face_is_a_leaf(mesh: Mesh, patches: [Patch], view: View, cutoff: Rank) {
+  require are_measured(patches), is_extracted(mesh, patches, view, cutoff)
   claim every i in 0..mesh.triangles.size {
-    faces_of(mesh)[i].is_any_leaf(patches, cutoff, mesh.error)
+    faces_of(mesh)[i].is_any_leaf(patches, view, cutoff, errors_of(mesh))
   } by {
-    all_are_leaves(patches, cutoff)
+    all_are_leaves(patches, view, cutoff)
     a_face_is_a_leaf(
       mesh.vertices,
       mesh.triangles[i],
-      all_leaves(patches, cutoff)[i],
+      all_leaves(patches, view, cutoff)[i],
       patches,
+      view,
       cutoff,
-      mesh.error,
+      errors_of(mesh),
     )
   }
 }
@@ -92,31 +101,40 @@ proof fn a_face_is_a_leaf(
   corners: [u32; 3],
   shape: Triangle,
   patches: [Patch],
+  view: View,
   cutoff: Rank,
-  error: F64,
+  errors: Errors,
 ) {
   require are_measured(patches), has_shape(vertices, corners, shape)
-  require every vertex in vertices { is_vertex_of_any(patches, cutoff, vertex) }
-  require any patch in patches { is_leaf(shape, patch, cutoff, error) }
-  claim face_of(vertices, corners).is_any_leaf(patches, cutoff, error)
+  require every vertex in vertices { is_vertex_of_any(patches, view, cutoff, vertex) }
+  require any patch in patches { is_leaf(shape, patch, view, cutoff, errors) }
+  claim face_of(vertices, corners).is_any_leaf(patches, view, cutoff, errors)
 
   face = face_of(vertices, corners)
 
   // A corner may have been added by another tile, but then the two agree on its height.
   prove every patch in patches {
-    if is_leaf(shape, patch, cutoff, error) { face.is_leaf(shape, patch, cutoff, error) }
+    if is_leaf(shape, patch, view, cutoff, errors) {
+      face.is_leaf(shape, patch, view, cutoff, errors)
+    }
   } by {
-    neighbors_share_a_vertex(face.a, patch, patches, cutoff)
-    neighbors_share_a_vertex(face.b, patch, patches, cutoff)
-    neighbors_share_a_vertex(face.c, patch, patches, cutoff)
+    neighbors_share_a_vertex(face.a, patch, patches, view, cutoff)
+    neighbors_share_a_vertex(face.b, patch, patches, view, cutoff)
+    neighbors_share_a_vertex(face.c, patch, patches, view, cutoff)
   }
 }
 
 // This is where the borders come in. A vertex that one tile added is due in any other that has it.
-proof fn neighbors_share_a_vertex(vertex: Vertex, patch: Patch, patches: [Patch], cutoff: Rank) {
-  require is_vertex_of_any(patches, cutoff, vertex), patch.square.holds(vertex.x, vertex.y)
+proof fn neighbors_share_a_vertex(
+  vertex: Vertex,
+  patch: Patch,
+  patches: [Patch],
+  view: View,
+  cutoff: Rank,
+) {
+  require is_vertex_of_any(patches, view, cutoff, vertex), patch.square.holds(vertex.x, vertex.y)
   require every other in patches { agree(other, patch) }
-  claim is_vertex_of(patch, cutoff, vertex)
+  claim is_vertex_of(patch, view, cutoff, vertex)
 }
 
 // A face's cross products are its shape's weights, times its size.
@@ -145,21 +163,28 @@ proof fn a_face_has_what_its_shape_covers(
   crosses_are_weights(face, shape, x, y)
 }
 
-proof fn only_at_a_corner(face: Face, vertex: Vertex, patches: [Patch], cutoff: Rank, error: F64) {
-  require are_measured(patches), face.is_any_leaf(patches, cutoff, error)
-  require is_vertex_of_any(patches, cutoff, vertex), face.has(vertex.x, vertex.y)
+proof fn only_at_a_corner(
+  face: Face,
+  vertex: Vertex,
+  patches: [Patch],
+  view: View,
+  cutoff: Rank,
+  errors: Errors,
+) {
+  require are_measured(patches), face.is_any_leaf(patches, view, cutoff, errors)
+  require is_vertex_of_any(patches, view, cutoff, vertex), face.has(vertex.x, vertex.y)
   claim vertex == face.a or vertex == face.b or vertex == face.c
 
   prove every patch in patches {
     every shape: Triangle {
-      if face.is_leaf(shape, patch, cutoff, error) {
+      if face.is_leaf(shape, patch, view, cutoff, errors) {
         vertex == face.a or vertex == face.b or vertex == face.c
       }
     }
   } by {
     a_face_has_what_its_shape_covers(face, shape, patch.square, vertex.x, vertex.y)
-    neighbors_share_a_vertex(vertex, patch, patches, cutoff)
-    nothing_is_due_in_a_leaf(patch, shape, cutoff, Point { x: vertex.x, y: vertex.y })
+    neighbors_share_a_vertex(vertex, patch, patches, view, cutoff)
+    nothing_is_due_in_a_leaf(patch, shape, view, cutoff, Point { x: vertex.x, y: vertex.y })
   }
 }
 
@@ -173,17 +198,18 @@ proof fn the_samples_of_a_tile(tile: Tile, square: Square, x: Int, y: Int) {
 proof fn a_sample_is_under_a_face(
   mesh: Mesh,
   patches: [Patch],
+  view: View,
   cutoff: Rank,
   tile: Int,
   point: Point,
 ) {
-  require is_extracted(mesh, patches, cutoff),
+  require is_extracted(mesh, patches, view, cutoff),
     0 <= tile < patches.size,
     patches[tile].square.holds(point.x, point.y)
   claim faces_of(mesh).any(face => face.has(point.x, point.y))
 
-  shapes = all_leaves(patches, cutoff)
-  some_leaf_covers(patches, cutoff, tile, point)
+  shapes = all_leaves(patches, view, cutoff)
+  some_leaf_covers(patches, view, cutoff, tile, point)
   prove every i in 0..shapes.size {
     if shapes[i].covers(point.x, point.y) { faces_of(mesh)[i].has(point.x, point.y) }
   } by {
@@ -194,29 +220,30 @@ proof fn a_sample_is_under_a_face(
 proof fn a_sample_is_near_its_face(
   face: Face,
   patches: [Patch],
+  view: View,
   cutoff: Rank,
-  error: F64,
+  errors: Errors,
   tile: Int,
   point: Point,
 ) {
   require are_measured(patches),
-    face.is_any_leaf(patches, cutoff, error),
+    face.is_any_leaf(patches, view, cutoff, errors),
     face.has(point.x, point.y)
   require 0 <= tile < patches.size, patches[tile].square.holds(point.x, point.y)
 
   spec height = patches[tile].height(point.x, point.y)
-  claim face.is_within(error, point.x, point.y, height)
+  claim face.is_within(errors.anywhere, point.x, point.y, height)
 
   prove every patch in patches {
     every shape: Triangle {
-      if face.is_leaf(shape, patch, cutoff, error) {
-        face.is_within(error, point.x, point.y, height)
+      if face.is_leaf(shape, patch, view, cutoff, errors) {
+        face.is_within(errors.anywhere, point.x, point.y, height)
       }
     }
   } by {
     a_face_has_what_its_shape_covers(face, shape, patch.square, point.x, point.y)
-    a_leaf_fits(patch, shape, cutoff, error, point)
-    a_gap_is_a_distance(face, shape, patch, cutoff, error, point.x, point.y)
+    a_leaf_fits(patch, shape, view, cutoff, errors, point)
+    a_gap_is_a_distance(face, shape, patch, view, cutoff, errors, point.x, point.y)
   }
 }
 
@@ -224,23 +251,25 @@ proof fn a_gap_is_a_distance(
   face: Face,
   shape: Triangle,
   patch: Patch,
+  view: View,
   cutoff: Rank,
-  error: F64,
+  errors: Errors,
   x: Int,
   y: Int,
 ) {
   spec gap = scaled_gap(patch.square, patch.heights, shape, x, y)
 
-  require face.is_leaf(shape, patch, cutoff, error), is_at_most(gap, shape.scale(), error)
+  require face.is_leaf(shape, patch, view, cutoff, errors),
+    is_at_most(gap, shape.scale(), errors.anywhere)
 
-  claim face.is_within(error, x, y, patch.height(x, y))
+  claim face.is_within(errors.anywhere, x, y, patch.height(x, y))
 
   a_gap_in_weights(face, shape, x, y, patch.height(x, y))
   crosses_are_weights(face, shape, x, y)
   unfold shape.is_nested()
   prove gap == weighed_gap(face, shape, x, y, patch.height(x, y))
   distance = Fraction { top: gap, bottom: shape.scale() }
-  prove distance.is_at_most(error)
+  prove distance.is_at_most(errors.anywhere)
   prove distance.top * face.double_area() == face.gap(x, y, patch.height(x, y)) * distance.bottom
 }
 
