@@ -22,6 +22,8 @@ import ./core/tiles
 
 pub type Tile = tiles.Tile
 pub type TileError = tiles.TileError
+pub type Focus = focus.Focus
+pub type FocusError = focus.FocusError
 pub type Mesh = mesh.Mesh
 pub type Vertex = mesh.Vertex
 pub type Slope = mesh.Slope
@@ -89,8 +91,15 @@ pub fn Terrain.mesh_within(self, tolerance: F64) -> Mesh fails BadTolerance {
     result.triangles.size == leaves.triangle_count(@patches, View.ordinary(), cutoff_for(tolerance))
   }
 
-  if tolerance.is_nan() or tolerance < 0.0 { fail BadTolerance { tolerance } }
-  @extract(View.ordinary(), cutoff_for(tolerance))
+  @extract_within(View.ordinary(), tolerance)
+}
+
+// Extracts a mesh that's fine near the focuses and coarser away from them. Each sample is within
+// the tolerance times its looseness, which is its least distance from a focus in that focus's
+// radiuses, or 1 if that's more.
+pub fn Terrain.focused_mesh_within(self, focuses: [Focus], tolerance: F64) -> Mesh
+    fails FocusError | BadTolerance {
+  @extract_within(View(focuses), tolerance)
 }
 
 pub proof fn loosening_never_adds_a_triangle(terrain: Terrain, tight: F64, loose: F64) {
@@ -166,6 +175,11 @@ pub proof fn no_tolerance_beats_a_budget(terrain: Terrain, tolerance: F64, budge
       and terrain.mesh_of_at_most(budget) returns budgeted {
     within.triangles.size > budget or budgeted.error <= within.error
   }
+}
+
+fn Terrain.extract_within(self, view: View, tolerance: F64) -> Mesh fails BadTolerance {
+  if tolerance.is_nan() or tolerance < 0.0 { fail BadTolerance { tolerance } }
+  @extract(view, cutoff_for(tolerance))
 }
 
 fn Terrain.extract(self, view: View, cutoff: Rank) -> Mesh {

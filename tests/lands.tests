@@ -2,6 +2,7 @@
 
 import random
 
+import ../core/focus { Focus }
 import ../core/tiles { Tile }
 
 pub type Relief = spikes | hills | rough | terraces | islands | extremes
@@ -64,3 +65,30 @@ fn made_up_heights(relief: Relief, edit rng: random.Rng) -> List<i32> {
 
   heights
 }
+
+// Makes up one to three focuses, on a Land's tiles or off them. Some are at whole numbers, so that
+// samples are right at the edge of a radius.
+pub fn made_up_focuses(seed: u32) -> List<Focus> {
+  var rng = random.new(seed), focuses = List<Focus>()
+  for _ in 0..rng.between(1, 3) {
+    span = if rng.chance(0.8) { 50.0 } else { (10.0).powi(rng.between(2, 18)) }
+    (x, y) = ((rng.float() - 0.5) * span, (rng.float() - 0.5) * span)
+    radius = span * (0.002 + 0.3 * rng.float().powi(3))
+    focuses.push(
+      if rng.chance(0.3) {
+        Focus { x: x.round(), y: y.round(), radius: radius.ceil() }
+      } else {
+        Focus { x, y, radius }
+      }
+    )
+  }
+
+  focuses
+}
+
+// A tile that's 3 wide, and 0 but for its center.
+pub fn bump(column: i32, height: i32) -> Tile {
+  Tile { column, heights: [0, 0, 0, 0, height, 0, 0, 0, 0] }
+}
+
+pub fn focus_at(x: F64, y: F64, radius: F64) -> Focus { Focus { x, y, radius } }

@@ -1,6 +1,7 @@
 // A slow, plain version of the package, which calls none of its code. It keeps one need for each
 // point of the whole terrain, so it knows nothing of borders.
 
+import ../core/focus { Focus }
 import ../core/tiles { Tile }
 
 pub type Spot = (Int, Int)
@@ -56,7 +57,7 @@ fn first_triangles(tile: Tile) -> List<Corners> {
   }
 }
 
-fn middle_of(corners: Corners) -> Spot? {
+pub fn middle_of(corners: Corners) -> Spot? {
   (x, y) = (corners[1].0 + corners[2].0, corners[1].1 + corners[2].1)
   if x % 2 == 0 and y % 2 == 0 { (x / 2, y / 2) } else { none }
 }
@@ -104,6 +105,30 @@ pub fn plain_mesh(tiles: [Tile], needs: Map<Spot, F64>, tolerance: F64) -> List<
   }
 
   kept
+}
+
+// Returns the least looseness within some distance of a point.
+pub fn looseness(focuses: [Focus], spot: Spot, within: F64 = 0.0) -> F64 {
+  least = focuses
+      .map(focus => {
+        ((F64(spot.0) - focus.x).hypot(F64(spot.1) - focus.y) - within) / focus.radius
+      })
+      .min()
+    else panic("there's a focus")
+
+  max(1.0, least)
+}
+
+// Returns every triangle that was split on the way to a mesh with these triangles.
+pub fn splits_behind(tiles: [Tile], triangles: Set<Corners>) -> List<Corners> {
+  var waiting = tiles.flat_map(first_triangles), splits = List<Corners>()
+  while waiting.pop() is some(corners) {
+    if triangles.has(corners) { continue }
+    splits.push(corners)
+    waiting.extend(halves_of(corners, middle_of(corners) else panic("no split leads to the mesh")))
+  }
+
+  splits
 }
 
 // Makes the splits in the order that NOTES.md gives, and stops at the first that doesn't fit. It

@@ -1,13 +1,17 @@
 // Checks a mesh against the samples, with no idea of how it was made.
 
-import ../terrain_mesh { Mesh, Tile }
-import ./plain { Corners, Spot, cells_of, cross, error_of, samples_of }
+import ../terrain_mesh { Focus, Mesh, Tile }
+import ./plain { Corners, Spot, cells_of, cross, error_of, looseness, samples_of }
 
 pub fn corners_of(mesh: Mesh) -> List<Corners> {
   mesh.triangles.map(triangle => {
     spots = triangle.map(i => (mesh.vertices[i].x, mesh.vertices[i].y))
     [spots[0], spots[1], spots[2]]
   })
+}
+
+pub fn counts_by_tile(mesh: Mesh) -> List<Int> {
+  List.filled_by(mesh.tile_count(), tile => mesh.triangles_of(tile).size)
 }
 
 pub fn check_rules(tiles: [Tile], mesh: Mesh) {
@@ -32,6 +36,20 @@ pub fn check_rules(tiles: [Tile], mesh: Mesh) {
   // The reported error is never too low, and never more than twice the truth.
   worst = triangles.map(corners => error_of(corners, samples)).max() else 0.0
   expect worst <= mesh.error and mesh.error <= 2.0 * worst
+}
+
+// What a bound that uses looseness may be multiplied by, for rounding.
+pub fn leeway(loose: F64) -> F64 {
+  if loose == 1.0 { 1.0 } else { 1.000000001 }
+}
+
+pub fn check_focused_rules(tiles: [Tile], focuses: [Focus], mesh: Mesh) {
+  check_rules(tiles, mesh)
+  for (x, y), height in samples_of(tiles) {
+    found = mesh.height_at(F64(x), F64(y)) else panic("a sample is off the mesh")
+    loose = looseness(focuses, (x, y))
+    expect (found - F64(height)).abs() <= mesh.near_error * loose * leeway(loose)
+  }
 }
 
 fn check_no_vertex_between(start: Spot, end: Spot, vertices: Set<Spot>) {
