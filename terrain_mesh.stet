@@ -153,13 +153,14 @@ pub fn Terrain.mesh_of_at_most(self, budget: Int) -> Mesh fails BudgetTooSmall {
   claim succeeds == (budget >= fewest)
   claim if fails BudgetTooSmall(refusal) { refusal.budget == budget and refusal.minimum == fewest }
 
-  cutoff = cutoff_within(@patches, View.ordinary(), budget) else {
-    coarsest = @extract(View.ordinary(), cutoff_for(F64.infinity()))
-    fail BudgetTooSmall { budget, minimum: coarsest.triangles.size }
-  }
+  @extract_at_most(View.ordinary(), budget)
+}
 
-  proof the_latest_cutoff_is_best(@patches, View.ordinary(), cutoff, budget)
-  @extract(View.ordinary(), cutoff)
+// Extracts a mesh of at most `budget` triangles, whose near error is as low as that allows with
+// these focuses. It leaves at most one of them unused, unless it's exact with fewer.
+pub fn Terrain.focused_mesh_of_at_most(self, focuses: [Focus], budget: Int) -> Mesh
+    fails FocusError | BudgetTooSmall {
+  @extract_at_most(View(focuses), budget)
 }
 
 pub proof fn a_larger_budget_never_reports_more_error(terrain: Terrain, small: Int, large: Int) {
@@ -180,6 +181,16 @@ pub proof fn no_tolerance_beats_a_budget(terrain: Terrain, tolerance: F64, budge
 fn Terrain.extract_within(self, view: View, tolerance: F64) -> Mesh fails BadTolerance {
   if tolerance.is_nan() or tolerance < 0.0 { fail BadTolerance { tolerance } }
   @extract(view, cutoff_for(tolerance))
+}
+
+fn Terrain.extract_at_most(self, view: View, budget: Int) -> Mesh fails BudgetTooSmall {
+  cutoff = cutoff_within(@patches, view, budget) else {
+    coarsest = @extract(view, cutoff_for(F64.infinity()))
+    fail BudgetTooSmall { budget, minimum: coarsest.triangles.size }
+  }
+
+  proof the_latest_cutoff_is_best(@patches, view, cutoff, budget)
+  @extract(view, cutoff)
 }
 
 fn Terrain.extract(self, view: View, cutoff: Rank) -> Mesh {

@@ -48,7 +48,10 @@ pub fn check_focused_rules(tiles: [Tile], focuses: [Focus], mesh: Mesh) {
   for (x, y), height in samples_of(tiles) {
     found = mesh.height_at(F64(x), F64(y)) else panic("a sample is off the mesh")
     loose = looseness(focuses, (x, y))
-    expect (found - F64(height)).abs() <= mesh.near_error * loose * leeway(loose)
+
+    // A looseness can overflow, and 0 times infinity isn't a number.
+    limit = if mesh.near_error == 0.0 { 0.0 } else { mesh.near_error * loose * leeway(loose) }
+    expect (found - F64(height)).abs() <= limit
   }
 }
 
