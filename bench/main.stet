@@ -5,7 +5,7 @@ import random
 import shading
 import vectors { Vec2 }
 
-import terrain_mesh { Terrain, Tile }
+import terrain_mesh { Focus, Mesh, Terrain, Tile }
 
 // The heights are in centimeters, with samples a few meters apart.
 fn mountains(x: Int, y: Int) -> i32 {
@@ -22,6 +22,29 @@ fn mountains(x: Int, y: Int) -> i32 {
 fn number_at(index: Int, fallback: u16) -> u16 {
   arg = Env.args().get(index) else return fallback
   u16.of(arg.to_int() else -1) else panic("expected a number from 0 to 65535")
+}
+
+const frames = 100
+
+// Flies some cameras side by side across the terrain, and prints the mean of their meshes.
+fn fly<E>(label: Str, side: F64, cameras: Size, mesh_for: fn([Focus]) -> Mesh fails E) fails E {
+  var triangles = 0
+  start = Clock.monotonic()
+  for frame in 0..frames {
+    x = side * F64(frame) / F64(frames)
+    focuses = List.filled_by(cameras, i => Focus {
+      x,
+      y: side * F64(i + 1) / F64(cameras + 1),
+      radius: 64.0,
+    })
+
+    triangles += mesh_for(focuses).triangles.size
+  }
+
+  time = (Clock.monotonic() - start) / frames
+  Console.print(
+    "{label}, {cameras.with_noun("camera", "cameras")}: {(triangles / frames).with_commas()} triangles in {time} a frame"
+  )
 }
 
 fn main() {
@@ -51,8 +74,19 @@ fn main() {
     Console.print("budget {budget.with_commas()}: error {error} in {Clock.monotonic() - start}")
   }
 
-  mesh = terrain.mesh_within(200.0)
   side = F64(across * (width - 1))
+  for cameras in [1, 16] {
+    fly("tolerance 200", side, cameras, focuses => terrain.focused_mesh_within(focuses, 200.0))
+    budget = 2 * across * across + 50_000
+    fly(
+      "budget {budget.with_commas()}",
+      side,
+      cameras,
+      focuses => terrain.focused_mesh_of_at_most(focuses, budget),
+    )
+  }
+
+  mesh = terrain.mesh_within(200.0)
   var rng = random.new(1), total = 0.0
   start = Clock.monotonic()
   for _ in 0..1_000_000 {

@@ -1,6 +1,7 @@
-// Checks the rules on 4 million samples, as one tile and as tiles of three widths.
+// Checks the rules on 4 million samples, as one tile and as tiles of three widths, with and without
+// focuses.
 
-import terrain_mesh { Mesh, Terrain, Tile }
+import terrain_mesh { Focus, Mesh, Terrain, Tile }
 
 const side = 2048
 
@@ -32,7 +33,13 @@ fn check(holds: Bool, rule: Str) {
   if not holds { panic("broken: {rule}") }
 }
 
-fn check_mesh(mesh: Mesh, heights: [i32]) {
+// Returns how far a sample may be from the mesh, going by the near error.
+fn near_limit(mesh: Mesh, focuses: [Focus], x: F64, y: F64) -> F64 {
+  looseness = focuses.map(focus => (x - focus.x).hypot(y - focus.y) / focus.radius).min() else 1.0
+  mesh.near_error * if looseness <= 1.0 { 1.0 } else { looseness * 1.000000001 }
+}
+
+fn check_mesh(mesh: Mesh, heights: [i32], focuses: [Focus] = []) {
   // There's no crack if each edge is either on the outside or matched by one going the other way.
   var unmatched = Set<(u32, u32)>(), double_area = 0
   for triangle in mesh.triangles {
@@ -53,9 +60,11 @@ fn check_mesh(mesh: Mesh, heights: [i32]) {
 
   var worst = 0.0
   for i, height in heights {
-    found =
-      mesh.height_at(F64(i % (side + 1)), F64(i / (side + 1))) else panic("a sample is missed")
-    worst = max(worst, (found - F64(height)).abs())
+    (x, y) = (F64(i % (side + 1)), F64(i / (side + 1)))
+    found = mesh.height_at(x, y) else panic("a sample is missed")
+    distance = (found - F64(height)).abs()
+    check(distance <= near_limit(mesh, focuses, x, y), "every sample is within the near error")
+    worst = max(worst, distance)
   }
 
   check(worst <= mesh.error, "every sample is within the error")
@@ -73,6 +82,23 @@ fn main() {
   budgeted = terrain.mesh_of_at_most(300_000)
   check(299_999 <= budgeted.triangles.size <= 300_000, "the budget is used")
   check_mesh(budgeted, whole.heights)
+
+  // One is where all four quarters meet, one is among the narrowest tiles, and one is off the
+  // tiles.
+  focuses = [
+    Focus { x: 1024.5, y: 1023.0, radius: 40.0 },
+    Focus { x: 300.25, y: 1500.0, radius: 0.5 },
+    Focus { x: 2300.0, y: -100.0, radius: 90.0 },
+  ]
+
+  focused = terrain.focused_mesh_within(focuses, 2.5)
+  check(focused.near_error <= 2.5, "the near error is within the tolerance")
+  check(2 * focused.triangles.size < mesh.triangles.size, "distant ground is coarser")
+  check_mesh(focused, whole.heights, focuses)
+
+  focused_budget = terrain.focused_mesh_of_at_most(focuses, 300_000)
+  check(299_999 <= focused_budget.triangles.size <= 300_000, "the budget is used near the focuses")
+  check_mesh(focused_budget, whole.heights, focuses)
 
   check_mesh(Terrain([whole]).mesh_within(25.0), whole.heights)
 }

@@ -1,7 +1,7 @@
 // Checks wide tiles, where the numbers are largest and the splits go deepest. The widest that's
 // allowed, 32769, takes 13 GB, so it's only tried if you give that width as the argument.
 
-import terrain_mesh { Mesh, Terrain, Tile }
+import terrain_mesh { Focus, Mesh, Terrain, Tile }
 
 const low = i32.min_value()
 const high = i32.max_value()
@@ -36,7 +36,15 @@ fn check_pit(width: u16) {
   check(coarse.triangles.size == 2, "the coarsest mesh has two triangles")
   check(coarse.error == F64(Int(high) - low), "the error is the depth of the pit")
 
-  for mesh in [terrain.mesh_within(0.0), terrain.mesh_of_at_most(100_000)] {
+  at_pit = [Focus { x: F64(pit_x) + 0.25, y: F64(pit_y), radius: 0.25 }]
+  remote = [Focus { x: F64.min_value(), y: F64.max_value(), radius: 5.0e-324 }]
+  for mesh in [
+    terrain.mesh_within(0.0),
+    terrain.mesh_of_at_most(100_000),
+    terrain.focused_mesh_within(at_pit, 1.0),
+    terrain.focused_mesh_within(remote, 0.0),
+    terrain.focused_mesh_of_at_most(remote, 100_000),
+  ] {
     check(mesh.error == 0.0 and has_half_a_cell(mesh), "the pit is split all the way down")
     check(Set.of(mesh.vertices).size == mesh.vertices.size, "no two vertices are the same")
     for y in pit_y - 6..=pit_y + 6 {
