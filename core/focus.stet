@@ -45,7 +45,7 @@ pub data Zone { low: Point, high: Point }
 // Each step of the arithmetic keeps the order of its inputs, however it rounds. So a greater need
 // in a zone that contains this one never comes out less, which is what rules out cracks. A distance
 // from the zone's center, less a radius, wouldn't do that for a focus that's far away.
-pub inline fn View.ease(self, need: F64, zone: Zone) -> F64 {
+pub fn View.ease(self, need: F64, zone: Zone) -> F64 {
   if @focuses.is_empty() or need == 0.0 or need == F64.infinity() { return need }
 
   var most = 0.0

@@ -111,13 +111,15 @@ pub proof fn halves_wait_for_their_parent(
   triangle.a_split_halves_the_area()
 }
 
-pub fn rank_of(patch: Patch, triangle: Triangle, view: View) -> Rank {
+// This is inline so that an ordinary mesh pays nothing for focuses but one test.
+pub inline fn rank_of(patch: Patch, triangle: Triangle, view: View) -> Rank {
   require triangle.can_split()
   proved require patch.has_needs() and triangle.is_part_of(patch.square)
   claim identical(result, rank_in(patch, triangle, view))
 
   middle = triangle.middle()
-  need = view.ease(patch.need_at(middle), zone_of(triangle))
+  var need = patch.need_at(middle)
+  if not view.focuses.is_empty() { need = view.ease(need, zone_of(triangle)) }
   Rank { need, double_area: triangle.double_area(), middle }
 }
 
