@@ -1,6 +1,6 @@
 // Eases the need of a split by how far it is from the places that the caller cares about.
 
-import ./layout { Point }
+part proofs/focus
 
 // A place to keep the detail near, such as a camera. All three numbers are in samples.
 pub data Focus { x: F64, y: F64, radius: F64 }
@@ -27,7 +27,32 @@ pub type View { pub readonly focuses: List<Focus> }
 
 pub fn View.ordinary() -> View { View { focuses: [] } }
 
+pub spec fn are_valid(focuses: [Focus]) -> Bool {
+  not focuses.is_empty() and every focus in focuses { focus.is_valid() }
+}
+
+pub spec fn is_refusal_of(focuses: [Focus], refusal: FocusError) -> Bool {
+  match refusal {
+    :no_focuses => focuses.is_empty()
+    :bad_focus(position) => {
+      position < focuses.size
+        and not focuses[position].is_valid()
+        and every i in 0..position { focuses[i].is_valid() }
+    }
+  }
+}
+
+pub spec fn view_of(focuses: [Focus]) -> View {
+  require are_valid(focuses)
+
+  View { focuses }
+}
+
 pub fn View.new(focuses: [Focus]) -> View fails FocusError {
+  claim succeeds == are_valid(focuses)
+  claim if succeeds { identical(result, view_of(focuses)) }
+  claim if fails FocusError(refusal) { is_refusal_of(focuses, refusal) }
+
   if focuses.is_empty() { fail :no_focuses }
   if focuses.find_where(focus => not focus.is_valid()) is some(position) {
     fail :bad_focus(position)
@@ -36,8 +61,26 @@ pub fn View.new(focuses: [Focus]) -> View fails FocusError {
   View { focuses }
 }
 
+// No zone reaches this far out, and a float holds each of these exactly.
+pub type Coordinate = Int where -(1 << 48) <= it <= 1 << 48
+
 // A rectangle of ground, with its edges.
-pub data Zone { low: Point, high: Point }
+pub data Zone { west: Coordinate, east: Coordinate, south: Coordinate, north: Coordinate }
+
+pub spec fn Zone.contains(self, other: Zone) -> Bool {
+  @west <= other.west and other.east <= @east and @south <= other.south and other.north <= @north
+}
+
+// The same as `ease`, for proofs that needn't look at its arithmetic.
+pub spec fn View.eased(self, need: F64, zone: Zone) -> F64 {
+  opaque
+
+  require need >= 0.0
+  claim 0.0 <= result <= need and (result == 0.0) == (need == 0.0)
+  claim if @focuses.is_empty() or need == F64.infinity() { identical(result, need) }
+
+  @ease(need, zone)
+}
 
 // Returns a need over the least looseness in a zone. A need of 0 stays 0, and no other becomes 0.
 // One that's infinite, because every mesh has to have the split, stays infinite.
@@ -46,11 +89,39 @@ pub data Zone { low: Point, high: Point }
 // in a zone that contains this one never comes out less, which is what rules out cracks. A distance
 // from the zone's center, less a radius, wouldn't do that for a focus that's far away.
 pub fn View.ease(self, need: F64, zone: Zone) -> F64 {
+  proved require need >= 0.0
+  claim if @focuses.is_empty() or need == 0.0 or need == F64.infinity() {
+    identical(result, need)
+  } else {
+    0.0 < result <= need
+      and (every focus in @focuses { eased_by(focus, need, zone) <= result })
+      and any focus in @focuses { eased_by(focus, need, zone) == result }
+  }
+
   if @focuses.is_empty() or need == 0.0 or need == F64.infinity() { return need }
 
   var most = 0.0
-  for focus in @focuses { most = max(most, focus.drawn_in().ease(need, zone)) }
+  for at, focus in @focuses {
+    invariant 0.0 <= most <= need and every i in 0..at { eased_by(@focuses[i], need, zone) <= most }
+    invariant if at == 0 {
+      most == 0.0
+    } else {
+      any i in 0..at { eased_by(@focuses[i], need, zone) == most }
+    }
+
+    eased = focus.ease(need, zone)
+    prove eased == eased_by(focus, need, zone)
+    most = max(most, eased)
+  }
+
   most
+}
+
+fn Focus.ease(self, need: F64, zone: Zone) -> F64 {
+  proved require @is_valid() and 0.0 < need <= F64.max_value()
+
+  near = @drawn_in()
+  ease_at(need, distance_to(zone, near.x, near.y), near.radius)
 }
 
 // From this far away, all tiles are at the same distance, to within a float's rounding.
@@ -58,6 +129,9 @@ const horizon = 1.0e29
 
 // Returns a focus that gives the same looseness, and is near enough that no distance overflows.
 fn Focus.drawn_in(self) -> Focus {
+  proved require @is_valid()
+  claim is_drawn_in(result.x, result.y) and result.radius >= 0.0
+
   farthest = max(@x.abs(), @y.abs())
   if farthest <= horizon { return self }
 
@@ -68,21 +142,35 @@ fn Focus.drawn_in(self) -> Focus {
   }
 }
 
-// These outweigh any rounding, so that a need is never eased by too much, and within a radius isn't
-// eased at all. The second is the least float above 0.
-const margin = 1.000000000001
-const least_need = 5.0e-324
-
-fn Focus.ease(self, need: F64, zone: Zone) -> F64 {
-  across = gap(@x, zone.low.x, zone.high.x)
-  along = gap(@y, zone.low.y, zone.high.y)
-  distance = (across * across + along * along).sqrt()
-
-  // A focus this close counts as inside the zone, so that nothing is divided by a tiny distance.
-  if distance <= 1.0 { return need }
-
-  // The looseness itself could overflow. The radius comes last, as only it can cause an underflow.
-  min(need, need * margin / distance * @radius + least_need)
+spec fn is_drawn_in(x: F64, y: F64) -> Bool {
+  -horizon <= x <= horizon and -horizon <= y <= horizon
 }
 
-fn gap(at: F64, low: Int, high: Int) -> F64 { max(0.0, max(F64(low) - at, at - F64(high))) }
+// These outweigh any rounding, so that a need is never eased by too much, and within a radius isn't
+// eased at all. The second is the least float above 0.
+const margin = 0.999999999999
+const least_need = 5.0e-324
+
+// Returns a little less than the distance from a point to the nearest part of a zone.
+fn distance_to(zone: Zone, x: F64, y: F64) -> F64 {
+  proved require is_drawn_in(x, y)
+  claim 0.0 <= result <= 1.0e30
+
+  (across, along) = (gap(x, zone.west, zone.east), gap(y, zone.south, zone.north))
+  (across * across + along * along).sqrt() * margin
+}
+
+fn gap(at: F64, low: Coordinate, high: Coordinate) -> F64 {
+  max(0.0, max(F64(low) - at, at - F64(high)))
+}
+
+fn ease_at(need: F64, distance: F64, radius: F64) -> F64 {
+  proved require 0.0 < need <= F64.max_value() and 0.0 <= distance <= 1.0e30 and radius >= 0.0
+  claim 0.0 < result <= need
+
+  // A focus within a cell of the zone counts as in it, so nothing is divided by a tiny distance.
+  if distance <= radius or distance <= 1.0 { return need }
+
+  // The looseness itself could overflow. The radius comes last, as only it can cause an underflow.
+  min(need, need / distance * radius + least_need)
+}

@@ -1,5 +1,5 @@
 fn zone_at(x: Int, y: Int, spread: Int = 0) -> Zone {
-  Zone { low: Point { x: x - spread, y: y - spread }, high: Point { x: x + spread, y: y + spread } }
+  Zone { west: x - spread, east: x + spread, south: y - spread, north: y + spread }
 }
 
 fn eased_at_origin(need: F64, x: F64, y: F64, radius: F64) -> F64 {

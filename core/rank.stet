@@ -30,14 +30,14 @@ pub fn zone_of(split: Triangle) -> Zone {
 
   Point { x, y } = split.middle()
   spread = split.reach() * if split.heading.is_diagonal() { 2 } else { 3 }
-  Zone { low: Point { x: x - spread, y: y - spread }, high: Point { x: x + spread, y: y + spread } }
+  Zone { west: x - spread, east: x + spread, south: y - spread, north: y + spread }
 }
 
 pub spec fn rank_for(split: Triangle, need: F64, view: View) -> Rank {
-  require split.is_near(), split.can_split()
+  require split.is_near(), split.can_split(), need >= 0.0
 
   Rank {
-    need: view.ease(need, zone_of(split)),
+    need: view.eased(need, zone_of(split)),
     double_area: split.double_area(),
     middle: split.middle(),
   }
@@ -62,7 +62,7 @@ pub spec fn is_cut(patch: Patch, triangle: Triangle, view: View, cutoff: Rank) -
 
 // Says that the split at this point comes before the cutoff, whichever triangle it's asked of.
 pub spec fn is_due(need: F64, point: Point, view: View, cutoff: Rank) -> Bool {
-  every split: Triangle {
+  need >= 0.0 and every split: Triangle {
     if split.is_near() and split.is_nested() and split.can_split() and split.middle() == point {
       rank_for(split, need, view).is_before(cutoff)
     }
@@ -78,7 +78,7 @@ pub proof fn a_cut_is_due(patch: Patch, cut: Triangle, view: View, cutoff: Rank)
         and split.is_nested()
         and split.can_split()
         and split.middle() == cut.middle() {
-      split.double_area() == cut.double_area()
+      split.double_area() == cut.double_area() and zone_of(split) == zone_of(cut)
     }
   } by {
     triangle.where_a_middle_is(cut)
@@ -109,6 +109,26 @@ pub proof fn halves_wait_for_their_parent(
 
   triangle.splits_within(patch.square)
   triangle.a_split_halves_the_area()
+  if triangle.first_half().can_split() {
+    a_half_is_needed_no_more(patch, triangle, triangle.first_half(), view)
+    a_half_is_needed_no_more(patch, triangle, triangle.second_half(), view)
+  }
+}
+
+proof fn a_half_is_needed_no_more(patch: Patch, triangle: Triangle, half: Triangle, view: View) {
+  require patch.is_measured(), triangle.is_split_in(patch.square), half.is_split_in(patch.square)
+  require half == triangle.first_half() or half == triangle.second_half()
+  claim need_of(patch, half) <= need_of(patch, triangle)
+  claim rank_in(patch, half, view).need <= rank_in(patch, triangle, view).need
+
+  prove zone_of(triangle).contains(zone_of(half))
+
+  view.easing_keeps_the_order(
+    need_of(patch, half),
+    zone_of(half),
+    need_of(patch, triangle),
+    zone_of(triangle),
+  )
 }
 
 // This is inline so that an ordinary mesh pays nothing for focuses but one test.

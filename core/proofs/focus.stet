@@ -1,0 +1,92 @@
+// Why easing keeps the order of needs, however it rounds. The prover knows that each operation
+// keeps the order of one operand at a time, so the steps here change one at a time.
+
+part of focus
+
+spec fn eased_by(focus: Focus, need: F64, zone: Zone) -> F64 {
+  opaque
+
+  require focus.is_valid(), 0.0 < need <= F64.max_value()
+  claim 0.0 < result <= need
+
+  focus.ease(need, zone)
+}
+
+pub proof fn View.easing_keeps_the_order(self, less: F64, inner: Zone, more: F64, outer: Zone) {
+  require 0.0 <= less <= more, outer.contains(inner)
+  claim @eased(less, inner) <= @eased(more, outer)
+
+  if less > 0.0 and more < F64.infinity() {
+    unfold @eased(less, inner)
+    unfold @eased(more, outer)
+    prove every focus in @focuses {
+      eased_by(focus, less, inner) <= eased_by(focus, more, outer)
+    } by {
+      a_focus_keeps_the_order(focus, less, inner, more, outer)
+    }
+  }
+}
+
+proof fn a_focus_keeps_the_order(focus: Focus, less: F64, inner: Zone, more: F64, outer: Zone) {
+  require focus.is_valid(), 0.0 < less <= more <= F64.max_value(), outer.contains(inner)
+  claim eased_by(focus, less, inner) <= eased_by(focus, more, outer)
+
+  near = focus.drawn_in()
+  a_larger_zone_is_nearer(inner, outer, near.x, near.y)
+  nearer_is_needed_more(
+    less,
+    distance_to(inner, near.x, near.y),
+    more,
+    distance_to(outer, near.x, near.y),
+    near.radius,
+  )
+}
+
+proof fn a_larger_zone_is_nearer(inner: Zone, outer: Zone, x: F64, y: F64) {
+  require outer.contains(inner), is_drawn_in(x, y)
+  claim distance_to(outer, x, y) <= distance_to(inner, x, y)
+
+  (a, b) = (gap(x, outer.west, outer.east), gap(y, outer.south, outer.north))
+  (c, d) = (gap(x, inner.west, inner.east), gap(y, inner.south, inner.north))
+  a_wider_stretch_is_nearer(x, outer.west, outer.east, inner.west, inner.east)
+  a_wider_stretch_is_nearer(y, outer.south, outer.north, inner.south, inner.north)
+  shorter_sides_give_less(a, b, c, d)
+}
+
+proof fn a_wider_stretch_is_nearer(
+  at: F64,
+  low: Coordinate,
+  high: Coordinate,
+  start: Coordinate,
+  end: Coordinate,
+) {
+  require -horizon <= at <= horizon, low <= start, end <= high
+  claim 0.0 <= gap(at, low, high) <= gap(at, start, end) <= 2.0 * horizon
+
+  prove F64(low) <= F64(start) and F64(end) <= F64(high)
+  prove F64(low) - at <= F64(start) - at
+  prove at - F64(high) <= at - F64(end)
+}
+
+proof fn shorter_sides_give_less(a: F64, b: F64, c: F64, d: F64) {
+  require 0.0 <= a <= c <= 2.0 * horizon, 0.0 <= b <= d <= 2.0 * horizon
+  claim (a * a + b * b).sqrt() * margin <= (c * c + d * d).sqrt() * margin
+
+  prove a * a <= a * c <= c * c
+  prove b * b <= b * d <= d * d
+  prove a * a + b * b <= c * c + b * b <= c * c + d * d
+
+  a_smaller_root(a * a + b * b, c * c + d * d)
+}
+
+proof fn a_smaller_root(less: F64, more: F64) {
+  require 0.0 <= less <= more
+  claim less.sqrt() * margin <= more.sqrt() * margin
+}
+
+proof fn nearer_is_needed_more(less: F64, far: F64, more: F64, near: F64, radius: F64) {
+  require 0.0 < less <= more <= F64.max_value(), 0.0 <= near <= far <= 1.0e30, radius >= 0.0
+  claim ease_at(less, far, radius) <= ease_at(more, near, radius)
+
+  if near > radius and near > 1.0 { prove less / far <= more / far <= more / near <= more / 1.0 }
+}
