@@ -8,14 +8,15 @@ must only panic explicitly
 
 import ./core/budget { cutoff_within, is_least_error, the_latest_cutoff_is_best }
 import ./core/flat { is_flat }
-import ./core/focus { View }
+import ./core/focus { View, are_valid, is_refusal_of, view_of }
 import ./core/layout { Layout, max_samples }
 import ./core/leaves
 import ./core/mesh { errors_of }
 import ./core/needs { are_made_from, are_measured, measure }
 import ./core/patch { Patch }
 import ./core/promises {
-  covers_just_the_tiles, has_no_cracks, is_within_its_error, lies_over_the_tiles,
+  covers_just_the_tiles, has_no_cracks, is_within_its_error, is_within_its_near_error,
+  lies_over_the_tiles,
 }
 import ./core/rank { Rank, cutoff_for }
 import ./core/tiles
@@ -99,6 +100,28 @@ pub fn Terrain.mesh_within(self, tolerance: F64) -> Mesh fails BadTolerance {
 // radiuses, or 1 if that's more.
 pub fn Terrain.focused_mesh_within(self, focuses: [Focus], tolerance: F64) -> Mesh
     fails FocusError | BadTolerance {
+  claim never panics except ["deep recursion"]
+  claim terminates
+  claim succeeds == (are_valid(focuses) and tolerance >= 0.0)
+  claim if fails BadTolerance(_) { are_valid(focuses) }
+  claim if succeeds { result.near_error <= tolerance }
+  claim if fails FocusError(refusal) { is_refusal_of(focuses, refusal) }
+  claim if succeeds {
+    is_within_its_error(result, @tiles) and is_within_its_near_error(result, @tiles, focuses)
+  }
+
+  claim if succeeds {
+    has_no_cracks(result)
+      and covers_just_the_tiles(result, @tiles)
+      and lies_over_the_tiles(result, @tiles)
+  }
+
+  claim if succeeds {
+    errors_of(result) == leaves.errors_in_all(@patches, view_of(focuses), cutoff_for(tolerance))
+      and result.triangles.size
+        == leaves.triangle_count(@patches, view_of(focuses), cutoff_for(tolerance))
+  }
+
   @extract_within(View(focuses), tolerance)
 }
 
@@ -160,6 +183,35 @@ pub fn Terrain.mesh_of_at_most(self, budget: Int) -> Mesh fails BudgetTooSmall {
 // these focuses. It leaves at most one of them unused, unless it's exact with fewer.
 pub fn Terrain.focused_mesh_of_at_most(self, focuses: [Focus], budget: Int) -> Mesh
     fails FocusError | BudgetTooSmall {
+  claim never panics except ["deep recursion"]
+  claim terminates
+  claim if succeeds { result.triangles.size <= budget }
+  claim if fails FocusError(refusal) { is_refusal_of(focuses, refusal) }
+  claim if succeeds {
+    is_within_its_error(result, @tiles) and is_within_its_near_error(result, @tiles, focuses)
+  }
+
+  claim if succeeds {
+    has_no_cracks(result)
+      and covers_just_the_tiles(result, @tiles)
+      and lies_over_the_tiles(result, @tiles)
+  }
+
+  claim if succeeds {
+    is_least_error(@patches, view_of(focuses), budget, errors_of(result))
+  }
+
+  // The least budget is that of an ordinary mesh.
+  spec fewest = leaves.triangle_count(@patches, View.ordinary(), cutoff_for(F64.infinity()))
+  claim succeeds == (are_valid(focuses) and budget >= fewest)
+  claim if fails BudgetTooSmall(refusal) {
+    are_valid(focuses) and refusal.budget == budget and refusal.minimum == fewest
+  }
+
+  proof if are_valid(focuses) {
+    leaves.focuses_change_no_extreme(@patches, view_of(focuses), F64.infinity())
+  }
+
   @extract_at_most(View(focuses), budget)
 }
 
@@ -196,6 +248,7 @@ fn Terrain.extract_at_most(self, view: View, budget: Int) -> Mesh fails BudgetTo
 fn Terrain.extract(self, view: View, cutoff: Rank) -> Mesh {
   proved require 0.0 <= cutoff.need <= F64.max_value()
   claim is_within_its_error(result, @tiles) and has_no_cracks(result)
+  claim is_within_its_near_error(result, @tiles, view.focuses)
   claim covers_just_the_tiles(result, @tiles) and lies_over_the_tiles(result, @tiles)
   claim result.triangles.size == leaves.triangle_count(@patches, view, cutoff)
   claim errors_of(result) == leaves.errors_in_all(@patches, view, cutoff)
@@ -204,6 +257,7 @@ fn Terrain.extract(self, view: View, cutoff: Rank) -> Mesh {
   prove @patches.sum(patch => patch.heights.size) == @tiles.sum(tile => tile.heights.size)
   extracted = mesh.extract(@patches, @layout, view, cutoff)
   proof promises.are_kept(extracted, @tiles, @layout.squares, @patches, view, cutoff)
+  proof promises.the_near_error_is_kept(extracted, @tiles, @layout.squares, @patches, view, cutoff)
   proof promises.the_tiles_are_covered(extracted, @tiles, @layout.squares, @patches, view, cutoff)
   proof promises.the_squares_are_the_tiles(extracted, @tiles, @layout.squares)
   extracted

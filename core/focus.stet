@@ -21,6 +21,19 @@ FocusError is Shown {
 
 pub fn Focus.is_valid(self) -> Bool { @x.is_finite() and @y.is_finite() and @radius > 0.0 }
 
+// The looseness that this focus gives a sample, written plainly. The code doesn't work it out.
+pub spec fn Focus.looseness_at(self, x: Int, y: Int) -> F64 {
+  opaque
+
+  (across, along) = (max(F64(x) - @x, @x - F64(x)), max(F64(y) - @y, @y - F64(y)))
+  max(1.0, (across * across + along * along).sqrt() / @radius)
+}
+
+// The prover can only follow rounding in numbers under 1e60.
+pub spec fn Focus.is_moderate(self) -> Bool {
+  -1.0e29 <= @x <= 1.0e29 and -1.0e29 <= @y <= 1.0e29 and @radius >= 1.0e-20
+}
+
 // The focuses of one mesh. An ordinary mesh has none, and eases nothing.
 pub type View { pub readonly focuses: List<Focus> }
   claim every focus in @focuses { focus.is_valid() }

@@ -131,22 +131,62 @@ pub proof fn an_earlier_cutoff_leaves_fewer(patches: [Patch], view: View, early:
   require early.is_no_later_than(late)
   claim triangle_count(patches, view, early) <= triangle_count(patches, view, late)
 
-  prove every patch in patches {
-    leaves_of_tile(patch, view, early).size <= leaves_of_tile(patch, view, late).size
-  } by {
-    fewer_leaves(patch, halves_of(patch.square)[0], view, early, late)
-    fewer_leaves(patch, halves_of(patch.square)[1], view, early, late)  // Both halves count.
+  fewer_cuts_leave_fewer(patches, view, early, view, late)
+}
+
+// The exact mesh and the coarsest one have as many triangles with focuses as without.
+pub proof fn focuses_change_no_extreme(patches: [Patch], view: View, tolerance: F64) {
+  require tolerance == 0.0 or tolerance == F64.infinity()
+
+  spec cutoff = cutoff_for(tolerance)
+  claim triangle_count(patches, view, cutoff) == triangle_count(patches, View.ordinary(), cutoff)
+
+  fewer_cuts_leave_fewer(patches, view, cutoff, View.ordinary(), cutoff)
+  fewer_cuts_leave_fewer(patches, View.ordinary(), cutoff, view, cutoff)
+}
+
+// Says that the second view and cutoff make every cut that the first do.
+spec fn cuts_no_more(patch: Patch, view: View, cutoff: Rank, finer: View, later: Rank) -> Bool {
+  every split: Triangle {
+    if is_cut(patch, split, view, cutoff) { is_cut(patch, split, finer, later) }
   }
 }
 
-proof fn fewer_leaves(patch: Patch, triangle: Triangle, view: View, early: Rank, late: Rank) {
-  require early.is_no_later_than(late)
-  decreases triangle.splits_left()
-  claim leaves(patch, triangle, view, early).size <= leaves(patch, triangle, view, late).size
+proof fn fewer_cuts_leave_fewer(
+  patches: [Patch],
+  view: View,
+  cutoff: Rank,
+  finer: View,
+  later: Rank,
+) {
+  require every patch in patches { cuts_no_more(patch, view, cutoff, finer, later) }
+  claim triangle_count(patches, view, cutoff) <= triangle_count(patches, finer, later)
 
-  if is_cut(patch, triangle, view, early) {
-    fewer_leaves(patch, triangle.first_half(), view, early, late)
-    fewer_leaves(patch, triangle.second_half(), view, early, late)
+  prove every patch in patches {
+    leaves_of_tile(patch, view, cutoff).size <= leaves_of_tile(patch, finer, later).size
+  } by {
+    fewer_leaves(patch, halves_of(patch.square)[0], view, cutoff, finer, later)
+
+    // Both halves count.
+    fewer_leaves(patch, halves_of(patch.square)[1], view, cutoff, finer, later)
+  }
+}
+
+proof fn fewer_leaves(
+  patch: Patch,
+  triangle: Triangle,
+  view: View,
+  cutoff: Rank,
+  finer: View,
+  later: Rank,
+) {
+  require cuts_no_more(patch, view, cutoff, finer, later)
+  decreases triangle.splits_left()
+  claim leaves(patch, triangle, view, cutoff).size <= leaves(patch, triangle, finer, later).size
+
+  if is_cut(patch, triangle, view, cutoff) {
+    fewer_leaves(patch, triangle.first_half(), view, cutoff, finer, later)
+    fewer_leaves(patch, triangle.second_half(), view, cutoff, finer, later)
   }
 }
 

@@ -1,14 +1,14 @@
 // What a mesh promises, in terms of the caller's tiles and the mesh's public fields. None of this
 // is ever run, and none of it calls the code that it judges.
 
-part proofs/promises, proofs/cover, proofs/queries
+part proofs/promises, proofs/near, proofs/cover, proofs/queries
 
 import ./deviation { is_at_most, scaled_gap }
-import ./focus { View }
+import ./focus { Focus, View, Zone }
 import ./layout { Point, Square, are_apart }
 import ./leaves {
-  Errors, a_leaf_fits, all_are_leaves, all_leaves, is_leaf, leaves, nothing_is_due_in_a_leaf,
-  some_leaf_covers,
+  Errors, a_leaf_fits, all_are_leaves, all_leaves, errors_in, is_leaf, leaves,
+  nothing_is_due_in_a_leaf, some_leaf_covers,
 }
 import ./mesh {
   Facet, Mesh, Slope, Vertex, errors_of, has_shape, is_extracted, is_vertex_of, is_vertex_of_any,
@@ -17,7 +17,7 @@ import ./mesh {
 import ./needs { agree, are_made_from, are_measured }
 import ./patch { Patch }
 import ./probe { is_probe, stands_for }
-import ./rank { Rank, is_cut }
+import ./rank { Rank, is_cut, need_of, zone_of }
 import ./tiles { Tile, fit_together, lies_on }
 import ./triangle { Tilt, Triangle, halves_of }
 
@@ -29,6 +29,31 @@ pub spec fn is_within_its_error(mesh: Mesh, tiles: [Tile]) -> Bool {
       if sample_at(tile, point.x, point.y) is some(height) {
         faces_of(mesh).any(face => face.has(point.x, point.y)) and every face in faces_of(mesh) {
           if face.has(point.x, point.y) { face.is_within(mesh.error, point.x, point.y, height) }
+        }
+      }
+    }
+  }
+}
+
+// Rule 1. Each sample is within the near error times the looseness that each focus gives it, and so
+// times the least of those. This leaves out a focus whose looseness could overflow a float.
+pub spec fn is_within_its_near_error(mesh: Mesh, tiles: [Tile], focuses: [Focus]) -> Bool {
+  opaque
+
+  every focus in focuses {
+    every tile in tiles {
+      every point: Point {
+        if focus.is_moderate() and sample_at(tile, point.x, point.y) is some(height) {
+          every face in faces_of(mesh) {
+            if face.has(point.x, point.y) {
+              face.is_within(
+                mesh.near_error * focus.looseness_at(point.x, point.y),
+                point.x,
+                point.y,
+                height,
+              )
+            }
+          }
         }
       }
     }

@@ -90,3 +90,72 @@ proof fn nearer_is_needed_more(less: F64, far: F64, more: F64, near: F64, radius
 
   if near > radius and near > 1.0 { prove less / far <= more / far <= more / near <= more / 1.0 }
 }
+
+// A sample's error is at most its split's need, so the eased need bounds it by its looseness.
+pub proof fn View.easing_keeps_to_the_looseness(
+  self,
+  focus: Focus,
+  need: F64,
+  zone: Zone,
+  error: F64,
+  x: Coordinate,
+  y: Coordinate,
+  limit: F64,
+) {
+  require any listed in @focuses { identical(listed, focus) }
+  require focus.is_moderate(), zone.west <= x <= zone.east, zone.south <= y <= zone.north
+  require error == 0.0 or 1.0e-5 <= error <= 1.0e16, error <= need, @eased(need, zone) <= limit
+  claim error <= limit * focus.looseness_at(x, y)
+
+  spot = Zone { west: x, east: x, south: y, north: y }
+  looseness = focus.looseness_at(x, y)
+  a_spot_is_eased_by_its_looseness(focus, x, y, if error > 0.0 { error } else { 1.0 })
+  if error > 0.0 {
+    @easing_keeps_the_order(error, spot, need, zone)
+    unfold @eased(error, spot)
+    a_smaller_product(eased_by(focus, error, spot), limit, looseness)
+  } else {
+    a_smaller_product(0.0, limit, looseness)
+  }
+}
+
+proof fn a_spot_is_eased_by_its_looseness(focus: Focus, x: Coordinate, y: Coordinate, need: F64) {
+  require focus.is_moderate(), 1.0e-5 <= need <= 1.0e16
+
+  spec spot = Zone { west: x, east: x, south: y, north: y }
+  claim 1.0 <= focus.looseness_at(x, y) <= F64.max_value()
+  claim need <= eased_by(focus, need, spot) * focus.looseness_at(x, y)
+
+  (across, along) = (gap(focus.x, x, x), gap(focus.y, y, y))
+  prove across == max(F64(x) - focus.x, focus.x - F64(x))
+  prove along == max(F64(y) - focus.y, focus.y - F64(y))
+  distance = (across * across + along * along).sqrt()
+  prove 0.0 <= distance <= 1.0e30
+  prove focus.looseness_at(x, y) == max(1.0, distance / focus.radius)
+  prove eased_by(focus, need, spot) == ease_at(need, distance * margin, focus.radius)
+  the_margin_outweighs_rounding(need, distance, focus.radius)
+}
+
+proof fn the_margin_outweighs_rounding(need: F64, distance: F64, radius: F64) {
+  require 1.0e-5 <= need <= 1.0e16, 0.0 <= distance <= 1.0e30, radius >= 1.0e-20
+
+  spec looseness = max(1.0, distance / radius)
+  claim looseness <= F64.max_value()
+    and need <= ease_at(need, distance * margin, radius) * looseness
+
+  prove 0.0 <= distance / radius <= distance / 1.0e-20 <= 1.0e51
+  prove 1.0 <= looseness <= 1.0e51
+  prove need * 1.0 <= need * looseness
+  if distance * margin > radius and distance * margin > 1.0 {
+    prove 1.0 <= distance and radius <= 1.0e30
+    eased = need / (distance * margin) * radius
+    prove need <= eased * (distance / radius)
+    prove eased * (distance / radius) <= eased * looseness
+    a_smaller_product(eased, eased + least_need, looseness)
+  }
+}
+
+proof fn a_smaller_product(less: F64, more: F64, factor: F64) {
+  require 0.0 <= less <= more, 1.0 <= factor <= F64.max_value()
+  claim 0.0 <= less * factor <= more * factor
+}

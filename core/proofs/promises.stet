@@ -243,7 +243,7 @@ proof fn a_sample_is_near_its_face(
   } by {
     a_face_has_what_its_shape_covers(face, shape, patch.square, point.x, point.y)
     a_leaf_fits(patch, shape, view, cutoff, errors, point)
-    a_gap_is_a_distance(face, shape, patch, view, cutoff, errors, point.x, point.y)
+    a_gap_is_a_distance(face, shape, patch, view, cutoff, errors, errors.anywhere, point.x, point.y)
   }
 }
 
@@ -254,22 +254,22 @@ proof fn a_gap_is_a_distance(
   view: View,
   cutoff: Rank,
   errors: Errors,
+  limit: F64,
   x: Int,
   y: Int,
 ) {
   spec gap = scaled_gap(patch.square, patch.heights, shape, x, y)
 
-  require face.is_leaf(shape, patch, view, cutoff, errors),
-    is_at_most(gap, shape.scale(), errors.anywhere)
+  require face.is_leaf(shape, patch, view, cutoff, errors), is_at_most(gap, shape.scale(), limit)
 
-  claim face.is_within(errors.anywhere, x, y, patch.height(x, y))
+  claim face.is_within(limit, x, y, patch.height(x, y))
 
   a_gap_in_weights(face, shape, x, y, patch.height(x, y))
   crosses_are_weights(face, shape, x, y)
   unfold shape.is_nested()
   prove gap == weighed_gap(face, shape, x, y, patch.height(x, y))
   distance = Fraction { top: gap, bottom: shape.scale() }
-  prove distance.is_at_most(errors.anywhere)
+  prove distance.is_at_most(limit)
   prove distance.top * face.double_area() == face.gap(x, y, patch.height(x, y)) * distance.bottom
 }
 
