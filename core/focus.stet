@@ -55,6 +55,15 @@ pub spec fn is_refusal_of(focuses: [Focus], refusal: FocusError) -> Bool {
   }
 }
 
+// Says that each of the first focuses is in the second list too, with a radius that's no smaller.
+pub spec fn are_outdone_by(focuses: [Focus], others: [Focus]) -> Bool {
+  every focus in focuses {
+    any other in others {
+      identical(other.x, focus.x) and identical(other.y, focus.y) and other.radius >= focus.radius
+    }
+  }
+}
+
 pub spec fn view_of(focuses: [Focus]) -> View {
   require are_valid(focuses)
 

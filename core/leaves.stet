@@ -1,10 +1,12 @@
 // The triangles that a cutoff leaves. This is only for proofs, and is never run.
 
 import ./deviation { fits_within, is_at_most, scaled_gap }
-import ./focus { View }
+import ./focus { View, are_outdone_by }
 import ./layout { Point }
 import ./patch { Patch }
-import ./rank { Rank, cutoff_for, halves_wait_for_their_parent, is_cut, is_due, need_of, rank_in }
+import ./rank {
+  Rank, cutoff_for, halves_wait_for_their_parent, is_cut, is_due, need_of, rank_in, zone_of,
+}
 import ./triangle { Triangle, a_split_loses_no_sample, halves_of }
 
 // The pieces that a triangle ends up in, in the order of the mesh.
@@ -49,7 +51,7 @@ pub spec fn worst_of(a: Errors, b: Errors) -> Errors {
 // The greatest need of a split that's left undone in a triangle, and the greatest eased need.
 pub spec fn errors_in(patch: Patch, triangle: Triangle, view: View, cutoff: Rank) -> Errors {
   decreases triangle.splits_left()
-  claim no_errors().is_at_most(result)
+  claim no_errors().is_at_most(result) and (result.near == 0.0) == (result.anywhere == 0.0)
   claim if view.focuses.is_empty() { result.near == result.anywhere }
 
   if not triangle.is_split_in(patch.square) { return no_errors() }
@@ -73,6 +75,7 @@ pub spec fn errors_in_tile(patch: Patch, view: View, cutoff: Rank) -> Errors {
 pub spec fn errors_in_all(patches: [Patch], view: View, cutoff: Rank) -> Errors {
   claim no_errors().is_at_most(result)
     and every patch in patches { errors_in_tile(patch, view, cutoff).is_at_most(result) }
+  claim (result.near == 0.0) == (result.anywhere == 0.0)
   claim if view.focuses.is_empty() { result.near == result.anywhere }
 
   last = patches.last() else return no_errors()
@@ -132,6 +135,26 @@ pub proof fn an_earlier_cutoff_leaves_fewer(patches: [Patch], view: View, early:
   claim triangle_count(patches, view, early) <= triangle_count(patches, view, late)
 
   fewer_cuts_leave_fewer(patches, view, early, view, late)
+}
+
+pub proof fn a_narrower_view_leaves_fewer(
+  patches: [Patch],
+  narrow: View,
+  wide: View,
+  cutoff: Rank,
+) {
+  require not narrow.focuses.is_empty(), are_outdone_by(narrow.focuses, wide.focuses)
+  claim triangle_count(patches, narrow, cutoff) <= triangle_count(patches, wide, cutoff)
+
+  prove every patch in patches {
+    every split: Triangle {
+      if is_cut(patch, split, narrow, cutoff) { is_cut(patch, split, wide, cutoff) }
+    }
+  } by {
+    narrow.a_wider_view_eases_less(wide, need_of(patch, split), zone_of(split))
+  }
+
+  fewer_cuts_leave_fewer(patches, narrow, cutoff, wide, cutoff)
 }
 
 // The exact mesh and the coarsest one have as many triangles with focuses as without.

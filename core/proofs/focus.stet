@@ -91,6 +91,53 @@ proof fn nearer_is_needed_more(less: F64, far: F64, more: F64, near: F64, radius
   if near > radius and near > 1.0 { prove less / far <= more / far <= more / near <= more / 1.0 }
 }
 
+pub proof fn View.a_wider_view_eases_less(self, wide: View, need: F64, zone: Zone) {
+  require not @focuses.is_empty(), are_outdone_by(@focuses, wide.focuses), need >= 0.0
+  claim @eased(need, zone) <= wide.eased(need, zone)
+
+  if 0.0 < need < F64.infinity() {
+    unfold @eased(need, zone)
+    unfold wide.eased(need, zone)
+    prove every focus in @focuses {
+      every other in wide.focuses {
+        if identical(other.x, focus.x)
+            and identical(other.y, focus.y)
+            and other.radius >= focus.radius {
+          eased_by(focus, need, zone) <= eased_by(other, need, zone)
+        }
+      }
+    } by {
+      a_wider_focus_eases_less(focus, other, need, zone)
+    }
+  }
+}
+
+proof fn a_wider_focus_eases_less(narrow: Focus, wide: Focus, need: F64, zone: Zone) {
+  require narrow.is_valid(), identical(wide.x, narrow.x), identical(wide.y, narrow.y)
+  require wide.radius >= narrow.radius, 0.0 < need <= F64.max_value()
+  claim eased_by(narrow, need, zone) <= eased_by(wide, need, zone)
+
+  farthest = max(narrow.x.abs(), narrow.y.abs())
+  if farthest > horizon {
+    prove horizon / horizon <= farthest / horizon <= F64.max_value() / horizon
+    prove narrow.radius / (farthest / horizon) <= wide.radius / (farthest / horizon)
+  }
+
+  (less, more) = (narrow.drawn_in(), wide.drawn_in())
+  prove identical(less.x, more.x) and identical(less.y, more.y) and less.radius <= more.radius
+  a_wider_radius_eases_less(need, distance_to(zone, less.x, less.y), less.radius, more.radius)
+}
+
+proof fn a_wider_radius_eases_less(need: F64, distance: F64, narrow: F64, wide: F64) {
+  require 0.0 < need <= F64.max_value(), 0.0 <= distance <= 1.0e30, 0.0 <= narrow <= wide
+  claim ease_at(need, distance, narrow) <= ease_at(need, distance, wide)
+
+  if distance > wide and distance > 1.0 {
+    prove 0.0 <= need / distance <= need / 1.0
+    prove need / distance * narrow <= need / distance * wide
+  }
+}
+
 // A sample's error is at most its split's need, so the eased need bounds it by its looseness.
 pub proof fn View.easing_keeps_to_the_looseness(
   self,
