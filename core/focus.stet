@@ -131,9 +131,7 @@ pub fn View.ease(self, need: F64, zone: Zone) -> F64 {
       any i in 0..at { eased_by(@focuses[i], need, zone) == most }
     }
 
-    eased = focus.ease(need, zone)
-    prove eased == eased_by(focus, need, zone)
-    most = max(most, eased)
+    most = max(most, focus.ease(need, zone))
   }
 
   most

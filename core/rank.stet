@@ -121,6 +121,7 @@ proof fn a_half_is_needed_no_more(patch: Patch, triangle: Triangle, half: Triang
   claim need_of(patch, half) <= need_of(patch, triangle)
   claim rank_in(patch, half, view).need <= rank_in(patch, triangle, view).need
 
+  // The zones nest, so no focus is nearer to the half's than to its parent's.
   prove zone_of(triangle).contains(zone_of(half))
 
   view.easing_keeps_the_order(

@@ -1,5 +1,4 @@
-// Why easing keeps the order of needs, however it rounds. The prover knows that each operation
-// keeps the order of one operand at a time, so the steps here change one at a time.
+// Why easing keeps the order of needs however it rounds, and never eases one by too much.
 
 part of focus
 
@@ -17,8 +16,6 @@ pub proof fn View.easing_keeps_the_order(self, less: F64, inner: Zone, more: F64
   claim @eased(less, inner) <= @eased(more, outer)
 
   if less > 0.0 and more < F64.infinity() {
-    unfold @eased(less, inner)
-    unfold @eased(more, outer)
     prove every focus in @focuses {
       eased_by(focus, less, inner) <= eased_by(focus, more, outer)
     } by {
@@ -63,7 +60,6 @@ proof fn a_wider_stretch_is_nearer(
   require -horizon <= at <= horizon, low <= start, end <= high
   claim 0.0 <= gap(at, low, high) <= gap(at, start, end) <= 2.0 * horizon
 
-  prove F64(low) <= F64(start) and F64(end) <= F64(high)
   prove F64(low) - at <= F64(start) - at
   prove at - F64(high) <= at - F64(end)
 }
@@ -71,10 +67,6 @@ proof fn a_wider_stretch_is_nearer(
 proof fn shorter_sides_give_less(a: F64, b: F64, c: F64, d: F64) {
   require 0.0 <= a <= c <= 2.0 * horizon, 0.0 <= b <= d <= 2.0 * horizon
   claim (a * a + b * b).sqrt() * margin <= (c * c + d * d).sqrt() * margin
-
-  prove a * a <= a * c <= c * c
-  prove b * b <= b * d <= d * d
-  prove a * a + b * b <= c * c + b * b <= c * c + d * d
 
   a_smaller_root(a * a + b * b, c * c + d * d)
 }
@@ -97,7 +89,6 @@ pub proof fn View.a_wider_view_eases_less(self, wide: View, need: F64, zone: Zon
 
   if 0.0 < need < F64.infinity() {
     unfold @eased(need, zone)
-    unfold wide.eased(need, zone)
     prove every focus in @focuses {
       every other in wide.focuses {
         if identical(other.x, focus.x)
@@ -159,10 +150,7 @@ pub proof fn View.easing_keeps_to_the_looseness(
   a_spot_is_eased_by_its_looseness(focus, x, y, if error > 0.0 { error } else { 1.0 })
   if error > 0.0 {
     @easing_keeps_the_order(error, spot, need, zone)
-    unfold @eased(error, spot)
     a_smaller_product(eased_by(focus, error, spot), limit, looseness)
-  } else {
-    a_smaller_product(0.0, limit, looseness)
   }
 }
 

@@ -132,7 +132,5 @@ proof fn a_leaf_fits_its_looseness(
 
 proof fn the_range_of_an_error(gap: Int, scale: Int) {
   require 0 <= gap <= 1 << 53, 1 <= scale <= 1 << 16
-  claim F64(gap) / F64(scale) == 0.0 or 1.0e-5 <= F64(gap) / F64(scale) <= 1.0e16 by {
-    cases gap == 0
-  }
+  claim F64(gap) / F64(scale) == 0.0 or 1.0e-5 <= F64(gap) / F64(scale) <= 1.0e16
 }
