@@ -96,8 +96,8 @@ pub fn Terrain.mesh_within(self, tolerance: F64) -> Mesh fails BadTolerance {
 }
 
 // Extracts a mesh that's fine near the focuses and coarser away from them. Each sample is within
-// the tolerance times its looseness, which is its least distance from a focus in that focus's
-// radiuses, or 1 if that's more.
+// the tolerance times its looseness, which is its distance from a focus over that focus's radius,
+// for the focus that makes that least, but never less than 1.
 pub fn Terrain.focused_mesh_within(self, focuses: [Focus], tolerance: F64) -> Mesh
     fails FocusError | BadTolerance {
   claim never panics except ["deep recursion"]

@@ -19,7 +19,13 @@ FocusError is Shown {
   }
 }
 
-pub fn Focus.is_valid(self) -> Bool { @x.is_finite() and @y.is_finite() and @radius > 0.0 }
+pub fn Focus.is_valid(self) -> Bool {
+  spec infinity = F64.infinity()
+  claim result
+    == (-infinity < @x < infinity and -infinity < @y < infinity and 0.0 < @radius <= infinity)
+
+  @x.is_finite() and @y.is_finite() and @radius > 0.0
+}
 
 // The looseness that this focus gives a sample, written plainly. The code doesn't work it out.
 pub spec fn Focus.looseness_at(self, x: Int, y: Int) -> F64 {
