@@ -12,7 +12,7 @@ None. The owner has settled that widths may differ, that the error is a bound, t
 6. Heights and slopes are those of the mesh that I was given, anywhere on it, and there are none off it. Rounding never takes a height past the corners of its triangle.
 
 ## Other rules
-- A point's looseness is its distance from a focus over that focus's radius, for the focus that makes that least, but never less than 1. Outside every radius, bounds that use it may be off by one part in a billion.
+- A point's looseness is its distance from a focus over that focus's radius, for the focus that makes that least, but never less than 1. Outside every radius, bounds that use it may be off by one part in a billion. Under about 1e-314, floats are too coarse for that, so a tolerance acts as if it were up to 1e-323 tighter, and a near error may be that much too high.
 - With focuses, a triangle whose longest edge is L long is split only if an ordinary mesh would split it at the tolerance times the least looseness within 2L of that edge's middle.
 - The error is the smallest tolerance at which an ordinary mesh makes no split that this one leaves out. The near error is the smallest that, with the mesh's focuses, needs no more triangles than it has.
 - A tolerance of 0 gives the exact mesh, and an infinite one the coarsest, wherever the focuses are. The least budget doesn't depend on them.

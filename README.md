@@ -1,5 +1,5 @@
 # terrain_mesh
-A Stet package that approximates tiles of heights with nested right triangles: big ones on flat ground, small ones on rough ground, and no cracks within or between tiles. Measure the tiles once, then extract a mesh for any tolerance or triangle budget, and ask it for heights and slopes.
+A Stet package that approximates tiles of heights with nested right triangles: big ones on flat ground, small ones on rough ground, and no cracks within or between tiles. Measure the tiles once, then extract a mesh for any tolerance or triangle budget, evenly or with the detail near a viewer, and ask it for heights and slopes.
 
 Add it with `stet add PATH/TO/THIS/FOLDER land/terrain_mesh`.
 
@@ -40,10 +40,13 @@ Tiles may come in any order, leave gaps and differ in width. Samples are one uni
 |-|-|
 | `terrain.mesh_within(tolerance)` | A mesh whose error is at most the tolerance, in the unit of the heights. A negative or NaN tolerance fails with `BadTolerance`. |
 | `terrain.mesh_of_at_most(budget)` | A mesh of `budget` triangles or one fewer, unless it's exact with less. If the tiles need more, it fails with `BudgetTooSmall`, which says how many. |
+| `terrain.focused_mesh_within(focuses, tolerance)` | A mesh whose near error is at most the tolerance. See [Focuses](#focuses). |
+| `terrain.focused_mesh_of_at_most(focuses, budget)` | The same as `mesh_of_at_most`, but spent so as to lower the near error. |
 | `mesh.vertices` | Each vertex's `x`, `y` and `height`. Tiles share the vertices on their borders. |
 | `mesh.triangles` | Three indexes into `vertices` for each triangle, from its right angle, counterclockwise if y points north. |
 | `mesh.triangles_of(tile)` | Those of one tile, by its position in your list. |
 | `mesh.error` | No sample is farther from the mesh than this, vertically. It's a bound, and at most twice the true distance. |
+| `mesh.near_error` | No sample is farther than this times its looseness. Without focuses, it's the same as `error`. |
 | `mesh.height_at(x, y)` | The mesh's height, or none where there's no tile. Borders count as part of a tile. |
 | `mesh.slope_at(x, y)` | The rise per sample in `x` and in `y`, or none. On an edge, it's the slope of one of the triangles that meet there. |
 
@@ -51,8 +54,49 @@ A mesh has no cracks within itself. Triangles from two different meshes needn't 
 
 A mesh isn't always the smallest that's within its tolerance, because a triangle that's close enough is still split if a smaller one in it isn't. To smooth over noise, give a tolerance that's at least its height from trough to peak.
 
+## Focuses
+To keep the detail near some cameras or players, give a `Focus { x, y, radius }` for each, in samples. These may be fractions, and off the tiles. A point's *looseness* is its horizontal distance from a focus over that focus's radius, for the focus that makes that least, but never less than 1. Each sample is kept within the tolerance times its own looseness, so ground that's ten radiuses away may be ten times as far out, and `mesh.error` may exceed the tolerance. It's still one mesh, with no cracks.
+
+When a camera moves, extract again. There's nothing to measure again.
+
+```stet
+import land/terrain_mesh { Focus, Terrain, Tile }
+
+fn hills(x: Int, y: Int) -> i32 {
+  i32((900.0 * (F64(x) / 40.0).sin() * (F64(y) / 55.0).cos()).to_int_clamped(-900, 900))
+}
+
+fn main() {
+  terrain = Terrain([Tile.sampled(0, 0, 1025, hills)])
+  Console.print("everywhere: {terrain.mesh_within(2.0).triangles.size} triangles")
+
+  for x in [0.0, 256.5, 513.0] {
+    camera = [Focus { x, y: 512.0, radius: 32.0 }]
+    mesh = terrain.focused_mesh_within(camera, 2.0)
+    budgeted = terrain.focused_mesh_of_at_most(camera, 5000)
+    Console.print("at {x}: {mesh.triangles.size} triangles, with an error of {mesh.error.round()}")
+    Console.print(
+      "  or {budgeted.triangles.size}, with a near error of {budgeted.near_error.round()}"
+    )
+  }
+}
+```
+```text
+everywhere: 86402 triangles
+at 0: 7940 triangles, with an error of 60
+  or 5000, with a near error of 3
+at 256.5: 11098 triangles, with an error of 49
+  or 4999, with a near error of 5
+at 513: 11685 triangles, with an error of 37
+  or 5000, with a near error of 5
+```
+
+The near error is the smallest tolerance that, with the same focuses, needs no more triangles than the mesh has. Outside every radius, bounds that use looseness may be off by one part in a billion.
+
+Both calls fail with a `FocusError` if the list is empty, or if a focus has an x or y that isn't finite or a radius that isn't more than 0. It names the first such focus by its position, and comes before any refusal of the tolerance or the budget. An infinite radius is fine.
+
 ## Speed
-A terrain keeps 12 bytes for each sample. The time to extract a mesh depends on the size of the mesh, and not of the terrain. These times are from bench/main.stet, for 17 million samples on four cores. Only measuring uses more than one.
+A terrain keeps 12 bytes for each sample. The time to extract a mesh depends on the size of the mesh and the number of focuses, and not on the size of the terrain. These times are from bench/main.stet, for 17 million samples on four cores. Only measuring uses more than one.
 
 | Job | Time |
 |-|-|
@@ -61,19 +105,29 @@ A terrain keeps 12 bytes for each sample. The time to extract a mesh depends on 
 | A million triangles, by budget | 0.16 s |
 | A million heights at random places | 0.8 s |
 
+These are for each frame, as cameras with a radius of 64 fly across the same terrain. The tolerance is the one that gives 1.2 million triangles without focuses.
+
+| Cameras | By tolerance | By a budget of 50,000 |
+|-|-|-|
+| 1 | 0.9 ms, for 14,000 triangles | 20 ms |
+| 16 | 22 ms, for 80,000 triangles | 60 ms |
+
 ## What's proved
-These hold for any tiles, and for a mesh by tolerance or by budget. core/promises.stet says what they mean, in terms of your tiles and the mesh's vertices, triangles and error.
+These hold for any tiles, and for a mesh by tolerance or by budget, with any focuses or none. core/promises.stet says what they mean, in terms of your tiles and the mesh's vertices, triangles and errors.
 - **Error.** Every sample is under a triangle, and is within the reported error of each triangle that it's under.
+- **Near error.** Every sample is also within the near error times its looseness, for the range of focuses given below. Without focuses, the near error is the error.
 - **Cracks.** A vertex that touches a triangle is one of its corners, within and between tiles.
 - **Cover.** Each vertex is one of your samples. The triangles are right triangles that go counterclockwise, and they cover your tiles exactly once, and nothing else.
 - **Tiles.** They're refused if one has a bad size, two overlap or disagree, or there are more than 2^31 samples, and otherwise they're accepted.
-- **Tolerance.** Every tolerance of 0 or more is accepted, and the reported error is never more than it. Loosening it never adds a triangle. At any tolerance, a lone flat tile gives exactly two, whether it's level or tilted.
-- **Budget.** A mesh keeps to its budget, which is refused only if an infinite tolerance would give more triangles. The minimum that a refusal names is the least budget that's accepted. A larger budget never reports more error, and no tolerance that fits the budget reports less.
+- **Tolerance.** Every tolerance of 0 or more is accepted, and the near error is never more than it. With the same focuses, loosening it never adds a triangle. At any tolerance, a lone flat tile gives exactly two, whether it's level or tilted.
+- **Budget.** A mesh keeps to its budget, which is refused only if an infinite tolerance would give more triangles. The minimum that a refusal names is the least budget that's accepted. With the same focuses, a larger budget never reports more of either error, and no tolerance that fits the budget reports a lower near error.
+- **Focuses.** They're refused if there are none or one is bad, naming the first, and otherwise they're accepted. They don't change the least budget, or the number of triangles at a tolerance of 0 or infinity, and at 0 the error is 0. At one tolerance, adding a focus, widening a radius or reordering the list never lowers the number of triangles.
 - **Queries.** There's a height and a slope at every point on a tile or its border, and nowhere else. Both come from a triangle of the mesh that has the point, and the slope is exactly that triangle's. The height is never below its lowest corner, or above its highest.
 - **Panics.** Measuring, extracting and asking for a height or a slope always end, and never panic, given enough memory and the stack for 31 nested calls. No index or arithmetic in the package can fail.
 
 The proofs stop at these places:
 - A height is proved to be its triangle's plane as floats work it out, kept between its corners. How much that rounds isn't proved.
+- The near error's bound is proved with the looseness as floats work it out, from each focus whose x and y are within ±1e29 and whose radius is at least 1e-20. For other focuses, that one bound is only tested.
 - The claims take two facts about floats for granted: that dividing a whole number of up to 53 bits by a power of two is exact, and that so is a point's distance to the nearest side of its cell.
 - They trust Stet's standard library, and that its parallel loops give a plain loop's result.
 
@@ -83,8 +137,11 @@ Your own `stet prove` checks the claims that rule out panics again, which takes 
 `triangles_of` panics if you ask for a tile that isn't in your list.
 
 ## What's only tested
-The tests use generated terrains with holes, mixed widths and extreme heights, and compare them with a slow, plain version. test/large.stet checks the main rules on four million samples. test/wide.stet splits a tile that's 8193 wide all the way down, with the largest heights and coordinates.
+The tests use generated terrains with holes, mixed widths and extreme heights, and compare them with a slow, plain version. test/large.stet checks the main rules on four million samples, with and without focuses. test/wide.stet splits a tile that's 8193 wide all the way down, with the largest heights and coordinates.
 - A triangle is split only if it's out of tolerance, if a smaller one in it would be, or to avoid a crack. Except on a lone flat tile, the proofs would allow more triangles, and a higher minimum budget.
+- Distant ground really gets coarser. A triangle whose longest edge is L long is split only if an ordinary mesh would split it at the tolerance times the least looseness within 2L of that edge's middle.
+- No tolerance below the near error needs as few triangles as the mesh has.
+- The order of the focuses doesn't change which triangles there are, and a radius that holds all the tiles gives the ordinary mesh.
 - The reported error is at most twice the true one.
 - A budget leaves at most one triangle unused, unless the mesh is exact, and it breaks ties in the order that NOTES.md gives.
 - No two vertices are at the same place, so triangles that meet have the same indexes there. Each vertex is used by a triangle.
