@@ -7,9 +7,11 @@ None. The owner has settled that widths may differ, that the error is a bound, t
 1. Every sample that I gave lies within the reported error of the mesh, and within the near error times its looseness. The near error is never more than the tolerance that I asked for, and without focuses it's the error.
 2. The mesh has no cracks, wherever I put the focuses: no vertex sits partway along another triangle's edge, within a tile or between tiles.
 3. The triangles are right triangles that cover my tiles exactly once, and each vertex is one of my samples.
-4. With the same focuses or none, loosening the tolerance never adds a triangle, and a lone flat tile gives exactly two.
+4. With the same focuses or none, loosening the tolerance never adds a triangle, and a lone flat tile gives exactly two, even with pins.
 5. A mesh never has more triangles than my budget. With the same focuses or none, a larger budget never reports more of either error.
 6. Heights and slopes are those of the mesh that I was given, anywhere on it, and there are none off it. Rounding never takes a height past the corners of its triangle.
+7. Every mesh's height at a pin is exactly the height that I gave for that sample, at any tolerance or budget, with or without focuses.
+8. Without pins, every answer is what it was before there were pins. An empty list is the same as none.
 
 ## Other rules
 - A point's looseness is its distance from a focus over that focus's radius, for the focus that makes that least, but never less than 1. Outside every radius, bounds that use it may be off by one part in a billion. Under about 1e-314, floats are too coarse for that, so a tolerance acts as if it were up to 1e-323 tighter, and a near error may be that much too high.
@@ -19,3 +21,8 @@ None. The owner has settled that widths may differ, that the error is a bound, t
 - The order of the focuses never changes the triangles. At one tolerance, adding a focus or widening a radius never removes a triangle. If one radius holds all the tiles, the mesh is the ordinary one.
 - Focuses are checked before the tolerance or the budget. An empty list is refused, and so is the first focus whose x or y isn't finite, or whose radius isn't more than 0.
 - When a budget can't pay for all the splits that are equally needed, larger triangles are split first, and then those with the lowest y and x.
+- At one tolerance, with the same focuses or none, a mesh with pins makes every split that it would without them, and no more than it would take to make each pinned sample a vertex.
+- A pin needn't be a vertex. Every mesh splits each triangle that's over or under a pin, of any size, and makes the splits that those wait for. So a pin on a lone flat tile costs nothing, and a tolerance of 0 gives the same mesh with pins as without.
+- The order of the pins doesn't matter, and a repeated pin counts once.
+- Tiles are checked before pins. The first pin that's on no tile or border is refused, by its position in the list.
+- The least budget is the number of triangles at an infinite tolerance, so pins may raise it.
