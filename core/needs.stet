@@ -53,9 +53,9 @@ pub fn measure(take tiles: List<Tile>, layout: Layout) -> List<Patch> {
 
   seams = layout.seams()
   proof seams_do_not_cross(seams, layout.squares)
-  spec unpinned = patches
-  pin_all(edit patches, seams)
-  proof raising_keeps_the_rest(unpinned, patches, seams, 1, 2)
+  spec unanchored = patches
+  anchor_all(edit patches, seams)
+  proof raising_keeps_the_rest(unanchored, patches, seams, 1, 2)
 
   // A need can cross a border, rise a level and cross another, so all the tiles finish each level
   // before any starts the next.
@@ -95,7 +95,7 @@ spec fn is_lone_and_bare(patches: [Patch]) -> Bool {
   patches.size == 1 and patches[0].needs_only_corners()
 }
 
-spec fn is_pinned(patches: [Patch], seam: Seam) -> Bool {
+spec fn is_anchored(patches: [Patch], seam: Seam) -> Bool {
   is_between(seam, patches)
     and patches[seam.first].need(seam.start.x, seam.start.y) == F64.infinity()
     and patches[seam.first].need(seam.end.x, seam.end.y) == F64.infinity()
@@ -106,7 +106,7 @@ spec fn is_pinned(patches: [Patch], seam: Seam) -> Bool {
 spec fn are_ready(patches: [Patch], seams: [Seam], splits_left: Int) -> Bool {
   (every patch in patches {
     patch.has_own_needs() and patch.is_settled_below(splits_left)
-  }) and every seam in seams { is_pinned(patches, seam) }
+  }) and every seam in seams { is_anchored(patches, seam) }
 }
 
 spec fn is_shared_at(patches: [Patch], seam: Seam, point: Point) -> Bool {
@@ -148,7 +148,10 @@ fn raise_level(edit patches: [Patch], seams: [Seam], reach: Cells) {
   claim are_ready(patches, seams, 4 * reach) and are_shared(patches, seams, 2 * reach)
   claim if is_lone_and_bare(old patches) { is_lone_and_bare(patches) }
 
-  prove every patch in patches { patch.has_own_corners() } by { patch.own_needs_pin_the_corners() }
+  prove every patch in patches { patch.has_own_corners() } by {
+    patch.own_needs_anchor_the_corners()
+  }
+
   raise_all_sides(edit patches, reach)
   proof raising_keeps_the_rest(old patches, patches, seams, reach, 2 * reach)
   prove are_ready(patches, seams, 2 * reach + 1) and are_shared(patches, seams, reach)
@@ -190,22 +193,22 @@ fn raise_all_centers(edit patches: [Patch], reach: Cells) {
   patches.parallel_each((_, edit patch) => patch.raise_centers(reach))
 }
 
-fn pin_all(edit patches: [Patch], seams: [Seam]) {
+fn anchor_all(edit patches: [Patch], seams: [Seam]) {
   proved require have_seams(patches, seams)
   claim are_raised_from(patches, old patches, 1)
-    and every seam in seams { is_pinned(patches, seam) }
+    and every seam in seams { is_anchored(patches, seam) }
 
   for at, seam in seams {
     invariant are_raised_from(patches, old patches, 1)
-    invariant every i in 0..at { is_pinned(patches, seams[i]) }
+    invariant every i in 0..at { is_anchored(patches, seams[i]) }
 
-    pin_ends(edit patches[seam.first], seam)
-    pin_ends(edit patches[seam.second], seam)
+    anchor_ends(edit patches[seam.first], seam)
+    anchor_ends(edit patches[seam.second], seam)
   }
 }
 
 // A seam ends at a corner of its narrower tile, which may be partway along the wider one's side.
-fn pin_ends(edit patch: Patch, seam: Seam) {
+fn anchor_ends(edit patch: Patch, seam: Seam) {
   proved require patch.has_needs()
     and patch.square.holds(seam.start.x, seam.start.y)
     and patch.square.holds(seam.end.x, seam.end.y)
@@ -307,7 +310,7 @@ proof fn raising_keeps_the_rest(
   }
 
   claim every seam in seams {
-    if is_pinned(before, seam) { is_pinned(after, seam) }
+    if is_anchored(before, seam) { is_anchored(after, seam) }
   }
 }
 
@@ -358,7 +361,7 @@ proof fn all_levels_are_done(
 }
 
 proof fn a_seam_is_done(patches: [Patch], seam: Seam, reach: Int) {
-  require is_step(reach), is_pinned(patches, seam), is_shared(patches, seam, reach)
+  require is_step(reach), is_anchored(patches, seam), is_shared(patches, seam, reach)
   require patches[seam.first].square.cells <= reach
 
   spec a = patches[seam.first].square

@@ -375,7 +375,7 @@ pub proof fn Patch.raising_keeps_its_own_needs(self, before: Patch, step: Int) {
   }
 }
 
-pub proof fn Patch.own_needs_pin_the_corners(self) {
+pub proof fn Patch.own_needs_anchor_the_corners(self) {
   require @has_own_needs()
   claim @has_own_corners()
 }
