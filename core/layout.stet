@@ -277,6 +277,26 @@ pub fn Layout.tile_over(self, square: Square) -> Size? {
   none
 }
 
+// Returns each tile that has a sample at the point, once. There are up to four, at a corner.
+pub fn Layout.tiles_at(self, point: Point) -> List<Size> {
+  proved require are_apart(@squares)
+
+  // No tile is this far out.
+  far = 1 << 47
+  if not (-far <= point.x <= far and -far <= point.y <= far) { return [] }
+
+  var found = List<Size>()
+  for (west, south) in cells_at_a_corner {
+    if @tile_over(Square { x: point.x + west, y: point.y + south, cells: 1 }) is some(tile) {
+      found.push_unique(tile)
+    }
+  }
+
+  found
+}
+
+const cells_at_a_corner: [(Int, Int); 4] = [(-1, -1), (0, -1), (-1, 0), (0, 0)]
+
 // Returns a tile that has the point inside it or on its border, and the lowest corner of one of its
 // cells that does.
 pub fn Layout.cell_at(self, x: F64, y: F64) -> (Size, Point)? {
