@@ -14,6 +14,7 @@ import ./core/leaves
 import ./core/mesh { errors_of }
 import ./core/needs { are_made_from, are_measured, measure }
 import ./core/patch { Patch }
+import ./core/pins { check_pins }
 import ./core/promises {
   covers_just_the_tiles, has_no_cracks, is_within_its_error, is_within_its_near_error,
   lies_over_the_tiles,
@@ -23,6 +24,8 @@ import ./core/tiles
 
 pub type Tile = tiles.Tile
 pub type TileError = tiles.TileError
+pub type Pin = pins.Pin
+pub type BadPin = pins.BadPin
 pub type Focus = focus.Focus
 pub type FocusError = focus.FocusError
 pub type Mesh = mesh.Mesh
@@ -37,7 +40,7 @@ BadTolerance is Shown {
 }
 
 // The coarsest mesh has `minimum` triangles: two for each tile, and more where tiles of different
-// widths meet.
+// widths meet or pins need them.
 pub data BudgetTooSmall { budget: Int, minimum: Size }
 
 BudgetTooSmall is Shown {
@@ -64,7 +67,16 @@ pub fn Terrain.new(take all_tiles: List<Tile>) -> Terrain fails TileError {
   claim terminates
 
   layout = tiles.arrange(all_tiles, max_samples)
-  Terrain { tiles: proof_only(all_tiles), patches: measure(all_tiles, layout), layout }
+  Terrain { tiles: proof_only(all_tiles), patches: measure(all_tiles, layout, []), layout }
+}
+
+// Measures the tiles in the same way, and pins some of their samples. In every mesh of this
+// terrain, the height at a pin is exactly that sample's. The tiles are checked before the pins.
+pub fn Terrain.with_pins(take all_tiles: List<Tile>, all_pins: [Pin]) -> Terrain
+    fails TileError | BadPin {
+  layout = tiles.arrange(all_tiles, max_samples)
+  check_pins(all_pins, layout)
+  Terrain { tiles: proof_only(all_tiles), patches: measure(all_tiles, layout, all_pins), layout }
 }
 
 // Extracts a mesh whose error is at most the tolerance, which is in the same unit as the heights.

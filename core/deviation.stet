@@ -34,6 +34,26 @@ pub fn deviation(square: Square, heights: [i32], triangle: Triangle) -> F64 {
   distance
 }
 
+// Says whether a sample is in the triangle or on its edges, and is above or below its plane.
+pub fn misses(square: Square, heights: [i32], triangle: Triangle, point: Point) -> Bool {
+  proved require square.is_tile() and heights.size == square.sample_count()
+  proved require triangle.has_corners_in(square) and square.holds(point.x, point.y)
+
+  Triangle { apex, heading, .. } = triangle
+  (across, down) = (point.x - apex.x, point.y - apex.y)
+  (first, second) = (across * heading.x + down * heading.y, down * heading.x - across * heading.y)
+  if first < 0 or second < 0 or first + second > triangle.scale() { return false }
+
+  base = heights[square.index_of(apex)]
+  Tilt { per_column, per_row, scale } = triangle.tilt(
+    base,
+    heights[square.index_of(triangle.first())],
+    heights[square.index_of(triangle.second())],
+  )
+
+  heights[square.index_of(point)] * scale != base * scale + across * per_column + down * per_row
+}
+
 proof fn a_smaller_gap(gap: Int, worst: Int, scale: Int) {
   require 0 <= gap <= worst <= 1 << 53, 1 <= scale <= 1 << 16
   claim is_at_most(gap, scale, F64(worst) / F64(scale))

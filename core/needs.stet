@@ -8,6 +8,7 @@ import ./flat { is_flat }
 import ./grid { is_on_grid, is_side, is_step }
 import ./layout { Cells, Layout, Point, Seam, Square, are_apart, are_seams_of }
 import ./patch { Patch }
+import ./pins { Pin, pin_all }
 import ./tiles { Tile, fit_together }
 
 // What a mesh relies on. Each tile is measured, and those that share a sample agree about it.
@@ -33,7 +34,7 @@ pub spec fn are_made_from(patches: [Patch], tiles: [Tile], squares: [Square]) ->
   }
 }
 
-pub fn measure(take tiles: List<Tile>, layout: Layout) -> List<Patch> {
+pub fn measure(take tiles: List<Tile>, layout: Layout, pins: [Pin]) -> List<Patch> {
   proved require fit_together(tiles, layout.squares)
   claim are_made_from(result, old tiles, layout.squares) and are_measured(result)
 
@@ -55,6 +56,7 @@ pub fn measure(take tiles: List<Tile>, layout: Layout) -> List<Patch> {
   proof seams_do_not_cross(seams, layout.squares)
   spec unanchored = patches
   anchor_all(edit patches, seams)
+  pin_all(edit patches, layout, pins)
   proof raising_keeps_the_rest(unanchored, patches, seams, 1, 2)
 
   // A need can cross a border, rise a level and cross another, so all the tiles finish each level

@@ -3,7 +3,7 @@ import ../tests/plain { plain_needs }
 import ./layout { max_samples }
 import ./tiles { arrange }
 
-fn measured(tiles: List<Tile>) -> List<Patch> { measure(tiles, arrange(tiles, max_samples)) }
+fn measured(tiles: List<Tile>) -> List<Patch> { measure(tiles, arrange(tiles, max_samples), []) }
 
 test "a bump's need is passed up to the center, and across the border" {
   left = Tile { heights: [0, 0, 0, 0, 0, 0, 0, 0, 0] }

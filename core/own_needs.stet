@@ -92,7 +92,7 @@ proof fn splits_at_a_point(square: Square, point: Point, reach: Cells) {
 }
 
 // Returns the step of the coarsest grid that the point is on, up to that of its tile's corners.
-inline fn reach_of(point: Point, cells: Cells) -> Int {
+pub inline fn reach_of(point: Point, cells: Cells) -> Int {
   proved require is_step(cells)
   claim is_step(result) and result <= cells and is_on_grid(point.x, point.y, result)
   claim result == cells or has_reach(point.x, point.y, result)

@@ -8,7 +8,7 @@ import ./own_needs { is_enough, is_sparing, more_is_enough, own_needs }
 import ./triangle { Triangle }
 
 // A tile, with the need of the split at each of its samples. A sample that has to be a vertex of
-// every mesh, because it's a corner of some tile, has an infinite need.
+// every mesh, because it's a corner of some tile or a pin needs its split, has an infinite need.
 pub type Patch {
   pub readonly square: Square,
   pub readonly heights: List<i32>,

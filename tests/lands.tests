@@ -3,6 +3,7 @@
 import random
 
 import ../core/focus { Focus }
+import ../core/pins { Pin }
 import ../core/tiles { Tile }
 
 pub type Relief = spikes | hills | rough | terraces | islands | extremes
@@ -90,5 +91,7 @@ pub fn made_up_focuses(seed: u32) -> List<Focus> {
 pub fn bump(column: i32, height: i32) -> Tile {
   Tile { column, heights: [0, 0, 0, 0, height, 0, 0, 0, 0] }
 }
+
+pub fn pin_at(x: Int, y: Int) -> Pin { Pin { x, y } }
 
 pub fn focus_at(x: F64, y: F64, radius: F64) -> Focus { Focus { x, y, radius } }
