@@ -87,6 +87,20 @@ pub fn made_up_focuses(seed: u32) -> List<Focus> {
   focuses
 }
 
+// Makes up one to six pins on the tiles, if there are any. About half are on a border.
+pub fn made_up_pins(tiles: [Tile], seed: u32) -> List<Pin> {
+  var rng = random.new(seed), pins = List<Pin>()
+  for _ in 0..rng.between(1, 6) {
+    tile = rng.choice(tiles) else break
+    cells = tile.heights.size.isqrt() - 1
+    across = if rng.chance(0.2) { cells * rng.below(2) } else { rng.between(0, cells) }
+    down = if rng.chance(0.2) { cells * rng.below(2) } else { rng.between(0, cells) }
+    pins.push(Pin { x: tile.column * cells + across, y: tile.row * cells + down })
+  }
+
+  pins
+}
+
 // A tile that's 3 wide, and 0 but for its center.
 pub fn bump(column: i32, height: i32) -> Tile {
   Tile { column, heights: [0, 0, 0, 0, height, 0, 0, 0, 0] }

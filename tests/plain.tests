@@ -2,6 +2,7 @@
 // point of the whole terrain, so it knows nothing of borders.
 
 import ../core/focus { Focus }
+import ../core/pins { Pin }
 import ../core/tiles { Tile }
 
 pub type Spot = (Int, Int)
@@ -66,7 +67,20 @@ fn halves_of(corners: Corners, middle: Spot) -> [Corners; 2] {
   [[middle, corners[0], corners[1]], [middle, corners[2], corners[0]]]
 }
 
-pub fn plain_needs(tiles: [Tile]) -> Map<Spot, F64> {
+// Says whether a triangle is over or under a pin.
+fn misses(corners: Corners, samples: Map<Spot, Int>, pin: Pin) -> Bool {
+  [a, b, c] = corners
+  spot = (pin.x, pin.y)
+  weights = [cross(b, c, spot), cross(c, a, spot), cross(a, b, spot)]
+  if weights.any(weight => weight < 0) { return false }
+
+  height = [a, b, c, spot].map(at => samples.get(at) else panic("it isn't a sample"))
+  weights[0] * height[0] + weights[1] * height[1] + weights[2] * height[2]
+    != height[3] * cross(a, b, c)
+}
+
+// Every mesh has to pass through the pins, and to have a vertex at each of `vertices`.
+pub fn plain_needs(tiles: [Tile], pins: [Pin] = [], vertices: [Pin] = []) -> Map<Spot, F64> {
   samples = samples_of(tiles)
   var needs = Map<Spot, F64>(), waits = List<(Spot, Spot)>()
   var waiting = tiles.flat_map(first_triangles)
@@ -74,9 +88,12 @@ pub fn plain_needs(tiles: [Tile]) -> Map<Spot, F64> {
     for corner in corners { needs[corner] = F64.infinity() }
   }
 
+  for vertex in vertices { needs[(vertex.x, vertex.y)] = F64.infinity() }
+
   while waiting.pop() is some(corners) {
     middle = middle_of(corners) else continue
     needs[middle] = max(needs.get(middle) else 0.0, error_of(corners, samples))
+    if pins.any(pin => misses(corners, samples, pin)) { needs[middle] = F64.infinity() }
     waits.push((middle, corners[0]))
     waiting.extend(halves_of(corners, middle))
   }
@@ -133,8 +150,8 @@ pub fn splits_behind(tiles: [Tile], triangles: Set<Corners>) -> List<Corners> {
 
 // Makes the splits in the order that NOTES.md gives, and stops at the first that doesn't fit. It
 // returns the places that are then vertices.
-pub fn plain_vertices_for_budget(tiles: [Tile], budget: Int) -> Set<Spot> {
-  needs = plain_needs(tiles)
+pub fn plain_vertices_for_budget(tiles: [Tile], budget: Int, pins: [Pin] = []) -> Set<Spot> {
+  needs = plain_needs(tiles, pins)
   var waiting = tiles.flat_map(first_triangles), count = waiting.size
   var vertices = Set.of(waiting.flat_map(corners => copy corners[..]))
   var areas = Map<Spot, Int>(), costs = Map<Spot, Int>()
