@@ -5,7 +5,7 @@ import random
 import shading
 import vectors { Vec2 }
 
-import terrain_mesh { Focus, Mesh, Terrain, Tile }
+import terrain_mesh { Focus, Mesh, Pin, Terrain, Tile }
 
 // The heights are in centimeters, with samples a few meters apart.
 fn mountains(x: Int, y: Int) -> i32 {
@@ -47,12 +47,28 @@ fn fly<E>(label: Str, side: F64, cameras: Size, mesh_for: fn([Focus]) -> Mesh fa
   )
 }
 
+// Measures the tiles again with pins at random places, and prints what they cost.
+fn time_pins(tiles: [Tile], side: Int, count: Size) {
+  var rng = random.new(2)
+  pins = List.filled_by(count, _ => Pin { x: rng.between(0, side), y: rng.between(0, side) })
+  copied = copy tiles
+  start = Clock.monotonic()
+  terrain = Terrain.with_pins(copied, pins)
+  time = Clock.monotonic() - start
+  fewest = terrain.mesh_within(F64.infinity()).triangles.size
+  Console.print(
+    "{count.with_commas()} pins: measured in {time}, for at least {fewest.with_commas()} triangles"
+  )
+}
+
 fn main() {
   across = Int(number_at(0, 1))
   width = number_at(1, 4097)
   tiles = List.filled_by(across * across, i => {
     Tile.sampled(i32(i % across), i32(i / across), width, mountains)
   })
+
+  for count in [100, 1_000_000] { time_pins(tiles, across * (width - 1), count) }
 
   samples = tiles.sum(tile => tile.heights.size)
   var start = Clock.monotonic()

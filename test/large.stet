@@ -1,7 +1,7 @@
 // Checks the rules on 4 million samples, as one tile and as tiles of three widths, with and without
-// focuses.
+// focuses and pins.
 
-import terrain_mesh { Focus, Mesh, Terrain, Tile }
+import terrain_mesh { Focus, Mesh, Pin, Terrain, Tile }
 
 const side = 2048
 
@@ -71,6 +71,30 @@ fn check_mesh(mesh: Mesh, heights: [i32], focuses: [Focus] = []) {
   check(mesh.error <= 2.0 * worst, "the error is at most twice the true one")
 }
 
+fn check_pins(heights: [i32], focuses: [Focus]) {
+  // Some are scattered, and the rest run along a border between tiles of different widths.
+  pins = List.filled_by(2000, i => Pin { x: i * 7919 % (side + 1), y: i * i % (side + 1) })
+    + List.filled_by(200, i => Pin { x: side / 2, y: 10 * i + 3 })
+
+  terrain = Terrain.with_pins(mixed_tiles(), pins)
+  coarsest = terrain.mesh_within(F64.infinity())
+  budget = coarsest.triangles.size + 1000
+  focused = terrain.focused_mesh_of_at_most(focuses, budget)
+  for mesh in [
+    coarsest,
+    focused,
+    terrain.mesh_of_at_most(budget),
+    terrain.focused_mesh_within(focuses, 2.5),
+  ] {
+    for pin in pins {
+      height = heights[pin.y * (side + 1) + pin.x]
+      check(mesh.height_at(F64(pin.x), F64(pin.y)) == F64(height), "a pin keeps its height")
+    }
+  }
+
+  check_mesh(focused, heights, focuses)
+}
+
 fn main() {
   whole = Tile.sampled(0, 0, side + 1, ground)
   terrain = Terrain(mixed_tiles())
@@ -101,4 +125,5 @@ fn main() {
   check_mesh(focused_budget, whole.heights, focuses)
 
   check_mesh(Terrain([whole]).mesh_within(25.0), whole.heights)
+  check_pins(whole.heights, focuses)
 }

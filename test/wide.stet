@@ -1,7 +1,7 @@
 // Checks wide tiles, where the numbers are largest and the splits go deepest. The widest that's
 // allowed, 32769, takes 13 GB, so it's only tried if you give that width as the argument.
 
-import terrain_mesh { Focus, Mesh, Terrain, Tile }
+import terrain_mesh { Focus, Mesh, Pin, Terrain, Tile }
 
 const low = i32.min_value()
 const high = i32.max_value()
@@ -62,6 +62,29 @@ fn check_pit(width: u16) {
   }
 }
 
+// The tile is as far out as a tile can be, and is a steep plane but for one pit. One pin is in the
+// pit. The others aren't vertices, so their heights have to be worked out with no rounding.
+fn check_pins(width: u16) {
+  cells = Int(width) - 1
+  (west, south) = (cells * high, cells * low)
+  pins = [(cells / 2 + 1, 6), (1, cells - 2), (cells - 3, cells - 1), (cells, cells / 3)].map(
+    ((x, y)) => Pin { x: west + x, y: south + y }
+  )
+
+  rise = high / cells
+  tile = Tile.sampled(high, low, width, (x, y) => {
+    if x == pins[0].x and y == pins[0].y { low } else { i32(rise * (x - west - y + south)) }
+  })
+
+  heights = pins.map(pin => tile.heights[(pin.y - south) * width + pin.x - west])
+  mesh = Terrain.with_pins([tile], pins).mesh_within(F64.infinity())
+  for i, pin in pins {
+    is_vertex = mesh.vertices.any(vertex => vertex.x == pin.x and vertex.y == pin.y)
+    check(is_vertex == (i == 0), "only the pin in the pit has to be a vertex")
+    check(mesh.height_at(F64(pin.x), F64(pin.y)) == F64(heights[i]), "a pin keeps its height")
+  }
+}
+
 // A bowl needs every split. If each inner vertex finds its two triangles here, then it does in
 // every mesh of a tile this wide, since those only leave pairs out. The column sets the first
 // diagonal.
@@ -80,4 +103,5 @@ fn main() {
 
   width = u16.of((Env.args().first() else "8193").to_int() else -1) else panic("expected a width")
   check_pit(width)
+  check_pins(width)
 }
