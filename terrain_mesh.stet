@@ -14,10 +14,10 @@ import ./core/leaves
 import ./core/mesh { errors_of }
 import ./core/needs { are_made_from, are_measured, measure }
 import ./core/patch { Patch }
-import ./core/pins { check_pins }
+import ./core/pins { are_pinned, check_pins }
 import ./core/promises {
-  covers_just_the_tiles, has_no_cracks, is_within_its_error, is_within_its_near_error,
-  lies_over_the_tiles,
+  covers_just_the_tiles, has_no_cracks, is_within_its_error, is_within_its_near_error, is_a_sample,
+  keeps_its_pins, lies_over_the_tiles,
 }
 import ./core/rank { Rank, cutoff_for }
 import ./core/tiles
@@ -50,10 +50,16 @@ BudgetTooSmall is Shown {
 }
 
 // Tiles that have been measured together, from which any number of meshes can be extracted.
-pub type Terrain { patches: List<Patch>, layout: Layout, tiles: ProofOnly<List<Tile>> }
+pub type Terrain {
+  patches: List<Patch>,
+  layout: Layout,
+  tiles: ProofOnly<List<Tile>>,
+  pins: ProofOnly<List<Pin>>,
+}
   claim tiles.fit_together(@tiles, @layout.squares)
   claim @tiles.sum(tile => tile.heights.size) <= max_samples
   claim are_made_from(@patches, @tiles, @layout.squares) and are_measured(@patches)
+  claim are_pinned(@patches, @pins)
   claim if @tiles.size == 1 and is_flat(@layout.squares[0], @tiles[0].heights) {
     @patches[0].needs_only_corners()
   }
@@ -62,27 +68,59 @@ pub type Terrain { patches: List<Patch>, layout: Layout, tiles: ProofOnly<List<T
 // overlap, and where they touch, their heights have to agree.
 pub fn Terrain.new(take all_tiles: List<Tile>) -> Terrain fails TileError {
   claim succeeds == tiles.are_valid(old all_tiles, 1 << 31)
-  claim if succeeds { result.tiles == old all_tiles }
+  claim if succeeds { result.tiles == old all_tiles and result.pins.is_empty() }
   claim never panics
   claim terminates
 
   layout = tiles.arrange(all_tiles, max_samples)
-  Terrain { tiles: proof_only(all_tiles), patches: measure(all_tiles, layout, []), layout }
+  Terrain {
+    tiles: proof_only(all_tiles),
+    pins: proof_only([]),
+    patches: measure(all_tiles, layout, []),
+    layout,
+  }
 }
 
 // Measures the tiles in the same way, and pins some of their samples. In every mesh of this
 // terrain, the height at a pin is exactly that sample's. The tiles are checked before the pins.
 pub fn Terrain.with_pins(take all_tiles: List<Tile>, all_pins: [Pin]) -> Terrain
     fails TileError | BadPin {
+  spec tiles_are_valid = tiles.are_valid(old all_tiles, 1 << 31)
+  claim succeeds == (tiles_are_valid and every pin in all_pins { is_a_sample(pin, old all_tiles) })
+  claim if succeeds { result.tiles == old all_tiles and result.pins == all_pins }
+  claim if fails TileError(_) { not tiles_are_valid }
+  claim if fails BadPin(refusal) {
+    tiles_are_valid
+      and refusal.position < all_pins.size
+      and not is_a_sample(all_pins[refusal.position], old all_tiles)
+      and every i in 0..refusal.position { is_a_sample(all_pins[i], old all_tiles) }
+  }
+
+  claim never panics
+  claim terminates
+
   layout = tiles.arrange(all_tiles, max_samples)
+  proof promises.the_squares_have_the_samples(all_tiles, layout.squares, all_pins)
   check_pins(all_pins, layout)
-  Terrain { tiles: proof_only(all_tiles), patches: measure(all_tiles, layout, all_pins), layout }
+  Terrain {
+    tiles: proof_only(all_tiles),
+    pins: proof_only(all_pins),
+    patches: measure(all_tiles, layout, all_pins),
+    layout,
+  }
+}
+
+pub proof fn no_pins_change_nothing(all_tiles: List<Tile>) {
+  claim if Terrain(all_tiles) returns bare and Terrain.with_pins(all_tiles, []) returns pinned {
+    identical(pinned, bare)
+  }
 }
 
 // Extracts a mesh whose error is at most the tolerance, which is in the same unit as the heights.
 pub fn Terrain.mesh_within(self, tolerance: F64) -> Mesh fails BadTolerance {
   claim never panics except ["deep recursion"]
   claim terminates
+  claim if succeeds { keeps_its_pins(result, @tiles, @pins) }
   claim succeeds == (tolerance >= 0.0)
   claim if succeeds {
     result.error <= tolerance and result.near_error == result.error
@@ -114,6 +152,7 @@ pub fn Terrain.focused_mesh_within(self, focuses: [Focus], tolerance: F64) -> Me
     fails FocusError | BadTolerance {
   claim never panics except ["deep recursion"]
   claim terminates
+  claim if succeeds { keeps_its_pins(result, @tiles, @pins) }
   claim succeeds == (are_valid(focuses) and tolerance >= 0.0)
   claim if fails BadTolerance(_) { are_valid(focuses) }
   claim if succeeds { result.near_error <= tolerance }
@@ -231,6 +270,7 @@ pub proof fn more_or_wider_focuses_never_remove_a_triangle(
 pub fn Terrain.mesh_of_at_most(self, budget: Int) -> Mesh fails BudgetTooSmall {
   claim never panics except ["deep recursion"]
   claim terminates
+  claim if succeeds { keeps_its_pins(result, @tiles, @pins) }
   claim if succeeds {
     result.triangles.size <= budget and result.near_error == result.error
   }
@@ -261,6 +301,7 @@ pub fn Terrain.focused_mesh_of_at_most(self, focuses: [Focus], budget: Int) -> M
     fails FocusError | BudgetTooSmall {
   claim never panics except ["deep recursion"]
   claim terminates
+  claim if succeeds { keeps_its_pins(result, @tiles, @pins) }
   claim if succeeds { result.triangles.size <= budget }
   claim if fails FocusError(refusal) { is_refusal_of(focuses, refusal) }
   claim if succeeds {
@@ -350,6 +391,7 @@ fn Terrain.extract(self, view: View, cutoff: Rank) -> Mesh {
   proved require 0.0 <= cutoff.need <= F64.max_value()
   claim is_within_its_error(result, @tiles) and has_no_cracks(result)
   claim is_within_its_near_error(result, @tiles, view.focuses)
+  claim keeps_its_pins(result, @tiles, @pins)
   claim covers_just_the_tiles(result, @tiles) and lies_over_the_tiles(result, @tiles)
   claim result.triangles.size == leaves.triangle_count(@patches, view, cutoff)
   claim errors_of(result) == leaves.errors_in_all(@patches, view, cutoff)
@@ -360,6 +402,9 @@ fn Terrain.extract(self, view: View, cutoff: Rank) -> Mesh {
   proof promises.are_kept(extracted, @tiles, @layout.squares, @patches, view, cutoff)
   proof promises.the_near_error_is_kept(extracted, @tiles, @layout.squares, @patches, view, cutoff)
   proof promises.the_tiles_are_covered(extracted, @tiles, @layout.squares, @patches, view, cutoff)
+  proof promises.the_pins_are_kept(
+    extracted, @tiles, @layout.squares, @patches, view, cutoff, @pins,
+  )
   proof promises.the_squares_are_the_tiles(extracted, @tiles, @layout.squares)
   extracted
 }

@@ -38,9 +38,12 @@ pub fn deviation(square: Square, heights: [i32], triangle: Triangle) -> F64 {
 pub fn misses(square: Square, heights: [i32], triangle: Triangle, point: Point) -> Bool {
   proved require square.is_tile() and heights.size == square.sample_count()
   proved require triangle.has_corners_in(square) and square.holds(point.x, point.y)
+  claim result == is_missed(square, heights, triangle, point)
+  claim if is_flat(square, heights) { not result }
 
   Triangle { apex, heading, .. } = triangle
   (across, down) = (point.x - apex.x, point.y - apex.y)
+  prove -(1 << 15) <= across <= 1 << 15 and -(1 << 15) <= down <= 1 << 15
   (first, second) = (across * heading.x + down * heading.y, down * heading.x - across * heading.y)
   if first < 0 or second < 0 or first + second > triangle.scale() { return false }
 
@@ -51,7 +54,14 @@ pub fn misses(square: Square, heights: [i32], triangle: Triangle, point: Point) 
     heights[square.index_of(triangle.second())],
   )
 
-  heights[square.index_of(point)] * scale != base * scale + across * per_column + down * per_row
+  prove -(1 << 33) < per_column < 1 << 33 and -(1 << 33) < per_row < 1 << 33
+  plane = base * scale + across * per_column + down * per_row
+  proof if is_flat(square, heights) { a_flat_row(square, heights, triangle, point, 1, plane) }
+  heights[square.index_of(point)] * scale != plane
+}
+
+pub spec fn is_missed(square: Square, heights: [i32], triangle: Triangle, point: Point) -> Bool {
+  triangle.covers(point.x, point.y) and scaled_gap(square, heights, triangle, point.x, point.y) != 0
 }
 
 proof fn a_smaller_gap(gap: Int, worst: Int, scale: Int) {

@@ -280,19 +280,44 @@ pub fn Layout.tile_over(self, square: Square) -> Size? {
 // Returns each tile that has a sample at the point, once. There are up to four, at a corner.
 pub fn Layout.tiles_at(self, point: Point) -> List<Size> {
   proved require are_apart(@squares)
+  claim every tile in result {
+    tile < @squares.size and @squares[tile].holds(point.x, point.y)
+  }
+
+  claim every tile, square in @squares { not square.holds(point.x, point.y) or result.has(tile) }
 
   // No tile is this far out.
   far = 1 << 47
   if not (-far <= point.x <= far and -far <= point.y <= far) { return [] }
 
   var found = List<Size>()
-  for (west, south) in cells_at_a_corner {
+  for at, (west, south) in cells_at_a_corner {
+    invariant every tile in found {
+      tile < @squares.size and @squares[tile].holds(point.x, point.y)
+    }
+
+    invariant every tile, square in @squares {
+      every k in 0..at {
+        not square.has_cell(point, cells_at_a_corner[k]) or found.has(tile)
+      }
+    }
+
     if @tile_over(Square { x: point.x + west, y: point.y + south, cells: 1 }) is some(tile) {
       found.push_unique(tile)
     }
   }
 
+  prove every square in @squares {
+    not square.holds(point.x, point.y)
+      or any k in 0..4 { square.has_cell(point, cells_at_a_corner[k]) }
+  }
+
   found
+}
+
+spec fn Square.has_cell(self, point: Point, offset: (Int, Int)) -> Bool {
+  (x, y) = (point.x + offset.0, point.y + offset.1)
+  @holds(x, y) and @holds(x + 1, y + 1)
 }
 
 const cells_at_a_corner: [(Int, Int); 4] = [(-1, -1), (0, -1), (-1, 0), (0, 0)]

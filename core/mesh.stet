@@ -115,6 +115,9 @@ pub fn Mesh.height_at(self, x: F64, y: F64) -> F64? {
   facet = try @facet_at(x, y)
   proof promises.a_plane_is_a_number(self, x, y, facet)
   Facet { apex, slope, lowest, highest } = facet
+
+  // Pins rely on this not rounding at a sample, where each term is a whole number of at most 49
+  // bits over the triangle's scale.
   height = F64(apex.height) + (x - F64(apex.x)) * slope.x + (y - F64(apex.y)) * slope.y
 
   // Rounding could take it past the corners, and put a shore under the sea.

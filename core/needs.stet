@@ -8,7 +8,7 @@ import ./flat { is_flat }
 import ./grid { is_on_grid, is_side, is_step }
 import ./layout { Cells, Layout, Point, Seam, Square, are_apart, are_seams_of }
 import ./patch { Patch }
-import ./pins { Pin, pin_all }
+import ./pins { Pin, are_pinned, pin_all, raising_keeps_the_pins }
 import ./tiles { Tile, fit_together }
 
 // What a mesh relies on. Each tile is measured, and those that share a sample agree about it.
@@ -37,6 +37,7 @@ pub spec fn are_made_from(patches: [Patch], tiles: [Tile], squares: [Square]) ->
 pub fn measure(take tiles: List<Tile>, layout: Layout, pins: [Pin]) -> List<Patch> {
   proved require fit_together(tiles, layout.squares)
   claim are_made_from(result, old tiles, layout.squares) and are_measured(result)
+  claim are_pinned(result, pins)
 
   spec is_lone_and_flat = old tiles.size == 1 and is_flat(layout.squares[0], (old tiles)[0].heights)
   claim if is_lone_and_flat { result[0].needs_only_corners() }
@@ -56,8 +57,11 @@ pub fn measure(take tiles: List<Tile>, layout: Layout, pins: [Pin]) -> List<Patc
   proof seams_do_not_cross(seams, layout.squares)
   spec unanchored = patches
   anchor_all(edit patches, seams)
-  pin_all(edit patches, layout, pins)
   proof raising_keeps_the_rest(unanchored, patches, seams, 1, 2)
+
+  spec unpinned = patches
+  pin_all(edit patches, layout, pins)
+  proof raising_keeps_the_rest(unpinned, patches, seams, 1, 2)
 
   // A need can cross a border, rise a level and cross another, so all the tiles finish each level
   // before any starts the next.
@@ -68,8 +72,11 @@ pub fn measure(take tiles: List<Tile>, layout: Layout, pins: [Pin]) -> List<Patc
     invariant is_step(reach) and are_made_from(patches, old tiles, layout.squares)
     invariant are_ready(patches, seams, 2 * reach) and are_shared(patches, seams, reach)
     invariant if is_lone_and_flat { patches[0].needs_only_corners() }
+    invariant are_pinned(patches, pins)
 
+    spec before = patches
     raise_level(edit patches, seams, reach)
+    proof raising_keeps_the_pins(before, patches, pins)
     reach *= 2
   }
 
@@ -145,8 +152,7 @@ spec fn do_not_cross(seams: [Seam]) -> Bool {
 fn raise_level(edit patches: [Patch], seams: [Seam], reach: Cells) {
   proved require is_step(reach) and do_not_cross(seams)
   proved require are_ready(patches, seams, 2 * reach) and are_shared(patches, seams, reach)
-  claim patches.size == old patches.size
-    and every i in 0..patches.size { patches[i].is_same_tile((old patches)[i]) }
+  claim are_raised_from(patches, old patches, 1)
   claim are_ready(patches, seams, 4 * reach) and are_shared(patches, seams, 2 * reach)
   claim if is_lone_and_bare(old patches) { is_lone_and_bare(patches) }
 

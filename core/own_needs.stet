@@ -71,7 +71,7 @@ fn own_need(square: Square, heights: [i32], point: Point) -> F64 {
   worst
 }
 
-proof fn splits_at_a_point(square: Square, point: Point, reach: Cells) {
+pub proof fn splits_at_a_point(square: Square, point: Point, reach: Cells) {
   require square.is_tile(), square.holds(point.x, point.y)
   require is_step(reach), reach <= square.cells, is_on_grid(point.x, point.y, reach)
   require reach == square.cells or has_reach(point.x, point.y, reach)

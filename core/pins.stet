@@ -4,12 +4,13 @@
 // which is then passed up like any other. Making each pin a vertex would be simpler, but it would
 // split ground that's already exact there, and a lone flat tile has to give two triangles.
 
-import ./deviation { misses }
-import ./grid { is_step }
-import ./layout { Cells, Layout, Point, are_apart }
-import ./own_needs { reach_of }
+import ./deviation { is_missed, misses }
+import ./flat { is_flat }
+import ./grid { is_multiple, is_on_grid, is_step }
+import ./layout { Cells, Layout, Point, Square, are_apart }
+import ./own_needs { reach_of, splits_at_a_point }
 import ./patch { Patch }
-import ./triangle { split_at }
+import ./triangle { Triangle, split_at }
 
 // A sample whose height every mesh has to keep, in the coordinates of the whole terrain.
 pub data Pin { x: Int, y: Int }
@@ -23,12 +24,52 @@ BadPin is Shown {
   fn text(self) -> Text { "pin {@position} is on no tile" }
 }
 
+pub spec fn is_on_any(squares: [Square], pin: Pin) -> Bool {
+  any square in squares { square.holds(pin.x, pin.y) }
+}
+
 pub fn check_pins(pins: [Pin], layout: Layout) fails BadPin {
   proved require are_apart(layout.squares)
+  claim succeeds == every pin in pins { is_on_any(layout.squares, pin) }
+  claim if fails BadPin(refusal) {
+    refusal.position < pins.size
+      and not is_on_any(layout.squares, pins[refusal.position])
+      and every i in 0..refusal.position { is_on_any(layout.squares, pins[i]) }
+  }
 
   for position, pin in pins {
+    invariant every i in 0..position { is_on_any(layout.squares, pins[i]) }
+
     if layout.tiles_at(pin.point()).is_empty() { fail BadPin { position } }
   }
+}
+
+// Says that if this triangle of the tile misses the pin, then every mesh splits it.
+spec fn yields_to(pin: Point, patch: Patch, split: Triangle) -> Bool {
+  not (split.is_split_in(patch.square) and is_missed(patch.square, patch.heights, split, pin))
+    or patch.need(split.middle().x, split.middle().y) == F64.infinity()
+}
+
+pub spec fn is_pinned(patch: Patch, pin: Point) -> Bool {
+  every split: Triangle { yields_to(pin, patch, split) }
+}
+
+pub spec fn are_pinned(patches: [Patch], pins: [Pin]) -> Bool {
+  every pin in pins {
+    every patch in patches {
+      not patch.square.holds(pin.x, pin.y) or is_pinned(patch, pin.point())
+    }
+  }
+}
+
+// Says that no need has fallen, and that none has changed in a flat tile.
+spec fn is_kept(patch: Patch, before: Patch) -> Bool {
+  patch.is_raised_from(before, 1)
+    and (not is_flat(before.square, before.heights) or identical(patch, before))
+}
+
+spec fn are_kept(patches: [Patch], before: [Patch]) -> Bool {
+  patches.size == before.size and every i in 0..patches.size { is_kept(patches[i], before[i]) }
 }
 
 pub fn pin_all(edit patches: [Patch], layout: Layout, pins: [Pin]) {
@@ -37,19 +78,49 @@ pub fn pin_all(edit patches: [Patch], layout: Layout, pins: [Pin]) {
     patch.has_needs() and patch.square == layout.squares[i]
   }
 
-  for pin in pins {
-    for tile in layout.tiles_at(pin.point()) { pin_in(edit patches[tile], pin.point()) }
+  claim are_kept(patches, old patches) and are_pinned(patches, pins)
+
+  for at, pin in pins {
+    invariant are_kept(patches, old patches) and are_pinned(patches, pins[..at])
+
+    spec before = patches
+    tiles = layout.tiles_at(pin.point())
+    for done, tile in tiles {
+      invariant are_kept(patches, before)
+      invariant every i in 0..done { is_pinned(patches[tiles[i]], pin.point()) }
+
+      pin_in(edit patches[tile], pin.point())
+    }
+
+    proof raising_keeps_the_pins(before, patches, pins[..at])
   }
+}
+
+pub proof fn raising_keeps_the_pins(before: [Patch], after: [Patch], pins: [Pin]) {
+  require are_pinned(before, pins), after.size == before.size
+  require every i in 0..after.size { after[i].is_raised_from(before[i], 1) }
+  claim are_pinned(after, pins)
 }
 
 fn pin_in(edit patch: Patch, pin: Point) {
   proved require patch.has_needs() and patch.square.holds(pin.x, pin.y)
+  claim is_kept(patch, old patch) and is_pinned(patch, pin)
 
   cells = patch.square.cells
   var reach = 1
   while reach < cells {
+    decreases cells - reach
+    invariant is_step(reach) and is_kept(patch, old patch)
+    invariant every split: Triangle {
+      if split.can_split() and split.reach() < reach { yields_to(pin, patch, split) }
+    }
+
     pin_level(edit patch, pin, reach)
     reach *= 2
+  }
+
+  prove every split: Triangle { yields_to(pin, patch, split) } by {
+    if split.is_split_in(patch.square) { triangle.a_middle_is_no_corner(split, patch.square) }
   }
 }
 
@@ -57,22 +128,93 @@ fn pin_in(edit patch: Patch, pin: Point) {
 fn pin_level(edit patch: Patch, pin: Point, reach: Cells) {
   proved require patch.has_needs() and patch.square.holds(pin.x, pin.y) and is_step(reach)
   proved require reach < patch.square.cells
+  claim is_kept(patch, old patch)
+  claim every split: Triangle {
+    if split.can_split() and split.reach() == reach { yields_to(pin, patch, split) }
+  }
 
-  for y in (pin.y - reach).round_up(reach)..pin.y + reach + 1 by reach {
-    for x in (pin.x - reach).round_up(reach)..pin.x + reach + 1 by reach {
-      middle = Point { x, y }
-      if is_needed_by(pin, patch, middle, reach) { patch.raise(middle, F64.infinity()) }
+  (west, south) = (pin.x.round_down(reach) - reach, pin.y.round_down(reach) - reach)
+  for at in 0..9 {
+    invariant is_kept(patch, old patch)
+    invariant every k in 0..at { is_done(pin, patch, nearby(west, south, reach, k), reach) }
+
+    middle = nearby(west, south, reach, at)
+    if is_needed_by(pin, patch, middle, reach) { patch.raise(middle, F64.infinity()) }
+  }
+
+  prove every split: Triangle {
+    if split.can_split() and split.reach() == reach { yields_to(pin, patch, split) }
+  } by {
+    if split.is_split_in(patch.square) and split.covers(pin.x, pin.y) {
+      a_middle_is_nearby(split, patch.square, pin, west, south)
     }
   }
+}
+
+fn nearby(west: Int, south: Int, reach: Cells, at: Int) -> Point {
+  proved require layout.is_near(west, south) and 0 <= at < 9
+
+  Point { x: west + at % 3 * reach, y: south + at / 3 * reach }
+}
+
+spec fn is_done(pin: Point, patch: Patch, middle: Point, reach: Int) -> Bool {
+  every split: Triangle {
+    if split.is_split_in(patch.square) and split.middle() == middle and split.reach() == reach {
+      yields_to(pin, patch, split)
+    }
+  }
+}
+
+proof fn a_middle_is_nearby(split: Triangle, square: Square, pin: Point, west: Int, south: Int) {
+  require split.is_split_in(square), split.covers(pin.x, pin.y)
+
+  spec reach = split.reach()
+
+  require is_on_grid(west, south, reach), layout.is_near(west, south)
+  require west + reach <= pin.x < west + 2 * reach, south + reach <= pin.y < south + 2 * reach
+
+  claim any k in 0..9 { split.middle() == nearby(west, south, reach, k) }
+
+  triangle.where_a_middle_is(split)
+  middle = split.middle()
+  prove pin.x - reach <= middle.x <= pin.x + reach and pin.y - reach <= middle.y <= pin.y + reach
+  across = one_of_three(middle.x, west, reach)
+  down = one_of_three(middle.y, south, reach)
+  prove middle == nearby(west, south, reach, 3 * down + across)
+}
+
+spec fn one_of_three(at: Int, start: Int, step: Int) -> Int {
+  require is_multiple(at, step), is_multiple(start, step), start <= at < start + 3 * step
+  claim 0 <= result < 3 and at == start + result * step
+
+  proof grid.the_next_multiples(start, step)
+  proof grid.the_next_multiples(start + step, step)
+  proof grid.the_next_multiples(start + 2 * step, step)
+
+  if at == start { 0 } else if at == start + step { 1 } else { 2 }
 }
 
 // Says whether the tile has a triangle with this middle and reach that misses the pin.
 fn is_needed_by(pin: Point, patch: Patch, middle: Point, reach: Cells) -> Bool {
   proved require patch.square.holds(pin.x, pin.y) and is_step(reach) and reach < patch.square.cells
+  claim if result {
+    patch.square.holds(middle.x, middle.y) and not is_flat(patch.square, patch.heights)
+  }
+
+  claim result or every split: Triangle {
+    if split.is_split_in(patch.square) and split.middle() == middle and split.reach() == reach {
+      not is_missed(patch.square, patch.heights, split, pin)
+    }
+  }
 
   square = patch.square
-  if not square.has(middle) or reach_of(middle, square.cells) != reach { return false }
+  if not square.has(middle) { return false }
 
+  own_reach = reach_of(middle, square.cells)
+  proof splits_at_a_point(square, middle, own_reach)
+  if own_reach != reach { return false }
+
+  proof triangle.split_at_stays_in_the_tile(middle, square, reach)
   [first, second] = split_at(middle, reach)
   (square.has(first.apex) and misses(square, patch.heights, first, pin))
     or (square.has(second.apex) and misses(square, patch.heights, second, pin))

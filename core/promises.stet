@@ -1,7 +1,7 @@
 // What a mesh promises, in terms of the caller's tiles and the mesh's public fields. None of this
 // is ever run, and none of it calls the code that it judges.
 
-part proofs/promises, proofs/near, proofs/cover, proofs/queries
+part proofs/promises, proofs/near, proofs/cover, proofs/queries, proofs/pins
 
 import ./deviation { is_at_most, scaled_gap }
 import ./focus { Focus, View, Zone }
@@ -16,6 +16,7 @@ import ./mesh {
 }
 import ./needs { agree, are_made_from, are_measured }
 import ./patch { Patch }
+import ./pins { Pin, are_pinned, is_on_any, is_pinned }
 import ./probe { is_probe, stands_for }
 import ./rank { Rank, is_cut, need_of, zone_of }
 import ./tiles { Tile, fit_together, lies_on }
@@ -126,6 +127,25 @@ pub spec fn is_between_corners(mesh: Mesh, x: F64, y: F64, height: F64) -> Bool 
   any face in faces_of(mesh) {
     face.has_point(x, y) and F64(face.lowest()) <= height <= F64(face.highest())
   }
+}
+
+// Rule 7. Each triangle that has a pin passes exactly through that sample.
+pub spec fn keeps_its_pins(mesh: Mesh, tiles: [Tile], pins: [Pin]) -> Bool {
+  opaque
+
+  every pin in pins {
+    every tile in tiles {
+      if sample_at(tile, pin.x, pin.y) is some(height) {
+        every face in faces_of(mesh) {
+          if face.has(pin.x, pin.y) { face.gap(pin.x, pin.y, height) == 0 }
+        }
+      }
+    }
+  }
+}
+
+pub spec fn is_a_sample(pin: Pin, tiles: [Tile]) -> Bool {
+  any tile in tiles { sample_at(tile, pin.x, pin.y) is not none }
 }
 
 // Says that the facet is that of a triangle that has the point.
