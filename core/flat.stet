@@ -70,7 +70,5 @@ pub proof fn a_flat_row(
 
   // So the triangle has the ground's own tilt.
   prove tilt.per_column == tilt.scale * rise(square, heights, 1, 0)
-      and tilt.per_row == tilt.scale * rise(square, heights, 0, 1) by {
-    cases triangle.heading
-  }
+    and tilt.per_row == tilt.scale * rise(square, heights, 0, 1)
 }

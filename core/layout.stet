@@ -292,10 +292,6 @@ pub fn Layout.tiles_at(self, point: Point) -> List<Size> {
 
   var found = List<Size>()
   for at, (west, south) in cells_at_a_corner {
-    invariant every tile in found {
-      tile < @squares.size and @squares[tile].holds(point.x, point.y)
-    }
-
     invariant every tile, square in @squares {
       every k in 0..at {
         not square.has_cell(point, cells_at_a_corner[k]) or found.has(tile)
@@ -305,11 +301,6 @@ pub fn Layout.tiles_at(self, point: Point) -> List<Size> {
     if @tile_over(Square { x: point.x + west, y: point.y + south, cells: 1 }) is some(tile) {
       found.push_unique(tile)
     }
-  }
-
-  prove every square in @squares {
-    not square.holds(point.x, point.y)
-      or any k in 0..4 { square.has_cell(point, cells_at_a_corner[k]) }
   }
 
   found

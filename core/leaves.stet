@@ -321,6 +321,7 @@ pub proof fn a_leaf_fits(
   claim is_at_most(gap, leaf.scale(), errors.anywhere)
 
   if leaf.can_split() {
+    // The errors allow for the split that was left undone.
     prove fits_within(patch.square, patch.heights, leaf, need_of(patch, leaf))
   } else {
     leaf.covers_only_its_corners(patch.square, point)

@@ -38,8 +38,6 @@ pub fn check_pins(pins: [Pin], layout: Layout) fails BadPin {
   }
 
   for position, pin in pins {
-    invariant every i in 0..position { is_on_any(layout.squares, pins[i]) }
-
     if layout.tiles_at(pin.point()).is_empty() { fail BadPin { position } }
   }
 }

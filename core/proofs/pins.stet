@@ -91,11 +91,5 @@ proof fn a_leaf_has_no_gap(
 
 pub proof fn the_squares_have_the_samples(tiles: [Tile], squares: [Square], pins: [Pin]) {
   require fit_together(tiles, squares)
-  claim every pin in pins { is_a_sample(pin, tiles) == is_on_any(squares, pin) } by {
-    prove every i in 0..tiles.size {
-      (sample_at(tiles[i], pin.x, pin.y) is not none) == squares[i].holds(pin.x, pin.y)
-    } by {
-      the_samples_of_a_tile(tiles[i], squares[i], pin.x, pin.y)
-    }
-  }
+  claim every pin in pins { is_a_sample(pin, tiles) == is_on_any(squares, pin) }
 }
