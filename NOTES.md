@@ -22,7 +22,7 @@ None. The owner has settled that widths may differ, that the error is a bound, t
 - Focuses are checked before the tolerance or the budget. An empty list is refused, and so is the first focus whose x or y isn't finite, or whose radius isn't more than 0.
 - When a budget can't pay for all the splits that are equally needed, larger triangles are split first, and then those with the lowest y and x.
 - At one tolerance, with the same focuses or none, a mesh with pins makes every split that it would without them, and no more than it would take to make each pinned sample a vertex.
-- A pin needn't be a vertex. Every mesh splits each triangle that's over or under a pin, of any size, and makes the splits that those wait for. So a pin on a lone flat tile costs nothing, and a tolerance of 0 gives the same mesh with pins as without.
+- A pin needn't be a vertex. If any possible triangle has a pin in it or on its edge, and passes above or below that sample, then every mesh splits it, with the splits that lead to it and those that avoid cracks. So a pin on a lone flat tile costs nothing, and a tolerance of 0 gives the same mesh with pins as without.
 - The order of the pins doesn't matter, and a repeated pin counts once.
 - Tiles are checked before pins. The first pin that's on no tile or border is refused, by its position in the list.
 - The least budget is the number of triangles at an infinite tolerance, so pins may raise it.

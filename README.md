@@ -1,5 +1,5 @@
 # terrain_mesh
-A Stet package that approximates tiles of heights with nested right triangles: big ones on flat ground, small ones on rough ground, and no cracks within or between tiles. Measure the tiles once, then extract a mesh for any tolerance or triangle budget, evenly or with the detail near a viewer, and ask it for heights and slopes.
+A Stet package that approximates tiles of heights with nested right triangles: big ones on flat ground, small ones on rough ground, and no cracks within or between tiles. Measure the tiles once, then extract a mesh for any tolerance or triangle budget, evenly or with the detail near a viewer, and ask it for heights and slopes. Pin the samples that every mesh has to get exactly right.
 
 Add it with `stet add PATH/TO/THIS/FOLDER land/terrain_mesh`.
 
@@ -95,6 +95,41 @@ The near error is the smallest tolerance that, with the same focuses, needs no m
 
 Both calls fail with a `FocusError` if the list is empty, or if a focus has an x or y that isn't finite or a radius that isn't more than 0. It names the first such focus by its position, and comes before any refusal of the tolerance or the budget. An infinite radius is fine.
 
+## Pins
+To stand a tower or a survey mark at its true height, measure with `Terrain.with_pins(tiles, pins)`. A `Pin { x, y }` is a sample, anywhere on a tile or its border. In every mesh of that terrain, the height at a pin is exactly that sample's, at any tolerance or budget, with or without focuses.
+
+```stet
+import land/terrain_mesh { Focus, Pin, Terrain, Tile }
+
+fn hills(x: Int, y: Int) -> i32 {
+  i32((900.0 * (F64(x) / 40.0).sin() * (F64(y) / 55.0).cos()).to_int_clamped(-900, 900))
+}
+
+fn main() {
+  tiles = [Tile.sampled(0, 0, 1025, hills)]
+  tower = Pin { x: 943, y: 171 }
+  Console.print("the tower stands at {hills(tower.x, tower.y)}")
+
+  for terrain in [Terrain(tiles), Terrain.with_pins(tiles, [tower])] {
+    mesh = terrain.focused_mesh_within([Focus { x: 0.0, y: 512.0, radius: 32.0 }], 5.0)
+    if mesh.height_at(F64(tower.x), F64(tower.y)) is some(height) {
+      Console.print("{mesh.triangles.size} triangles, with the ground at {height}")
+    }
+  }
+}
+```
+```text
+the tower stands at 899
+3360 triangles, with the ground at 797.1875
+3448 triangles, with the ground at 899
+```
+
+At one tolerance, with the same focuses or none, a mesh with pins makes every split that it would without them. It adds no more than it would take to make each pin a vertex. A pin needn't be a vertex, though, since triangles that already pass through it can stay whole, so ask `height_at` and don't look for it in `vertices`. Only its height is held, and the slope there may differ from mesh to mesh.
+
+The least budget is still the number of triangles at an infinite tolerance, so pins may raise it. Their order doesn't matter, a repeated pin counts once, and an empty list is the same as `Terrain(tiles)`.
+
+The tiles are checked first, and fail with a `TileError` as usual. Then a pin that's on no tile fails with `BadPin`, which names the first such pin by its position in your list.
+
 ## Speed
 A terrain keeps 12 bytes for each sample. The time to extract a mesh depends on the size of the mesh and the number of focuses, and not on the size of the terrain. These times are from bench/main.stet, for 17 million samples on four cores. Only measuring uses more than one.
 
@@ -112,16 +147,19 @@ These are for each frame, as cameras with a radius of 64 fly across the same ter
 | 1 | 0.9 ms, for 14,000 triangles | 20 ms |
 | 16 | 22 ms, for 80,000 triangles | 60 ms |
 
+A pin adds a few microseconds to measuring, on one core, and a terrain keeps nothing more for it. On this terrain, 100 scattered pins raise the least budget to 14,000.
+
 ## What's proved
-These hold for any tiles, and for a mesh by tolerance or by budget, with any focuses or none. core/promises.stet says what they mean, in terms of your tiles and the mesh's vertices, triangles and errors.
+These hold for any tiles and pins, and for a mesh by tolerance or by budget, with any focuses or none. core/promises.stet says what they mean, in terms of your tiles and pins and the mesh's vertices, triangles and errors.
 - **Error.** Every sample is under a triangle, and is within the reported error of each triangle that it's under.
 - **Near error.** Every sample is also within the near error times its looseness, for the range of focuses given below. Without focuses, the near error is the error.
 - **Cracks.** A vertex that touches a triangle is one of its corners, within and between tiles.
 - **Cover.** Each vertex is one of your samples. The triangles are right triangles that go counterclockwise, and they cover your tiles exactly once, and nothing else.
 - **Tiles.** They're refused if one has a bad size, two overlap or disagree, or there are more than 2^31 samples, and otherwise they're accepted.
-- **Tolerance.** Every tolerance of 0 or more is accepted, and the near error is never more than it. With the same focuses, loosening it never adds a triangle. At any tolerance, a lone flat tile gives exactly two, whether it's level or tilted.
+- **Tolerance.** Every tolerance of 0 or more is accepted, and the near error is never more than it. With the same focuses, loosening it never adds a triangle. At any tolerance, a lone flat tile gives exactly two, whether it's level or tilted, and wherever it's pinned.
 - **Budget.** A mesh keeps to its budget, which is refused only if an infinite tolerance would give more triangles. The minimum that a refusal names is the least budget that's accepted. With the same focuses, a larger budget never reports more of either error, and no tolerance that fits the budget reports a lower near error.
 - **Focuses.** They're refused if there are none or one is bad, naming the first, and otherwise they're accepted. They don't change the least budget, or the number of triangles at a tolerance of 0 or infinity, and at 0 the error is 0. At one tolerance, adding a focus, widening a radius or reordering the list never lowers the number of triangles.
+- **Pins.** Each triangle that has a pin in it or on its edge passes exactly through that sample. That `height_at` doesn't round there is only tested. Pins are refused if the tiles are accepted and one is on no tile, naming the first, and otherwise they're accepted. An empty list gives the very same terrain as none.
 - **Queries.** There's a height and a slope at every point on a tile or its border, and nowhere else. Both come from a triangle of the mesh that has the point, and the slope is exactly that triangle's. The height is never below its lowest corner, or above its highest.
 - **Panics.** Measuring, extracting and asking for a height or a slope always end, and never panic, given enough memory and the stack for 31 nested calls. No index or arithmetic in the package can fail.
 
@@ -137,14 +175,15 @@ Your own `stet prove` checks the claims that rule out panics again, which takes 
 `triangles_of` panics if you ask for a tile that isn't in your list.
 
 ## What's only tested
-The tests use generated terrains with holes, mixed widths and extreme heights, and compare them with a slow, plain version. test/large.stet checks the main rules on four million samples, with and without focuses. test/wide.stet splits a tile that's 8193 wide all the way down, with the largest heights and coordinates.
-- A triangle is split only if it's out of tolerance, if a smaller one in it would be, or to avoid a crack. Except on a lone flat tile, the proofs would allow more triangles, and a higher minimum budget.
+The tests use generated terrains with holes, mixed widths and extreme heights, and compare them with a slow, plain version. test/large.stet checks the main rules on four million samples, with and without focuses and pins. test/wide.stet splits a tile that's 8193 wide all the way down, and pins one, with the largest heights and coordinates.
+- A triangle is split only if it's out of tolerance, if it passes above or below a pin, if a smaller one in it would be, or to avoid a crack. Except on a lone flat tile, the proofs would allow more triangles, and a higher minimum budget.
 - Distant ground really gets coarser. A triangle whose longest edge is L long is split only if an ordinary mesh would split it at the tolerance times the least looseness within 2L of that edge's middle.
 - No tolerance below the near error needs as few triangles as the mesh has.
 - The order of the focuses doesn't change which triangles there are, and a radius that holds all the tiles gives the ordinary mesh.
+- Pins keep every split, and add no more than would make them vertices. Their order and any repeats change nothing.
 - The reported error is at most twice the true one.
 - A budget leaves at most one triangle unused, unless the mesh is exact, and it breaks ties in the order that NOTES.md gives.
 - No two vertices are at the same place, so triangles that meet have the same indexes there. Each vertex is used by a triangle.
-- `height_at` is exact at quarters of a cell on small tiles, and within the reported error at every sample. Elsewhere, it rounds by at most 1e-15 of the triangle's greatest height or depth.
+- `height_at` is exact at pins, and at quarters of a cell on small tiles, and within the reported error at every sample. Elsewhere, it rounds by at most 1e-15 of the triangle's greatest height or depth.
 - `triangles_of`, `tile_count`, `Tile.sampled` and `steepness` give the right answers.
 - A `TileError` names the right tiles and place.

@@ -1,8 +1,8 @@
 // Makes every mesh pass exactly through the samples that the caller has pinned.
 //
-// A triangle that's over or under a pin mustn't be left whole, so its split gets an infinite need,
-// which is then passed up like any other. Making each pin a vertex would be simpler, but it would
-// split ground that's already exact there, and a lone flat tile has to give two triangles.
+// A triangle that passes above or below a pin mustn't be left whole, so its split gets an infinite
+// need, which is then passed up like any other. Making each pin a vertex would be simpler, but it
+// would split ground that's already exact there, and a lone flat tile has to give two triangles.
 
 import ./deviation { is_missed, misses }
 import ./flat { is_flat }

@@ -67,7 +67,7 @@ fn halves_of(corners: Corners, middle: Spot) -> [Corners; 2] {
   [[middle, corners[0], corners[1]], [middle, corners[2], corners[0]]]
 }
 
-// Says whether a triangle is over or under a pin.
+// Says whether a triangle passes above or below a pin.
 fn misses(corners: Corners, samples: Map<Spot, Int>, pin: Pin) -> Bool {
   [a, b, c] = corners
   spot = (pin.x, pin.y)
