@@ -157,14 +157,14 @@ These hold for any tiles and pins, and for a mesh by tolerance or by budget, wit
 - **Cover.** Each vertex is one of your samples. The triangles are right triangles that go counterclockwise, and they cover your tiles exactly once, and nothing else.
 - **Tiles.** They're refused if one has a bad size, two overlap or disagree, or there are more than 2^31 samples, and otherwise they're accepted.
 - **Tolerance.** Every tolerance of 0 or more is accepted, and the near error is never more than it. With the same focuses, loosening it never adds a triangle. At any tolerance, a lone flat tile gives exactly two, whether it's level or tilted, and wherever it's pinned.
-- **Budget.** A mesh keeps to its budget, which is refused only if an infinite tolerance would give more triangles. The minimum that a refusal names is the least budget that's accepted. With the same focuses, a larger budget never reports more of either error, and no tolerance that fits the budget reports a lower near error.
-- **Focuses.** They're refused if there are none or one is bad, naming the first, and otherwise they're accepted. They don't change the least budget, or the number of triangles at a tolerance of 0 or infinity, and at 0 the error is 0. At one tolerance, adding a focus, widening a radius or reordering the list never lowers the number of triangles.
-- **Pins.** Each triangle that has a pin in it or on its edge passes exactly through that sample. That `height_at` doesn't round there is only tested. Pins are refused if the tiles are accepted and one is on no tile, naming the first, and otherwise they're accepted. An empty list gives the very same terrain as none.
+- **Budget.** A mesh keeps to its budget, which is refused only if an infinite tolerance would give more triangles. The minimum that a refusal names is the least budget that's accepted. With the same focuses, a larger budget never reports more of either error, and no tolerance that fits the budget reports a lower near error. These compare the reported bounds: the true distance to a sample can rise with the budget.
+- **Focuses.** They're refused if there are none or one is bad, naming the first, and otherwise they're accepted. They don't change the least budget, or the number of triangles at a tolerance of 0 or infinity, and at 0 the error is 0. At one tolerance, adding another focus, widening a radius or reordering the list never lowers the number of triangles.
+- **Pins.** Each triangle that has a pin in it or on its edge passes exactly through that sample. Once the tiles are accepted, the pins are refused just when one of them is on no tile, and the refusal names the first such pin. An empty list gives the very same terrain as none.
 - **Queries.** There's a height and a slope at every point on a tile or its border, and nowhere else. Both come from a triangle of the mesh that has the point, and the slope is exactly that triangle's. The height is never below its lowest corner, or above its highest.
 - **Panics.** Measuring, extracting and asking for a height or a slope always end, and never panic, given enough memory and the stack for 31 nested calls. No index or arithmetic in the package can fail.
 
 The proofs stop at these places:
-- A height is proved to be its triangle's plane as floats work it out, kept between its corners. How much that rounds isn't proved.
+- `height_at` is proved to give its triangle's plane as floats work it out, kept between its corners. How much that rounds is only tested, and so is that it doesn't round at all at a pin.
 - The near error's bound is proved with the looseness as floats work it out, from each focus whose x and y are within ±1e29 and whose radius is at least 1e-20. For other focuses, that one bound is only tested.
 - The claims take two facts about floats for granted: that dividing a whole number of up to 53 bits by a power of two is exact, and that so is a point's distance to the nearest side of its cell.
 - They trust Stet's standard library, and that its parallel loops give a plain loop's result.
