@@ -1,5 +1,5 @@
 import ../terrain_mesh { BadTolerance, Focus, FocusError, Mesh, Terrain, Tile }
-import ./lands { Land, bump, focus_at, made_up_focuses }
+import ./lands { Land, bump, focus_at, made_up_focuses, pin_at }
 import ./plain { looseness, middle_of, plain_needs, splits_behind }
 import ./rules { check_focused_rules, corners_of, counts_by_tile, leeway }
 
@@ -182,4 +182,32 @@ test "a radius that holds all the tiles gives the ordinary mesh" (
   ordinary = terrain.mesh_within(tolerance)
   expect corners_of(mesh) == corners_of(ordinary)
   expect mesh.error == ordinary.error and mesh.near_error == ordinary.error
+}
+
+test "each of hundreds of focuses keeps its own bump, and a wide one far away keeps them all" {
+  tiles = List.filled_by(1000, i => bump(i32(50 * i), 8))
+  focuses = List.filled_by(500, i => focus_at(F64(200 * i + 1), 1.0, 1.0))
+  terrain = Terrain(tiles)
+  mesh = terrain.focused_mesh_within(focuses, 2.0)
+  expect counts_by_tile(mesh) == List.filled_by(1000, i => if i % 2 == 0 { 4 } else { 2 })
+  expect mesh.error == 8.0 and 0.08 <= mesh.near_error <= 0.085
+
+  pinned = Terrain.with_pins(tiles, [pin_at(101, 1)]).focused_mesh_within(focuses, 2.0)
+  expect pinned.triangles.size == 3002 and pinned.triangles_of(1).size == 4
+
+  exact = terrain.focused_mesh_within(focuses + [focus_at(-1.0e6, 1.0, 5.0e5)], 2.0)
+  expect counts_by_tile(exact) == List.filled(1000, 4)
+  expect exact.error == 0.0 and exact.near_error == 0.0
+}
+
+test "the first bad focus among thousands is named by its position in the list" {
+  var towns = List.filled_by(10_000, i => {
+    focus_at(F64(20 + 41 * (i / 100)), F64(20 + 41 * (i % 100)), 16.0)
+  })
+
+  towns[7000] = focus_at(0.0, 0.0, 0.0)
+  towns[9000] = focus_at(F64.nan(), 0.0, 1.0)
+  terrain = Terrain([bump(0, 8)])
+  expect terrain.focused_mesh_within(towns, 2.0) fails FocusError.bad_focus(7000)
+  expect terrain.focused_mesh_of_at_most(towns, 4) fails FocusError.bad_focus(7000)
 }

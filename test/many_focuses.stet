@@ -1,0 +1,99 @@
+// Checks that thousands of focuses take seconds at most, and give exactly the meshes that trying
+// every focus for every triangle does.
+
+import tasks
+
+import terrain_mesh { Focus, Mesh, Terrain, Tile }
+
+fn hills(x: Int, y: Int) -> i32 {
+  i32((900.0 * (F64(x) / 40.0).sin() * (F64(y) / 55.0).cos()).to_int_clamped(-900, 900))
+}
+
+// The limit is on the processor's time, so a busy machine doesn't count against it.
+fn in_time<E: Copy>(label: Str, extract: fn() -> Mesh fails E) -> Mesh fails E {
+  tasks.isolated(limits: tasks.Limits { cpu: :total(5s) }, extract) catch tasks.StopReport(report) {
+    panic("{label}: {report}")
+  }
+}
+
+// The hash is of the vertices and the triangles, in order.
+data Summary { triangles: Size, error: F64, near_error: F64, hash: u64 }
+
+fn summary_of(mesh: Mesh) -> Summary {
+  var hash: u64 = 0
+  for vertex in mesh.vertices {
+    for number in [vertex.x, vertex.y, Int(vertex.height)] { hash = mixed(hash, number) }
+  }
+
+  for triangle in mesh.triangles {
+    for index in triangle { hash = mixed(hash, index) }
+  }
+
+  Summary { triangles: mesh.triangles.size, error: mesh.error, near_error: mesh.near_error, hash }
+}
+
+fn mixed(hash: u64, number: Int) -> u64 { (hash ^ u64.wrap(number)) *% 1_099_511_628_211 }
+
+fn check_mesh<E: Copy>(label: Str, extract: fn() -> Mesh fails E, expected: Summary) fails E {
+  found = summary_of(in_time(label, extract))
+  if found != expected { panic("{label}: expected {expected}, and found {found}") }
+}
+
+fn check_known_meshes() {
+  terrain = Terrain([Tile.sampled(0, 0, 4097, hills)])
+
+  towns = List.filled_by(10_000, i => {
+    Focus { x: F64(20 + 41 * (i / 100)), y: F64(20 + 41 * (i % 100)), radius: 16.0 }
+  })
+
+  check_mesh("towns", () => terrain.focused_mesh_within(towns, 2.0), Summary {
+    triangles: 1_391_909,
+    error: 2.25,
+    near_error: 2.0,
+    hash: 1,
+  })
+
+  road =
+    List.filled_by(8193, i => Focus { x: F64(i) / 2.0, y: 1000.0 + F64(i) / 4.0, radius: 16.0 })
+  for stride in [1, 1000] {
+    focuses = List.filled_by(road.size, i => road[stride * i % road.size])
+    check_mesh(
+      "a road, in strides of {stride}",
+      () => terrain.focused_mesh_within(focuses, 2.0),
+      Summary { triangles: 92_025, error: 296.734375, near_error: 2.0, hash: 0x8c384cc6b5ca10ae },
+    )
+  }
+
+  check_mesh("a road, by budget", () => terrain.focused_mesh_of_at_most(road, 200_000), Summary {
+    triangles: 199_999,
+    error: 156.90625,
+    near_error: 1.0,
+    hash: 3,
+  })
+
+  varied = List.filled_by(5000, i => {
+    Focus { x: F64(1543 * i % 4097), y: F64(i * i % 4093), radius: F64(1 << (i % 6)) }
+  })
+
+  distant = [
+    Focus { x: -1.0e6, y: 2048.0, radius: 1.0e4 },
+    Focus { x: 1.0e300, y: 0.0, radius: 1.0 },
+  ]
+  check_mesh("mixed radiuses", () => terrain.focused_mesh_within(varied + distant, 2.0), Summary {
+    triangles: 1_133_474,
+    error: 10.5,
+    near_error: 2.0,
+    hash: 4,
+  })
+
+  for count in [1, 10_000] {
+    focuses = List.filled(count, Focus { x: 2048.0, y: 2048.0, radius: 256.0 })
+    check_mesh(
+      "one focus, {count} times",
+      () => terrain.focused_mesh_within(focuses, 2.0),
+      Summary { triangles: 334_047, error: 21.5, near_error: 2.0, hash: 0xb6a5199bef3d9c93 },
+    )
+  }
+}
+
+fn main() { check_known_meshes() }
