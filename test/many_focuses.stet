@@ -1,9 +1,11 @@
 // Checks that thousands of focuses take seconds at most, and give exactly the meshes that trying
 // every focus for every triangle does.
 
+import math { tau }
+import random
 import tasks
 
-import terrain_mesh { Focus, Mesh, Terrain, Tile }
+import terrain_mesh { Focus, Mesh, Pin, Terrain, Tile }
 
 fn hills(x: Int, y: Int) -> i32 {
   i32((900.0 * (F64(x) / 40.0).sin() * (F64(y) / 55.0).cos()).to_int_clamped(-900, 900))
@@ -96,4 +98,70 @@ fn check_known_meshes() {
   }
 }
 
-fn main() { check_known_meshes() }
+type Arrangement = scattered | in_villages | in_a_line | in_a_distant_line | in_a_ring | repeated
+type Radiuses = equal | mixed
+
+const side = 2048
+
+// Makes up thousands of focuses, which may be shuffled, and may have a few strays among them.
+fn made_up_focuses(
+  arrangement: Arrangement,
+  radiuses: Radiuses,
+  edit rng: random.Rng,
+) -> List<Focus> {
+  (count, angle, half) = (rng.between(10_000, 30_000), tau * rng.float(), F64(side / 2))
+  spots = List.filled_by(rng.between(1, 20), _ => (spread(half, edit rng), spread(half, edit rng)))
+  widest = if arrangement is :in_a_distant_line { 4.0e5 } else { 8.0 + 200.0 * rng.float() }
+
+  var focuses = List<Focus>()
+  for i in 0..count {
+    (share, spot) = (F64(i) / F64(count) - 0.5, spots[i % spots.size])
+    (ahead, aside) = match arrangement {
+      :scattered => (spread(half, edit rng), spread(half, edit rng))
+      :in_villages => (spot.0 + spread(10.0, edit rng), spot.1 + spread(10.0, edit rng))
+      :in_a_line => (3.0 * half * share, 0.0)
+      :in_a_distant_line => (3.0 * half * share, 1.0e6)
+      :in_a_ring => (half * (tau * share).cos(), half * (tau * share).sin())
+      :repeated => spot
+    }
+
+    focuses.push(Focus {
+      x: half + ahead * angle.cos() - aside * angle.sin(),
+      y: half + ahead * angle.sin() + aside * angle.cos(),
+      radius: if radiuses is :mixed { widest * (0.001).pow(rng.float()) } else { widest },
+    })
+  }
+
+  for _ in 0..rng.below(3) {
+    distance = (10.0).powi(if rng.chance(0.5) { 6 } else { rng.between(7, 300) })
+    focuses.push(Focus { x: distance, y: spread(distance, edit rng), radius: distance / 100.0 })
+  }
+
+  if rng.chance(0.5) { rng.shuffle(edit focuses) }
+  focuses
+}
+
+fn spread(reach: F64, edit rng: random.Rng) -> F64 { reach * (2.0 * rng.float() - 1.0) }
+
+fn check_made_up_focuses(seed: u32) {
+  var rng = random.new(seed)
+  tiles = [Tile.sampled(0, 0, side + 1, hills)]
+  pins = List.filled_by(200, _ => Pin { x: rng.between(0, side), y: rng.between(0, side) })
+  for terrain in [Terrain(tiles), Terrain.with_pins(tiles, pins)] {
+    for arrangement in Arrangement.all {
+      for radiuses in Radiuses.all {
+        focuses = made_up_focuses(arrangement, radiuses, edit rng)
+        label = "{focuses.size} focuses, {arrangement.name}, of {radiuses.name} radiuses"
+        _ = in_time("{label}, by tolerance", () => terrain.focused_mesh_within(focuses, 2.0))
+        _ = in_time("{label}, by budget", () => terrain.focused_mesh_of_at_most(focuses, 60_000))
+      }
+    }
+  }
+}
+
+// An argument gives another seed for the made-up focuses.
+fn main() {
+  seed = if Env.args().first() is some(arg) { arg.to_int() else -1 } else { 1 }
+  check_made_up_focuses(u32.of(seed) else panic("expected a seed of 0 or more"))
+  check_known_meshes()
+}
