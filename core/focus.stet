@@ -1,6 +1,6 @@
 // Eases the need of a split by how far it is from the places that the caller cares about.
 
-part proofs/focus
+part bounds, clusters, proofs/bounds, proofs/focus
 
 // A place to keep the detail near, such as a camera. All three numbers are in samples.
 pub data Focus { x: F64, y: F64, radius: F64 }
@@ -41,10 +41,11 @@ pub spec fn Focus.is_moderate(self) -> Bool {
 }
 
 // The focuses of one mesh. An ordinary mesh has none, and eases nothing.
-pub type View { pub readonly focuses: List<Focus> }
+pub type View { pub readonly focuses: List<Focus>, tree: Tree }
   claim every focus in @focuses { focus.is_valid() }
+  claim is_permutation(@tree.focuses(), @focuses.map(focus => focus.drawn_in()))
 
-pub fn View.ordinary() -> View { View { focuses: [] } }
+pub fn View.ordinary() -> View { View { focuses: [], tree: :leaf([]) } }
 
 pub spec fn are_valid(focuses: [Focus]) -> Bool {
   not focuses.is_empty() and every focus in focuses { focus.is_valid() }
@@ -73,7 +74,9 @@ pub spec fn are_outdone_by(focuses: [Focus], others: [Focus]) -> Bool {
 pub spec fn view_of(focuses: [Focus]) -> View {
   require are_valid(focuses)
 
-  View { focuses }
+  // The prover can't tell that a recursion returns, so this needs an answer for if it doesn't.
+  near = focuses.map(focus => focus.drawn_in())
+  View { focuses, tree: if tree_of(near) returns _ { tree_of(near) } else { :leaf(near) } }
 }
 
 pub fn View.new(focuses: [Focus]) -> View fails FocusError {
@@ -86,7 +89,7 @@ pub fn View.new(focuses: [Focus]) -> View fails FocusError {
     fail :bad_focus(position)
   }
 
-  View { focuses }
+  View { focuses, tree: tree_of(focuses.map(focus => focus.drawn_in())) }
 }
 
 // No zone reaches this far out, and a float holds each of these exactly.
@@ -128,26 +131,13 @@ pub fn View.ease(self, need: F64, zone: Zone) -> F64 {
 
   if @focuses.is_empty() or need == 0.0 or need == F64.infinity() { return need }
 
-  var most = 0.0
-  for at, focus in @focuses {
-    invariant 0.0 <= most <= need and every i in 0..at { eased_by(@focuses[i], need, zone) <= most }
-    invariant if at == 0 {
-      most == 0.0
-    } else {
-      any i in 0..at { eased_by(@focuses[i], need, zone) == most }
-    }
-
-    most = max(most, focus.ease(need, zone))
-  }
-
-  most
+  @tree.ease(need, zone, 0.0)
 }
 
 fn Focus.ease(self, need: F64, zone: Zone) -> F64 {
-  proved require @is_valid() and 0.0 < need <= F64.max_value()
+  proved require @is_near() and 0.0 < need <= F64.max_value()
 
-  near = @drawn_in()
-  ease_at(need, distance_to(zone, near.x, near.y), near.radius)
+  ease_at(need, distance_to(zone, @x, @y), @radius)
 }
 
 // From this far away, all tiles are at the same distance, to within a float's rounding.
@@ -156,7 +146,7 @@ const horizon = 1.0e29
 // Returns a focus that gives the same looseness, and is near enough that no distance overflows.
 fn Focus.drawn_in(self) -> Focus {
   proved require @is_valid()
-  claim is_drawn_in(result.x, result.y) and result.radius >= 0.0
+  claim result.is_near()
 
   farthest = max(@x.abs(), @y.abs())
   if farthest <= horizon { return self }
@@ -171,6 +161,8 @@ fn Focus.drawn_in(self) -> Focus {
 spec fn is_drawn_in(x: F64, y: F64) -> Bool {
   -horizon <= x <= horizon and -horizon <= y <= horizon
 }
+
+spec fn Focus.is_near(self) -> Bool { is_drawn_in(@x, @y) and @radius >= 0.0 }
 
 // These outweigh any rounding, so that a need is never eased by too much, and within a radius isn't
 // eased at all. The second is the least float above 0.
@@ -187,7 +179,7 @@ fn distance_to(zone: Zone, x: F64, y: F64) -> F64 {
 }
 
 fn gap(at: F64, low: Coordinate, high: Coordinate) -> F64 {
-  max(0.0, max(F64(low) - at, at - F64(high)))
+  greater(greater(F64(low) - at, at - F64(high)), 0.0)
 }
 
 fn ease_at(need: F64, distance: F64, radius: F64) -> F64 {
@@ -198,5 +190,14 @@ fn ease_at(need: F64, distance: F64, radius: F64) -> F64 {
   if distance <= radius or distance <= 1.0 { return need }
 
   // The looseness itself could overflow. The radius comes last, as only it can cause an underflow.
-  min(need, need / distance * radius + least_need)
+  lesser(need, need / distance * radius + least_need)
+}
+
+// These are quicker than `max` and `min`, which look out for NaN.
+fn greater(a: F64, b: F64) -> F64 {
+  if a > b { a } else { b }
+}
+
+fn lesser(a: F64, b: F64) -> F64 {
+  if a < b { a } else { b }
 }

@@ -1,3 +1,5 @@
+import random
+
 fn zone_at(x: Int, y: Int, spread: Int = 0) -> Zone {
   Zone { west: x - spread, east: x + spread, south: y - spread, north: y + spread }
 }
@@ -46,6 +48,52 @@ test "a greater need in a zone around this one is never eased to less" (
   view = View([focus]) catch _ { return }
   expect view.ease(F64(need), zone_at(x, y, 2))
     <= view.ease(F64(need) + F64(more), zone_at(Int(x) + 1, y, 3))
+}
+
+// Makes up focuses along a line, at any scale. Unless they stray far from it, or their radiuses
+// vary, many of them nearly tie.
+fn made_up_crowd(edit rng: random.Rng, x: Int, y: Int) -> List<Focus> {
+  distance = (10.0).powi(if rng.chance(0.9) { rng.between(0, 12) } else { rng.between(13, 300) })
+  length = distance * (10.0).powi(rng.between(-12, 1))
+  stray = if rng.chance(0.5) { 0.0 } else { length * (10.0).powi(rng.between(-6, 0)) }
+  (angle, variety) = (7.0 * rng.float(), [0.0, 1.0e-15, 0.999][rng.below(3)])
+  var focuses = List<Focus>()
+  for _ in 0..rng.between(1, 150) {
+    (ahead, aside) = (length * (rng.float() - 0.5), distance + stray * (rng.float() - 0.5))
+    focuses.push(Focus {
+      x: F64(x) + ahead * angle.cos() - aside * angle.sin(),
+      y: F64(y) + ahead * angle.sin() + aside * angle.cos(),
+      radius: distance / 10.0 * (1.0 - variety * rng.float()),
+    })
+  }
+
+  focuses
+}
+
+fn check_against_each_alone(focuses: [Focus], need: F64, zones: [Zone]) {
+  (view, alone) = (View(focuses), focuses.map(focus => View([focus])))
+  for zone in zones {
+    expect view.ease(need, zone) == alone.map(one => one.ease(need, zone)).max()
+  }
+}
+
+test "many focuses leave exactly as much of a need as the best of them alone" (seed: u32) {
+  var rng = random.new(seed)
+  reach = 1 << rng.below(47)
+  (x, y) = (rng.between(-reach, reach), rng.between(-reach, reach))
+  zones = List.filled_by(8, i => zone_at(x + i * i, y - i, i % 4))
+  check_against_each_alone(made_up_crowd(edit rng, x, y), 1.0 + 99.0 * rng.float(), zones)
+}
+
+fn depth_of(tree: Tree) -> Int {
+  :fork(first, second) = tree else return 0
+  1 + max(depth_of(first.tree), depth_of(second.tree))
+}
+
+test "the tree stays shallow when each focus is twice as far as the last" {
+  focuses = List.filled_by(1024, i => Focus { x: (2.0).powi(i - 930), y: 5.0, radius: 1.0 })
+  expect depth_of(View(focuses).tree) <= 30
+  check_against_each_alone(focuses, 8.0, [zone_at(0, 0), zone_at(1 << 40, 0, 2)])
 }
 
 test "a refusal says what's wrong with the focuses" {

@@ -8,7 +8,7 @@ spec fn eased_by(focus: Focus, need: F64, zone: Zone) -> F64 {
   require focus.is_valid(), 0.0 < need <= F64.max_value()
   claim 0.0 < result <= need
 
-  focus.ease(need, zone)
+  focus.drawn_in().ease(need, zone)
 }
 
 pub proof fn View.easing_keeps_the_order(self, less: F64, inner: Zone, more: F64, outer: Zone) {
