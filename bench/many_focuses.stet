@@ -1,5 +1,5 @@
 // Checks that thousands of focuses take seconds at most, and give exactly the meshes that trying
-// every focus for every triangle does.
+// every focus for every triangle does. It prints each time, and test/many_focuses.sh runs it.
 
 import math { tau }
 import random
@@ -11,11 +11,22 @@ fn hills(x: Int, y: Int) -> i32 {
   i32((900.0 * (F64(x) / 40.0).sin() * (F64(y) / 55.0).cos()).to_int_clamped(-900, 900))
 }
 
+data Broken { why: Text }
+
 // The limit is on the processor's time, so a busy machine doesn't count against it.
-fn in_time<E: Copy>(label: Str, extract: fn() -> Mesh fails E) -> Mesh fails E {
-  tasks.isolated(limits: tasks.Limits { cpu: :total(5s) }, extract) catch tasks.StopReport(report) {
-    panic("{label}: {report}")
+fn in_time<E: Copy>(label: Str, extract: fn() -> Mesh fails E) -> Mesh fails E | Broken {
+  start = Clock.monotonic()
+  mesh = tasks.isolated(
+    limits: tasks.Limits { cpu: :total(5s) },
+    extract,
+  ) catch tasks.StopReport(report) {
+    fail Broken { why: "{label}: {report}" }
   }
+
+  Console.print(
+    "{label}: {mesh.triangles.size.with_commas()} triangles in {Clock.monotonic() - start}"
+  )
+  mesh
 }
 
 // The hash is of the vertices and the triangles, in order.
@@ -36,9 +47,12 @@ fn summary_of(mesh: Mesh) -> Summary {
 
 fn mixed(hash: u64, number: Int) -> u64 { (hash ^ u64.wrap(number)) *% 1_099_511_628_211 }
 
-fn check_mesh<E: Copy>(label: Str, extract: fn() -> Mesh fails E, expected: Summary) fails E {
+fn check_mesh<E: Copy>(label: Str, extract: fn() -> Mesh fails E, expected: Summary)
+    fails E | Broken {
   found = summary_of(in_time(label, extract))
-  if found != expected { panic("{label}: expected {expected}, and found {found}") }
+  if found != expected {
+    fail Broken { why: "{label}: expected {expected}, and found {found}" }
+  }
 }
 
 fn check_known_meshes() {
@@ -52,7 +66,7 @@ fn check_known_meshes() {
     triangles: 1_391_909,
     error: 2.25,
     near_error: 2.0,
-    hash: 1,
+    hash: 0xe65e61b9e034bee1,
   })
 
   road =
@@ -70,7 +84,7 @@ fn check_known_meshes() {
     triangles: 199_999,
     error: 156.90625,
     near_error: 1.0,
-    hash: 3,
+    hash: 0xae888daad7931212,
   })
 
   varied = List.filled_by(5000, i => {
@@ -85,7 +99,7 @@ fn check_known_meshes() {
     triangles: 1_133_474,
     error: 10.5,
     near_error: 2.0,
-    hash: 4,
+    hash: 0x5ad9de07aced9901,
   })
 
   for count in [1, 10_000] {
