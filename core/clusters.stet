@@ -6,7 +6,7 @@ part of focus
 type Tree = leaf(List<Focus>) | fork(Cluster, Cluster)
 
 type Cluster { bounds: Bounds, tree: Tree }
-  claim every focus in @tree.focuses() { @bounds.hold(focus) }
+  claim not @tree.focuses().is_empty() and every focus in @tree.focuses() { @bounds.hold(focus) }
 
 spec fn Tree.focuses(self) -> [Focus] {
   match self {
@@ -49,7 +49,8 @@ fn divide(edit focuses: List<Focus>, may_be_uneven: Bool) -> List<Focus> {
   claim every focus in focuses { focus.is_near() }
   claim every focus in result { focus.is_near() }
 
-  (xs, ys) = (span_of(focuses, focus => focus.x), span_of(focuses, focus => focus.y))
+  (xs, ys) =
+    (span_of(focuses, focus => span_at(focus.x)), span_of(focuses, focus => span_at(focus.y)))
   is_wide = xs.length() >= ys.length()
   middle = if is_wide { xs.middle() } else { ys.middle() }
   beyond = focuses.filter(focus => focus.place(is_wide) > middle)
@@ -111,6 +112,7 @@ fn Cluster.limit(self, need: F64, zone: Zone) -> F64 {
   claim 0.0 < result <= need
     and every focus in @tree.focuses() { focus.eased(need, zone) <= result }
 
+  proof @bounds.are_no_farther(@tree.focuses()[0], zone)
   limit = ease_at(need, @bounds.distance_to(zone), @bounds.radius)
   prove every focus in @tree.focuses() { focus.eased(need, zone) <= limit } by {
     @bounds.limit_a_focus(focus, need, zone)

@@ -85,6 +85,14 @@ test "many focuses leave exactly as much of a need as the best of them alone" (s
   check_against_each_alone(made_up_crowd(edit rng, x, y), 1.0 + 99.0 * rng.float(), zones)
 }
 
+test "the bounds of a line at any angle are only just nearer than the line is" {
+  (run, rise) = each((3, 4), (4, 3), (-3, 4), (4, -3))
+  line =
+    List.filled_by(41, i => Focus { x: F64(run * (i - 20)), y: F64(rise * (i - 20)), radius: 1.0 })
+  zone = zone_at(200 * rise, -200 * run)
+  expect 999.999 <= Bounds(line).distance_to(zone) <= 1000.0
+}
+
 fn depth_of(tree: Tree) -> Int {
   :fork(first, second) = tree else return 0
   1 + max(depth_of(first.tree), depth_of(second.tree))
