@@ -16,7 +16,7 @@ spec fn Tree.focuses(self) -> [Focus] {
 }
 
 // With so few focuses, it's quickest to try them all.
-const leaf_size = 16
+const leaf_size = 32
 
 // Halving the ground separates a distant focus from the rest at once, before it can stretch their
 // bounds. After this many levels it's the list that's halved, to keep the tree shallow.
@@ -75,16 +75,12 @@ fn Tree.ease(self, need: F64, zone: Zone, least: F64) -> F64 {
   claim is_most(result, least, @focuses(), need, zone)
   claim terminates
 
-  var most = least
   match self {
-    :leaf(focuses) => for at, focus in focuses {
-      invariant is_most(most, least, focuses[..at], need, zone)
-
-      most = greater(most, focus.ease(need, zone))
-    }
+    :leaf(focuses) => ease_by_each(focuses, need, zone, least)
     :fork(first, second) => {
       // The likelier cluster goes first, as it may rule out the other.
       (first_limit, second_limit) = (first.limit(need, zone), second.limit(need, zone))
+      var most = least
       if first_limit >= second_limit {
         if first_limit > most { most = first.tree.ease(need, zone, most) }
         if second_limit > most { most = second.tree.ease(need, zone, most) }
@@ -92,7 +88,23 @@ fn Tree.ease(self, need: F64, zone: Zone, least: F64) -> F64 {
         if second_limit > most { most = second.tree.ease(need, zone, most) }
         if first_limit > most { most = first.tree.ease(need, zone, most) }
       }
+
+      most
     }
+  }
+}
+
+inline fn ease_by_each(focuses: [Focus], need: F64, zone: Zone, least: F64) -> F64 {
+  proved require 0.0 < need <= F64.max_value() and 0.0 <= least <= need
+  proved require every focus in focuses { focus.is_near() }
+  claim is_most(result, least, focuses, need, zone)
+
+  var most = least
+  for at, focus in focuses {
+    invariant is_most(most, least, focuses[..at], need, zone)
+
+    // With `greater`, this loop would be vectorized, which is slower for so few.
+    most = max(most, focus.ease(need, zone))
   }
 
   most

@@ -131,6 +131,8 @@ pub fn View.ease(self, need: F64, zone: Zone) -> F64 {
 
   if @focuses.is_empty() or need == 0.0 or need == F64.infinity() { return need }
 
+  // A few cameras needn't pay for a call of the search.
+  if @tree is :leaf(few) { return ease_by_each(few, need, zone, 0.0) }
   @tree.ease(need, zone, 0.0)
 }
 
