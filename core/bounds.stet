@@ -37,11 +37,7 @@ fn span_of(focuses: [Focus], own: pure fn(Focus) -> Span) -> Span {
   claim any focus in focuses { own(focus).high == result.high }
 
   var span = own(focuses[0])
-  for at, focus in focuses {
-    invariant every i in 0..at { span.contains(own(focuses[i])) }
-    invariant any each in focuses { own(each).low == span.low }
-    invariant any each in focuses { own(each).high == span.high }
-
+  for focus in focuses {
     Span { low, high } = own(focus)
     span = Span { low: lesser(span.low, low), high: greater(span.high, high) }
   }

@@ -124,6 +124,7 @@ fn Cluster.limit(self, need: F64, zone: Zone) -> F64 {
   claim 0.0 < result <= need
     and every focus in @tree.focuses() { focus.eased(need, zone) <= result }
 
+  // Any one of the focuses shows that the distance is in range.
   proof @bounds.are_no_farther(@tree.focuses()[0], zone)
   limit = ease_at(need, @bounds.distance_to(zone), @bounds.radius)
   prove every focus in @tree.focuses() { focus.eased(need, zone) <= limit } by {

@@ -164,6 +164,7 @@ spec fn is_drawn_in(x: F64, y: F64) -> Bool {
   -horizon <= x <= horizon and -horizon <= y <= horizon
 }
 
+// Drawing a focus in can round its radius to 0, so it may no longer be valid.
 spec fn Focus.is_near(self) -> Bool { is_drawn_in(@x, @y) and @radius >= 0.0 }
 
 // These outweigh any rounding, so that a need is never eased by too much, and within a radius isn't
