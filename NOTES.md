@@ -1,7 +1,7 @@
 # Notes
 
 ## Open questions about the spec
-None. The owner has settled that widths may differ, that the error is a bound, that a mesh needn't be the smallest within its tolerance, and that borders that disagree are refused.
+None. The owner has settled that widths may differ, that the error is a bound, that a mesh needn't be the smallest within its tolerance, and that borders that disagree are refused. It's also settled that a larger budget is only promised not to report more error, that noise at the tolerance may give a large mesh, and that a pin may raise the least budget even where the coarsest mesh passes through it.
 
 ## Rules that must always hold
 1. Every sample that I gave lies within the reported error of the mesh, and within the near error times its looseness. The near error is never more than the tolerance that I asked for, and without focuses it's the error.
@@ -12,6 +12,8 @@ None. The owner has settled that widths may differ, that the error is a bound, t
 6. Heights and slopes are those of the mesh that I was given, anywhere on it, and there are none off it. Rounding never takes a height past the corners of its triangle.
 7. Every mesh's height at a pin is exactly the height that I gave for that sample, at any tolerance or budget, with or without focuses.
 8. Without pins, every answer is what it was before there were pins. An empty list is the same as none.
+9. I can give any number of focuses, and every answer is, to the last bit, what trying each focus for each triangle would give.
+10. In an optimized build, thousands of focuses take seconds at most, whether they're scattered, in a line, repeated or of mixed radiuses, in any order. README.md names the arrangements that are slower.
 
 ## Other rules
 - A point's looseness is its distance from a focus over that focus's radius, for the focus that makes that least, but never less than 1. Outside every radius, bounds that use it may be off by one part in a billion. Under about 1e-314, floats are too coarse for that, so a tolerance acts as if it were up to 1e-323 tighter, and a near error may be that much too high.

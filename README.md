@@ -131,7 +131,7 @@ The least budget is still the number of triangles at an infinite tolerance, so p
 The tiles are checked first, and fail with a `TileError` as usual. Then a pin that's on no tile fails with `BadPin`, which names the first such pin by its position in your list.
 
 ## Speed
-A terrain keeps 12 bytes for each sample. The time to extract a mesh depends on the size of the mesh and the number of focuses, and not on the size of the terrain. These times are from bench/main.stet, for 17 million samples on four cores. Only measuring uses more than one.
+A terrain keeps 12 bytes for each sample. The time to extract a mesh depends on the size of the mesh, a little on the number of focuses, and not on the size of the terrain. These times are from bench/main.stet, for 17 million samples on four cores. Only measuring uses more than one.
 
 | Job | Time |
 |-|-|
@@ -147,6 +147,24 @@ These are for each frame, as cameras with a radius of 64 fly across the same ter
 | 1 | 0.9 ms, for 14,000 triangles | 20 ms |
 | 16 | 22 ms, for 80,000 triangles | 60 ms |
 
+There's no limit on the number of focuses. Each extraction groups them by place, and a triangle only tries the groups that could matter to it. These times are from bench/many_focuses.stet, for the hills above as one tile 4097 wide. The tolerance is 2, unless there's a budget.
+
+| Focuses | Triangles | Time |
+|-|-|-|
+| None | 1,391,993 | 0.16 s |
+| 10,000 towns, in a grid | 1,391,909 | 1.1 s |
+| 8,193 along a road, in any order | 92,025 | 0.14 s |
+| That road, with a budget of 200,000 | 199,999 | 1.1 s |
+| 5,000 scattered, with mixed radiuses, and two far off | 1,133,474 | 1.3 s |
+| One, repeated 10,000 times | 334,047 | 0.45 s |
+
+A million focuses in those arrangements take 1 to 3 s.
+
+It's still slow when thousands of focuses give the same ground nearly the same looseness, from different directions or with different radiuses. At worst, every triangle tries every focus, which can take minutes. These were timed by hand, with 10,000 focuses on the same tile:
+- A line whose radiuses grow steadily along it, from 1 to 500, takes 3 to 4 s. With a million focuses, it takes over 30 s.
+- A ring around the tile, a million samples out, with radiuses of 100,000, takes 5 s, or 14 s for a budget of 200,000.
+- Focuses at every scale of distance up to 1e260, with radiuses in proportion, take about 10 s.
+
 A pin adds a few microseconds to measuring, on one core, and a terrain keeps nothing more for it. On this terrain, 100 scattered pins raise the least budget to 14,000.
 
 ## What's proved
@@ -159,9 +177,10 @@ These hold for any tiles and pins, and for a mesh by tolerance or by budget, wit
 - **Tolerance.** Every tolerance of 0 or more is accepted, and the near error is never more than it. With the same focuses, loosening it never adds a triangle. At any tolerance, a lone flat tile gives exactly two, whether it's level or tilted, and wherever it's pinned.
 - **Budget.** A mesh keeps to its budget, which is refused only if an infinite tolerance would give more triangles. The minimum that a refusal names is the least budget that's accepted. With the same focuses, a larger budget never reports more of either error, and no tolerance that fits the budget reports a lower near error. These compare the reported bounds: the true distance to a sample can rise with the budget.
 - **Focuses.** They're refused if there are none or one is bad, naming the first, and otherwise they're accepted. They don't change the least budget, or the number of triangles at a tolerance of 0 or infinity, and at 0 the error is 0. At one tolerance, adding another focus, widening a radius or reordering the list never lowers the number of triangles.
+- **Many focuses.** Grouping them never skips one that matters. Each split is weighed exactly as it would be if every focus were tried, however the floats round.
 - **Pins.** Each triangle that has a pin in it or on its edge passes exactly through that sample. Once the tiles are accepted, the pins are refused just when one of them is on no tile, and the refusal names the first such pin. An empty list gives the very same terrain as none.
 - **Queries.** There's a height and a slope at every point on a tile or its border, and nowhere else. Both come from a triangle of the mesh that has the point, and the slope is exactly that triangle's. The height is never below its lowest corner, or above its highest.
-- **Panics.** Measuring, extracting and asking for a height or a slope always end, and never panic, given enough memory and the stack for 31 nested calls. No index or arithmetic in the package can fail.
+- **Panics.** Measuring, extracting and asking for a height or a slope always end, and never panic, given enough memory and the stack for about 100 nested calls. No index or arithmetic in the package can fail.
 
 The proofs stop at these places:
 - `height_at` is proved to give its triangle's plane as floats work it out, kept between its corners. How much that rounds is only tested, and so is that it doesn't round at all at a pin.
@@ -180,6 +199,7 @@ The tests use generated terrains with holes, mixed widths and extreme heights, a
 - Distant ground really gets coarser. A triangle whose longest edge is L long is split only if an ordinary mesh would split it at the tolerance times the least looseness within 2L of that edge's middle.
 - No tolerance below the near error needs as few triangles as the mesh has.
 - The order of the focuses doesn't change which triangles there are, and a radius that holds all the tiles gives the ordinary mesh.
+- Thousands of focuses are quick. test/many_focuses.sh allows 5 s for each extraction, with focuses that are scattered, bunched, in a line, in a ring on the tile or repeated. It also checks that the focused meshes in the table of thousands above keep their vertices, triangles and errors.
 - Pins keep every split, and add no more than would make them vertices. Their order and any repeats change nothing.
 - The reported error is at most twice the true one.
 - A budget leaves at most one triangle unused, unless the mesh is exact, and it breaks ties in the order that NOTES.md gives.

@@ -57,6 +57,7 @@ fn check_mesh<E: Copy>(label: Str, extract: fn() -> Mesh fails E, expected: Summ
 
 fn check_known_meshes() {
   terrain = Terrain([Tile.sampled(0, 0, 4097, hills)])
+  _ = in_time("no focuses", () => terrain.mesh_within(2.0))
 
   towns = List.filled_by(10_000, i => {
     Focus { x: F64(20 + 41 * (i / 100)), y: F64(20 + 41 * (i % 100)), radius: 16.0 }
