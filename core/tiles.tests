@@ -8,6 +8,17 @@ test "a sampled tile is in the terrain's coordinates" {
   expect ramp(-1, 2, 3).heights == [398, 399, 400, 498, 499, 500, 598, 599, 600]
 }
 
+data NoHeight { x: Int, y: Int }
+
+fn height_with_holes(x: Int, y: Int) -> i32 {
+  if (x, y) is (4, 0) | (2, 1) { fail NoHeight { x, y } }
+  0
+}
+
+test "sampling fails with the caller's first error, going row by row" {
+  expect Tile.sampled(1, 0, 3, height_with_holes) fails NoHeight { x: 4, y: 0 }
+}
+
 test "only a square that's one more than a power of two wide is a tile" {
   for samples in 0..=300 {
     tiles = [ramp(99, 99, 2), Tile { heights: List.filled(samples, i32(0)) }]

@@ -33,6 +33,13 @@ test "every budget is used, even where all the needs are the same" {
   }
 }
 
+test "a larger budget can be farther from a sample, though it reports no more error" {
+  profile: [i32; 5] = [0, -8, 8, 0, 0]
+  (budget, count, height) = each((2, 2, 0.0), (3, 2, 0.0), (4, 4, 4.0))
+  mesh = Terrain([Tile.sampled(0, 0, 5, (x, _) => profile[x])]).mesh_of_at_most(budget)
+  expect mesh.triangles.size == count and mesh.height_at(1.0, 2.0) == height and mesh.error == 12.0
+}
+
 // Lists the vertices that a budget adds to those of a smaller one.
 fn bought(terrain: Terrain, had: Int, budget: Int) -> List<Spot> {
   before = terrain.mesh_of_at_most(had).vertices

@@ -24,6 +24,22 @@ test "focuses are refused before the budget is looked at" {
   expect terrain.focused_mesh_of_at_most(mixed, budget) fails FocusError.bad_focus(1)
 }
 
+test "no tiles give an empty mesh, even with enough focuses to be grouped" {
+  (terrain, focuses) = (Terrain([]), List.filled_by(40, i => focus_at(F64(i), 0.0, 1.0)))
+  for mesh in [
+    terrain.focused_mesh_within(focuses, 0.0),
+    terrain.focused_mesh_of_at_most(focuses, 0),
+  ] {
+    expect mesh.triangles.is_empty() and mesh.vertices.is_empty()
+    expect mesh.error == 0.0 and mesh.near_error == 0.0
+  }
+
+  expect terrain.focused_mesh_of_at_most(focuses, -1) fails BudgetTooSmall {
+    budget: -1,
+    minimum: 0,
+  }
+}
+
 test "focuses don't change the least budget" (land: Land, seed: u32) {
   (terrain, focuses) = (Terrain(land.tiles()), made_up_focuses(seed))
   minimum = terrain.mesh_within(F64.infinity()).triangles.size

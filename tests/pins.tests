@@ -83,11 +83,26 @@ test "a lone flat tile gives two triangles, even with every sample pinned" {
   }
 }
 
+fn wide_bump() -> Tile {
+  Tile.sampled(0, 0, 5, (x, y) => if (x, y) == (2, 2) { 8 } else { 0 })
+}
+
 test "a pin that the coarsest mesh passes through is still kept when its triangle is split" {
   // The center is 8 high, so the triangles that meet there pass 4 above the pin.
-  tile = Tile.sampled(0, 0, 5, (x, y) => if (x, y) == (2, 2) { 8 } else { 0 })
+  tile = wide_bump()
   terrain = Terrain.with_pins([tile], [pin_at(1, 1)])
   expect Terrain([tile]).mesh_within(8.0).height_at(1.0, 1.0) == 0.0
   expect Terrain([tile]).mesh_within(7.0).height_at(1.0, 1.0) == 4.0
   expect terrain.mesh_within(each(7.0, 8.0)).height_at(1.0, 1.0) == 0.0
+}
+
+test "a pin that the coarsest mesh passes through can still raise the least budget" {
+  terrain = Terrain.with_pins([wide_bump()], [pin_at(1, 1)])
+  for budget in [2, 7] {
+    expect terrain.mesh_of_at_most(budget) fails BudgetTooSmall { budget, minimum: 8 }
+  }
+
+  mesh = terrain.mesh_of_at_most(8)
+  expect mesh.triangles.size == 8 and mesh.error == 4.0
+  expect mesh.height_at(1.0, 1.0) == 0.0 and mesh.height_at(3.0, 3.0) == 4.0
 }

@@ -1,7 +1,9 @@
 import random
+import sim
+import tasks
 
 import ../terrain_mesh { Mesh, Slope, Terrain, Tile, Vertex }
-import ./lands { Land }
+import ./lands { Land, pin_at }
 import ./plain { cells_of, cross, samples_of }
 
 fn pyramid() -> Mesh {
@@ -59,6 +61,29 @@ test "queries are exact on the farthest tile" {
   tile = Tile.sampled(i32.max_value(), i32.min_value(), 9, (x, _) => i32(3 * (x - left)))
   mesh = Terrain([tile]).mesh_within(0.0)
   expect mesh.height_at(F64(left) + 7.5, 8.0 * F64(i32.min_value())) == 22.5
+}
+
+fn corner_to_corner() -> List<Tile> {
+  [Tile.sampled(0, 0, 3, (_, _) => 5), Tile.sampled(1, 1, 3, (_, _) => 5)]
+}
+
+test "tiles that touch only at a corner share its vertex, and have no ground beside it" {
+  tiles = corner_to_corner()
+  mesh = each(Terrain(tiles), Terrain.with_pins(tiles, [pin_at(2, 2)])).mesh_within(0.0)
+  expect mesh.triangles.size == 4 and mesh.vertices.size == 7
+  expect mesh.height_at(2.0, 2.0) == 5.0
+  expect mesh.height_at(3.0, 1.0) is none and mesh.slope_at(3.0, 1.0) is none
+}
+
+test "asking for the triangles of a tile that isn't in the list panics" {
+  mesh = Terrain(corner_to_corner()).mesh_within(0.0)
+  expect mesh.tile_count() == 2 and mesh.triangles_of(1).size == 2
+
+  sim.allow_panics(1)
+  expect tasks.isolated(() => mesh.triangles_of(2).size) fails tasks.StopReport {
+    reason: :panic,
+    ..,
+  }
 }
 
 fn some_mesh(tiles: List<Tile>, extra: u16) -> Mesh {
