@@ -19,10 +19,7 @@ import ./core/mesh { errors_of }
 import ./core/needs { are_made_from, are_measured, measure }
 import ./core/patch { Patch }
 import ./core/pins { are_pinned, check_pins }
-import ./core/promises {
-  covers_just_the_tiles, has_no_cracks, is_within_its_error, is_within_its_near_error, is_a_sample,
-  keeps_its_pins, lies_over_the_tiles,
-}
+import ./core/promises { is_a_sample, keeps_its_promises, the_promises_are_kept }
 import ./core/rank { Rank, cutoff_for }
 import ./core/tiles
 
@@ -116,29 +113,16 @@ pub fn Terrain.with_pins(take all_tiles: List<Tile>, all_pins: [Pin]) -> Terrain
 
 // Extracts a mesh whose error is at most the tolerance, which is in the same unit as the heights.
 pub fn Terrain.mesh_within(self, tolerance: F64) -> Mesh fails BadTolerance {
-  claim never panics except ["deep recursion"]
-  claim terminates
-  claim if succeeds { keeps_its_pins(result, @tiles, @pins) }
   claim succeeds == (tolerance >= 0.0)
   claim if succeeds {
-    result.error <= tolerance and result.near_error == result.error
+    keeps_its_promises(result, @tiles, @pins, [])
+      and result.error <= tolerance
+      and result.near_error == result.error
+      and @matches_cutoff(result, View.ordinary(), cutoff_for(tolerance))
   }
 
-  claim if succeeds {
-    is_within_its_error(result, @tiles) and has_no_cracks(result)
-  }
-
-  claim if succeeds {
-    covers_just_the_tiles(result, @tiles) and lies_over_the_tiles(result, @tiles)
-  }
-
-  claim if succeeds {
-    errors_of(result) == leaves.errors_in_all(@patches, View.ordinary(), cutoff_for(tolerance))
-  }
-
-  claim if succeeds {
-    result.triangles.size == leaves.triangle_count(@patches, View.ordinary(), cutoff_for(tolerance))
-  }
+  claim never panics except ["deep recursion"]
+  claim terminates
 
   @extract_within(View.ordinary(), tolerance)
 }
@@ -148,28 +132,17 @@ pub fn Terrain.mesh_within(self, tolerance: F64) -> Mesh fails BadTolerance {
 // for the focus that makes that least, but never less than 1.
 pub fn Terrain.focused_mesh_within(self, focuses: [Focus], tolerance: F64) -> Mesh
     fails FocusError | BadTolerance {
+  claim succeeds == (are_valid(focuses) and tolerance >= 0.0)
+  claim if fails FocusError(refusal) { is_refusal_of(focuses, refusal) }
+  claim if fails BadTolerance(_) { are_valid(focuses) }
+  claim if succeeds {
+    keeps_its_promises(result, @tiles, @pins, focuses)
+      and result.near_error <= tolerance
+      and @matches_cutoff(result, view_of(focuses), cutoff_for(tolerance))
+  }
+
   claim never panics except ["deep recursion"]
   claim terminates
-  claim if succeeds { keeps_its_pins(result, @tiles, @pins) }
-  claim succeeds == (are_valid(focuses) and tolerance >= 0.0)
-  claim if fails BadTolerance(_) { are_valid(focuses) }
-  claim if succeeds { result.near_error <= tolerance }
-  claim if fails FocusError(refusal) { is_refusal_of(focuses, refusal) }
-  claim if succeeds {
-    is_within_its_error(result, @tiles) and is_within_its_near_error(result, @tiles, focuses)
-  }
-
-  claim if succeeds {
-    has_no_cracks(result)
-      and covers_just_the_tiles(result, @tiles)
-      and lies_over_the_tiles(result, @tiles)
-  }
-
-  claim if succeeds {
-    errors_of(result) == leaves.errors_in_all(@patches, view_of(focuses), cutoff_for(tolerance))
-      and result.triangles.size
-        == leaves.triangle_count(@patches, view_of(focuses), cutoff_for(tolerance))
-  }
 
   @extract_within(View(focuses), tolerance)
 }
@@ -177,29 +150,20 @@ pub fn Terrain.focused_mesh_within(self, focuses: [Focus], tolerance: F64) -> Me
 // Extracts a mesh of at most `budget` triangles, whose reported error is as low as that allows. It
 // leaves at most one of them unused, unless it's exact with fewer.
 pub fn Terrain.mesh_of_at_most(self, budget: Int) -> Mesh fails BudgetTooSmall {
+  claim succeeds == (budget >= @least_budget())
+  claim if fails BudgetTooSmall(refusal) {
+    refusal.budget == budget and refusal.minimum == @least_budget()
+  }
+
+  claim if succeeds {
+    keeps_its_promises(result, @tiles, @pins, [])
+      and result.triangles.size <= budget
+      and result.near_error == result.error
+      and is_least_error(@patches, View.ordinary(), budget, errors_of(result))
+  }
+
   claim never panics except ["deep recursion"]
   claim terminates
-  claim if succeeds { keeps_its_pins(result, @tiles, @pins) }
-  claim if succeeds {
-    result.triangles.size <= budget and result.near_error == result.error
-  }
-
-  claim if succeeds {
-    is_within_its_error(result, @tiles) and has_no_cracks(result)
-  }
-
-  claim if succeeds {
-    covers_just_the_tiles(result, @tiles) and lies_over_the_tiles(result, @tiles)
-  }
-
-  claim if succeeds {
-    is_least_error(@patches, View.ordinary(), budget, errors_of(result))
-  }
-
-  // A budget is refused only if even an infinite tolerance would give more triangles.
-  spec fewest = leaves.triangle_count(@patches, View.ordinary(), cutoff_for(F64.infinity()))
-  claim succeeds == (budget >= fewest)
-  claim if fails BudgetTooSmall(refusal) { refusal.budget == budget and refusal.minimum == fewest }
 
   @extract_at_most(View.ordinary(), budget)
 }
@@ -208,37 +172,37 @@ pub fn Terrain.mesh_of_at_most(self, budget: Int) -> Mesh fails BudgetTooSmall {
 // these focuses. It leaves at most one of them unused, unless it's exact with fewer.
 pub fn Terrain.focused_mesh_of_at_most(self, focuses: [Focus], budget: Int) -> Mesh
     fails FocusError | BudgetTooSmall {
+  claim succeeds == (are_valid(focuses) and budget >= @least_budget())
+  claim if fails FocusError(refusal) { is_refusal_of(focuses, refusal) }
+  claim if fails BudgetTooSmall(refusal) {
+    are_valid(focuses) and refusal.budget == budget and refusal.minimum == @least_budget()
+  }
+
+  claim if succeeds {
+    keeps_its_promises(result, @tiles, @pins, focuses)
+      and result.triangles.size <= budget
+      and is_least_error(@patches, view_of(focuses), budget, errors_of(result))
+  }
+
   claim never panics except ["deep recursion"]
   claim terminates
-  claim if succeeds { keeps_its_pins(result, @tiles, @pins) }
-  claim if succeeds { result.triangles.size <= budget }
-  claim if fails FocusError(refusal) { is_refusal_of(focuses, refusal) }
-  claim if succeeds {
-    is_within_its_error(result, @tiles) and is_within_its_near_error(result, @tiles, focuses)
-  }
-
-  claim if succeeds {
-    has_no_cracks(result)
-      and covers_just_the_tiles(result, @tiles)
-      and lies_over_the_tiles(result, @tiles)
-  }
-
-  claim if succeeds {
-    is_least_error(@patches, view_of(focuses), budget, errors_of(result))
-  }
-
-  // The least budget is that of an ordinary mesh.
-  spec fewest = leaves.triangle_count(@patches, View.ordinary(), cutoff_for(F64.infinity()))
-  claim succeeds == (are_valid(focuses) and budget >= fewest)
-  claim if fails BudgetTooSmall(refusal) {
-    are_valid(focuses) and refusal.budget == budget and refusal.minimum == fewest
-  }
 
   proof if are_valid(focuses) {
     leaves.focuses_change_no_extreme(@patches, view_of(focuses), F64.infinity())
   }
 
   @extract_at_most(View(focuses), budget)
+}
+
+// The number of triangles at an infinite tolerance, without focuses.
+spec fn Terrain.least_budget(self) -> Int {
+  leaves.triangle_count(@patches, View.ordinary(), cutoff_for(F64.infinity()))
+}
+
+// Says that the mesh has the size and the errors that this cutoff leaves, which the laws compare.
+spec fn Terrain.matches_cutoff(self, extracted: Mesh, view: View, cutoff: Rank) -> Bool {
+  extracted.triangles.size == leaves.triangle_count(@patches, view, cutoff)
+    and errors_of(extracted) == leaves.errors_in_all(@patches, view, cutoff)
 }
 
 fn Terrain.extract_within(self, view: View, tolerance: F64) -> Mesh fails BadTolerance {
@@ -258,22 +222,11 @@ fn Terrain.extract_at_most(self, view: View, budget: Int) -> Mesh fails BudgetTo
 
 fn Terrain.extract(self, view: View, cutoff: Rank) -> Mesh {
   proved require 0.0 <= cutoff.need <= F64.max_value()
-  claim is_within_its_error(result, @tiles) and has_no_cracks(result)
-  claim is_within_its_near_error(result, @tiles, view.focuses)
-  claim keeps_its_pins(result, @tiles, @pins)
-  claim covers_just_the_tiles(result, @tiles) and lies_over_the_tiles(result, @tiles)
-  claim result.triangles.size == leaves.triangle_count(@patches, view, cutoff)
-  claim errors_of(result) == leaves.errors_in_all(@patches, view, cutoff)
-    and result.near_error <= cutoff.need
+  claim keeps_its_promises(result, @tiles, @pins, view.focuses)
+  claim @matches_cutoff(result, view, cutoff) and result.near_error <= cutoff.need
 
   prove @patches.sum(patch => patch.heights.size) == @tiles.sum(tile => tile.heights.size)
   extracted = mesh.extract(@patches, @layout, view, cutoff)
-  proof promises.are_kept(extracted, @tiles, @layout.squares, @patches, view, cutoff)
-  proof promises.the_near_error_is_kept(extracted, @tiles, @layout.squares, @patches, view, cutoff)
-  proof promises.the_tiles_are_covered(extracted, @tiles, @layout.squares, @patches, view, cutoff)
-  proof promises.the_pins_are_kept(
-    extracted, @tiles, @layout.squares, @patches, view, cutoff, @pins,
-  )
-  proof promises.the_squares_are_the_tiles(extracted, @tiles, @layout.squares)
+  proof the_promises_are_kept(extracted, @tiles, @pins, @patches, view, cutoff)
   extracted
 }

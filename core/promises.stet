@@ -22,6 +22,16 @@ import ./rank { Rank, is_cut, need_of, zone_of }
 import ./tiles { Tile, fit_together, lies_on }
 import ./triangle { Tilt, Triangle, halves_of }
 
+// What every mesh promises, however it was asked for. The rules are numbered as in NOTES.md.
+pub spec fn keeps_its_promises(mesh: Mesh, tiles: [Tile], pins: [Pin], focuses: [Focus]) -> Bool {
+  is_within_its_error(mesh, tiles)
+    and is_within_its_near_error(mesh, tiles, focuses)
+    and has_no_cracks(mesh)
+    and covers_just_the_tiles(mesh, tiles)
+    and lies_over_the_tiles(mesh, tiles)
+    and keeps_its_pins(mesh, tiles, pins)
+}
+
 // Rule 1. Each sample is under some triangle, and is within the reported error of every triangle
 // that it's under.
 pub spec fn is_within_its_error(mesh: Mesh, tiles: [Tile]) -> Bool {

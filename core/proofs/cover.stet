@@ -2,7 +2,7 @@
 
 part of promises
 
-pub proof fn the_tiles_are_covered(
+proof fn the_tiles_are_covered(
   mesh: Mesh,
   tiles: [Tile],
   squares: [Square],

@@ -2,7 +2,7 @@
 
 part of promises
 
-pub proof fn the_near_error_is_kept(
+proof fn the_near_error_is_kept(
   mesh: Mesh,
   tiles: [Tile],
   squares: [Square],

@@ -2,7 +2,7 @@
 
 part of promises
 
-pub proof fn the_pins_are_kept(
+proof fn the_pins_are_kept(
   mesh: Mesh,
   tiles: [Tile],
   squares: [Square],

@@ -2,7 +2,30 @@
 
 part of promises
 
-pub proof fn are_kept(
+pub proof fn the_promises_are_kept(
+  mesh: Mesh,
+  tiles: [Tile],
+  pins: [Pin],
+  patches: [Patch],
+  view: View,
+  cutoff: Rank,
+) {
+  spec squares = squares_of(mesh)
+
+  require fit_together(tiles, squares), are_made_from(patches, tiles, squares)
+  require are_measured(patches), are_pinned(patches, pins)
+  require is_extracted(mesh, patches, view, cutoff), cutoff.need <= F64.max_value()
+
+  claim keeps_its_promises(mesh, tiles, pins, view.focuses)
+
+  are_kept(mesh, tiles, squares, patches, view, cutoff)
+  the_near_error_is_kept(mesh, tiles, squares, patches, view, cutoff)
+  the_pins_are_kept(mesh, tiles, squares, patches, view, cutoff, pins)
+  the_tiles_are_covered(mesh, tiles, squares, patches, view, cutoff)
+  the_squares_are_the_tiles(mesh, tiles, squares)
+}
+
+proof fn are_kept(
   mesh: Mesh,
   tiles: [Tile],
   squares: [Square],

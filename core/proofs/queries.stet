@@ -52,7 +52,7 @@ proof fn a_rise_is_finite(to: F64, from: Int, slope: F64) {
   claim -1.0e40 <= (to - F64(from)) * slope <= 1.0e40
 }
 
-pub proof fn the_squares_are_the_tiles(mesh: Mesh, tiles: [Tile], squares: [Square]) {
+proof fn the_squares_are_the_tiles(mesh: Mesh, tiles: [Tile], squares: [Square]) {
   require fit_together(tiles, squares), squares_of(mesh) == squares
   claim lies_over_the_tiles(mesh, tiles)
 
