@@ -22,6 +22,7 @@ import ./core/pins { are_pinned, check_pins }
 import ./core/promises { is_a_sample, keeps_its_promises, the_promises_are_kept }
 import ./core/rank { Rank, cutoff_for }
 import ./core/tiles
+import ./core/vertices
 
 pub type Tile = tiles.Tile
 pub type TileError = tiles.TileError
@@ -30,7 +31,7 @@ pub type BadPin = pins.BadPin
 pub type Focus = focus.Focus
 pub type FocusError = focus.FocusError
 pub type Mesh = mesh.Mesh
-pub type Vertex = mesh.Vertex
+pub type Vertex = vertices.Vertex
 pub type Slope = mesh.Slope
 
 // A tolerance was negative, or not a number.

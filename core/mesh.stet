@@ -11,10 +11,8 @@ import ./promises {
   a_shape_gives_the_facet, is_between_corners, is_facet_at, is_height_at, is_slope_at,
 }
 import ./rank { Rank, a_cut_is_due, is_due, rank_of }
-import ./triangle { Triangle, halves_of, most_splits }
-
-// One of the caller's samples, in the coordinates of the whole terrain.
-pub data Vertex { x: Int, y: Int, height: i32 }
+import ./triangle { Depth, Triangle, halves_of, most_splits }
+import ./vertices { Vertex, Vertices, index_limit, is_at }
 
 pub type Mesh {
   // No two are at the same place, even on a border between tiles.
@@ -44,10 +42,6 @@ pub type Mesh {
   claim have_shapes(@vertices, @triangles, @shapes)
   claim @starts.size == 2 * @layout.squares.size + 1
   claim Forks { shapes: @shapes, boundaries: @forks }.split_tiles(@layout, @starts)
-
-spec fn is_at(vertices: [Vertex], index: Int, x: Int, y: Int) -> Bool {
-  0 <= index < vertices.size and vertices[index].x == x and vertices[index].y == y
-}
 
 pub spec fn has_shape(vertices: [Vertex], corners: [u32; 3], shape: Triangle) -> Bool {
   Triangle { apex, heading, size } = shape
@@ -200,36 +194,16 @@ fn Mesh.locate(self, x: F64, y: F64) -> (Int, Triangle)? {
   (start, triangle)
 }
 
-// Vertices and triangles are counted in 32 bits.
-const index_limit = 1 << 32
-
-// The number of splits that led to a triangle.
-type Depth = Int where 0 <= it <= most_splits
-
 // The parts of a mesh that are being collected.
 type Builder {
   cutoff: Rank,
-  vertices: Vertices = Vertices {},
+  vertices: Vertices = Vertices(),
   triangles: List<[u32; 3]> = [],
   error: F64 = 0.0,
   near_error: F64 = 0.0,
   forks: List<u32> = [],
   shapes: ProofOnly<List<Triangle>> = proof_only([]),
 }
-
-// The vertices so far, and what's needed to give each place just one.
-type Vertices {
-  all: List<Vertex> = [],
-  on_borders: Map<Point, u32> = Map(),
-
-  // For each depth, the vertices inside this tile that only one of their two triangles has reached.
-  unpaired: List<List<u32>> = List.filled(most_splits, List<u32>()),
-}
-  claim every point, index in @on_borders { is_at(@all, index, point.x, point.y) }
-  claim @unpaired.size == most_splits
-  claim every stack in @unpaired {
-    every index in stack { index < @all.size }
-  }
 
 // Says that vertices have only been added, and that the new ones are this tile's.
 spec fn have_grown(
@@ -294,7 +268,16 @@ pub fn extract(patches: [Patch], layout: Layout, view: View, cutoff: Rank) -> Me
   }
 
   Builder { vertices, triangles, error, near_error, forks, shapes, .. } = take builder
-  Mesh { vertices: take vertices.all, triangles, error, near_error, layout, starts, forks, shapes }
+  Mesh {
+    vertices: vertices.into_list(),
+    triangles,
+    error,
+    near_error,
+    layout,
+    starts,
+    forks,
+    shapes,
+  }
 }
 
 // Says that the builder has added the pieces of one triangle, and nothing else.
@@ -447,52 +430,4 @@ proof fn the_halves_have_their_corners(
   spec halves = triangle.halves_along_curve()
   claim has_shape(vertices, corners_along_curve(triangle, corners, middle).0, halves.0)
   claim has_shape(vertices, corners_along_curve(triangle, corners, middle).1, halves.1)
-}
-
-// Says that the vertex with this index is at the point, and that no other has been added.
-spec fn Vertices.has_found(self, before: Vertices, patch: Patch, point: Point, index: Int) -> Bool {
-  is_at(@all, index, point.x, point.y)
-    and (@all == before.all
-      or (index == before.all.size
-        and @all == before.all + [@all[index]]
-        and @all[index].height == patch.square.height_in(patch.heights, point.x, point.y)))
-}
-
-// Two triangles ask for each inner vertex. The curve that visits them never crosses itself, and has
-// all the hypotenuses of one depth on the same side, so those pairs nest like brackets. A stack can
-// therefore match them, with no table the size of the tile.
-fn Vertices.inside(edit self, patch: Patch, point: Point, depth: Depth) -> u32 {
-  proved require depth < most_splits
-  proved require patch.square.holds(point.x, point.y) and @all.size < index_limit
-  claim @has_found(old self, patch, point, result)
-
-  if @unpaired[depth].last() is some(top) {
-    vertex = @all[top]
-    if vertex.x == point.x and vertex.y == point.y {
-      _ = @unpaired[depth].pop()
-      return top
-    }
-  }
-
-  index = @add(patch, point)
-  @unpaired[depth].push(index)
-  index
-}
-
-fn Vertices.on_border(edit self, patch: Patch, point: Point) -> u32 {
-  proved require patch.square.holds(point.x, point.y) and @all.size < index_limit
-  claim @has_found(old self, patch, point, result)
-
-  if @on_borders.get(point) is some(index) { return index }
-  index = @add(patch, point)
-  @on_borders[point] = index
-  index
-}
-
-fn Vertices.add(edit self, patch: Patch, point: Point) -> u32 {
-  proved require patch.square.holds(point.x, point.y) and @all.size < index_limit
-
-  height = patch.heights[patch.square.index_of(point)]
-  @all.push(Vertex { x: point.x, y: point.y, height })
-  u32(@all.size - 1)
 }

@@ -11,7 +11,7 @@ import ./leaves {
   nothing_is_due_in_a_leaf, some_leaf_covers,
 }
 import ./mesh {
-  Facet, Mesh, Slope, Vertex, errors_of, has_shape, is_extracted, is_vertex_of, is_vertex_of_any,
+  Facet, Mesh, Slope, errors_of, has_shape, is_extracted, is_vertex_of, is_vertex_of_any,
   squares_of,
 }
 import ./needs { agree, are_made_from, are_measured }
@@ -21,6 +21,7 @@ import ./probe { is_probe, stands_for }
 import ./rank { Rank, is_cut, need_of, zone_of }
 import ./tiles { Tile, fit_together, lies_on }
 import ./triangle { Tilt, Triangle, halves_of }
+import ./vertices { Vertex }
 
 // What every mesh promises, however it was asked for. The rules are numbered as in NOTES.md.
 pub spec fn keeps_its_promises(mesh: Mesh, tiles: [Tile], pins: [Pin], focuses: [Focus]) -> Bool {

@@ -161,6 +161,9 @@ pub fn Triangle.double_area(self) -> Int {
 // Two splits halve a triangle's legs, and the widest tile has 2^15 cells.
 pub const most_splits = 30
 
+// The number of splits that led to a triangle.
+pub type Depth = Int where 0 <= it <= most_splits
+
 pub proof fn Triangle.a_split_halves_the_area(self) {
   require @can_split(), @is_near()
   claim 2 * @first_half().double_area() == @double_area()
