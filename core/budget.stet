@@ -1,7 +1,8 @@
 // Finds how far down the order of splits a number of triangles will go.
 
+import ./errors { Errors }
 import ./focus { View }
-import ./leaves { Errors, a_later_cutoff_leaves_less_error, errors_in_all, leaves, triangle_count }
+import ./leaves { a_later_cutoff_leaves_less_error, errors_in_all, leaves, triangle_count }
 import ./patch { Patch }
 import ./rank { Rank, cutoff_for, halves_wait_for_their_parent, rank_of }
 import ./select { is_selected, select }

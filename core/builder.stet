@@ -7,8 +7,7 @@ type Builder {
   cutoff: Rank,
   vertices: Vertices = Vertices(),
   triangles: List<[u32; 3]> = [],
-  error: F64 = 0.0,
-  near_error: F64 = 0.0,
+  errors: Errors = no_errors(),
   forks: List<u32> = [],
   shapes: ProofOnly<List<Triangle>> = proof_only([]),
 }
@@ -28,12 +27,9 @@ spec fn have_grown(
 
 spec fn Builder.is_consistent(self) -> Bool {
   have_shapes(@vertices.all, @triangles, @shapes)
-    and @error >= 0.0
-    and @near_error >= 0.0
+    and no_errors().is_at_most(@errors)
     and 0.0 <= @cutoff.need <= F64.max_value()
 }
-
-spec fn Builder.errors(self) -> Errors { Errors { anywhere: @error, near: @near_error } }
 
 spec fn Builder.as_forks(self) -> Forks { Forks { shapes: @shapes, boundaries: @forks } }
 
@@ -60,8 +56,8 @@ pub fn extract(patches: [Patch], layout: Layout, view: View, cutoff: Rank) -> Me
   var builder = Builder { cutoff }, starts: List<u32> = [0]
   for tile, patch in patches {
     invariant builder.shapes == all_leaves(patches[..tile], view, cutoff)
-    invariant builder.errors() == errors_in_all(patches[..tile], view, cutoff)
-      and builder.near_error <= cutoff.need
+    invariant builder.errors == errors_in_all(patches[..tile], view, cutoff)
+      and builder.errors.near_error <= cutoff.need
     invariant every vertex in builder.vertices.all {
       is_vertex_of_any(patches, view, cutoff, vertex)
     }
@@ -75,7 +71,8 @@ pub fn extract(patches: [Patch], layout: Layout, view: View, cutoff: Rank) -> Me
     builder.add_root(patch, second, view, layout, edit starts)
   }
 
-  Builder { vertices, triangles, error, near_error, forks, shapes, .. } = take builder
+  Builder { vertices, triangles, errors, forks, shapes, .. } = take builder
+  Errors { error, near_error } = errors
   Mesh {
     vertices: vertices.into_list(),
     triangles,
@@ -99,8 +96,8 @@ spec fn Builder.has_added(
   identical(@cutoff, before.cutoff)
     and @is_consistent()
     and @shapes == before.shapes + leaves(patch, triangle, view, @cutoff)
-    and @errors() == worst_of(before.errors(), errors_in(patch, triangle, view, @cutoff))
-    and (before.near_error > @cutoff.need or @near_error <= @cutoff.need)
+    and @errors == worst_of(before.errors, errors_in(patch, triangle, view, @cutoff))
+    and (before.errors.near_error > @cutoff.need or @errors.near_error <= @cutoff.need)
     and have_grown(@vertices.all, before.vertices.all, patch, view, @cutoff)
 }
 
@@ -166,19 +163,16 @@ fn Builder.add(
   proved require most_triangles < index_limit and most_vertices < index_limit
   claim @triangles.size <= most_triangles and @vertices.all.size <= most_vertices
 
+  // Joining this test to the next, to call `keep` just once, makes an exact mesh about 4% slower.
   if not triangle.can_split() {
-    @triangles.push(corners)
-    @shapes = proof_only(@shapes + [triangle])
+    @keep(triangle, corners)
     return
   }
 
   rank = rank_of(patch, triangle, view)
   if not rank.is_before(@cutoff) {
-    @triangles.push(corners)
-    @shapes = proof_only(@shapes + [triangle])
-    need = patch.need_at(rank.middle)
-    if need > @error { @error = need }
-    if rank.need > @near_error { @near_error = rank.need }
+    @keep(triangle, corners)
+    @errors.raise(Errors { error: patch.need_at(rank.middle), near_error: rank.need })
     return
   }
 
@@ -215,6 +209,11 @@ fn Builder.add(
     halfway.shapes.size,
     fork + 1,
   )
+}
+
+inline fn Builder.keep(edit self, leaf: Triangle, corners: [u32; 3]) {
+  @triangles.push(corners)
+  @shapes = proof_only(@shapes + [leaf])
 }
 
 fn corners_along_curve(triangle: Triangle, corners: [u32; 3], middle: u32) -> ([u32; 3], [u32; 3]) {

@@ -1,6 +1,7 @@
 // The triangles that a cutoff leaves. This is only for proofs, and is never run.
 
 import ./deviation { fits_within, is_at_most, scaled_gap }
+import ./errors { Errors, no_errors, worst_of }
 import ./focus { View, are_outdone_by }
 import ./layout { Point }
 import ./patch { Patch }
@@ -35,28 +36,18 @@ pub spec fn triangle_count(patches: [Patch], view: View, cutoff: Rank) -> Int {
   patches.sum(patch => leaves_of_tile(patch, view, cutoff).size)
 }
 
-// A mesh's error and its near error, or those of a part of it.
-pub spec data Errors { anywhere: F64, near: F64 }
-
-pub spec fn no_errors() -> Errors { Errors { anywhere: 0.0, near: 0.0 } }
-
-pub spec fn Errors.is_at_most(self, other: Errors) -> Bool {
-  @anywhere <= other.anywhere and @near <= other.near
-}
-
-pub spec fn worst_of(a: Errors, b: Errors) -> Errors {
-  Errors { anywhere: max(a.anywhere, b.anywhere), near: max(a.near, b.near) }
-}
-
 // The greatest need of a split that's left undone in a triangle, and the greatest eased need.
 pub spec fn errors_in(patch: Patch, triangle: Triangle, view: View, cutoff: Rank) -> Errors {
   decreases triangle.splits_left()
-  claim no_errors().is_at_most(result) and (result.near == 0.0) == (result.anywhere == 0.0)
-  claim if view.focuses.is_empty() { result.near == result.anywhere }
+  claim no_errors().is_at_most(result) and (result.near_error == 0.0) == (result.error == 0.0)
+  claim if view.focuses.is_empty() { result.near_error == result.error }
 
   if not triangle.is_split_in(patch.square) { return no_errors() }
   if not is_cut(patch, triangle, view, cutoff) {
-    return Errors { anywhere: need_of(patch, triangle), near: rank_in(patch, triangle, view).need }
+    return Errors {
+      error: need_of(patch, triangle),
+      near_error: rank_in(patch, triangle, view).need,
+    }
   }
 
   worst_of(
@@ -75,8 +66,8 @@ pub spec fn errors_in_tile(patch: Patch, view: View, cutoff: Rank) -> Errors {
 pub spec fn errors_in_all(patches: [Patch], view: View, cutoff: Rank) -> Errors {
   claim no_errors().is_at_most(result)
     and every patch in patches { errors_in_tile(patch, view, cutoff).is_at_most(result) }
-  claim (result.near == 0.0) == (result.anywhere == 0.0)
-  claim if view.focuses.is_empty() { result.near == result.anywhere }
+  claim (result.near_error == 0.0) == (result.error == 0.0)
+  claim if view.focuses.is_empty() { result.near_error == result.error }
 
   last = patches.last() else return no_errors()
   worst_of(
@@ -318,7 +309,7 @@ pub proof fn a_leaf_fits(
     leaf.covers(point.x, point.y)
 
   spec gap = scaled_gap(patch.square, patch.heights, leaf, point.x, point.y)
-  claim is_at_most(gap, leaf.scale(), errors.anywhere)
+  claim is_at_most(gap, leaf.scale(), errors.error)
 
   if leaf.can_split() {
     // The errors allow for the split that was left undone.

@@ -2,11 +2,12 @@
 
 part builder
 
+import ./errors { Errors, no_errors, worst_of }
 import ./focus { View }
 import ./forks { Forks, a_split_lasts, root_of, split_tiles_last }
 import ./grid { is_on_grid }
 import ./layout { Layout, Point, Square, corners_are_on_grid, max_samples }
-import ./leaves { Errors, all_leaves, errors_in, errors_in_all, leaves, triangle_count, worst_of }
+import ./leaves { all_leaves, errors_in, errors_in_all, leaves, triangle_count }
 import ./patch { Patch }
 import ./probe { probe_for, stands_for }
 import ./promises {
@@ -70,7 +71,7 @@ pub spec fn is_vertex_of_any(patches: [Patch], view: View, cutoff: Rank, vertex:
 }
 
 pub spec fn errors_of(mesh: Mesh) -> Errors {
-  Errors { anywhere: mesh.error, near: mesh.near_error }
+  Errors { error: mesh.error, near_error: mesh.near_error }
 }
 
 pub spec fn is_extracted(mesh: Mesh, patches: [Patch], view: View, cutoff: Rank) -> Bool {

@@ -4,11 +4,12 @@
 part proofs/promises, proofs/near, proofs/cover, proofs/queries, proofs/pins
 
 import ./deviation { is_at_most, scaled_gap }
+import ./errors { Errors }
 import ./focus { Focus, View, Zone }
 import ./layout { Point, Square, are_apart }
 import ./leaves {
-  Errors, a_leaf_fits, all_are_leaves, all_leaves, errors_in, is_leaf, leaves,
-  nothing_is_due_in_a_leaf, some_leaf_covers,
+  a_leaf_fits, all_are_leaves, all_leaves, errors_in, is_leaf, leaves, nothing_is_due_in_a_leaf,
+  some_leaf_covers,
 }
 import ./mesh {
   Facet, Mesh, Slope, errors_of, has_shape, is_extracted, is_vertex_of, is_vertex_of_any,

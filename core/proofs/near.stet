@@ -77,7 +77,7 @@ proof fn a_sample_is_within_its_looseness(
   require focus.is_moderate(), any listed in view.focuses { identical(listed, focus) }
 
   spec height = patches[tile].height(point.x, point.y)
-  spec limit = errors.near * focus.looseness_at(point.x, point.y)
+  spec limit = errors.near_error * focus.looseness_at(point.x, point.y)
   claim face.is_within(limit, point.x, point.y, height)
 
   prove every patch in patches {
@@ -108,7 +108,7 @@ proof fn a_leaf_fits_its_looseness(
   require focus.is_moderate(), any listed in view.focuses { identical(listed, focus) }
 
   spec gap = scaled_gap(patch.square, patch.heights, leaf, point.x, point.y)
-  claim is_at_most(gap, leaf.scale(), errors.near * focus.looseness_at(point.x, point.y))
+  claim is_at_most(gap, leaf.scale(), errors.near_error * focus.looseness_at(point.x, point.y))
 
   own = errors_in(patch, leaf, view, cutoff)
   a_leaf_fits(patch, leaf, view, cutoff, own, point)
@@ -122,11 +122,11 @@ proof fn a_leaf_fits_its_looseness(
       error,
       point.x,
       point.y,
-      errors.near,
+      errors.near_error,
     )
   } else {
     spot = Zone { west: point.x, east: point.x, south: point.y, north: point.y }
-    view.easing_keeps_to_the_looseness(focus, 0.0, spot, error, point.x, point.y, errors.near)
+    view.easing_keeps_to_the_looseness(focus, 0.0, spot, error, point.x, point.y, errors.near_error)
   }
 }
 

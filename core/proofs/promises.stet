@@ -256,18 +256,18 @@ proof fn a_sample_is_near_its_face(
   require 0 <= tile < patches.size, patches[tile].square.holds(point.x, point.y)
 
   spec height = patches[tile].height(point.x, point.y)
-  claim face.is_within(errors.anywhere, point.x, point.y, height)
+  claim face.is_within(errors.error, point.x, point.y, height)
 
   prove every patch in patches {
     every shape: Triangle {
       if face.is_leaf(shape, patch, view, cutoff, errors) {
-        face.is_within(errors.anywhere, point.x, point.y, height)
+        face.is_within(errors.error, point.x, point.y, height)
       }
     }
   } by {
     a_face_has_what_its_shape_covers(face, shape, patch.square, point.x, point.y)
     a_leaf_fits(patch, shape, view, cutoff, errors, point)
-    a_gap_is_a_distance(face, shape, patch, view, cutoff, errors, errors.anywhere, point.x, point.y)
+    a_gap_is_a_distance(face, shape, patch, view, cutoff, errors, errors.error, point.x, point.y)
   }
 }
 
