@@ -18,54 +18,156 @@ pub proof fn the_promises_are_kept(
 
   claim keeps_its_promises(mesh, tiles, pins, view.focuses)
 
-  are_kept(mesh, tiles, squares, patches, view, cutoff)
-  the_near_error_is_kept(mesh, tiles, squares, patches, view, cutoff)
-  the_pins_are_kept(mesh, tiles, squares, patches, view, cutoff, pins)
-  the_tiles_are_covered(mesh, tiles, squares, patches, view, cutoff)
-  the_squares_are_the_tiles(mesh, tiles, squares)
-}
-
-proof fn are_kept(
-  mesh: Mesh,
-  tiles: [Tile],
-  squares: [Square],
-  patches: [Patch],
-  view: View,
-  cutoff: Rank,
-) {
-  require fit_together(tiles, squares),
-    are_made_from(patches, tiles, squares),
-    are_measured(patches)
-  require is_extracted(mesh, patches, view, cutoff)
-  claim is_within_its_error(mesh, tiles) and has_no_cracks(mesh)
-
-  every_face_is_a_leaf(mesh, patches, view, cutoff)
-  prove every face in faces_of(mesh) {
-    every vertex in mesh.vertices {
-      if face.has(vertex.x, vertex.y) { vertex == face.a or vertex == face.b or vertex == face.c }
-    }
-  } by {
-    only_at_a_corner(face, vertex, patches, view, cutoff, errors_of(mesh))
-  }
-
+  every_face_is_faithful(mesh, pins, patches, view, cutoff)
   prove every i in 0..tiles.size {
     every point: Point {
       if sample_at(tiles[i], point.x, point.y) is some(height) {
         faces_of(mesh).any(face => face.has(point.x, point.y)) and every face in faces_of(mesh) {
-          if face.has(point.x, point.y) { face.is_within(mesh.error, point.x, point.y, height) }
+          if face.has(point.x, point.y) {
+            face.keeps_sample(point, height, pins, view.focuses, errors_of(mesh))
+          }
         }
       }
     }
   } by {
     the_samples_of_a_tile(tiles[i], squares[i], point.x, point.y)
     a_sample_is_under_a_face(mesh, patches, view, cutoff, i, point)
-    prove every face in faces_of(mesh) {
-      if face.has(point.x, point.y) {
-        face.is_within(mesh.error, point.x, point.y, patches[i].height(point.x, point.y))
+  }
+
+  prove has_no_cracks(mesh)
+  prove is_within_its_error(mesh, tiles)
+  prove is_within_its_near_error(mesh, tiles, view.focuses)
+  prove keeps_its_pins(mesh, tiles, pins)
+  the_tiles_are_covered(mesh, tiles, squares, patches, view, cutoff)
+  the_squares_are_the_tiles(mesh, tiles, squares)
+}
+
+// What rules 1 and 7 ask of a face, at one sample that it has.
+spec fn Face.keeps_sample(
+  self,
+  point: Point,
+  height: Int,
+  pins: [Pin],
+  focuses: [Focus],
+  errors: Errors,
+) -> Bool {
+  Point { x, y } = point
+  @is_within(errors.error, x, y, height)
+    and (every focus in focuses {
+      if focus.is_moderate() {
+        @is_within(errors.near_error * focus.looseness_at(x, y), x, y, height)
+      }
+    })
+    and every pin in pins {
+      if pin.point() == point { @gap(x, y, height) == 0 }
+    }
+}
+
+// Says that the face has no crack, and keeps each sample that it has, whichever tile that's from.
+spec fn Face.is_faithful(self, mesh: Mesh, pins: [Pin], patches: [Patch], view: View) -> Bool {
+  (every vertex in mesh.vertices {
+    if @has(vertex.x, vertex.y) { vertex == @a or vertex == @b or vertex == @c }
+  })
+    and every patch in patches {
+      every point: Point {
+        if patch.square.holds(point.x, point.y) and @has(point.x, point.y) {
+          @keeps_sample(point, patch.height(point.x, point.y), pins, view.focuses, errors_of(mesh))
+        }
+      }
+    }
+}
+
+// This takes the step from a face to its leaf once, for the cracks, both errors and the pins.
+proof fn every_face_is_faithful(
+  mesh: Mesh,
+  pins: [Pin],
+  patches: [Patch],
+  view: View,
+  cutoff: Rank,
+) {
+  require are_measured(patches), are_pinned(patches, pins)
+  require is_extracted(mesh, patches, view, cutoff), cutoff.need <= F64.max_value()
+  claim every face in faces_of(mesh) { face.is_faithful(mesh, pins, patches, view) } by {
+    every_face_is_a_leaf(mesh, patches, view, cutoff)
+    prove every patch in patches {
+      every shape: Triangle {
+        if face.is_leaf(shape, patch, view, cutoff, errors_of(mesh)) {
+          face.is_faithful(mesh, pins, patches, view)
+        }
       }
     } by {
-      a_sample_is_near_its_face(face, patches, view, cutoff, errors_of(mesh), i, point)
+      a_leaf_is_faithful(face, shape, patch, mesh, pins, patches, view, cutoff)
     }
+  }
+}
+
+proof fn a_leaf_is_faithful(
+  face: Face,
+  shape: Triangle,
+  patch: Patch,
+  mesh: Mesh,
+  pins: [Pin],
+  patches: [Patch],
+  view: View,
+  cutoff: Rank,
+) {
+  require face.is_leaf(shape, patch, view, cutoff, errors_of(mesh)), cutoff.need <= F64.max_value()
+  require patch.is_measured(),
+    are_pinned([patch], pins),
+    every other in patches { agree(other, patch) }
+  require every vertex in mesh.vertices { is_vertex_of_any(patches, view, cutoff, vertex) }
+  claim face.is_faithful(mesh, pins, patches, view)
+
+  errors = errors_of(mesh)
+  prove every vertex in mesh.vertices {
+    if face.has(vertex.x, vertex.y) { vertex == face.a or vertex == face.b or vertex == face.c }
+  } by {
+    a_face_has_what_its_shape_covers(face, shape, patch.square, vertex.x, vertex.y)
+    neighbors_share_a_vertex(vertex, patch, patches, view, cutoff)
+    nothing_is_due_in_a_leaf(patch, shape, view, cutoff, Point { x: vertex.x, y: vertex.y })
+  }
+
+  prove every point: Point {
+    if face.has(point.x, point.y) {
+      patch.square.holds(point.x, point.y)
+        and face.keeps_sample(point, patch.height(point.x, point.y), pins, view.focuses, errors)
+    }
+  } by {
+    a_face_has_what_its_shape_covers(face, shape, patch.square, point.x, point.y)
+    a_leaf_keeps_a_sample(face, shape, patch, view, cutoff, errors, pins, point)
+  }
+}
+
+proof fn a_leaf_keeps_a_sample(
+  face: Face,
+  shape: Triangle,
+  patch: Patch,
+  view: View,
+  cutoff: Rank,
+  errors: Errors,
+  pins: [Pin],
+  point: Point,
+) {
+  require face.is_leaf(shape, patch, view, cutoff, errors), shape.covers(point.x, point.y)
+  require patch.is_measured(), are_pinned([patch], pins), cutoff.need <= F64.max_value()
+  claim face.keeps_sample(point, patch.height(point.x, point.y), pins, view.focuses, errors)
+
+  Point { x, y } = point
+  a_leaf_fits(patch, shape, view, cutoff, errors, point)
+  a_gap_is_a_distance(face, shape, patch, view, cutoff, errors, errors.error, x, y)
+
+  prove every focus in view.focuses {
+    if focus.is_moderate() {
+      face.is_within(errors.near_error * focus.looseness_at(x, y), x, y, patch.height(x, y))
+    }
+  } by {
+    a_leaf_fits_its_looseness(patch, shape, view, cutoff, errors, focus, point)
+    limit = errors.near_error * focus.looseness_at(x, y)
+    a_gap_is_a_distance(face, shape, patch, view, cutoff, errors, limit, x, y)
+  }
+
+  if is_pinned(patch, point) {
+    a_leaf_has_no_gap(face, shape, patch, view, cutoff, errors, point)
   }
 }
 
@@ -187,31 +289,6 @@ proof fn a_face_has_what_its_shape_covers(
   crosses_are_weights(face, shape, x, y)
 }
 
-proof fn only_at_a_corner(
-  face: Face,
-  vertex: Vertex,
-  patches: [Patch],
-  view: View,
-  cutoff: Rank,
-  errors: Errors,
-) {
-  require are_measured(patches), face.is_any_leaf(patches, view, cutoff, errors)
-  require is_vertex_of_any(patches, view, cutoff, vertex), face.has(vertex.x, vertex.y)
-  claim vertex == face.a or vertex == face.b or vertex == face.c
-
-  prove every patch in patches {
-    every shape: Triangle {
-      if face.is_leaf(shape, patch, view, cutoff, errors) {
-        vertex == face.a or vertex == face.b or vertex == face.c
-      }
-    }
-  } by {
-    a_face_has_what_its_shape_covers(face, shape, patch.square, vertex.x, vertex.y)
-    neighbors_share_a_vertex(vertex, patch, patches, view, cutoff)
-    nothing_is_due_in_a_leaf(patch, shape, view, cutoff, Point { x: vertex.x, y: vertex.y })
-  }
-}
-
 proof fn the_samples_of_a_tile(tile: Tile, square: Square, x: Int, y: Int) {
   require lies_on(tile, square)
   claim cells_of(tile) == square.cells
@@ -238,36 +315,6 @@ proof fn a_sample_is_under_a_face(
     if shapes[i].covers(point.x, point.y) { faces_of(mesh)[i].has(point.x, point.y) }
   } by {
     crosses_are_weights(faces_of(mesh)[i], shapes[i], point.x, point.y)
-  }
-}
-
-proof fn a_sample_is_near_its_face(
-  face: Face,
-  patches: [Patch],
-  view: View,
-  cutoff: Rank,
-  errors: Errors,
-  tile: Int,
-  point: Point,
-) {
-  require are_measured(patches),
-    face.is_any_leaf(patches, view, cutoff, errors),
-    face.has(point.x, point.y)
-  require 0 <= tile < patches.size, patches[tile].square.holds(point.x, point.y)
-
-  spec height = patches[tile].height(point.x, point.y)
-  claim face.is_within(errors.error, point.x, point.y, height)
-
-  prove every patch in patches {
-    every shape: Triangle {
-      if face.is_leaf(shape, patch, view, cutoff, errors) {
-        face.is_within(errors.error, point.x, point.y, height)
-      }
-    }
-  } by {
-    a_face_has_what_its_shape_covers(face, shape, patch.square, point.x, point.y)
-    a_leaf_fits(patch, shape, view, cutoff, errors, point)
-    a_gap_is_a_distance(face, shape, patch, view, cutoff, errors, errors.error, point.x, point.y)
   }
 }
 
