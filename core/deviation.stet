@@ -2,6 +2,7 @@
 
 import ./flat { a_flat_row, is_flat }
 import ./layout { Point, Square }
+import ./plane { plane_of }
 import ./triangle { Heading, Tilt, Triangle }
 
 // The columns from low to high, inclusive.
@@ -47,17 +48,9 @@ pub fn misses(square: Square, heights: [i32], triangle: Triangle, point: Point) 
   (first, second) = (across * heading.x + down * heading.y, down * heading.x - across * heading.y)
   if first < 0 or second < 0 or first + second > triangle.scale() { return false }
 
-  base = heights[square.index_of(apex)]
-  Tilt { per_column, per_row, scale } = triangle.tilt(
-    base,
-    heights[square.index_of(triangle.first())],
-    heights[square.index_of(triangle.second())],
-  )
-
-  prove -(1 << 33) < per_column < 1 << 33 and -(1 << 33) < per_row < 1 << 33
-  plane = base * scale + across * per_column + down * per_row
-  proof if is_flat(square, heights) { a_flat_row(square, heights, triangle, point, 1, plane) }
-  heights[square.index_of(point)] * scale != plane
+  plane = plane_of(square, heights, triangle)
+  proof if is_flat(square, heights) { a_flat_row(square, heights, triangle, point, 1) }
+  heights[square.index_of(point)] * plane.tilt.scale != plane.scaled_height_at(point)
 }
 
 pub spec fn is_missed(square: Square, heights: [i32], triangle: Triangle, point: Point) -> Bool {
@@ -149,11 +142,9 @@ simd fn scaled_deviation(square: Square, heights: [i32], triangle: Triangle) -> 
   apex = triangle.apex
   first = triangle.first()
   second = triangle.second()
-  base = heights[square.index_of(apex)]
-  Tilt { per_column, per_row, scale } =
-    triangle.tilt(base, heights[square.index_of(first)], heights[square.index_of(second)])
-
-  prove -(1 << 33) < per_column < 1 << 33 and -(1 << 33) < per_row < 1 << 33
+  plane = plane_of(square, heights, triangle)
+  Tilt { per_column, scale, .. } = plane.tilt
+  prove -(1 << 33) < per_column < 1 << 33 and -(1 << 33) < plane.tilt.per_row < 1 << 33
 
   var worst = 0
   for y in min(apex.y, min(first.y, second.y))..max(apex.y, max(first.y, second.y)) + 1 {
@@ -167,28 +158,77 @@ simd fn scaled_deviation(square: Square, heights: [i32], triangle: Triangle) -> 
     span = span_in_row(triangle, y)
     prove -(1 << 15) <= span.low - apex.x <= 1 << 15 and -(1 << 15) <= y - apex.y <= 1 << 15
     start = square.index_of(Point { x: span.low, y })
-    plane = base * scale + (span.low - apex.x) * per_column + (y - apex.y) * per_row
+    at_start = plane.scaled_height_at(Point { x: span.low, y })
     row = heights[start..start + span.high - span.low + 1]
-    worst = max(worst, deviation_in_row(row, scale, plane, per_column))
+    prove row.size <= square.cells + 1
+    worst = max(worst, deviation_in_row(row, scale, at_start, per_column))
+    prove every x: Int {
+      if triangle.covers(x, y) { scaled_gap(square, heights, triangle, x, y) <= worst }
+    } by {
+      a_gap_in_a_row(square, heights, triangle, Point { x: span.low, y }, x - span.low)
+      prove -worst <= row[x - span.low] * scale - at_start - (x - span.low) * per_column <= worst
+    }
+
     prove if is_flat(square, heights) { worst == 0 } by {
-      a_flat_row(square, heights, triangle, Point { x: span.low, y }, row.size, plane)
+      a_flat_row(square, heights, triangle, Point { x: span.low, y }, row.size)
     }
   }
 
   worst
 }
 
-fn deviation_in_row(row: [i32], scale: Int, plane: Int, per_column: Int) -> Int {
+proof fn a_gap_in_a_row(square: Square, heights: [i32], triangle: Triangle, start: Point, i: Int) {
+  require square.is_tile(), heights.size == square.sample_count(), triangle.has_corners_in(square)
+  require square.holds(start.x, start.y), square.holds(start.x + i, start.y)
+
+  spec plane = plane_of(square, heights, triangle)
+  spec gap = heights[square.index_of(start) + i] * plane.tilt.scale
+    - plane.scaled_height_at(start)
+    - i * plane.tilt.per_column
+  claim scaled_gap(square, heights, triangle, start.x + i, start.y) == max(gap, -gap)
+
+  Triangle { apex, heading, size } = triangle
+  (x, y) = (start.x + i, start.y)
+  at_apex = square.height_in(heights, apex.x, apex.y)
+  first_rise =
+    square.height_in(heights, apex.x + size * heading.x, apex.y + size * heading.y) - at_apex
+  second_rise =
+    square.height_in(heights, apex.x - size * heading.y, apex.y + size * heading.x) - at_apex
+  prove heights[square.index_of(start) + i] == square.height_in(heights, x, y)
+  prove plane.at_apex == at_apex
+  prove heights[square.index_of(triangle.first())] - at_apex == first_rise
+  prove heights[square.index_of(triangle.second())] - at_apex == second_rise
+  weights_follow_the_tilt(triangle, plane.tilt, first_rise, second_rise, x, y)
+}
+
+proof fn weights_follow_the_tilt(
+  triangle: Triangle,
+  tilt: Tilt,
+  first_rise: Int,
+  second_rise: Int,
+  x: Int,
+  y: Int,
+) {
+  require tilt.per_column == first_rise * triangle.heading.x - second_rise * triangle.heading.y
+  require tilt.per_row == first_rise * triangle.heading.y + second_rise * triangle.heading.x
+  claim triangle.first_weight(x, y) * first_rise + triangle.second_weight(x, y) * second_rise
+    == (x - triangle.apex.x) * tilt.per_column + (y - triangle.apex.y) * tilt.per_row
+}
+
+fn deviation_in_row(row: [i32], scale: Int, at_start: Int, per_column: Int) -> Int {
   // With these limits nothing below can overflow, so the loop needs no guards.
   require row.size <= 1 << 16, 0 < scale <= 1 << 16
-  require -(1 << 52) < plane < 1 << 52, -(1 << 34) < per_column < 1 << 34
+  require -(1 << 52) < at_start < 1 << 52, -(1 << 34) < per_column < 1 << 34
   claim 0 <= result <= 1 << 53
-  claim every i, height in row { -result <= height * scale - plane - i * per_column <= result }
-  claim result == 0 or any i, height in row { height * scale != plane + i * per_column }
+  claim every i, height in row {
+    -result <= height * scale - at_start - i * per_column <= result
+  }
+
+  claim result == 0 or any i, height in row { height * scale != at_start + i * per_column }
 
   var worst = 0
   for i, height in row {
-    worst = max(worst, (height * scale - plane - i * per_column).abs())
+    worst = max(worst, (height * scale - at_start - i * per_column).abs())
   }
 
   worst

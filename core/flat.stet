@@ -2,6 +2,7 @@
 // is never run.
 
 import ./layout { Point, Square }
+import ./plane { plane_of }
 import ./triangle { Triangle }
 
 // Says that all the samples are in one plane, which may be tilted.
@@ -38,28 +39,24 @@ proof fn flat_ground_rises_evenly(square: Square, heights: [i32], start: Point, 
       + (end.y - start.y) * rise(square, heights, 0, 1)
 }
 
-// Each sample in a part of a row is in a triangle's plane, which is `plane` / scale at its start.
+// Each sample in a part of a row is in a triangle's plane.
 pub proof fn a_flat_row(
   square: Square,
   heights: [i32],
   triangle: Triangle,
   start: Point,
   size: Int,
-  plane: Int,
 ) {
   require is_flat(square, heights), square.is_tile(), triangle.has_corners_in(square)
   require heights.size == square.sample_count()
   require square.holds(start.x, start.y), start.x + size - 1 <= square.x + square.cells
 
   spec (apex, first, second) = (triangle.apex, triangle.first(), triangle.second())
-  spec base = heights[square.index_of(apex)]
-  spec tilt = triangle.tilt(base, heights[square.index_of(first)], heights[square.index_of(second)])
-
-  require plane
-    == base * tilt.scale + (start.x - apex.x) * tilt.per_column + (start.y - apex.y) * tilt.per_row
-
+  spec plane = plane_of(square, heights, triangle)
+  spec tilt = plane.tilt
   claim every i in 0..size {
-    heights[square.index_of(start) + i] * tilt.scale == plane + i * tilt.per_column
+    heights[square.index_of(start) + i] * tilt.scale
+      == plane.scaled_height_at(start) + i * tilt.per_column
   } by {
     flat_ground_rises_evenly(square, heights, apex, Point { x: start.x + i, y: start.y })
     prove heights[square.index_of(start) + i] == square.height_in(heights, start.x + i, start.y)
