@@ -45,6 +45,21 @@ fn span_of(focuses: [Focus], own: pure fn(Focus) -> Span) -> Span {
   span
 }
 
+// The least upright box around some focuses.
+data Extent { xs: Span, ys: Span }
+
+inline fn Extent.new(focuses: [Focus]) -> Extent {
+  proved require not focuses.is_empty() and every focus in focuses { focus.is_near() }
+
+  Extent {
+    xs: span_of(focuses, focus => span_at(focus.x)),
+    ys: span_of(focuses, focus => span_at(focus.y)),
+  }
+}
+
+// Says whether its longer side runs along x.
+fn Extent.is_wide(self) -> Bool { @xs.length() >= @ys.length() }
+
 // An upright box and a slanted one around some focuses, and their widest radius.
 type Bounds { xs: Span, ys: Span, slant: Slant, radius: F64 }
   claim @xs.is_within(horizon) and @ys.is_within(horizon) and @radius >= 0.0
@@ -60,10 +75,10 @@ fn Bounds.new(focuses: [Focus]) -> Bounds {
   proved require not focuses.is_empty() and every focus in focuses { focus.is_near() }
   claim every focus in focuses { result.hold(focus) }
 
-  (xs, ys) =
-    (span_of(focuses, focus => span_at(focus.x)), span_of(focuses, focus => span_at(focus.y)))
-  slant = Slant(focuses, slope_of(focuses, xs.length() >= ys.length()))
-  Bounds { xs, ys, slant, radius: span_of(focuses, focus => span_at(focus.radius)).high }
+  extent = Extent(focuses)
+  slant = Slant(focuses, slope_of(focuses, extent.is_wide()))
+  radius = span_of(focuses, focus => span_at(focus.radius)).high
+  Bounds { xs: extent.xs, ys: extent.ys, slant, radius }
 }
 
 // This never rounds to more than it does for any focus within the bounds.

@@ -49,10 +49,9 @@ fn divide(edit focuses: List<Focus>, may_be_uneven: Bool) -> List<Focus> {
   claim every focus in focuses { focus.is_near() }
   claim every focus in result { focus.is_near() }
 
-  (xs, ys) =
-    (span_of(focuses, focus => span_at(focus.x)), span_of(focuses, focus => span_at(focus.y)))
-  is_wide = xs.length() >= ys.length()
-  middle = if is_wide { xs.middle() } else { ys.middle() }
+  extent = Extent(focuses)
+  is_wide = extent.is_wide()
+  middle = if is_wide { extent.xs.middle() } else { extent.ys.middle() }
   beyond = focuses.filter(focus => focus.place(is_wide) > middle)
   if may_be_uneven and 0 < beyond.size < focuses.size {
     focuses.retain(focus => not (focus.place(is_wide) > middle))
