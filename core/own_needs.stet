@@ -4,7 +4,7 @@ import ./deviation { deviation, fits_within, is_at_most, scaled_gap, the_gap_at_
 import ./flat { is_flat }
 import ./grid { has_reach, is_on_grid, is_step }
 import ./layout { Cells, Point, Square }
-import ./triangle { Triangle, split_at }
+import ./triangle { Triangle, triangles_in_tile }
 
 // Says that a need is enough for the triangles of this tile that are split at the point. The finest
 // splits only have to account for their middles, and a corner is needed by every mesh.
@@ -61,13 +61,12 @@ fn own_need(square: Square, heights: [i32], point: Point) -> F64 {
   if reach == square.cells { return F64.infinity() }
   if reach == 1 { return finest_need(square, heights, point) }
 
-  [first, second] = split_at(point, reach)
-  proof triangle.split_at_stays_in_the_tile(point, square, reach)
+  [first, second] = triangles_in_tile(square, point, reach)
   var worst = 0.0
-  if square.has(first.apex) { worst = deviation(square, heights, first) }
-  if square.has(second.apex) { worst = max(worst, deviation(square, heights, second)) }
-  prove if square.has(first.apex) { fits_within(square, heights, first, worst) }
-  prove if square.has(second.apex) { fits_within(square, heights, second, worst) }
+  if first is some(split) { worst = deviation(square, heights, split) }
+  if second is some(split) { worst = max(worst, deviation(square, heights, split)) }
+  prove if first is some(split) { fits_within(square, heights, split, worst) }
+  prove if second is some(split) { fits_within(square, heights, split, worst) }
   worst
 }
 
@@ -78,9 +77,7 @@ pub proof fn splits_at_a_point(square: Square, point: Point, reach: Cells) {
   claim is_on_grid(point.x, point.y, square.cells) == (reach == square.cells)
   claim every split: Triangle {
     if split.is_split_in(square) and split.middle().x == point.x and split.middle().y == point.y {
-      reach < square.cells
-        and split.reach() == reach
-        and (split == split_at(point, reach)[0] or split == split_at(point, reach)[1])
+      reach < square.cells and split.reach() == reach
     }
   } by {
     triangle.split_at_misses_none(split, square, reach)

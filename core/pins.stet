@@ -10,7 +10,7 @@ import ./grid { is_multiple, is_on_grid, is_step }
 import ./layout { Cells, Layout, Point, Square, are_apart }
 import ./own_needs { reach_of, splits_at_a_point }
 import ./patch { Patch }
-import ./triangle { Triangle, split_at }
+import ./triangle { Triangle, triangles_in_tile }
 
 // A sample whose height every mesh has to keep, in the coordinates of the whole terrain.
 pub data Pin { x: Int, y: Int }
@@ -208,12 +208,14 @@ fn is_needed_by(pin: Point, patch: Patch, middle: Point, reach: Cells) -> Bool {
   square = patch.square
   if not square.has(middle) { return false }
 
+  // This only saves time, since no triangle goes farther than its reach from its middle.
+  if max((pin.x - middle.x).abs(), (pin.y - middle.y).abs()) > reach { return false }
+
   own_reach = reach_of(middle, square.cells)
   proof splits_at_a_point(square, middle, own_reach)
   if own_reach != reach { return false }
 
-  proof triangle.split_at_stays_in_the_tile(middle, square, reach)
-  [first, second] = split_at(middle, reach)
-  (square.has(first.apex) and misses(square, patch.heights, first, pin))
-    or (square.has(second.apex) and misses(square, patch.heights, second, pin))
+  [first, second] = triangles_in_tile(square, middle, reach)
+  (first is some(split) and misses(square, patch.heights, split, pin))
+    or (second is some(split) and misses(square, patch.heights, split, pin))
 }

@@ -331,6 +331,30 @@ pub fn split_at(point: Point, reach: Cells) -> [Triangle; 2] {
   ]
 }
 
+// Returns each of those two triangles if it's in the tile.
+pub inline fn triangles_in_tile(square: Square, point: Point, reach: Cells) -> [Triangle?; 2] {
+  proved require square.is_tile() and square.holds(point.x, point.y)
+  proved require has_reach(point.x, point.y, reach) and reach < square.cells
+  claim every side in result {
+    if side is some(triangle) { triangle.has_corners_in(square) }
+  }
+
+  claim every split: Triangle {
+    if split.is_split_in(square) and split.middle() == point {
+      result[0] == split or result[1] == split
+    }
+  } by {
+    split_at_misses_none(split, square, reach)
+  }
+
+  proof split_at_stays_in_the_tile(point, square, reach)
+  [first, second] = split_at(point, reach)
+  [
+    if square.has(first.apex) { first } else { none },
+    if square.has(second.apex) { second } else { none },
+  ]
+}
+
 pub proof fn split_at_misses_none(triangle: Triangle, square: Square, reach: Cells) {
   require triangle.is_split_in(square), has_reach(triangle.middle().x, triangle.middle().y, reach)
   claim triangle.reach() == reach
@@ -349,7 +373,7 @@ pub proof fn split_at_misses_none(triangle: Triangle, square: Square, reach: Cel
   }
 }
 
-pub proof fn split_at_stays_in_the_tile(point: Point, square: Square, reach: Cells) {
+proof fn split_at_stays_in_the_tile(point: Point, square: Square, reach: Cells) {
   require square.is_tile(), square.holds(point.x, point.y)
   require has_reach(point.x, point.y, reach), reach < square.cells
   claim every triangle in split_at(point, reach) {
