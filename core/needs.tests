@@ -1,4 +1,4 @@
-import ../tests/lands { Land }
+import ../tests/lands { Land, bump }
 import ../tests/plain { plain_needs }
 import ./layout { max_samples }
 import ./tiles { arrange }
@@ -6,10 +6,8 @@ import ./tiles { arrange }
 fn measured(tiles: List<Tile>) -> List<Patch> { measure(tiles, arrange(tiles, max_samples), []) }
 
 test "a bump's need is passed up to the center, and across the border" {
-  left = Tile { heights: [0, 0, 0, 0, 0, 0, 0, 0, 0] }
-  right = Tile { column: 1, heights: [0, 0, 0, 0, 4, 0, 0, 0, 0] }
   corner = F64.infinity()
-  expect measured([left, right])[1].needs
+  expect measured([bump(0, 0), bump(1, 4)])[1].needs
     == [corner, 0.0, corner, 0.0, 4.0, 0.0, corner, 0.0, corner]
 
   flat = Tile.sampled(0, 0, 5, (_, _) => 0)

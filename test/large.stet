@@ -3,6 +3,8 @@
 
 import terrain_mesh { Focus, Mesh, Pin, Terrain, Tile }
 
+import ./check { check }
+
 const side = 2048
 
 // Rolling ground with a cliff, a flat plain and a few lone spikes.
@@ -27,10 +29,6 @@ fn mixed_tiles() -> List<Tile> {
   }
 
   tiles
-}
-
-fn check(holds: Bool, rule: Str) {
-  if not holds { panic("broken: {rule}") }
 }
 
 // Returns how far a sample may be from the mesh, going by the near error.

@@ -3,12 +3,10 @@
 
 import terrain_mesh { Focus, Mesh, Pin, Terrain, Tile }
 
+import ./check { check }
+
 const low = i32.min_value()
 const high = i32.max_value()
-
-fn check(holds: Bool, rule: Str) {
-  if not holds { panic("broken: {rule}") }
-}
 
 fn check_flat(width: u16, height: i32) {
   mesh = Terrain([Tile.sampled(0, 0, width, (_, _) => height)]).mesh_within(0.0)

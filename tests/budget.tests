@@ -1,7 +1,7 @@
 import ../terrain_mesh { BudgetTooSmall, Terrain, Tile }
-import ./lands { Land }
+import ./lands { Land, bump }
 import ./plain { Spot, plain_vertices_for_budget }
-import ./rules { check_rules, corners_of }
+import ./rules { check_rules, corners_of, spots_of }
 
 test "a budget has to cover the coarsest mesh" (land: Land) {
   terrain = Terrain(land.tiles())
@@ -42,16 +42,14 @@ test "a larger budget can be farther from a sample, though it reports no more er
 
 // Lists the vertices that a budget adds to those of a smaller one.
 fn bought(terrain: Terrain, had: Int, budget: Int) -> List<Spot> {
-  before = terrain.mesh_of_at_most(had).vertices
-  added = terrain.mesh_of_at_most(budget).vertices.filter(vertex => not before.has(vertex))
-  added.map(vertex => (vertex.x, vertex.y))
+  before = spots_of(terrain.mesh_of_at_most(had))
+  spots_of(terrain.mesh_of_at_most(budget)).difference(before).keys()
 }
 
 test "of equal needs, the larger triangle is split first, then the lowest y, then the lowest x" {
   // Each tile has the same bump in its center, which takes two more triangles.
-  bump: List<i32> = [0, 0, 0, 0, 8, 0, 0, 0, 0]
   places: List<(i32, i32)> = [(2, 0), (-2, 2), (0, 0), (4, -2)]
-  var tiles = places.map(((column, row)) => Tile { column, row, heights: bump })
+  var tiles = places.map(((column, row)) => Tile { ..bump(column, 8), row })
   tiles.push(Tile.sampled(5, 5, 5, (x, y) => i32(8 - 4 * max((x - 22).abs(), (y - 22).abs()))))
 
   terrain = Terrain(tiles)
@@ -64,8 +62,7 @@ test "a budget's vertices are the plain version's" (land: Land, extra: u16) {
   terrain = Terrain(tiles)
   fewest = terrain.mesh_within(F64.infinity()).triangles.size
   budget = fewest + extra % (terrain.mesh_within(0.0).triangles.size - fewest + 3)
-  expect Set.of(terrain.mesh_of_at_most(budget).vertices.map(vertex => (vertex.x, vertex.y)))
-    == plain_vertices_for_budget(tiles, budget)
+  expect spots_of(terrain.mesh_of_at_most(budget)) == plain_vertices_for_budget(tiles, budget)
 }
 
 test "a budget's mesh keeps the rules, and no tolerance does better" (land: Land, extra: u16) {

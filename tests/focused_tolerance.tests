@@ -1,5 +1,5 @@
 import ../terrain_mesh { BadTolerance, Focus, FocusError, Mesh, Terrain, Tile }
-import ./lands { Land, bump, focus_at, made_up_focuses, pin_at }
+import ./lands { Land, bump, focus_at, made_up_focuses, pin_at, spiked_tiles }
 import ./plain { looseness, middle_of, plain_needs, splits_behind }
 import ./rules { check_focused_rules, corners_of, counts_by_tile, leeway }
 
@@ -37,15 +37,7 @@ test "a second focus keeps the detail near it too" {
 }
 
 test "a spike near the focus is kept, with the splits that it forces, and a distant one isn't" {
-  tiles = List.filled_by(16, column => {
-    Tile.sampled(i32(column), 0, 17, (x, y) => if y == 7 and (x == 15 or x == 249) {
-      10
-    } else {
-      0
-    })
-  })
-
-  terrain = Terrain(tiles)
+  terrain = Terrain(spiked_tiles())
   expect terrain.mesh_within(1.0).triangles.size == 107
 
   mesh = terrain.focused_mesh_within([focus_at(15.0, 7.0, 4.0)], 1.0)

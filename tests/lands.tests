@@ -106,6 +106,13 @@ pub fn bump(column: i32, height: i32) -> Tile {
   Tile { column, heights: [0, 0, 0, 0, height, 0, 0, 0, 0] }
 }
 
+// A row of sixteen tiles that are 17 wide, and 0 but for spikes of 10 at (15, 7) and (249, 7).
+pub fn spiked_tiles() -> List<Tile> {
+  List.filled_by(16, column => {
+    Tile.sampled(i32(column), 0, 17, (x, y) => if y == 7 and x is 15 | 249 { 10 } else { 0 })
+  })
+}
+
 pub fn pin_at(x: Int, y: Int) -> Pin { Pin { x, y } }
 
 pub fn focus_at(x: F64, y: F64, radius: F64) -> Focus { Focus { x, y, radius } }

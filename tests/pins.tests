@@ -1,5 +1,5 @@
 import ../terrain_mesh { BadPin, BudgetTooSmall, Terrain, Tile, TileError }
-import ./lands { bump, focus_at, pin_at }
+import ./lands { bump, focus_at, pin_at, spiked_tiles }
 import ./rules { check_rules, counts_by_tile }
 
 test "a pinned bump is kept at any tolerance, however often it's pinned" {
@@ -34,10 +34,7 @@ test "a pin on a border splits both tiles" {
 }
 
 test "a pinned spike is kept, even far from the focus" {
-  tiles = List.filled_by(16, column => {
-    Tile.sampled(i32(column), 0, 17, (x, y) => if y == 7 and x is 15 | 249 { 10 } else { 0 })
-  })
-
+  tiles = spiked_tiles()
   terrain = Terrain.with_pins(tiles, [pin_at(249, 7)])
   loose = terrain.mesh_within(10.0)
   expect loose.triangles.size == 69 and loose.error == 10.0

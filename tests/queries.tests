@@ -3,12 +3,10 @@ import sim
 import tasks
 
 import ../terrain_mesh { Mesh, Slope, Terrain, Tile, Vertex }
-import ./lands { Land, pin_at }
+import ./lands { Land, bump, pin_at }
 import ./plain { cells_of, cross, samples_of }
 
-fn pyramid() -> Mesh {
-  Terrain([Tile { heights: [0, 0, 0, 0, 8, 0, 0, 0, 0] }]).mesh_within(0.0)
-}
+fn pyramid() -> Mesh { Terrain([bump(0, 8)]).mesh_within(0.0) }
 
 test "a pyramid has a slope on each face" {
   mesh = pyramid()
@@ -19,7 +17,7 @@ test "a pyramid has a slope on each face" {
 }
 
 test "a query is about the mesh, and not the samples" {
-  mesh = Terrain([Tile { heights: [0, 0, 0, 0, 8, 0, 0, 0, 0] }]).mesh_within(8.0)
+  mesh = Terrain([bump(0, 8)]).mesh_within(8.0)
   expect mesh.height_at(1.0, 1.0) == 0.0 and mesh.slope_at(0.5, 1.0) == Slope { x: 0.0, y: 0.0 }
 }
 

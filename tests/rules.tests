@@ -10,6 +10,10 @@ pub fn corners_of(mesh: Mesh) -> List<Corners> {
   })
 }
 
+pub fn spots_of(mesh: Mesh) -> Set<Spot> {
+  Set.of(mesh.vertices.map(vertex => (vertex.x, vertex.y)))
+}
+
 pub fn counts_by_tile(mesh: Mesh) -> List<Int> {
   List.filled_by(mesh.tile_count(), tile => mesh.triangles_of(tile).size)
 }
@@ -17,7 +21,7 @@ pub fn counts_by_tile(mesh: Mesh) -> List<Int> {
 pub fn check_rules(tiles: [Tile], mesh: Mesh) {
   samples = samples_of(tiles)
   triangles = corners_of(mesh)
-  vertices = Set.of(mesh.vertices.map(vertex => (vertex.x, vertex.y)))
+  vertices = spots_of(mesh)
 
   // Each vertex is a different sample, and is used.
   expect vertices.size == mesh.vertices.size

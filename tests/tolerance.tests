@@ -1,5 +1,5 @@
 import ../terrain_mesh { BadTolerance, Terrain, Tile }
-import ./lands { Land }
+import ./lands { Land, bump }
 import ./plain { error_of, plain_mesh, plain_needs, samples_of }
 import ./rules { check_rules, corners_of }
 
@@ -18,7 +18,7 @@ test "no tiles give no triangles" {
 }
 
 test "a bump is left out only if the tolerance is at least its height" {
-  terrain = Terrain([Tile { heights: [0, 0, 0, 0, 8, 0, 0, 0, 0] }])
+  terrain = Terrain([bump(0, 8)])
   expect terrain.mesh_within(8.0).triangles.size == 2 and terrain.mesh_within(8.0).error == 8.0
   expect terrain.mesh_within(7.9).triangles.size == 4 and terrain.mesh_within(7.9).error == 0.0
 }
