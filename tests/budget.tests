@@ -1,11 +1,12 @@
 import ../terrain_mesh { BudgetTooSmall, Terrain, Tile }
-import ./lands { Land, bump }
+import ./lands { Land, bump, checkered_tiles }
 import ./plain { Spot, plain_vertices_for_budget }
 import ./rules { check_rules, corners_of, spots_of }
+import ./spending { check_spending, least_budget, rising_budgets, some_budget }
 
 test "a budget has to cover the coarsest mesh" (land: Land) {
   terrain = Terrain(land.tiles())
-  minimum = terrain.mesh_within(F64.infinity()).triangles.size
+  minimum = least_budget(terrain)
   expect terrain.mesh_of_at_most(minimum).triangles.size == minimum
   for budget in [minimum - 1, -1, Int.min_value()] {
     expect terrain.mesh_of_at_most(budget) fails BudgetTooSmall { budget, minimum }
@@ -24,7 +25,7 @@ test "a budget isn't spent on flat ground" {
 }
 
 test "every budget is used, even where all the needs are the same" {
-  tiles = [0, 1].map(column => Tile.sampled(i32(column), 0, 5, (x, y) => i32((x + y) % 2)))
+  tiles = checkered_tiles()
   terrain = Terrain(tiles)
   for budget in 4..=64 {
     mesh = terrain.mesh_of_at_most(budget)
@@ -60,34 +61,25 @@ test "of equal needs, the larger triangle is split first, then the lowest y, the
 test "a budget's vertices are the plain version's" (land: Land, extra: u16) {
   tiles = land.tiles()
   terrain = Terrain(tiles)
-  fewest = terrain.mesh_within(F64.infinity()).triangles.size
-  budget = fewest + extra % (terrain.mesh_within(0.0).triangles.size - fewest + 3)
+  budget = some_budget(terrain, extra)
   expect spots_of(terrain.mesh_of_at_most(budget)) == plain_vertices_for_budget(tiles, budget)
 }
 
 test "a budget's mesh keeps the rules, and no tolerance does better" (land: Land, extra: u16) {
   tiles = land.tiles()
   terrain = Terrain(tiles)
-  fewest = terrain.mesh_within(F64.infinity()).triangles.size
-  most = terrain.mesh_within(0.0).triangles.size
-  budget = fewest + extra % (most - fewest + 3)
+  budget = some_budget(terrain, extra)
   mesh = terrain.mesh_of_at_most(budget)
   check_rules(tiles, mesh)
   expect mesh.near_error == mesh.error
-  if budget >= most {
-    expect mesh.triangles.size == most and mesh.error == 0.0
-  } else {
-    expect budget - 1 <= mesh.triangles.size <= budget
-    expect terrain.mesh_within(mesh.error.nextafter(0.0)).triangles.size > budget
-  }
+  check_spending(terrain, budget, mesh, tolerance => terrain.mesh_within(tolerance))
 }
 
 test "a larger budget keeps every vertex, and never reports more error" (land: Land) {
   terrain = Terrain(land.tiles())
   var previous = terrain.mesh_within(F64.infinity())
-  fewest = previous.triangles.size
-  for extra in [1, 2, 3, 4, 10, 11, 50, 200, 700, 2000] {
-    mesh = terrain.mesh_of_at_most(fewest + extra)
+  for budget in rising_budgets(terrain) {
+    mesh = terrain.mesh_of_at_most(budget)
     expect mesh.error <= previous.error and Set.of(mesh.vertices).has_all(Set.of(previous.vertices))
     previous = mesh
   }
@@ -95,7 +87,7 @@ test "a larger budget keeps every vertex, and never reports more error" (land: L
 
 test "the order of the tiles doesn't change the mesh" (land: Land, extra: u8) {
   tiles = land.tiles()
-  budget = Terrain(tiles).mesh_within(F64.infinity()).triangles.size + extra
+  budget = least_budget(Terrain(tiles)) + extra
   forward = Terrain(tiles).mesh_of_at_most(budget)
   backward = Terrain(tiles.reversed()).mesh_of_at_most(budget)
   expect Set.of(corners_of(forward)) == Set.of(corners_of(backward))

@@ -1,6 +1,7 @@
 import ../terrain_mesh { BudgetTooSmall, FocusError, Terrain, Tile }
-import ./lands { Land, bump, focus_at, made_up_focuses }
+import ./lands { Land, bump, checkered_tiles, focus_at, made_up_focuses }
 import ./rules { check_focused_rules, corners_of, counts_by_tile }
+import ./spending { check_spending, least_budget, rising_budgets, some_budget }
 
 test "a budget is spent on a low bump near the focus, before a high one far away" {
   terrain = Terrain([bump(0, 8), bump(50, 80)])
@@ -42,7 +43,7 @@ test "no tiles give an empty mesh, even with enough focuses to be grouped" {
 
 test "focuses don't change the least budget" (land: Land, seed: u32) {
   (terrain, focuses) = (Terrain(land.tiles()), made_up_focuses(seed))
-  minimum = terrain.mesh_within(F64.infinity()).triangles.size
+  minimum = least_budget(terrain)
   expect terrain.focused_mesh_of_at_most(focuses, minimum).triangles.size == minimum
   for budget in [minimum - 1, Int.min_value()] {
     expect terrain.focused_mesh_of_at_most(focuses, budget) fails BudgetTooSmall { budget, minimum }
@@ -50,7 +51,7 @@ test "focuses don't change the least budget" (land: Land, seed: u32) {
 }
 
 test "every budget is used with no cracks, even if the focus is too far off to tell tiles apart" {
-  tiles = [0, 1].map(column => Tile.sampled(i32(column), 0, 5, (x, y) => i32((x + y) % 2)))
+  tiles = checkered_tiles()
   terrain = Terrain(tiles)
   far = each(1.0e15, 1.0e16, 3.0e17, 1.0e29, 1.0e300)
   focuses = [focus_at(far, -0.7 * far, each(1.0e-300, 3.0))]
@@ -68,20 +69,17 @@ test "a focused budget's mesh keeps the rules, and no tolerance does better" (
 ) {
   (tiles, focuses) = (land.tiles(), made_up_focuses(seed))
   terrain = Terrain(tiles)
-  fewest = terrain.mesh_within(F64.infinity()).triangles.size
-  most = terrain.mesh_within(0.0).triangles.size
-  budget = fewest + extra % (most - fewest + 3)
+  budget = some_budget(terrain, extra)
   mesh = terrain.focused_mesh_of_at_most(focuses, budget)
   check_focused_rules(tiles, focuses, mesh)
   expect terrain.focused_mesh_within(focuses, mesh.near_error).triangles.size <= mesh.triangles.size
   expect corners_of(terrain.focused_mesh_of_at_most(focuses.reversed(), budget)) == corners_of(mesh)
-  if budget >= most {
-    expect mesh.triangles.size == most and mesh.error == 0.0 and mesh.near_error == 0.0
-  } else {
-    expect budget - 1 <= mesh.triangles.size <= budget
-    expect terrain.focused_mesh_within(focuses, mesh.near_error.nextafter(0.0)).triangles.size
-      > budget
-  }
+  check_spending(
+    terrain,
+    budget,
+    mesh,
+    tolerance => terrain.focused_mesh_within(focuses, tolerance),
+  )
 }
 
 test "with the same focuses, a larger budget never reports more of either error" (
@@ -90,9 +88,8 @@ test "with the same focuses, a larger budget never reports more of either error"
 ) {
   (terrain, focuses) = (Terrain(land.tiles()), made_up_focuses(seed))
   var previous = terrain.focused_mesh_within(focuses, F64.infinity())
-  fewest = previous.triangles.size
-  for extra in [1, 2, 3, 4, 10, 11, 50, 200, 700, 2000] {
-    mesh = terrain.focused_mesh_of_at_most(focuses, fewest + extra)
+  for budget in rising_budgets(terrain) {
+    mesh = terrain.focused_mesh_of_at_most(focuses, budget)
     expect mesh.error <= previous.error and mesh.near_error <= previous.near_error
     previous = mesh
   }
@@ -104,7 +101,7 @@ test "a radius that holds all the tiles gives the ordinary mesh for a budget" (
   extra: u8,
 ) {
   terrain = Terrain(land.tiles())
-  budget = terrain.mesh_within(F64.infinity()).triangles.size + extra
+  budget = least_budget(terrain) + extra
   mesh =
     terrain.focused_mesh_of_at_most(made_up_focuses(seed) + [focus_at(14.0, 24.0, 50.0)], budget)
   ordinary = terrain.mesh_of_at_most(budget)

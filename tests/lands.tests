@@ -106,6 +106,12 @@ pub fn bump(column: i32, height: i32) -> Tile {
   Tile { column, heights: [0, 0, 0, 0, height, 0, 0, 0, 0] }
 }
 
+// Two tiles that are 5 wide, with heights of 0 and 1 by turns, so that their needs tie. Their
+// meshes have from 4 to 64 triangles.
+pub fn checkered_tiles() -> List<Tile> {
+  [0, 1].map(column => Tile.sampled(i32(column), 0, 5, (x, y) => i32((x + y) % 2)))
+}
+
 // A row of sixteen tiles that are 17 wide, and 0 but for spikes of 10 at (15, 7) and (249, 7).
 pub fn spiked_tiles() -> List<Tile> {
   List.filled_by(16, column => {

@@ -2,6 +2,7 @@ import ../terrain_mesh { BadPin, BudgetTooSmall, Mesh, Pin, Terrain, Tile }
 import ./lands { Land, made_up_focuses, made_up_pins, pin_at }
 import ./plain { middle_of, plain_mesh, plain_needs, plain_vertices_for_budget, samples_of }
 import ./rules { check_focused_rules, check_rules, corners_of, spots_of }
+import ./spending { least_budget }
 
 const tolerances = [0.0, 1.0, 6.0, 20.0, 35.0, 9000.0, 3.0e9, F64.infinity()]
 
@@ -34,7 +35,7 @@ test "a budget keeps its pins, and is spent as the plain version spends it" (
   (tiles, focuses) = (land.tiles(), made_up_focuses(seed))
   pins = made_up_pins(tiles, seed)
   terrain = Terrain.with_pins(tiles, pins)
-  minimum = terrain.mesh_within(F64.infinity()).triangles.size
+  minimum = least_budget(terrain)
   expect terrain.mesh_of_at_most(minimum - 1) fails BudgetTooSmall { budget: minimum - 1, minimum }
   expect terrain.focused_mesh_of_at_most(focuses, -1) fails BudgetTooSmall { budget: -1, minimum }
 

@@ -5,6 +5,7 @@ import tasks
 import ../terrain_mesh { Mesh, Slope, Terrain, Tile, Vertex }
 import ./lands { Land, bump, pin_at }
 import ./plain { cells_of, cross, samples_of }
+import ./spending { least_budget }
 
 fn pyramid() -> Mesh { Terrain([bump(0, 8)]).mesh_within(0.0) }
 
@@ -86,7 +87,7 @@ test "asking for the triangles of a tile that isn't in the list panics" {
 
 fn some_mesh(tiles: List<Tile>, extra: u16) -> Mesh {
   terrain = Terrain(tiles)
-  terrain.mesh_of_at_most(terrain.mesh_within(F64.infinity()).triangles.size + extra % 1500)
+  terrain.mesh_of_at_most(least_budget(terrain) + extra % 1500)
 }
 
 test "the height at every sample is within the reported error" (land: Land, extra: u16) {
