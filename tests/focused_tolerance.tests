@@ -1,9 +1,7 @@
 import ../terrain_mesh { BadTolerance, Focus, FocusError, Mesh, Terrain, Tile }
-import ./lands { Land, bump, focus_at, made_up_focuses, pin_at, spiked_tiles }
+import ./lands { Land, bump, focus_at, made_up_focuses, pin_at, spiked_tiles, tolerances }
 import ./plain { looseness, middle_of, plain_needs, splits_behind }
 import ./rules { check_focused_rules, corners_of, counts_by_tile, leeway }
-
-const tolerances = [0.0, 0.25, 1.0, 2.75, 6.0, 20.0, 9000.0, 3.0e8, 3.0e9]
 
 test "a bump within a radius is left out only if the tolerance is at least its height" {
   terrain = Terrain([bump(0, 8)])

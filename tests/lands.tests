@@ -14,6 +14,24 @@ pub type Tiling = lone | even | patchwork
 
 pub data Land { relief: Relief, tiling: Tiling, seed: u32 }
 
+// These run from the exact mesh to the coarsest, with some among the needs of each relief: 9000 for
+// islands, 3e8 and 3e9 for extremes, and up to 35 for the rest. No finite need is as great as 5e9.
+pub const tolerances = [
+  0.0,
+  0.25,
+  0.5,
+  1.0,
+  2.75,
+  6.0,
+  20.0,
+  35.0,
+  9000.0,
+  3.0e8,
+  3.0e9,
+  5.0e9,
+  F64.infinity(),
+]
+
 pub fn Land.tiles(self) -> List<Tile> {
   var rng = random.new(@seed)
   heights = made_up_heights(@relief, edit rng)

@@ -1,10 +1,8 @@
 import ../terrain_mesh { BadPin, BudgetTooSmall, Mesh, Pin, Terrain, Tile }
-import ./lands { Land, made_up_focuses, made_up_pins, pin_at }
+import ./lands { Land, made_up_focuses, made_up_pins, pin_at, tolerances }
 import ./plain { middle_of, plain_mesh, plain_needs, plain_vertices_for_budget, samples_of }
 import ./rules { check_focused_rules, check_rules, corners_of, spots_of }
 import ./spending { least_budget }
-
-const tolerances = [0.0, 1.0, 6.0, 20.0, 35.0, 9000.0, 3.0e9, F64.infinity()]
 
 fn check_pins(tiles: [Tile], pins: [Pin], mesh: Mesh) {
   samples = samples_of(tiles)

@@ -1,9 +1,7 @@
 import ../terrain_mesh { BadTolerance, Terrain, Tile }
-import ./lands { Land, bump }
+import ./lands { Land, bump, tolerances }
 import ./plain { error_of, plain_mesh, plain_needs, samples_of }
 import ./rules { check_rules, corners_of }
-
-const tolerances = [0.0, 0.5, 1.0, 2.75, 6.0, 20.0, 35.0, 3.0e9, 5.0e9]
 
 test "a lone flat tile gives two triangles, even if it's tilted" {
   tilt = each(0, 3)
@@ -74,7 +72,7 @@ test "every mesh is the plain version's" (land: Land) {
   terrain = Terrain(tiles)
   needs = plain_needs(tiles)
   for tolerance in tolerances {
-    expected = plain_mesh(tiles, needs, tolerance)
+    expected = plain_mesh(tiles, needs, min(tolerance, F64.max_value()))
     mesh = terrain.mesh_within(tolerance)
     expect mesh.triangles.size == expected.size and Set.of(corners_of(mesh)) == Set.of(expected)
   }
