@@ -88,9 +88,9 @@ fn Bounds.squared_distance_to(self, zone: Zone) -> F64 {
   claim result >= 0.0
 
   (xs, ys) = (span_from(zone.west, zone.east), span_from(zone.south, zone.north))
-  (across, along) = (@xs.gap(xs), @ys.gap(ys))
-  upright = across * across + along * along
-  if across == 0.0 or along == 0.0 or upright < 1.0 { return upright }
+  (dx, dy) = (@xs.gap(xs), @ys.gap(ys))
+  upright = dx * dx + dy * dy
+  if dx == 0.0 or dy == 0.0 or upright < 1.0 { return upright }
 
   // The same corner of the zone is the nearest to all of the focuses.
   greater(@slant.squared_distance_to(@xs.nearer_end(xs), @ys.nearer_end(ys)), upright)

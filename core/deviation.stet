@@ -43,9 +43,9 @@ pub fn misses(square: Square, heights: [i32], triangle: Triangle, point: Point) 
   claim if is_flat(square, heights) { not result }
 
   Triangle { apex, heading, .. } = triangle
-  (across, down) = (point.x - apex.x, point.y - apex.y)
-  prove -(1 << 15) <= across <= 1 << 15 and -(1 << 15) <= down <= 1 << 15
-  (first, second) = (across * heading.x + down * heading.y, down * heading.x - across * heading.y)
+  (dx, dy) = (point.x - apex.x, point.y - apex.y)
+  prove -(1 << 15) <= dx <= 1 << 15 and -(1 << 15) <= dy <= 1 << 15
+  (first, second) = (dx * heading.x + dy * heading.y, dy * heading.x - dx * heading.y)
   if first < 0 or second < 0 or first + second > triangle.scale() { return false }
 
   plane = plane_of(square, heights, triangle)
@@ -94,10 +94,10 @@ pub proof fn the_gap_at_a_middle(square: Square, heights: [i32], triangle: Trian
 
   spec x = triangle.middle().x
   spec y = triangle.middle().y
-  spec along = triangle.heading.turned(3)
+  spec hypotenuse = triangle.heading.turned(3)
   spec gap = 2 * square.height_in(heights, x, y)
-    - square.height_in(heights, x + along.x, y + along.y)
-    - square.height_in(heights, x - along.x, y - along.y)
+    - square.height_in(heights, x + hypotenuse.x, y + hypotenuse.y)
+    - square.height_in(heights, x - hypotenuse.x, y - hypotenuse.y)
   claim triangle.scale() == 2 and scaled_gap(square, heights, triangle, x, y) == max(gap, -gap)
 }
 

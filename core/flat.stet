@@ -15,8 +15,8 @@ pub spec fn is_flat(square: Square, heights: [i32]) -> Bool {
 }
 
 // How much higher than the tile's first sample a nearby one is.
-spec fn rise(square: Square, heights: [i32], across: Int, down: Int) -> Int {
-  square.height_in(heights, square.x + across, square.y + down)
+spec fn rise(square: Square, heights: [i32], dx: Int, dy: Int) -> Int {
+  square.height_in(heights, square.x + dx, square.y + dy)
     - square.height_in(heights, square.x, square.y)
 }
 

@@ -31,8 +31,8 @@ pub fn Focus.is_valid(self) -> Bool {
 pub spec fn Focus.looseness_at(self, x: Int, y: Int) -> F64 {
   opaque
 
-  (across, along) = (max(F64(x) - @x, @x - F64(x)), max(F64(y) - @y, @y - F64(y)))
-  max(1.0, (across * across + along * along).sqrt() / @radius)
+  (dx, dy) = (max(F64(x) - @x, @x - F64(x)), max(F64(y) - @y, @y - F64(y)))
+  max(1.0, (dx * dx + dy * dy).sqrt() / @radius)
 }
 
 // The prover can only follow rounding in numbers under 1e60.
@@ -177,8 +177,8 @@ fn distance_to(zone: Zone, x: F64, y: F64) -> F64 {
   proved require is_drawn_in(x, y)
   claim 0.0 <= result <= 1.0e30
 
-  (across, along) = (gap(x, zone.west, zone.east), gap(y, zone.south, zone.north))
-  (across * across + along * along).sqrt() * margin
+  (dx, dy) = (gap(x, zone.west, zone.east), gap(y, zone.south, zone.north))
+  (dx * dx + dy * dy).sqrt() * margin
 }
 
 fn gap(at: F64, low: Coordinate, high: Coordinate) -> F64 {

@@ -9,6 +9,8 @@ pub const max_samples = 1 << 31
 // is that of the widest tile that max_samples has room for.
 pub type Cells = Int where 1 <= it <= 1 << 15
 
+// x points east and y north, so a square's least x and y are its west and south. A step or a
+// distance along each is called dx and dy.
 pub data Point { x: Int, y: Int }
 
 // The ground that a tile covers. Its x and y are multiples of its cells, a power of two, so of two
@@ -313,8 +315,8 @@ spec fn Square.has_cell(self, point: Point, offset: (Int, Int)) -> Bool {
 
 const cells_at_a_corner: [(Int, Int); 4] = [(-1, -1), (0, -1), (-1, 0), (0, 0)]
 
-// Returns a tile that has the point inside it or on its border, and the lowest corner of one of its
-// cells that does.
+// Returns a tile that has the point inside it or on its border, and the southwest corner of one of
+// its cells that does.
 pub fn Layout.cell_at(self, x: F64, y: F64) -> (Size, Point)? {
   claim if result is some((tile, cell)) {
     tile < @squares.size
@@ -424,8 +426,8 @@ spec fn Layout.is_neighbor(self, tile: Int, other: Int) -> Bool {
 }
 
 // Says that `other` has all of the square that's as wide as this one, and so many squares away.
-spec fn Square.has_beside(self, other: Square, across: Int, down: Int) -> Bool {
-  (x, y) = (@x + across * @cells, @y + down * @cells)
+spec fn Square.has_beside(self, other: Square, dx: Int, dy: Int) -> Bool {
+  (x, y) = (@x + dx * @cells, @y + dy * @cells)
   other.holds(x, y) and other.holds(x + @cells, y + @cells)
 }
 
@@ -436,7 +438,7 @@ fn Layout.neighbors_at_least_as_wide(self, tile: Size) -> List<Size> {
 
   square = @squares[tile]
   var neighbors = List<Size>()
-  for at, (across, down) in around {
+  for at, (dx, dy) in around {
     invariant every other in neighbors { @is_neighbor(tile, other) }
     invariant every other in 0..@squares.size {
       every k in 0..at {
@@ -444,8 +446,8 @@ fn Layout.neighbors_at_least_as_wide(self, tile: Size) -> List<Size> {
       }
     }
 
-    x = square.x + across * square.cells
-    y = square.y + down * square.cells
+    x = square.x + dx * square.cells
+    y = square.y + dy * square.cells
     proof {
       grid.the_next_multiples(square.x, square.cells)
       grid.the_next_multiples(square.y, square.cells)

@@ -113,13 +113,12 @@ fn finest_need(square: Square, heights: [i32], point: Point) -> F64 {
     }
   }
 
-  (across, down) = finest_hypotenuse(point)
+  (dx, dy) = finest_hypotenuse(point)
   proof layout.there_is_room(square, point.x, point.y, 1)
-  prove square.holds(point.x + across, point.y + down)
-    and square.holds(point.x - across, point.y - down)
+  prove square.holds(point.x + dx, point.y + dy) and square.holds(point.x - dx, point.y - dy)
 
   at = square.index_of(point)
-  stride = down * (square.cells + 1) + across
+  stride = dy * (square.cells + 1) + dx
   gap = (2 * Int(heights[at]) - heights[at - stride] - heights[at + stride]).abs()
   prove heights[at] == square.height_in(heights, point.x, point.y)
   prove every split: Triangle {
@@ -150,9 +149,10 @@ fn finest_hypotenuse(point: Point) -> (Int, Int) {
 proof fn a_finest_hypotenuse(split: Triangle, square: Square) {
   require split.is_split_in(square), split.reach() == 1
 
-  spec along = split.heading.turned(3)
+  spec hypotenuse = split.heading.turned(3)
   spec found = finest_hypotenuse(split.middle())
-  claim (found.0 == along.x and found.1 == along.y) or (found.0 == -along.x and found.1 == -along.y)
+  claim (found.0 == hypotenuse.x and found.1 == hypotenuse.y)
+    or (found.0 == -hypotenuse.x and found.1 == -hypotenuse.y)
 }
 
 pub proof fn more_is_enough(square: Square, heights: [i32], x: Int, y: Int, need: F64, more: F64) {

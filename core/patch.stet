@@ -178,20 +178,20 @@ pub fn Patch.raise_sides(edit self, reach: Cells) {
   claim @is_raised_from(old self, reach) and @is_settled_below(2 * reach + 1)
   claim if (old self).needs_only_corners() { @needs_only_corners() }
 
-  Square { x: left, y: bottom, cells } = @square
+  Square { x: west, y: south, cells } = @square
   if reach == 1 or reach >= cells {
     proof no_sides_to_raise(self, reach)
     return
   }
 
   proof layout.corners_are_on_grid(@square, reach)
-  for y in bottom..bottom + cells by reach {
+  for y in south..south + cells by reach {
     invariant is_multiple(y, reach) and @is_raised_from(old self, reach)
-    invariant @is_settled_up_to(2 * reach, reach, left, y)
+    invariant @is_settled_up_to(2 * reach, reach, west, y)
     invariant if (old self).needs_only_corners() { @needs_only_corners() }
 
     proof grid.the_next_multiples(y, reach)
-    for x in left..left + cells by reach {
+    for x in west..west + cells by reach {
       invariant is_multiple(x, reach) and @is_raised_from(old self, reach)
       invariant @is_settled_up_to(2 * reach, reach, x, y)
       invariant if (old self).needs_only_corners() { @needs_only_corners() }
@@ -244,18 +244,18 @@ pub fn Patch.raise_centers(edit self, reach: Cells) {
   claim @has_raised_centers(old self, reach) and @is_settled_below(4 * reach)
   claim if (old self).needs_only_corners() { @needs_only_corners() }
 
-  Square { x: left, y: bottom, cells } = @square
+  Square { x: west, y: south, cells } = @square
   width = 2 * reach
   if width > cells { return }
 
   proof layout.corners_are_on_grid(@square, width)
-  for y in bottom..bottom + cells by width {
+  for y in south..south + cells by width {
     // Only centers are raised, so the sides that they read stay as they were.
     invariant is_multiple(y, width) and @has_raised_centers(old self, reach)
-    invariant @is_settled_up_to(width + 1, width, left, y)
+    invariant @is_settled_up_to(width + 1, width, west, y)
     invariant if (old self).needs_only_corners() { @needs_only_corners() }
 
-    for x in left..left + cells by width {
+    for x in west..west + cells by width {
       proof grid.the_next_multiples(x, width)
       @raise_center(x + reach, y + reach, reach)
     }

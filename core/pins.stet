@@ -176,9 +176,9 @@ proof fn a_middle_is_nearby(split: Triangle, square: Square, pin: Point, west: I
   triangle.where_a_middle_is(split)
   middle = split.middle()
   prove pin.x - reach <= middle.x <= pin.x + reach and pin.y - reach <= middle.y <= pin.y + reach
-  across = one_of_three(middle.x, west, reach)
-  down = one_of_three(middle.y, south, reach)
-  prove middle == nearby(west, south, reach, 3 * down + across)
+  dx = one_of_three(middle.x, west, reach)
+  dy = one_of_three(middle.y, south, reach)
+  prove middle == nearby(west, south, reach, 3 * dy + dx)
 }
 
 spec fn one_of_three(at: Int, start: Int, step: Int) -> Int {

@@ -201,11 +201,11 @@ spec fn Face.has(self, x: Int, y: Int) -> Bool {
 // The first leg runs along a row, a column or a diagonal, and the second is the same, turned a
 // quarter counterclockwise.
 spec fn Face.is_right(self) -> Bool {
-  (across, down) = (@b.x - @a.x, @b.y - @a.y)
-  (across != 0 or down != 0)
-    and (across == 0 or down == 0 or across == down or across == -down)
-    and @c.x - @a.x == -down
-    and @c.y - @a.y == across
+  (dx, dy) = (@b.x - @a.x, @b.y - @a.y)
+  (dx != 0 or dy != 0)
+    and (dx == 0 or dy == 0 or dx == dy or dx == -dy)
+    and @c.x - @a.x == -dy
+    and @c.y - @a.y == dx
 }
 
 spec fn cross_to_probe(start: Vertex, end: Vertex, probe: Point) -> Int {

@@ -37,12 +37,12 @@ pub fn Tile.sampled<E>(
   width: u16,
   height_at: fn(Int, Int) -> i32 fails E,
 ) -> Tile fails E {
-  left = Int(column) * (Int(width) - 1)
-  top = Int(row) * (Int(width) - 1)
+  west = Int(column) * (Int(width) - 1)
+  south = Int(row) * (Int(width) - 1)
   var heights = List<i32>()
   heights.reserve(Int(width) * Int(width))
-  for y in top..top + width {
-    for x in left..left + width { heights.push(height_at(x, y)) }
+  for y in south..south + width {
+    for x in west..west + width { heights.push(height_at(x, y)) }
   }
 
   Tile { column, row, heights }

@@ -324,10 +324,10 @@ pub fn split_at(point: Point, reach: Cells) -> [Triangle; 2] {
     return halves_of(Square { x: point.x - reach, y: point.y - reach, cells: 2 * reach })
   }
 
-  across: Heading = if (point.x & reach) != 0 { :north } else { :east }
+  to_apex: Heading = if (point.x & reach) != 0 { :north } else { :east }
   [
-    Triangle { apex: step(point, across, reach), heading: across.turned(3), size: reach },
-    Triangle { apex: step(point, across, -reach), heading: across.turned(7), size: reach },
+    Triangle { apex: step(point, to_apex, reach), heading: to_apex.turned(3), size: reach },
+    Triangle { apex: step(point, to_apex, -reach), heading: to_apex.turned(7), size: reach },
   ]
 }
 

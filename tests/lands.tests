@@ -66,11 +66,11 @@ fn patchwork(edit rng: random.Rng) -> List<(i32, i32, u16)> {
 }
 
 fn made_up_heights(relief: Relief, edit rng: random.Rng) -> List<i32> {
-  (across, down) = (rng.float() / 3.0, rng.float() / 3.0)
+  (x_frequency, y_frequency) = (rng.float() / 3.0, rng.float() / 3.0)
   var heights = List<i32>()
   for y in 0..33 {
     for x in 0..33 {
-      wave = (F64(x) * across).sin() * (F64(y) * down).cos()
+      wave = (F64(x) * x_frequency).sin() * (F64(y) * y_frequency).cos()
       heights.push(i32(match relief {
         :spikes => if rng.chance(0.004) { rng.between(-40, 40) } else { 0 }
         :hills => (60.0 * wave).to_int() else panic("a wave is small")
@@ -111,9 +111,9 @@ pub fn made_up_pins(tiles: [Tile], seed: u32) -> List<Pin> {
   for _ in 0..rng.between(1, 6) {
     tile = rng.choice(tiles) else break
     cells = tile.heights.size.isqrt() - 1
-    across = if rng.chance(0.2) { cells * rng.below(2) } else { rng.between(0, cells) }
-    down = if rng.chance(0.2) { cells * rng.below(2) } else { rng.between(0, cells) }
-    pins.push(Pin { x: tile.column * cells + across, y: tile.row * cells + down })
+    dx = if rng.chance(0.2) { cells * rng.below(2) } else { rng.between(0, cells) }
+    dy = if rng.chance(0.2) { cells * rng.below(2) } else { rng.between(0, cells) }
+    pins.push(Pin { x: tile.column * cells + dx, y: tile.row * cells + dy })
   }
 
   pins

@@ -35,16 +35,16 @@ test "the border is on the mesh, and nothing beyond it is" {
 
 test "a point has its own triangle's slope, however close it is to the next one" {
   // A ridge of this pyramid runs from the origin to its top, in any of the four directions.
-  (across, up) = (each(1, -1), each(1, -1))
-  tile = Tile.sampled(i32(min(across, 0)), i32(min(up, 0)), 5, (x, y) => {
-    i32(-max((x - 2 * across).abs(), (y - 2 * up).abs()))
+  (dx, dy) = (each(1, -1), each(1, -1))
+  tile = Tile.sampled(i32(min(dx, 0)), i32(min(dy, 0)), 5, (x, y) => {
+    i32(-max((x - 2 * dx).abs(), (y - 2 * dy).abs()))
   })
 
   mesh = Terrain([tile]).mesh_within(0.0)
   near = each(1.0e-300, 0.1, 0.5.nextafter(0.0), 0.5, 0.7, 1.0, 1.9)
   far = near.nextafter(2.0)
-  expect mesh.slope_at(F64(across) * near, F64(up) * far) == Slope { x: F64(across), y: 0.0 }
-  expect mesh.slope_at(F64(across) * far, F64(up) * near) == Slope { x: 0.0, y: F64(up) }
+  expect mesh.slope_at(F64(dx) * near, F64(dy) * far) == Slope { x: F64(dx), y: 0.0 }
+  expect mesh.slope_at(F64(dx) * far, F64(dy) * near) == Slope { x: 0.0, y: F64(dy) }
 }
 
 test "a shore isn't below sea level, and a ridge isn't above its top" {
@@ -56,10 +56,10 @@ test "a shore isn't below sea level, and a ridge isn't above its top" {
 }
 
 test "queries are exact on the farthest tile" {
-  left = 8 * Int(i32.max_value())
-  tile = Tile.sampled(i32.max_value(), i32.min_value(), 9, (x, _) => i32(3 * (x - left)))
+  west = 8 * Int(i32.max_value())
+  tile = Tile.sampled(i32.max_value(), i32.min_value(), 9, (x, _) => i32(3 * (x - west)))
   mesh = Terrain([tile]).mesh_within(0.0)
-  expect mesh.height_at(F64(left) + 7.5, 8.0 * F64(i32.min_value())) == 22.5
+  expect mesh.height_at(F64(west) + 7.5, 8.0 * F64(i32.min_value())) == 22.5
 }
 
 fn corner_to_corner() -> List<Tile> {

@@ -60,10 +60,10 @@ pub fn check_focused_rules(tiles: [Tile], focuses: [Focus], mesh: Mesh) {
 }
 
 fn check_no_vertex_between(start: Spot, end: Spot, vertices: Set<Spot>) {
-  (across, down) = (end.0 - start.0, end.1 - start.1)
-  steps = across.gcd(down)
+  (dx, dy) = (end.0 - start.0, end.1 - start.1)
+  steps = dx.gcd(dy)
   for i in 1..steps {
-    expect not vertices.has((start.0 + across / steps * i, start.1 + down / steps * i))
+    expect not vertices.has((start.0 + dx / steps * i, start.1 + dy / steps * i))
   }
 }
 

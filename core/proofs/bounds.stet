@@ -31,8 +31,8 @@ proof fn Bounds.are_no_farther(self, focus: Focus, zone: Zone) {
 }
 
 spec fn Focus.squared_distance_to(self, zone: Zone) -> F64 {
-  (across, along) = (gap(@x, zone.west, zone.east), gap(@y, zone.south, zone.north))
-  across * across + along * along
+  (dx, dy) = (gap(@x, zone.west, zone.east), gap(@y, zone.south, zone.north))
+  dx * dx + dy * dy
 }
 
 proof fn Bounds.are_no_farther_when_squared(self, focus: Focus, zone: Zone) {
@@ -80,14 +80,14 @@ proof fn Slant.is_no_farther(self, focus: Focus, x: F64, y: F64) {
   require x.abs() <= 1.0e15, y.abs() <= 1.0e15
   claim @squared_distance_to(x, y) <= max(1.0, squared(offset(focus.x, x), offset(focus.y, y)))
 
-  (across, along) = (offset(focus.x, x), offset(focus.y, y))
+  (dx, dy) = (offset(focus.x, x), offset(focus.y, y))
   (a, b) = (@us.gap(turned_span(x, y, @slope)), @vs.gap(turned_span(y, x, -@slope)))
-  (c, d) = (turned(across, along, @slope), turned(along, across, -@slope))
+  (c, d) = (turned(dx, dy, @slope), turned(dy, dx, -@slope))
   @us.is_no_farther_when_turned(focus.x, focus.y, x, y, @slope)
   @vs.is_no_farther_when_turned(focus.y, focus.x, y, x, -@slope)
   smaller_squares(a, b, c.abs(), d.abs())
   scaling_keeps_the_order(a * a + b * b, squared(c, d), @slope)
-  turning_keeps_a_distance(across, along, @slope)
+  turning_keeps_a_distance(dx, dy, @slope)
 }
 
 proof fn scaling_keeps_the_order(less: F64, more: F64, slope: F64) {

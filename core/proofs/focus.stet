@@ -161,10 +161,10 @@ proof fn a_spot_is_eased_by_its_looseness(focus: Focus, x: Coordinate, y: Coordi
   claim 1.0 <= focus.looseness_at(x, y) <= F64.max_value()
   claim need <= eased_by(focus, need, spot) * focus.looseness_at(x, y)
 
-  (across, along) = (gap(focus.x, x, x), gap(focus.y, y, y))
-  prove across == max(F64(x) - focus.x, focus.x - F64(x))
-  prove along == max(F64(y) - focus.y, focus.y - F64(y))
-  distance = (across * across + along * along).sqrt()
+  (dx, dy) = (gap(focus.x, x, x), gap(focus.y, y, y))
+  prove dx == max(F64(x) - focus.x, focus.x - F64(x))
+  prove dy == max(F64(y) - focus.y, focus.y - F64(y))
+  distance = (dx * dx + dy * dy).sqrt()
   prove 0.0 <= distance <= 1.0e30
   prove focus.looseness_at(x, y) == max(1.0, distance / focus.radius)
   prove eased_by(focus, need, spot) == ease_at(need, distance * margin, focus.radius)
