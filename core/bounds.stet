@@ -49,7 +49,7 @@ fn span_of(focuses: [Focus], own: pure fn(Focus) -> Span) -> Span {
 data Extent { xs: Span, ys: Span }
 
 inline fn Extent.new(focuses: [Focus]) -> Extent {
-  proved require not focuses.is_empty() and every focus in focuses { focus.is_near() }
+  proved require not focuses.is_empty() and every focus in focuses { focus.is_drawn_in() }
 
   Extent {
     xs: span_of(focuses, focus => span_at(focus.x)),
@@ -72,7 +72,7 @@ spec fn Bounds.hold(self, focus: Focus) -> Bool {
 }
 
 fn Bounds.new(focuses: [Focus]) -> Bounds {
-  proved require not focuses.is_empty() and every focus in focuses { focus.is_near() }
+  proved require not focuses.is_empty() and every focus in focuses { focus.is_drawn_in() }
   claim every focus in focuses { result.hold(focus) }
 
   extent = Extent(focuses)
@@ -118,7 +118,7 @@ spec fn Slant.has(self, x: F64, y: F64) -> Bool {
 }
 
 fn Slant.new(focuses: [Focus], slope: F64) -> Slant {
-  proved require not focuses.is_empty() and every focus in focuses { focus.is_near() }
+  proved require not focuses.is_empty() and every focus in focuses { focus.is_drawn_in() }
   proved require -1.0 <= slope <= 1.0
   claim every focus in focuses { result.has(focus.x, focus.y) }
 

@@ -231,7 +231,7 @@ proof fn the_halves_have_their_corners(
   corners: [u32; 3],
   middle: u32,
 ) {
-  require triangle.is_near(), triangle.can_split(), has_shape(vertices, corners, triangle)
+  require triangle.is_bounded(), triangle.can_split(), has_shape(vertices, corners, triangle)
   require is_at(vertices, middle, triangle.middle().x, triangle.middle().y)
 
   spec halves = triangle.halves_along_curve()

@@ -24,7 +24,7 @@ const uneven_levels = 24
 
 fn tree_of(take focuses: List<Focus>, uneven_left: Size = uneven_levels) -> Tree {
   decreases focuses.size
-  proved require every focus in focuses { focus.is_near() }
+  proved require every focus in focuses { focus.is_drawn_in() }
   claim is_permutation(result.focuses(), old focuses)
   claim terminates
 
@@ -41,13 +41,13 @@ fn tree_of(take focuses: List<Focus>, uneven_left: Size = uneven_levels) -> Tree
 
 // Cuts across the longer side of the box around the focuses, and removes those beyond the cut.
 fn divide(edit focuses: List<Focus>, may_be_uneven: Bool) -> List<Focus> {
-  proved require focuses.size >= 2 and every focus in focuses { focus.is_near() }
+  proved require focuses.size >= 2 and every focus in focuses { focus.is_drawn_in() }
   claim not focuses.is_empty()
     and not result.is_empty()
     and focuses.size + result.size == old focuses.size
   claim is_permutation(focuses + result, old focuses)
-  claim every focus in focuses { focus.is_near() }
-  claim every focus in result { focus.is_near() }
+  claim every focus in focuses { focus.is_drawn_in() }
+  claim every focus in result { focus.is_drawn_in() }
 
   extent = Extent(focuses)
   is_wide = extent.is_wide()
@@ -70,7 +70,7 @@ fn Focus.place(self, is_by_x: Bool) -> F64 {
 // clusters that can't change the answer, so the shape of the tree affects nothing but the time.
 fn Tree.ease(self, need: F64, zone: Zone, least: F64) -> F64 {
   proved require 0.0 < need <= F64.max_value() and 0.0 <= least <= need
-  proved require every focus in @focuses() { focus.is_near() }
+  proved require every focus in @focuses() { focus.is_drawn_in() }
   claim is_most(result, least, @focuses(), need, zone)
   claim terminates
 
@@ -95,7 +95,7 @@ fn Tree.ease(self, need: F64, zone: Zone, least: F64) -> F64 {
 
 inline fn ease_by_each(focuses: [Focus], need: F64, zone: Zone, least: F64) -> F64 {
   proved require 0.0 < need <= F64.max_value() and 0.0 <= least <= need
-  proved require every focus in focuses { focus.is_near() }
+  proved require every focus in focuses { focus.is_drawn_in() }
   claim is_most(result, least, focuses, need, zone)
 
   var most = least
@@ -110,7 +110,7 @@ inline fn ease_by_each(focuses: [Focus], need: F64, zone: Zone, least: F64) -> F
 }
 
 spec fn is_most(most: F64, least: F64, focuses: [Focus], need: F64, zone: Zone) -> Bool {
-  require 0.0 < need <= F64.max_value(), every focus in focuses { focus.is_near() }
+  require 0.0 < need <= F64.max_value(), every focus in focuses { focus.is_drawn_in() }
 
   least <= most <= need
     and (every focus in focuses { focus.eased(need, zone) <= most })

@@ -236,7 +236,7 @@ fn deviation_in_row(row: [i32], scale: Int, at_start: Int, per_column: Int) -> I
 
 // Returns the part of a row that the triangle covers. The row has to cross the triangle.
 fn span_in_row(triangle: Triangle, y: Int) -> Span {
-  proved require triangle.is_near() and -triangle.size <= y - triangle.apex.y <= triangle.size
+  proved require triangle.is_bounded() and -triangle.size <= y - triangle.apex.y <= triangle.size
   claim triangle.apex.x - triangle.size <= result.low
     and result.high <= triangle.apex.x + triangle.size
   claim every x: Int {

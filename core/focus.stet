@@ -75,8 +75,8 @@ pub spec fn view_of(focuses: [Focus]) -> View {
   require are_valid(focuses)
 
   // The prover can't tell that a recursion returns, so this needs an answer for if it doesn't.
-  near = focuses.map(focus => focus.drawn_in())
-  View { focuses, tree: if tree_of(near) returns _ { tree_of(near) } else { :leaf(near) } }
+  drawn = focuses.map(focus => focus.drawn_in())
+  View { focuses, tree: if tree_of(drawn) returns _ { tree_of(drawn) } else { :leaf(drawn) } }
 }
 
 pub fn View.new(focuses: [Focus]) -> View fails FocusError {
@@ -137,7 +137,7 @@ pub fn View.ease(self, need: F64, zone: Zone) -> F64 {
 }
 
 fn Focus.ease(self, need: F64, zone: Zone) -> F64 {
-  proved require @is_near() and 0.0 < need <= F64.max_value()
+  proved require @is_drawn_in() and 0.0 < need <= F64.max_value()
 
   ease_at(need, distance_to(zone, @x, @y), @radius)
 }
@@ -148,7 +148,7 @@ const horizon = 1.0e29
 // Returns a focus that gives the same looseness, and is near enough that no distance overflows.
 fn Focus.drawn_in(self) -> Focus {
   proved require @is_valid()
-  claim result.is_near()
+  claim result.is_drawn_in()
 
   farthest = max(@x.abs(), @y.abs())
   if farthest <= horizon { return self }
@@ -160,12 +160,12 @@ fn Focus.drawn_in(self) -> Focus {
   }
 }
 
-spec fn is_drawn_in(x: F64, y: F64) -> Bool {
+spec fn is_within_horizon(x: F64, y: F64) -> Bool {
   -horizon <= x <= horizon and -horizon <= y <= horizon
 }
 
 // Drawing a focus in can round its radius to 0, so it may no longer be valid.
-spec fn Focus.is_near(self) -> Bool { is_drawn_in(@x, @y) and @radius >= 0.0 }
+spec fn Focus.is_drawn_in(self) -> Bool { is_within_horizon(@x, @y) and @radius >= 0.0 }
 
 // These outweigh any rounding, so that a need is never eased by too much, and within a radius isn't
 // eased at all. The second is the least float above 0.
@@ -174,7 +174,7 @@ const least_need = 5.0e-324
 
 // Returns a little less than the distance from a point to the nearest part of a zone.
 fn distance_to(zone: Zone, x: F64, y: F64) -> F64 {
-  proved require is_drawn_in(x, y)
+  proved require is_within_horizon(x, y)
   claim 0.0 <= result <= 1.0e30
 
   (dx, dy) = (gap(x, zone.west, zone.east), gap(y, zone.south, zone.north))

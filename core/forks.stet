@@ -20,7 +20,10 @@ pub spec fn Forks.split(self, triangle: Triangle, start: Int, end: Int, fork: In
   if end - start == 1 { return @shapes[start] == triangle }
 
   boundary = Int(@boundaries[fork])
-  if not (start < boundary < end and triangle.is_near() and triangle.can_split()) { return false }
+  if not (start < boundary < end and triangle.is_bounded() and triangle.can_split()) {
+    return false
+  }
+
   (earlier, later) = triangle.halves_along_curve()
   @split(earlier, start, boundary, fork + 1)
     and @split(later, boundary, end, fork + (boundary - start))

@@ -42,8 +42,10 @@ pub spec fn Square.is_tile(self) -> Bool {
 }
 
 // No sample is farther out than this, so sums of coordinates can't overflow.
-pub spec fn is_near(x: Int, y: Int) -> Bool {
-  -(1 << 47) <= x <= 1 << 47 and -(1 << 47) <= y <= 1 << 47
+const max_coordinate = 1 << 47
+
+pub spec fn is_bounded(x: Int, y: Int) -> Bool {
+  -max_coordinate <= x <= max_coordinate and -max_coordinate <= y <= max_coordinate
 }
 
 pub spec fn Square.holds(self, x: Int, y: Int) -> Bool {
@@ -51,7 +53,7 @@ pub spec fn Square.holds(self, x: Int, y: Int) -> Bool {
 }
 
 pub spec fn Square.has_point(self, x: F64, y: F64) -> Bool {
-  is_near(@x, @y) and F64(@x) <= x <= F64(@x + @cells) and F64(@y) <= y <= F64(@y + @cells)
+  is_bounded(@x, @y) and F64(@x) <= x <= F64(@x + @cells) and F64(@y) <= y <= F64(@y + @cells)
 }
 
 pub spec fn Square.contains(self, other: Square) -> Bool {
@@ -134,13 +136,13 @@ proof fn squares_nest(small: Square, large: Square) {
 }
 
 pub fn Square.has(self, point: Point) -> Bool {
-  proved require is_near(@x, @y)
+  proved require is_bounded(@x, @y)
 
   @x <= point.x <= @x + @cells and @y <= point.y <= @y + @cells
 }
 
 pub fn Square.is_on_border(self, point: Point) -> Bool {
-  proved require is_near(@x, @y)
+  proved require is_bounded(@x, @y)
 
   point.x == @x or point.x == @x + @cells or point.y == @y or point.y == @y + @cells
 }
@@ -169,13 +171,13 @@ pub spec fn Square.height_in(self, heights: [i32], x: Int, y: Int) -> Int {
 
 // Returns the number of samples in the seam, less one.
 pub fn Seam.length(self) -> Int {
-  proved require is_near(@start.x, @start.y) and is_near(@end.x, @end.y)
+  proved require is_bounded(@start.x, @start.y) and is_bounded(@end.x, @end.y)
 
   (@end.x - @start.x) + (@end.y - @start.y)
 }
 
 pub fn Seam.point(self, offset: Size) -> Point {
-  proved require is_near(@start.x, @start.y)
+  proved require is_bounded(@start.x, @start.y)
 
   if @start.x == @end.x {
     Point { x: @start.x, y: @start.y + offset }
@@ -288,9 +290,10 @@ pub fn Layout.tiles_at(self, point: Point) -> List<Size> {
 
   claim every tile, square in @squares { not square.holds(point.x, point.y) or result.has(tile) }
 
-  // No tile is this far out.
-  far = 1 << 47
-  if not (-far <= point.x <= far and -far <= point.y <= far) { return [] }
+  if not (-max_coordinate <= point.x <= max_coordinate
+      and -max_coordinate <= point.y <= max_coordinate) {
+    return []
+  }
 
   var found = List<Size>()
   for at, (west, south) in cells_at_a_corner {
@@ -359,9 +362,7 @@ fn cells_along(at: F64) -> (Int, Int)? {
     }
   }
 
-  // No tile is this far out.
-  far = 1 << 47
-  nearest = try at.round().to_int(-far, far)
+  nearest = try at.round().to_int(-max_coordinate, max_coordinate)
   prove F64(nearest - 1) < at < F64(nearest + 1)
   first = if at > F64(nearest) { nearest } else { nearest - 1 }
   last = if at < F64(nearest) { nearest - 1 } else { nearest }

@@ -162,7 +162,7 @@ spec fn Patch.is_settled_up_to(self, splits_left: Int, width: Int, x: Int, y: In
 }
 
 spec fn center_of(split: Triangle) -> Point {
-  require split.can_split(), split.is_near()
+  require split.can_split(), split.is_bounded()
 
   if split.heading.is_diagonal() { split.apex } else { split.middle() }
 }

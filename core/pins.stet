@@ -150,7 +150,7 @@ fn pin_level(edit patch: Patch, pin: Point, reach: Cells) {
 }
 
 fn nearby(west: Int, south: Int, reach: Cells, at: Int) -> Point {
-  proved require layout.is_near(west, south) and 0 <= at < 9
+  proved require layout.is_bounded(west, south) and 0 <= at < 9
 
   Point { x: west + at % 3 * reach, y: south + at / 3 * reach }
 }
@@ -168,7 +168,7 @@ proof fn a_middle_is_nearby(split: Triangle, square: Square, pin: Point, west: I
 
   spec reach = split.reach()
 
-  require is_on_grid(west, south, reach), layout.is_near(west, south)
+  require is_on_grid(west, south, reach), layout.is_bounded(west, south)
   require west + reach <= pin.x < west + 2 * reach, south + reach <= pin.y < south + 2 * reach
 
   claim any k in 0..9 { split.middle() == nearby(west, south, reach, k) }

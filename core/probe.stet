@@ -3,7 +3,7 @@
 // Its diagonals cut a cell into four parts, and a triangle covers all of a part or none of it. A
 // probe is a point inside one of those parts, in quarters of a cell, and stands for the whole part.
 
-import ./layout { Point, Square, is_near }
+import ./layout { Point, Square, is_bounded }
 
 pub spec fn is_probe(point: Point) -> Bool {
   point.x % 4 != 0
@@ -18,7 +18,7 @@ pub spec fn stands_for(probe: Point, x: F64, y: F64) -> Bool {
   opaque
 
   (west, south) = (probe.x.floor_div(4), probe.y.floor_div(4))
-  if not (is_probe(probe) and is_near(west, south)) { return false }
+  if not (is_probe(probe) and is_bounded(west, south)) { return false }
 
   (to_west, to_east) = (x - F64(west), F64(west + 1) - x)
   (to_south, to_north) = (y - F64(south), F64(south + 1) - y)
@@ -42,7 +42,7 @@ pub spec fn stands_for(probe: Point, x: F64, y: F64) -> Bool {
 // That's the part along the cell's nearest side. A distance of up to half a cell is never rounded,
 // and a greater one is never rounded below a half, so the choice is exact.
 pub fn probe_for(cell: Point, x: F64, y: F64) -> Point {
-  proved require is_near(cell.x, cell.y)
+  proved require is_bounded(cell.x, cell.y)
   proved require Square { x: cell.x, y: cell.y, cells: 1 }.has_point(x, y)
   claim is_probe(result) and stands_for(result, x, y)
 

@@ -26,7 +26,7 @@ pub spec fn Rank.is_no_later_than(self, other: Rank) -> Bool {
 // the splits of its halves, and it's within 1.5 hypotenuses of the middle.
 pub fn zone_of(split: Triangle) -> Zone {
   require split.can_split()
-  proved require split.is_near()
+  proved require split.is_bounded()
 
   Point { x, y } = split.middle()
   spread = split.reach() * if split.heading.is_diagonal() { 2 } else { 3 }
@@ -34,7 +34,7 @@ pub fn zone_of(split: Triangle) -> Zone {
 }
 
 pub spec fn rank_for(split: Triangle, need: F64, view: View) -> Rank {
-  require split.is_near(), split.can_split(), need >= 0.0
+  require split.is_bounded(), split.can_split(), need >= 0.0
 
   Rank {
     need: view.eased(need, zone_of(split)),
@@ -63,7 +63,7 @@ pub spec fn is_cut(patch: Patch, triangle: Triangle, view: View, cutoff: Rank) -
 // Says that the split at this point comes before the cutoff, whichever triangle it's asked of.
 pub spec fn is_due(need: F64, point: Point, view: View, cutoff: Rank) -> Bool {
   need >= 0.0 and every split: Triangle {
-    if split.is_near() and split.is_nested() and split.can_split() and split.middle() == point {
+    if split.is_bounded() and split.is_nested() and split.can_split() and split.middle() == point {
       rank_for(split, need, view).is_before(cutoff)
     }
   }
@@ -74,7 +74,7 @@ pub proof fn a_cut_is_due(patch: Patch, cut: Triangle, view: View, cutoff: Rank)
   claim is_due(need_of(patch, cut), cut.middle(), view, cutoff)
 
   prove every split: Triangle {
-    if split.is_near()
+    if split.is_bounded()
         and split.is_nested()
         and split.can_split()
         and split.middle() == cut.middle() {

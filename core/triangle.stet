@@ -1,7 +1,7 @@
 // The nested right triangles that a square can be split into.
 
 import ./grid { has_reach, is_center, is_side, is_step }
-import ./layout { Cells, Point, Square, is_near }
+import ./layout { Cells, Point, Square, is_bounded }
 
 type Unit = Int where -1 <= it <= 1
 
@@ -22,7 +22,7 @@ pub fn Heading.turned(self, eighths: Size) -> Heading { Heading.all[(Int(self) +
 pub fn Heading.is_diagonal(self) -> Bool { Int(self) % 2 == 1 }
 
 pub fn step(start: Point, heading: Heading, count: Int) -> Point {
-  proved require is_near(start.x, start.y) and -(1 << 15) <= count <= 1 << 15
+  proved require is_bounded(start.x, start.y) and -(1 << 15) <= count <= 1 << 15
 
   Point { x: start.x + count * heading.x, y: start.y + count * heading.y }
 }
@@ -32,13 +32,13 @@ pub fn step(start: Point, heading: Heading, count: Int) -> Point {
 pub data Triangle { apex: Point, heading: Heading, size: Cells }
 
 pub fn Triangle.first(self) -> Point {
-  proved require @is_near()
+  proved require @is_bounded()
 
   step(@apex, @heading, @size)
 }
 
 pub fn Triangle.second(self) -> Point {
-  proved require @is_near()
+  proved require @is_bounded()
 
   step(@apex, @heading.turned(2), @size)
 }
@@ -60,7 +60,7 @@ pub spec fn Triangle.covers(self, x: Int, y: Int) -> Bool {
 }
 
 pub proof fn weights_lead_to_the_point(triangle: Triangle, x: Int, y: Int) {
-  require triangle.is_near()
+  require triangle.is_bounded()
 
   spec (apex, first, second) =
     (triangle.apex, triangle.first_weight(x, y), triangle.second_weight(x, y))
@@ -73,14 +73,14 @@ pub proof fn weights_lead_to_the_point(triangle: Triangle, x: Int, y: Int) {
 }
 
 pub proof fn a_split_loses_no_sample(triangle: Triangle, x: Int, y: Int) {
-  require triangle.can_split(), triangle.is_near()
+  require triangle.can_split(), triangle.is_bounded()
   claim triangle.covers(x, y)
     == (triangle.first_half().covers(x, y) or triangle.second_half().covers(x, y))
   claim 2 * triangle.first_half().double_area() == triangle.double_area()
   claim 2 * triangle.second_half().double_area() == triangle.double_area()
 }
 
-pub spec fn Triangle.is_near(self) -> Bool { is_near(@apex.x, @apex.y) }
+pub spec fn Triangle.is_bounded(self) -> Bool { is_bounded(@apex.x, @apex.y) }
 
 // Says that splitting some aligned square leads to this triangle.
 pub spec fn Triangle.is_nested(self) -> Bool {
@@ -119,7 +119,7 @@ pub proof fn Triangle.splits_within(self, square: Square) {
 
 pub proof fn where_a_middle_is(triangle: Triangle) {
   require triangle.is_nested(), triangle.can_split()
-  require triangle.is_near()
+  require triangle.is_bounded()
 
   spec middle = triangle.middle()
   spec reach = triangle.reach()
@@ -142,7 +142,7 @@ pub spec fn Triangle.has_corner(self, point: Point) -> Bool {
 }
 
 pub proof fn Triangle.a_split_adds_one_corner(self, point: Point) {
-  require @is_near(), @can_split()
+  require @is_bounded(), @can_split()
   claim if @first_half().has_corner(point) or @second_half().has_corner(point) {
     @has_corner(point) or point == @middle()
   }
@@ -165,7 +165,7 @@ pub const most_splits = 30
 pub type Depth = Int where 0 <= it <= most_splits
 
 pub proof fn Triangle.a_split_halves_the_area(self) {
-  require @can_split(), @is_near()
+  require @can_split(), @is_bounded()
   claim 2 * @first_half().double_area() == @double_area()
     and 2 * @second_half().double_area() == @double_area()
   claim @double_area() >= 2
@@ -189,7 +189,7 @@ pub fn Triangle.reach(self) -> Cells {
 // The middle of the hypotenuse, where a split adds its vertex.
 pub fn Triangle.middle(self) -> Point {
   require @can_split()
-  proved require @is_near()
+  proved require @is_bounded()
 
   step(@apex, @heading.turned(1), @reach())
 }
@@ -197,7 +197,7 @@ pub fn Triangle.middle(self) -> Point {
 // The half that has this triangle's first corner. Its corners are (middle, apex, first).
 pub fn Triangle.first_half(self) -> Triangle {
   require @can_split()
-  proved require @is_near()
+  proved require @is_bounded()
 
   Triangle { apex: @middle(), heading: @heading.turned(5), size: @reach() }
 }
@@ -205,7 +205,7 @@ pub fn Triangle.first_half(self) -> Triangle {
 // The half that has this triangle's second corner. Its corners are (middle, second, apex).
 pub fn Triangle.second_half(self) -> Triangle {
   require @can_split()
-  proved require @is_near()
+  proved require @is_bounded()
 
   Triangle { apex: @middle(), heading: @heading.turned(3), size: @reach() }
 }
@@ -214,7 +214,7 @@ pub fn Triangle.second_half(self) -> Triangle {
 // to the other.
 pub fn Triangle.halves_along_curve(self) -> (Triangle, Triangle) {
   require @can_split()
-  proved require @is_near()
+  proved require @is_bounded()
 
   if @heading.is_diagonal() {
     (@second_half(), @first_half())
@@ -236,20 +236,20 @@ pub spec fn Triangle.has_probe(self, probe: Point) -> Bool {
 
 // Says whether a probe is on the apex's side of the hypotenuse.
 pub fn Triangle.is_within_hypotenuse(self, probe: Point) -> Bool {
-  proved require @is_near() and is_near(probe.x / 4, probe.y / 4)
+  proved require @is_bounded() and is_bounded(probe.x / 4, probe.y / 4)
 
   is_ahead(@first(), @heading.turned(5), probe)
 }
 
 // Says whether a probe in this triangle is in the half that the curve visits first.
 pub fn Triangle.is_in_earlier_half(self, probe: Point) -> Bool {
-  proved require @is_near() and is_near(probe.x / 4, probe.y / 4)
+  proved require @is_bounded() and is_bounded(probe.x / 4, probe.y / 4)
 
   is_ahead(@apex, @heading.turned(if @heading.is_diagonal() { 3 } else { 7 }), probe)
 }
 
 pub proof fn Triangle.a_probe_is_in_its_half(self, probe: Point) {
-  require @is_near(), @can_split(), is_near(probe.x / 4, probe.y / 4), @has_probe(probe)
+  require @is_bounded(), @can_split(), is_bounded(probe.x / 4, probe.y / 4), @has_probe(probe)
 
   spec halves = @halves_along_curve()
   claim if @is_in_earlier_half(probe) {
@@ -285,7 +285,7 @@ pub fn Triangle.scale(self) -> Int {
 // Returns the two triangles that make up a square. Diagonals alternate like the squares of a
 // chessboard, which is also the pattern that splitting a larger square leaves.
 pub fn halves_of(square: Square) -> [Triangle; 2] {
-  proved require is_near(square.x, square.y)
+  proved require is_bounded(square.x, square.y)
   claim every point: Point {
     square.has(point) == (result[0].covers(point.x, point.y) or result[1].covers(point.x, point.y))
   }
@@ -317,7 +317,7 @@ pub fn halves_of(square: Square) -> [Triangle; 2] {
 // Returns the two triangles that share the hypotenuse whose middle is `point`, which is `reach`
 // steps from all of their corners. On a tile's border, one of them lies outside the tile.
 pub fn split_at(point: Point, reach: Cells) -> [Triangle; 2] {
-  proved require is_near(point.x, point.y) and is_near(point.x - reach, point.y - reach)
+  proved require is_bounded(point.x, point.y) and is_bounded(point.x - reach, point.y - reach)
   proved require is_step(2 * reach)
 
   if (point.x & point.y & reach) != 0 {

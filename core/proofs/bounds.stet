@@ -6,7 +6,7 @@ part of focus
 spec fn Focus.eased(self, need: F64, zone: Zone) -> F64 {
   opaque
 
-  require @is_near(), 0.0 < need <= F64.max_value()
+  require @is_drawn_in(), 0.0 < need <= F64.max_value()
   claim 0.0 < result <= need
 
   @ease(need, zone)
@@ -76,7 +76,7 @@ proof fn smaller_squares(a: F64, b: F64, c: F64, d: F64) {
 spec fn squared(a: F64, b: F64) -> F64 { a.abs() * a.abs() + b.abs() * b.abs() }
 
 proof fn Slant.is_no_farther(self, focus: Focus, x: F64, y: F64) {
-  require @has(focus.x, focus.y), is_drawn_in(focus.x, focus.y)
+  require @has(focus.x, focus.y), is_within_horizon(focus.x, focus.y)
   require x.abs() <= 1.0e15, y.abs() <= 1.0e15
   claim @squared_distance_to(x, y) <= max(1.0, squared(offset(focus.x, x), offset(focus.y, y)))
 
@@ -98,7 +98,7 @@ proof fn scaling_keeps_the_order(less: F64, more: F64, slope: F64) {
 }
 
 proof fn Span.is_no_farther_when_turned(self, x: F64, y: F64, p: F64, q: F64, slope: F64) {
-  require is_drawn_in(x, y), is_drawn_in(p, q), -1.0 <= slope <= 1.0
+  require is_within_horizon(x, y), is_within_horizon(p, q), -1.0 <= slope <= 1.0
   require @contains(turned_span(x, y, slope))
   claim 0.0
     <= @gap(turned_span(p, q, slope))
@@ -112,7 +112,7 @@ proof fn Span.is_no_farther_when_turned(self, x: F64, y: F64, p: F64, q: F64, sl
 }
 
 proof fn the_slack_outweighs_rounding(x: F64, y: F64, p: F64, q: F64, slope: F64) {
-  require is_drawn_in(x, y), is_drawn_in(p, q), -1.0 <= slope <= 1.0
+  require is_within_horizon(x, y), is_within_horizon(p, q), -1.0 <= slope <= 1.0
   claim turned_span(x, y, slope).low - turned_span(p, q, slope).high
     <= turned(offset(x, p), offset(y, q), slope)
   claim turned_span(p, q, slope).low - turned_span(x, y, slope).high

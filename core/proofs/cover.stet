@@ -123,7 +123,7 @@ proof fn leaves_cover_once(
 }
 
 proof fn halves_cover_once(triangle: Triangle, probe: Point) {
-  require is_probe(probe), triangle.is_near(), triangle.can_split()
+  require is_probe(probe), triangle.is_bounded(), triangle.can_split()
   claim Int(triangle.first_half().has_probe(probe)) + Int(triangle.second_half().has_probe(probe))
     == Int(triangle.has_probe(probe))
 }

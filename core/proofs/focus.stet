@@ -28,19 +28,19 @@ proof fn a_focus_keeps_the_order(focus: Focus, less: F64, inner: Zone, more: F64
   require focus.is_valid(), 0.0 < less <= more <= F64.max_value(), outer.contains(inner)
   claim eased_by(focus, less, inner) <= eased_by(focus, more, outer)
 
-  near = focus.drawn_in()
-  a_larger_zone_is_nearer(inner, outer, near.x, near.y)
+  drawn = focus.drawn_in()
+  a_larger_zone_is_nearer(inner, outer, drawn.x, drawn.y)
   nearer_is_needed_more(
     less,
-    distance_to(inner, near.x, near.y),
+    distance_to(inner, drawn.x, drawn.y),
     more,
-    distance_to(outer, near.x, near.y),
-    near.radius,
+    distance_to(outer, drawn.x, drawn.y),
+    drawn.radius,
   )
 }
 
 proof fn a_larger_zone_is_nearer(inner: Zone, outer: Zone, x: F64, y: F64) {
-  require outer.contains(inner), is_drawn_in(x, y)
+  require outer.contains(inner), is_within_horizon(x, y)
   claim distance_to(outer, x, y) <= distance_to(inner, x, y)
 
   (a, b) = (gap(x, outer.west, outer.east), gap(y, outer.south, outer.north))
