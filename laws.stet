@@ -29,7 +29,7 @@ pub proof fn loosening_never_adds_a_focused_triangle(
   tight: F64,
   loose: F64,
 ) {
-  require are_valid(focuses), 0.0 <= tight <= loose
+  require are_valid_focuses(focuses), 0.0 <= tight <= loose
   claim if terrain.focused_mesh_within(focuses, tight) returns fine
       and terrain.focused_mesh_within(focuses, loose) returns coarse {
     coarse.triangles.size <= fine.triangles.size
@@ -56,7 +56,7 @@ pub proof fn a_lone_flat_tile_gives_two_triangles(terrain: Terrain, tolerance: F
 
 pub proof fn a_lone_flat_tile_ignores_focuses(terrain: Terrain, focuses: [Focus], tolerance: F64) {
   require terrain.tiles.size == 1, is_flat(terrain.layout.squares[0], terrain.tiles[0].heights)
-  require are_valid(focuses), tolerance >= 0.0
+  require are_valid_focuses(focuses), tolerance >= 0.0
   claim if terrain.focused_mesh_within(focuses, tolerance) returns extracted {
     extracted.triangles.size == 2 and extracted.error == 0.0 and extracted.near_error == 0.0
   }
@@ -69,7 +69,7 @@ pub proof fn the_extreme_tolerances_ignore_focuses(
   focuses: [Focus],
   tolerance: F64,
 ) {
-  require are_valid(focuses), tolerance == 0.0 or tolerance == F64.infinity()
+  require are_valid_focuses(focuses), tolerance == 0.0 or tolerance == F64.infinity()
   claim if terrain.focused_mesh_within(focuses, tolerance) returns focused
       and terrain.mesh_within(tolerance) returns ordinary {
     focused.triangles.size == ordinary.triangles.size and (tolerance > 0.0 or focused.error == 0.0)
@@ -84,7 +84,7 @@ pub proof fn more_or_wider_focuses_never_remove_a_triangle(
   after: [Focus],
   tolerance: F64,
 ) {
-  require are_valid(before), are_valid(after), are_outdone_by(before, after)
+  require are_valid_focuses(before), are_valid_focuses(after), are_outdone_by(before, after)
   claim if terrain.focused_mesh_within(before, tolerance) returns coarse
       and terrain.focused_mesh_within(after, tolerance) returns fine {
     coarse.triangles.size <= fine.triangles.size

@@ -12,7 +12,7 @@ part laws
 
 import ./core/budget { cutoff_within, is_least_error, the_latest_cutoff_is_best }
 import ./core/flat { is_flat }
-import ./core/focus { View, are_outdone_by, are_valid, is_refusal_of, view_of }
+import ./core/focus { View, are_outdone_by, are_valid_focuses, is_refusal_of, view_of }
 import ./core/layout { Layout, max_samples }
 import ./core/leaves
 import ./core/mesh { errors_of }
@@ -21,7 +21,7 @@ import ./core/patch { Patch }
 import ./core/pins { are_pinned, check_pins }
 import ./core/promises { is_a_sample, keeps_its_promises, the_promises_are_kept }
 import ./core/rank { Rank, cutoff_for }
-import ./core/tiles
+import ./core/tiles { are_valid_tiles }
 import ./core/vertices
 
 pub type Tile = tiles.Tile
@@ -69,7 +69,7 @@ pub type Terrain {
 // Measures the tiles. They may be in any order, differ in width and leave gaps, but they can't
 // overlap, and where they touch, their heights have to agree.
 pub fn Terrain.new(take all_tiles: List<Tile>) -> Terrain fails TileError {
-  claim succeeds == tiles.are_valid(old all_tiles, 1 << 31)
+  claim succeeds == are_valid_tiles(old all_tiles, 1 << 31)
   claim if succeeds { result.tiles == old all_tiles and result.pins.is_empty() }
   claim never panics
   claim terminates
@@ -87,7 +87,7 @@ pub fn Terrain.new(take all_tiles: List<Tile>) -> Terrain fails TileError {
 // terrain, the height at a pin is exactly that sample's. The tiles are checked before the pins.
 pub fn Terrain.with_pins(take all_tiles: List<Tile>, all_pins: [Pin]) -> Terrain
     fails TileError | BadPin {
-  spec tiles_are_valid = tiles.are_valid(old all_tiles, 1 << 31)
+  spec tiles_are_valid = are_valid_tiles(old all_tiles, 1 << 31)
   claim succeeds == (tiles_are_valid and every pin in all_pins { is_a_sample(pin, old all_tiles) })
   claim if succeeds { result.tiles == old all_tiles and result.pins == all_pins }
   claim if fails TileError(_) { not tiles_are_valid }
@@ -133,9 +133,9 @@ pub fn Terrain.mesh_within(self, tolerance: F64) -> Mesh fails BadTolerance {
 // for the focus that makes that least, but never less than 1.
 pub fn Terrain.focused_mesh_within(self, focuses: [Focus], tolerance: F64) -> Mesh
     fails FocusError | BadTolerance {
-  claim succeeds == (are_valid(focuses) and tolerance >= 0.0)
+  claim succeeds == (are_valid_focuses(focuses) and tolerance >= 0.0)
   claim if fails FocusError(refusal) { is_refusal_of(focuses, refusal) }
-  claim if fails BadTolerance(_) { are_valid(focuses) }
+  claim if fails BadTolerance(_) { are_valid_focuses(focuses) }
   claim if succeeds {
     keeps_its_promises(result, @tiles, @pins, focuses)
       and result.near_error <= tolerance
@@ -173,10 +173,10 @@ pub fn Terrain.mesh_of_at_most(self, budget: Int) -> Mesh fails BudgetTooSmall {
 // these focuses. It leaves at most one of them unused, unless it's exact with fewer.
 pub fn Terrain.focused_mesh_of_at_most(self, focuses: [Focus], budget: Int) -> Mesh
     fails FocusError | BudgetTooSmall {
-  claim succeeds == (are_valid(focuses) and budget >= @least_budget())
+  claim succeeds == (are_valid_focuses(focuses) and budget >= @least_budget())
   claim if fails FocusError(refusal) { is_refusal_of(focuses, refusal) }
   claim if fails BudgetTooSmall(refusal) {
-    are_valid(focuses) and refusal.budget == budget and refusal.minimum == @least_budget()
+    are_valid_focuses(focuses) and refusal.budget == budget and refusal.minimum == @least_budget()
   }
 
   claim if succeeds {
@@ -188,7 +188,7 @@ pub fn Terrain.focused_mesh_of_at_most(self, focuses: [Focus], budget: Int) -> M
   claim never panics except ["deep recursion"]
   claim terminates
 
-  proof if are_valid(focuses) {
+  proof if are_valid_focuses(focuses) {
     leaves.focuses_change_no_extreme(@patches, view_of(focuses), F64.infinity())
   }
 

@@ -119,7 +119,7 @@ type Radiuses = equal | mixed
 const side = 2048
 
 // Makes up thousands of focuses, which may be shuffled, and may have a few strays among them.
-fn made_up_focuses(
+fn thousands_of_focuses(
   arrangement: Arrangement,
   radiuses: Radiuses,
   edit rng: random.Rng,
@@ -158,14 +158,14 @@ fn made_up_focuses(
 
 fn spread(reach: F64, edit rng: random.Rng) -> F64 { reach * (2.0 * rng.float() - 1.0) }
 
-fn check_made_up_focuses(seed: u32) {
+fn check_arrangements(seed: u32) {
   var rng = random.new(seed)
   tiles = [Tile.sampled(0, 0, side + 1, hills)]
   pins = List.filled_by(200, _ => Pin { x: rng.between(0, side), y: rng.between(0, side) })
   for terrain in [Terrain(tiles), Terrain.with_pins(tiles, pins)] {
     for arrangement in Arrangement.all {
       for radiuses in Radiuses.all {
-        focuses = made_up_focuses(arrangement, radiuses, edit rng)
+        focuses = thousands_of_focuses(arrangement, radiuses, edit rng)
         label = "{focuses.size} focuses, {arrangement.name}, of {radiuses.name} radiuses"
         _ = in_time("{label}, by tolerance", () => terrain.focused_mesh_within(focuses, 2.0))
         _ = in_time("{label}, by budget", () => terrain.focused_mesh_of_at_most(focuses, 60_000))
@@ -177,6 +177,6 @@ fn check_made_up_focuses(seed: u32) {
 // An argument gives another seed for the made-up focuses.
 fn main() {
   seed = if Env.args().first() is some(arg) { arg.to_int() else -1 } else { 1 }
-  check_made_up_focuses(u32.of(seed) else panic("expected a seed of 0 or more"))
+  check_arrangements(u32.of(seed) else panic("expected a seed of 0 or more"))
   check_known_meshes()
 }

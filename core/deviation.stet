@@ -5,8 +5,8 @@ import ./layout { Point, Square }
 import ./plane { plane_of }
 import ./triangle { Heading, Tilt, Triangle }
 
-// The columns from low to high, inclusive.
-type Span { low: Int, high: Int }
+// These include both ends.
+type Columns { low: Int, high: Int }
 
 // Returns the greatest vertical distance from the triangle to a sample in it or on its edges.
 //
@@ -155,22 +155,24 @@ simd fn scaled_deviation(square: Square, heights: [i32], triangle: Triangle) -> 
       }
     }
 
-    span = span_in_row(triangle, y)
-    prove -(1 << 15) <= span.low - apex.x <= 1 << 15 and -(1 << 15) <= y - apex.y <= 1 << 15
-    start = square.index_of(Point { x: span.low, y })
-    at_start = plane.scaled_height_at(Point { x: span.low, y })
-    row = heights[start..start + span.high - span.low + 1]
+    columns = columns_in_row(triangle, y)
+    prove -(1 << 15) <= columns.low - apex.x <= 1 << 15 and -(1 << 15) <= y - apex.y <= 1 << 15
+    start = square.index_of(Point { x: columns.low, y })
+    at_start = plane.scaled_height_at(Point { x: columns.low, y })
+    row = heights[start..start + columns.high - columns.low + 1]
     prove row.size <= square.cells + 1
     worst = max(worst, deviation_in_row(row, scale, at_start, per_column))
     prove every x: Int {
       if triangle.covers(x, y) { scaled_gap(square, heights, triangle, x, y) <= worst }
     } by {
-      a_gap_in_a_row(square, heights, triangle, Point { x: span.low, y }, x - span.low)
-      prove -worst <= row[x - span.low] * scale - at_start - (x - span.low) * per_column <= worst
+      a_gap_in_a_row(square, heights, triangle, Point { x: columns.low, y }, x - columns.low)
+      prove -worst
+        <= row[x - columns.low] * scale - at_start - (x - columns.low) * per_column
+        <= worst
     }
 
     prove if is_flat(square, heights) { worst == 0 } by {
-      a_flat_row(square, heights, triangle, Point { x: span.low, y }, row.size)
+      a_flat_row(square, heights, triangle, Point { x: columns.low, y }, row.size)
     }
   }
 
@@ -235,7 +237,7 @@ fn deviation_in_row(row: [i32], scale: Int, at_start: Int, per_column: Int) -> I
 }
 
 // Returns the part of a row that the triangle covers. The row has to cross the triangle.
-fn span_in_row(triangle: Triangle, y: Int) -> Span {
+fn columns_in_row(triangle: Triangle, y: Int) -> Columns {
   proved require triangle.is_bounded() and -triangle.size <= y - triangle.apex.y <= triangle.size
   claim triangle.apex.x - triangle.size <= result.low
     and result.high <= triangle.apex.x + triangle.size
@@ -246,20 +248,20 @@ fn span_in_row(triangle: Triangle, y: Int) -> Span {
   apex = triangle.apex
   first = triangle.first()
   second = triangle.second()
-  Span { low: min(apex.x, min(first.x, second.x)), high: max(apex.x, max(first.x, second.x)) }
+  Columns { low: min(apex.x, min(first.x, second.x)), high: max(apex.x, max(first.x, second.x)) }
     .inside_edge(apex, triangle.heading, y)
     .inside_edge(apex, triangle.heading.turned(2), y)
     .inside_edge(first, triangle.heading.turned(5), y)
 }
 
 // Keeps the part of row y that's on the `inward` side of an edge through `corner`.
-fn Span.inside_edge(self, corner: Point, inward: Heading, y: Int) -> Span {
+fn Columns.inside_edge(self, corner: Point, inward: Heading, y: Int) -> Columns {
   proved require -(1 << 48) <= corner.x <= 1 << 48 and -(1 << 16) <= y - corner.y <= 1 << 16
 
   shift = (y - corner.y) * inward.y
   match inward.x {
-    1 => Span { low: max(@low, corner.x - shift), high: @high }
-    -1 => Span { low: @low, high: min(@high, corner.x + shift) }
+    1 => Columns { low: max(@low, corner.x - shift), high: @high }
+    -1 => Columns { low: @low, high: min(@high, corner.x + shift) }
     else => self
   }
 }

@@ -47,7 +47,7 @@ pub type View { pub readonly focuses: List<Focus>, tree: Tree }
 
 pub fn View.ordinary() -> View { View { focuses: [], tree: :leaf([]) } }
 
-pub spec fn are_valid(focuses: [Focus]) -> Bool {
+pub spec fn are_valid_focuses(focuses: [Focus]) -> Bool {
   not focuses.is_empty() and every focus in focuses { focus.is_valid() }
 }
 
@@ -72,7 +72,7 @@ pub spec fn are_outdone_by(focuses: [Focus], others: [Focus]) -> Bool {
 }
 
 pub spec fn view_of(focuses: [Focus]) -> View {
-  require are_valid(focuses)
+  require are_valid_focuses(focuses)
 
   // The prover can't tell that a recursion returns, so this needs an answer for if it doesn't.
   drawn = focuses.map(focus => focus.drawn_in())
@@ -80,7 +80,7 @@ pub spec fn view_of(focuses: [Focus]) -> View {
 }
 
 pub fn View.new(focuses: [Focus]) -> View fails FocusError {
-  claim succeeds == are_valid(focuses)
+  claim succeeds == are_valid_focuses(focuses)
   claim if succeeds { identical(result, view_of(focuses)) }
   claim if fails FocusError(refusal) { is_refusal_of(focuses, refusal) }
 

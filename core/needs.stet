@@ -14,11 +14,11 @@ import ./tiles { Tile, fit_together }
 // What a mesh relies on. Each tile is measured, and those that share a sample agree about it.
 pub spec fn are_measured(patches: [Patch]) -> Bool {
   (every patch in patches { patch.is_measured() }) and every a in patches {
-    every b in patches { agree(a, b) }
+    every b in patches { needs_and_heights_agree(a, b) }
   }
 }
 
-pub spec fn agree(a: Patch, b: Patch) -> Bool {
+pub spec fn needs_and_heights_agree(a: Patch, b: Patch) -> Bool {
   every point: Point {
     if a.square.holds(point.x, point.y) and b.square.holds(point.x, point.y) {
       a.need(point.x, point.y) == b.need(point.x, point.y)
@@ -359,12 +359,14 @@ proof fn all_levels_are_done(
   claim are_measured(patches)
 
   prove every patch in patches { patch.is_measured() } by { patch.is_measured_when_settled(reach) }
-  prove every seam in seams { agree(patches[seam.first], patches[seam.second]) } by {
+  prove every seam in seams {
+    needs_and_heights_agree(patches[seam.first], patches[seam.second])
+  } by {
     a_seam_is_done(patches, seam, reach)
   }
 
   prove every j in 0..patches.size {
-    every i in 0..j { agree(patches[i], patches[j]) }
+    every i in 0..j { needs_and_heights_agree(patches[i], patches[j]) }
   }
 }
 

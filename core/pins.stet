@@ -61,13 +61,14 @@ pub spec fn are_pinned(patches: [Patch], pins: [Pin]) -> Bool {
 }
 
 // Says that no need has fallen, and that none has changed in a flat tile.
-spec fn is_kept(patch: Patch, before: Patch) -> Bool {
+spec fn is_raised_unless_flat(patch: Patch, before: Patch) -> Bool {
   patch.is_raised_from(before, 1)
     and (not is_flat(before.square, before.heights) or identical(patch, before))
 }
 
-spec fn are_kept(patches: [Patch], before: [Patch]) -> Bool {
-  patches.size == before.size and every i in 0..patches.size { is_kept(patches[i], before[i]) }
+spec fn are_raised_unless_flat(patches: [Patch], before: [Patch]) -> Bool {
+  patches.size == before.size
+    and every i in 0..patches.size { is_raised_unless_flat(patches[i], before[i]) }
 }
 
 pub fn pin_all(edit patches: [Patch], layout: Layout, pins: [Pin]) {
@@ -76,15 +77,15 @@ pub fn pin_all(edit patches: [Patch], layout: Layout, pins: [Pin]) {
     patch.has_needs() and patch.square == layout.squares[i]
   }
 
-  claim are_kept(patches, old patches) and are_pinned(patches, pins)
+  claim are_raised_unless_flat(patches, old patches) and are_pinned(patches, pins)
 
   for at, pin in pins {
-    invariant are_kept(patches, old patches) and are_pinned(patches, pins[..at])
+    invariant are_raised_unless_flat(patches, old patches) and are_pinned(patches, pins[..at])
 
     spec before = patches
     tiles = layout.tiles_at(pin.point())
     for done, tile in tiles {
-      invariant are_kept(patches, before)
+      invariant are_raised_unless_flat(patches, before)
       invariant every i in 0..done { is_pinned(patches[tiles[i]], pin.point()) }
 
       pin_in(edit patches[tile], pin.point())
@@ -102,13 +103,13 @@ pub proof fn raising_keeps_the_pins(before: [Patch], after: [Patch], pins: [Pin]
 
 fn pin_in(edit patch: Patch, pin: Point) {
   proved require patch.has_needs() and patch.square.holds(pin.x, pin.y)
-  claim is_kept(patch, old patch) and is_pinned(patch, pin)
+  claim is_raised_unless_flat(patch, old patch) and is_pinned(patch, pin)
 
   cells = patch.square.cells
   var reach = 1
   while reach < cells {
     decreases cells - reach
-    invariant is_step(reach) and is_kept(patch, old patch)
+    invariant is_step(reach) and is_raised_unless_flat(patch, old patch)
     invariant every split: Triangle {
       if split.can_split() and split.reach() < reach { yields_to(pin, patch, split) }
     }
@@ -126,14 +127,14 @@ fn pin_in(edit patch: Patch, pin: Point) {
 fn pin_level(edit patch: Patch, pin: Point, reach: Cells) {
   proved require patch.has_needs() and patch.square.holds(pin.x, pin.y) and is_step(reach)
   proved require reach < patch.square.cells
-  claim is_kept(patch, old patch)
+  claim is_raised_unless_flat(patch, old patch)
   claim every split: Triangle {
     if split.can_split() and split.reach() == reach { yields_to(pin, patch, split) }
   }
 
   (west, south) = (pin.x.round_down(reach) - reach, pin.y.round_down(reach) - reach)
   for at in 0..9 {
-    invariant is_kept(patch, old patch)
+    invariant is_raised_unless_flat(patch, old patch)
     invariant every k in 0..at { is_done(pin, patch, nearby(west, south, reach, k), reach) }
 
     middle = nearby(west, south, reach, at)

@@ -15,7 +15,7 @@ import ./mesh {
   Facet, Mesh, Slope, errors_of, has_shape, is_extracted, is_vertex_of, is_vertex_of_any,
   squares_of,
 }
-import ./needs { agree, are_made_from, are_measured }
+import ./needs { needs_and_heights_agree, are_made_from, are_measured }
 import ./patch { Patch }
 import ./pins { Pin, are_pinned, is_on_any, is_pinned }
 import ./probe { is_probe, stands_for }

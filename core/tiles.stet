@@ -54,7 +54,7 @@ pub spec fn lies_on(tile: Tile, square: Square) -> Bool {
     and square.y == tile.row * square.cells
 }
 
-spec fn agree(a: Square, in_a: [i32], b: Square, in_b: [i32]) -> Bool {
+spec fn heights_agree(a: Square, in_a: [i32], b: Square, in_b: [i32]) -> Bool {
   every point: Point {
     if a.holds(point.x, point.y) and b.holds(point.x, point.y) {
       a.height_in(in_a, point.x, point.y) == b.height_in(in_b, point.x, point.y)
@@ -70,13 +70,13 @@ pub spec fn fit_together(tiles: [Tile], squares: [Square]) -> Bool {
     and are_apart(squares)
     and every j in 0..tiles.size {
       every i in 0..j {
-        agree(squares[i], tiles[i].heights, squares[j], tiles[j].heights)
+        heights_agree(squares[i], tiles[i].heights, squares[j], tiles[j].heights)
       }
     }
 }
 
 // Says that each tile is one more than a power of two wide, and that they fit together.
-pub spec fn are_valid(tiles: [Tile], max_samples: Int) -> Bool {
+pub spec fn are_valid_tiles(tiles: [Tile], max_samples: Int) -> Bool {
   tiles.sum(tile => tile.heights.size) <= max_samples
     and fit_together(tiles, tiles.map(tile => square_of(tile)))
 }
@@ -90,7 +90,7 @@ spec fn square_of(tile: Tile) -> Square {
 
 // Lays the tiles out, if they fit together.
 pub fn arrange(tiles: [Tile], max_samples: Size) -> Layout fails TileError {
-  claim succeeds == are_valid(tiles, max_samples)
+  claim succeeds == are_valid_tiles(tiles, max_samples)
   claim if succeeds { fit_together(tiles, result.squares) }
   claim if succeeds { tiles.sum(tile => tile.heights.size) <= max_samples }
 
@@ -116,7 +116,7 @@ pub fn arrange(tiles: [Tile], max_samples: Size) -> Layout fails TileError {
   seams = arranged.seams()
   for at, seam in seams {
     invariant every done in seams[..at] {
-      agree(
+      heights_agree(
         arranged.squares[done.first],
         tiles[done.first].heights,
         arranged.squares[done.second],
@@ -152,7 +152,7 @@ fn check_seam(tiles: [Tile], arranged: Layout, seam: Seam) fails TileError {
   spec b = arranged.squares[seam.second]
   spec in_a = tiles[seam.first].heights
   spec in_b = tiles[seam.second].heights
-  claim succeeds == agree(a, in_a, b, in_b)
+  claim succeeds == heights_agree(a, in_a, b, in_b)
 
   for offset in 0..seam.length() + 1 {
     invariant every point: Point {

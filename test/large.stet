@@ -69,7 +69,7 @@ fn check_mesh(mesh: Mesh, heights: [i32], focuses: [Focus] = []) {
   check(mesh.error <= 2.0 * worst, "the error is at most twice the true one")
 }
 
-fn check_pins(heights: [i32], focuses: [Focus]) {
+fn check_meshes_with_many_pins(heights: [i32], focuses: [Focus]) {
   // Some are scattered, and the rest run along a border between tiles of different widths.
   pins = List.filled_by(2000, i => Pin { x: i * 7919 % (side + 1), y: i * i % (side + 1) })
     + List.filled_by(200, i => Pin { x: side / 2, y: 10 * i + 3 })
@@ -123,5 +123,5 @@ fn main() {
   check_mesh(focused_budget, whole.heights, focuses)
 
   check_mesh(Terrain([whole]).mesh_within(25.0), whole.heights)
-  check_pins(whole.heights, focuses)
+  check_meshes_with_many_pins(whole.heights, focuses)
 }

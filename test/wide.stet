@@ -62,7 +62,7 @@ fn check_pit(width: u16) {
 
 // The tile is as far out as a tile can be, and is a steep plane but for one pit. One pin is in the
 // pit. The others aren't vertices, so their heights have to be worked out with no rounding.
-fn check_pins(width: u16) {
+fn check_pinned_plane(width: u16) {
   cells = Int(width) - 1
   (west, south) = (cells * high, cells * low)
   pins = [(cells / 2 + 1, 6), (1, cells - 2), (cells - 3, cells - 1), (cells, cells / 3)].map(
@@ -101,5 +101,5 @@ fn main() {
 
   width = u16.of((Env.args().first() else "8193").to_int() else -1) else panic("expected a width")
   check_pit(width)
-  check_pins(width)
+  check_pinned_plane(width)
 }

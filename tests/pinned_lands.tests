@@ -4,7 +4,7 @@ import ./plain { middle_of, plain_mesh, plain_needs, plain_vertices_for_budget, 
 import ./rules { check_focused_rules, check_rules, corners_of, spots_of }
 import ./spending { least_budget }
 
-fn check_pins(tiles: [Tile], pins: [Pin], mesh: Mesh) {
+fn check_heights_at_pins(tiles: [Tile], pins: [Pin], mesh: Mesh) {
   samples = samples_of(tiles)
   for pin in pins {
     height = samples.get((pin.x, pin.y)) else panic("a pin is on a tile")
@@ -21,8 +21,8 @@ test "a mesh by tolerance keeps its pins and the other rules" (land: Land, seed:
   expect mesh.error <= tolerance and focused.near_error <= tolerance
   check_rules(tiles, mesh)
   check_focused_rules(tiles, focuses, focused)
-  check_pins(tiles, pins, mesh)
-  check_pins(tiles, pins, focused)
+  check_heights_at_pins(tiles, pins, mesh)
+  check_heights_at_pins(tiles, pins, focused)
 }
 
 test "a budget keeps its pins, and is spent as the plain version spends it" (
@@ -44,7 +44,7 @@ test "a budget keeps its pins, and is spent as the plain version spends it" (
     ] {
       expect mesh.triangles.size <= budget
       expect mesh.triangles.size >= budget - 1 or mesh.error == 0.0
-      check_pins(tiles, pins, mesh)
+      check_heights_at_pins(tiles, pins, mesh)
     }
   }
 

@@ -114,7 +114,7 @@ proof fn a_leaf_is_faithful(
   require face.is_leaf(shape, patch, view, cutoff, errors_of(mesh)), cutoff.need <= F64.max_value()
   require patch.is_measured(),
     are_pinned([patch], pins),
-    every other in patches { agree(other, patch) }
+    every other in patches { needs_and_heights_agree(other, patch) }
   require every vertex in mesh.vertices { is_vertex_of_any(patches, view, cutoff, vertex) }
   claim face.is_faithful(mesh, pins, patches, view)
 
@@ -259,7 +259,7 @@ proof fn neighbors_share_a_vertex(
   cutoff: Rank,
 ) {
   require is_vertex_of_any(patches, view, cutoff, vertex), patch.square.holds(vertex.x, vertex.y)
-  require every other in patches { agree(other, patch) }
+  require every other in patches { needs_and_heights_agree(other, patch) }
   claim is_vertex_of(patch, view, cutoff, vertex)
 }
 
