@@ -113,20 +113,20 @@ spec fn is_most(most: F64, least: F64, focuses: [Focus], need: F64, zone: Zone) 
   require 0.0 < need <= F64.max_value(), every focus in focuses { focus.is_drawn_in() }
 
   least <= most <= need
-    and (every focus in focuses { focus.eased(need, zone) <= most })
-    and (most == least or any focus in focuses { focus.eased(need, zone) == most })
+    and (every focus in focuses { focus.eased_as_it_is(need, zone) <= most })
+    and (most == least or any focus in focuses { focus.eased_as_it_is(need, zone) == most })
 }
 
 // No focus in the cluster leaves more of the need than this.
 fn Cluster.limit(self, need: F64, zone: Zone) -> F64 {
   proved require 0.0 < need <= F64.max_value()
   claim 0.0 < result <= need
-    and every focus in @tree.focuses() { focus.eased(need, zone) <= result }
+    and every focus in @tree.focuses() { focus.eased_as_it_is(need, zone) <= result }
 
   // Any one of the focuses shows that the distance is in range.
   proof @bounds.are_no_farther(@tree.focuses()[0], zone)
   limit = ease_at(need, @bounds.distance_to(zone), @bounds.radius)
-  prove every focus in @tree.focuses() { focus.eased(need, zone) <= limit } by {
+  prove every focus in @tree.focuses() { focus.eased_as_it_is(need, zone) <= limit } by {
     @bounds.limit_a_focus(focus, need, zone)
   }
 

@@ -125,8 +125,8 @@ pub fn View.ease(self, need: F64, zone: Zone) -> F64 {
     identical(result, need)
   } else {
     0.0 < result <= need
-      and (every focus in @focuses { eased_by(focus, need, zone) <= result })
-      and any focus in @focuses { eased_by(focus, need, zone) == result }
+      and (every focus in @focuses { focus.eased_after_drawing_in(need, zone) <= result })
+      and any focus in @focuses { focus.eased_after_drawing_in(need, zone) == result }
   }
 
   if @focuses.is_empty() or need == 0.0 or need == F64.infinity() { return need }

@@ -39,8 +39,9 @@ pub fn measure(take tiles: List<Tile>, layout: Layout, pins: [Pin]) -> List<Patc
   claim are_made_from(result, old tiles, layout.squares) and are_measured(result)
   claim are_pinned(result, pins)
 
-  spec is_lone_and_flat = old tiles.size == 1 and is_flat(layout.squares[0], (old tiles)[0].heights)
-  claim if is_lone_and_flat { result[0].needs_only_corners() }
+  spec lone_tile_is_flat =
+    old tiles.size == 1 and is_flat(layout.squares[0], (old tiles)[0].heights)
+  claim if lone_tile_is_flat { result[0].needs_only_corners() }
 
   var patches = List<Patch>()
   for index, tile in take tiles {
@@ -71,7 +72,7 @@ pub fn measure(take tiles: List<Tile>, layout: Layout, pins: [Pin]) -> List<Patc
     decreases widest - reach
     invariant is_step(reach) and are_made_from(patches, old tiles, layout.squares)
     invariant are_ready(patches, seams, 2 * reach) and are_shared(patches, seams, reach)
-    invariant if is_lone_and_flat { patches[0].needs_only_corners() }
+    invariant if lone_tile_is_flat { patches[0].needs_only_corners() }
     invariant are_pinned(patches, pins)
 
     spec before = patches
@@ -100,7 +101,7 @@ spec fn are_raised_from(patches: [Patch], before: [Patch], step: Int) -> Bool {
     and every i in 0..patches.size { patches[i].is_raised_from(before[i], step) }
 }
 
-spec fn is_lone_and_bare(patches: [Patch]) -> Bool {
+spec fn lone_tile_needs_only_corners(patches: [Patch]) -> Bool {
   patches.size == 1 and patches[0].needs_only_corners()
 }
 
@@ -154,7 +155,7 @@ fn raise_level(edit patches: [Patch], seams: [Seam], reach: Cells) {
   proved require are_ready(patches, seams, 2 * reach) and are_shared(patches, seams, reach)
   claim are_raised_from(patches, old patches, 1)
   claim are_ready(patches, seams, 4 * reach) and are_shared(patches, seams, 2 * reach)
-  claim if is_lone_and_bare(old patches) { is_lone_and_bare(patches) }
+  claim if lone_tile_needs_only_corners(old patches) { lone_tile_needs_only_corners(patches) }
 
   prove every patch in patches { patch.has_own_corners() } by {
     patch.own_needs_anchor_the_corners()
@@ -183,7 +184,7 @@ fn raise_all_sides(edit patches: [Patch], reach: Cells) {
 
   claim are_raised_from(patches, old patches, reach)
     and every patch in patches { patch.is_settled_below(2 * reach + 1) }
-  claim if is_lone_and_bare(old patches) { is_lone_and_bare(patches) }
+  claim if lone_tile_needs_only_corners(old patches) { lone_tile_needs_only_corners(patches) }
 
   patches.parallel_each((_, edit patch) => patch.raise_sides(reach))
 }
@@ -196,7 +197,7 @@ fn raise_all_centers(edit patches: [Patch], reach: Cells) {
       and patches[i].is_settled_below(4 * reach)
   }
 
-  claim if is_lone_and_bare(old patches) { is_lone_and_bare(patches) }
+  claim if lone_tile_needs_only_corners(old patches) { lone_tile_needs_only_corners(patches) }
 
   patches.parallel_each((_, edit patch) => patch.raise_centers(reach))
 }

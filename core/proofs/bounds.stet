@@ -2,8 +2,9 @@
 
 part of focus
 
-// The same as `ease`, for proofs that needn't look at its arithmetic.
-spec fn Focus.eased(self, need: F64, zone: Zone) -> F64 {
+// What a focus that's already drawn in leaves of a need. It's the same as `ease`, for proofs that
+// needn't look at its arithmetic.
+spec fn Focus.eased_as_it_is(self, need: F64, zone: Zone) -> F64 {
   opaque
 
   require @is_drawn_in(), 0.0 < need <= F64.max_value()
@@ -14,7 +15,7 @@ spec fn Focus.eased(self, need: F64, zone: Zone) -> F64 {
 
 proof fn Bounds.limit_a_focus(self, focus: Focus, need: F64, zone: Zone) {
   require @hold(focus), 0.0 < need <= F64.max_value()
-  claim focus.eased(need, zone) <= ease_at(need, @distance_to(zone), @radius)
+  claim focus.eased_as_it_is(need, zone) <= ease_at(need, @distance_to(zone), @radius)
 
   distance = distance_to(zone, focus.x, focus.y)
   @are_no_farther(focus, zone)

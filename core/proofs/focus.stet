@@ -2,13 +2,14 @@
 
 part of focus
 
-spec fn eased_by(focus: Focus, need: F64, zone: Zone) -> F64 {
+// What a focus as the caller gave it leaves of a need, once it has been drawn in.
+spec fn Focus.eased_after_drawing_in(self, need: F64, zone: Zone) -> F64 {
   opaque
 
-  require focus.is_valid(), 0.0 < need <= F64.max_value()
+  require @is_valid(), 0.0 < need <= F64.max_value()
   claim 0.0 < result <= need
 
-  focus.drawn_in().ease(need, zone)
+  @drawn_in().ease(need, zone)
 }
 
 pub proof fn View.easing_keeps_the_order(self, less: F64, inner: Zone, more: F64, outer: Zone) {
@@ -17,7 +18,7 @@ pub proof fn View.easing_keeps_the_order(self, less: F64, inner: Zone, more: F64
 
   if less > 0.0 and more < F64.infinity() {
     prove every focus in @focuses {
-      eased_by(focus, less, inner) <= eased_by(focus, more, outer)
+      focus.eased_after_drawing_in(less, inner) <= focus.eased_after_drawing_in(more, outer)
     } by {
       a_focus_keeps_the_order(focus, less, inner, more, outer)
     }
@@ -26,7 +27,7 @@ pub proof fn View.easing_keeps_the_order(self, less: F64, inner: Zone, more: F64
 
 proof fn a_focus_keeps_the_order(focus: Focus, less: F64, inner: Zone, more: F64, outer: Zone) {
   require focus.is_valid(), 0.0 < less <= more <= F64.max_value(), outer.contains(inner)
-  claim eased_by(focus, less, inner) <= eased_by(focus, more, outer)
+  claim focus.eased_after_drawing_in(less, inner) <= focus.eased_after_drawing_in(more, outer)
 
   drawn = focus.drawn_in()
   a_larger_zone_is_nearer(inner, outer, drawn.x, drawn.y)
@@ -94,7 +95,7 @@ pub proof fn View.a_wider_view_eases_less(self, wide: View, need: F64, zone: Zon
         if identical(other.x, focus.x)
             and identical(other.y, focus.y)
             and other.radius >= focus.radius {
-          eased_by(focus, need, zone) <= eased_by(other, need, zone)
+          focus.eased_after_drawing_in(need, zone) <= other.eased_after_drawing_in(need, zone)
         }
       }
     } by {
@@ -106,7 +107,7 @@ pub proof fn View.a_wider_view_eases_less(self, wide: View, need: F64, zone: Zon
 proof fn a_wider_focus_eases_less(narrow: Focus, wide: Focus, need: F64, zone: Zone) {
   require narrow.is_valid(), identical(wide.x, narrow.x), identical(wide.y, narrow.y)
   require wide.radius >= narrow.radius, 0.0 < need <= F64.max_value()
-  claim eased_by(narrow, need, zone) <= eased_by(wide, need, zone)
+  claim narrow.eased_after_drawing_in(need, zone) <= wide.eased_after_drawing_in(need, zone)
 
   farthest = max(narrow.x.abs(), narrow.y.abs())
   if farthest > horizon {
@@ -150,7 +151,7 @@ pub proof fn View.easing_keeps_to_the_looseness(
   a_spot_is_eased_by_its_looseness(focus, x, y, if error > 0.0 { error } else { 1.0 })
   if error > 0.0 {
     @easing_keeps_the_order(error, spot, need, zone)
-    a_smaller_product(eased_by(focus, error, spot), limit, looseness)
+    a_smaller_product(focus.eased_after_drawing_in(error, spot), limit, looseness)
   }
 }
 
@@ -159,7 +160,7 @@ proof fn a_spot_is_eased_by_its_looseness(focus: Focus, x: Coordinate, y: Coordi
 
   spec spot = Zone { west: x, east: x, south: y, north: y }
   claim 1.0 <= focus.looseness_at(x, y) <= F64.max_value()
-  claim need <= eased_by(focus, need, spot) * focus.looseness_at(x, y)
+  claim need <= focus.eased_after_drawing_in(need, spot) * focus.looseness_at(x, y)
 
   (dx, dy) = (gap(focus.x, x, x), gap(focus.y, y, y))
   prove dx == max(F64(x) - focus.x, focus.x - F64(x))
@@ -167,7 +168,7 @@ proof fn a_spot_is_eased_by_its_looseness(focus: Focus, x: Coordinate, y: Coordi
   distance = (dx * dx + dy * dy).sqrt()
   prove 0.0 <= distance <= 1.0e30
   prove focus.looseness_at(x, y) == max(1.0, distance / focus.radius)
-  prove eased_by(focus, need, spot) == ease_at(need, distance * margin, focus.radius)
+  prove focus.eased_after_drawing_in(need, spot) == ease_at(need, distance * margin, focus.radius)
   the_margin_outweighs_rounding(need, distance, focus.radius)
 }
 
