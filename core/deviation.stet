@@ -42,6 +42,7 @@ pub fn misses(square: Square, heights: [i32], triangle: Triangle, point: Point) 
   claim result == is_missed(square, heights, triangle, point)
   claim if is_flat(square, heights) { not result }
 
+  // `covers` is the spec that this test is checked against, so the two are kept apart.
   Triangle { apex, heading, .. } = triangle
   (dx, dy) = (point.x - apex.x, point.y - apex.y)
   prove -(1 << 15) <= dx <= 1 << 15 and -(1 << 15) <= dy <= 1 << 15
@@ -76,7 +77,8 @@ pub spec fn is_at_most(gap: Int, scale: Int, limit: F64) -> Bool {
   0 <= gap <= 1 << 53 and 1 <= scale <= 1 << 16 and F64(gap) / F64(scale) <= limit
 }
 
-// The vertical distance from a sample to the triangle's plane, times the triangle's scale.
+// The vertical distance from a sample to the triangle's plane, times the triangle's scale. The
+// claims check `Plane` against this, so it works out the plane for itself.
 pub spec fn scaled_gap(square: Square, heights: [i32], triangle: Triangle, x: Int, y: Int) -> Int {
   Triangle { apex, heading, size } = triangle
   at_apex = square.height_in(heights, apex.x, apex.y)

@@ -27,6 +27,8 @@ spec fn is_in_plane(square: Square, heights: [i32], x: Int, y: Int) -> Bool {
       + (y - square.y) * rise(square, heights, 0, 1)
 }
 
+// This backs rule 4, though nothing calls it. The laws on a lone flat tile require `is_flat`, and
+// would promise nothing if a slip in that left out even level ground.
 pub proof fn level_ground_is_flat(square: Square, heights: [i32]) {
   require heights.size == square.sample_count(), every height in heights { height == heights[0] }
   claim is_flat(square, heights)

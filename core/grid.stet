@@ -115,7 +115,7 @@ pub proof fn the_bits_of_a_step(x: Int, y: Int, step: Int) {
   claim ((x & y & step) != 0) == is_center(x, y, step)
 
   the_bit_of_a_step(x, step)
-  the_bit_of_a_step(y, step)  // Each coordinate has its own bit.
+  the_bit_of_a_step(y, step)
   prove (((x ^ y) & step) == 0) == (((x & step) == 0) == ((y & step) == 0))
   prove ((x & y & step) != 0) == ((x & step) != 0 and (y & step) != 0)
 }

@@ -87,10 +87,11 @@ pub proof fn a_later_cutoff_leaves_less_error(
 
   if patches.last() is some(last) {
     a_later_cutoff_leaves_less_error(patches[..patches.size - 1], view, early, late)
-    less_error(last, halves_of(last.square)[0], view, early, late)
-
-    // Either half may have the error.
-    less_error(last, halves_of(last.square)[1], view, early, late)
+    prove every root in halves_of(last.square) {
+      errors_in(last, root, view, late).is_at_most(errors_in(last, root, view, early))
+    } by {
+      less_error(last, root, view, early, late)
+    }
   }
 }
 
@@ -179,10 +180,11 @@ proof fn fewer_cuts_leave_fewer(
   prove every patch in patches {
     leaves_of_tile(patch, view, cutoff).size <= leaves_of_tile(patch, finer, later).size
   } by {
-    fewer_leaves(patch, halves_of(patch.square)[0], view, cutoff, finer, later)
-
-    // Both halves count.
-    fewer_leaves(patch, halves_of(patch.square)[1], view, cutoff, finer, later)
+    prove every root in halves_of(patch.square) {
+      leaves(patch, root, view, cutoff).size <= leaves(patch, root, finer, later).size
+    } by {
+      fewer_leaves(patch, root, view, cutoff, finer, later)
+    }
   }
 }
 

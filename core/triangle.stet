@@ -59,19 +59,6 @@ pub spec fn Triangle.covers(self, x: Int, y: Int) -> Bool {
   first >= 0 and second >= 0 and first + second <= @scale()
 }
 
-pub proof fn weights_lead_to_the_point(triangle: Triangle, x: Int, y: Int) {
-  require triangle.is_bounded()
-
-  spec (apex, first, second) =
-    (triangle.apex, triangle.first_weight(x, y), triangle.second_weight(x, y))
-  spec rest = triangle.scale() - first - second
-
-  claim x * triangle.scale()
-    == rest * apex.x + first * triangle.first().x + second * triangle.second().x
-  claim y * triangle.scale()
-    == rest * apex.y + first * triangle.first().y + second * triangle.second().y
-}
-
 pub proof fn a_split_loses_no_sample(triangle: Triangle, x: Int, y: Int) {
   require triangle.can_split(), triangle.is_bounded()
   claim triangle.covers(x, y)

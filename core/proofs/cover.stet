@@ -57,9 +57,11 @@ proof fn a_face_has_its_shapes_probes(face: Face, shape: Triangle, probe: Point)
   claim face.has_probe(probe) == shape.has_probe(probe)
 
   (first, second) = shape.weights_of(probe)
+
+  // A probe is inside an edge just when the opposite corner's weight isn't negative.
   prove cross_to_probe(face.c, face.a, probe) == shape.size * first
-  prove cross_to_probe(face.a, face.b, probe) == shape.size * second  // Each edge has a weight.
-  prove cross_to_probe(face.b, face.c, probe) == shape.size * (4 * shape.scale() - first - second)
+    and cross_to_probe(face.a, face.b, probe) == shape.size * second
+    and cross_to_probe(face.b, face.c, probe) == shape.size * (4 * shape.scale() - first - second)
 }
 
 proof fn faces_count_as_their_shapes(faces: [Face], shapes: [Triangle], probe: Point) {

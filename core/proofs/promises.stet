@@ -243,10 +243,11 @@ proof fn a_face_is_a_leaf(
       face.is_leaf(shape, patch, view, cutoff, errors)
     }
   } by {
-    // The same goes for all three corners.
-    neighbors_share_a_vertex(face.a, patch, patches, view, cutoff)
-    neighbors_share_a_vertex(face.b, patch, patches, view, cutoff)
-    neighbors_share_a_vertex(face.c, patch, patches, view, cutoff)
+    prove every corner in [face.a, face.b, face.c] {
+      is_vertex_of(patch, view, cutoff, corner)
+    } by {
+      neighbors_share_a_vertex(corner, patch, patches, view, cutoff)
+    }
   }
 }
 
