@@ -45,7 +45,6 @@ pub fn misses(square: Square, heights: [i32], triangle: Triangle, point: Point) 
   // `covers` is the spec that this test is checked against, so the two are kept apart.
   Triangle { apex, heading, .. } = triangle
   (dx, dy) = (point.x - apex.x, point.y - apex.y)
-  prove -(1 << 15) <= dx <= 1 << 15 and -(1 << 15) <= dy <= 1 << 15
   (first, second) = (dx * heading.x + dy * heading.y, dy * heading.x - dx * heading.y)
   if first < 0 or second < 0 or first + second > triangle.scale() { return false }
 
@@ -146,11 +145,9 @@ simd fn scaled_deviation(square: Square, heights: [i32], triangle: Triangle) -> 
   second = triangle.second()
   plane = plane_of(square, heights, triangle)
   Tilt { per_column, scale, .. } = plane.tilt
-  prove -(1 << 33) < per_column < 1 << 33 and -(1 << 33) < plane.tilt.per_row < 1 << 33
 
   var worst = 0
   for y in min(apex.y, min(first.y, second.y))..max(apex.y, max(first.y, second.y)) + 1 {
-    invariant 0 <= worst <= 1 << 53 and (worst == 0 or not is_flat(square, heights))
     invariant every point: Point {
       if point.y < y and triangle.covers(point.x, point.y) {
         scaled_gap(square, heights, triangle, point.x, point.y) <= worst
@@ -168,9 +165,6 @@ simd fn scaled_deviation(square: Square, heights: [i32], triangle: Triangle) -> 
       if triangle.covers(x, y) { scaled_gap(square, heights, triangle, x, y) <= worst }
     } by {
       a_gap_in_a_row(square, heights, triangle, Point { x: columns.low, y }, x - columns.low)
-      prove -worst
-        <= row[x - columns.low] * scale - at_start - (x - columns.low) * per_column
-        <= worst
     }
 
     prove if is_flat(square, heights) { worst == 0 } by {

@@ -114,8 +114,10 @@ pub proof fn the_bits_of_a_step(x: Int, y: Int, step: Int) {
   claim (((x ^ y) & step) == 0) == (is_multiple(x, 2 * step) == is_multiple(y, 2 * step))
   claim ((x & y & step) != 0) == is_center(x, y, step)
 
-  the_bit_of_a_step(x, step)
-  the_bit_of_a_step(y, step)
+  prove every n in [x, y] { ((n & step) == 0) == is_multiple(n, 2 * step) } by {
+    the_bit_of_a_step(n, step)
+  }
+
   prove (((x ^ y) & step) == 0) == (((x & step) == 0) == ((y & step) == 0))
   prove ((x & y & step) != 0) == ((x & step) != 0 and (y & step) != 0)
 }

@@ -65,8 +65,8 @@ fn own_need(square: Square, heights: [i32], point: Point) -> F64 {
   var worst = 0.0
   if first is some(split) { worst = deviation(square, heights, split) }
   if second is some(split) { worst = max(worst, deviation(square, heights, split)) }
-  prove if first is some(split) { fits_within(square, heights, split, worst) }
-  prove if second is some(split) { fits_within(square, heights, split, worst) }
+  prove (if first is some(split) { fits_within(square, heights, split, worst) })
+    and if second is some(split) { fits_within(square, heights, split, worst) }
   worst
 }
 

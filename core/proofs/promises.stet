@@ -34,6 +34,7 @@ pub proof fn the_promises_are_kept(
     a_sample_is_under_a_face(mesh, patches, view, cutoff, i, point)
   }
 
+  // Each of these promises is a part of what makes a face faithful.
   prove has_no_cracks(mesh)
   prove is_within_its_error(mesh, tiles)
   prove is_within_its_near_error(mesh, tiles, view.focuses)
@@ -123,6 +124,8 @@ proof fn a_leaf_is_faithful(
     if face.has(vertex.x, vertex.y) { vertex == face.a or vertex == face.b or vertex == face.c }
   } by {
     a_face_has_what_its_shape_covers(face, shape, patch.square, vertex.x, vertex.y)
+
+    // Even another tile's vertex is due in this one, so there's no crack at a border either.
     neighbors_share_a_vertex(vertex, patch, patches, view, cutoff)
     nothing_is_due_in_a_leaf(patch, shape, view, cutoff, Point { x: vertex.x, y: vertex.y })
   }
