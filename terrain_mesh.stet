@@ -116,12 +116,14 @@ pub fn Terrain.with_pins(take all_tiles: List<Tile>, all_pins: [Pin]) -> Terrain
 pub fn Terrain.mesh_within(self, tolerance: F64) -> Mesh fails BadTolerance {
   claim succeeds == (tolerance >= 0.0)
   claim if succeeds {
-    keeps_its_promises(result, @tiles, @pins, [])
-      and result.error <= tolerance
-      and result.near_error == result.error
-      and @matches_cutoff(result, View.ordinary(), cutoff_for(tolerance))
+    result.error <= tolerance and result.near_error == result.error
   }
 
+  claim if succeeds {
+    @matches_cutoff(result, View.ordinary(), cutoff_for(tolerance))
+  }
+
+  claim if succeeds { keeps_its_promises(result, @tiles, @pins, []) }
   claim never panics except ["deep recursion"]
   claim terminates
 
@@ -136,12 +138,12 @@ pub fn Terrain.focused_mesh_within(self, focuses: [Focus], tolerance: F64) -> Me
   claim succeeds == (are_valid_focuses(focuses) and tolerance >= 0.0)
   claim if fails FocusError(refusal) { is_refusal_of(focuses, refusal) }
   claim if fails BadTolerance(_) { are_valid_focuses(focuses) }
+  claim if succeeds { result.near_error <= tolerance }
   claim if succeeds {
-    keeps_its_promises(result, @tiles, @pins, focuses)
-      and result.near_error <= tolerance
-      and @matches_cutoff(result, view_of(focuses), cutoff_for(tolerance))
+    @matches_cutoff(result, view_of(focuses), cutoff_for(tolerance))
   }
 
+  claim if succeeds { keeps_its_promises(result, @tiles, @pins, focuses) }
   claim never panics except ["deep recursion"]
   claim terminates
 
@@ -157,12 +159,14 @@ pub fn Terrain.mesh_of_at_most(self, budget: Int) -> Mesh fails BudgetTooSmall {
   }
 
   claim if succeeds {
-    keeps_its_promises(result, @tiles, @pins, [])
-      and result.triangles.size <= budget
-      and result.near_error == result.error
-      and is_least_error(@patches, View.ordinary(), budget, errors_of(result))
+    result.triangles.size <= budget and result.near_error == result.error
   }
 
+  claim if succeeds {
+    is_least_error(@patches, View.ordinary(), budget, errors_of(result))
+  }
+
+  claim if succeeds { keeps_its_promises(result, @tiles, @pins, []) }
   claim never panics except ["deep recursion"]
   claim terminates
 
@@ -179,12 +183,12 @@ pub fn Terrain.focused_mesh_of_at_most(self, focuses: [Focus], budget: Int) -> M
     are_valid_focuses(focuses) and refusal.budget == budget and refusal.minimum == @least_budget()
   }
 
+  claim if succeeds { result.triangles.size <= budget }
   claim if succeeds {
-    keeps_its_promises(result, @tiles, @pins, focuses)
-      and result.triangles.size <= budget
-      and is_least_error(@patches, view_of(focuses), budget, errors_of(result))
+    is_least_error(@patches, view_of(focuses), budget, errors_of(result))
   }
 
+  claim if succeeds { keeps_its_promises(result, @tiles, @pins, focuses) }
   claim never panics except ["deep recursion"]
   claim terminates
 
